@@ -1,0 +1,71 @@
+// One person on one chair. Where they face is a function of the time, so it can't depend on the
+// frame rate, or on whether anyone is looking.
+import ./loads { Load }
+import ./spin { Angle, Inertia, Phase, cruising_speed, full_turn, tuck_ticks }
+
+// Each memo is answered with one tuck. `started` is the tick at which the first would have begun,
+// if they had all been done back to back.
+pub type Employee { pub readonly load: Load, pub readonly memos: u16, started: Int }
+
+// Someone who has answered all of their memos by tick 0.
+pub fn Employee.new(load: Load, memos: u16 = 0) -> Employee {
+  Employee { load, memos, started: -Int(memos) * tuck_ticks }
+}
+
+pub fn Employee.ticks_tucked(self, now: Int) -> Size {
+  (now - @started).clamp(0, Int(@memos) * tuck_ticks)
+}
+
+pub fn Employee.is_done(self, now: Int) -> Bool { @ticks_tucked(now) == Int(@memos) * tuck_ticks }
+
+pub fn Employee.phase(self, now: Int) -> Phase { @ticks_tucked(now) % tuck_ticks }
+
+pub fn Employee.inertia(self, now: Int) -> Inertia { spin.inertia(@load, @phase(now)) }
+
+pub fn Employee.speed(self, now: Int) -> Int {
+  claim result * @inertia(now) == spin.momentum(@load)
+  claim if @is_done(now) { result == cruising_speed }
+
+  spin.speed(@load, @phase(now))
+}
+
+pub fn Employee.facing(self, now: Int) -> Angle {
+  (now * cruising_speed + spin.gain(@load, @ticks_tucked(now))).floor_mod(full_turn)
+}
+
+// A new memo waits for any tuck that's under way. A lower count is for Undo, and takes back the
+// tucks that answered the withdrawn memos.
+pub fn Employee.set_memos(edit self, memos: u16, now: Int) {
+  claim @memos == memos and @load == old @load
+
+  // Getting a memo never jolts a chair.
+  claim if memos >= old @memos {
+    @facing(now) == old @facing(now) and @speed(now) == old @speed(now)
+  }
+
+  @started = now - @ticks_tucked(now)
+  @memos = memos
+}
+
+pub proof fn turns_by_its_speed(employee: Employee, now: Size) {
+  claim employee.facing(now + 1)
+    == (employee.facing(now) + employee.speed(now)).floor_mod(full_turn)
+
+  spin.gain_follows_speed(employee.load, u32(employee.ticks_tucked(now)))
+}
+
+pub proof fn speed_changes_only_when_arms_move(employee: Employee, earlier: Int, later: Int) {
+  claim (employee.speed(earlier) == employee.speed(later))
+    == (employee.inertia(earlier) == employee.inertia(later))
+}
+
+// This is why a filtered picture is crisp. It doesn't matter when the memos came.
+pub proof fn colleagues_end_in_step(a: Employee, b: Employee, now: Int) {
+  require a.load == b.load and a.memos == b.memos and a.is_done(now) and b.is_done(now)
+  claim a.facing(now) == b.facing(now)
+}
+
+pub proof fn undisturbed_staff_turn_in_unison(a: Employee, b: Employee, now: Int) {
+  require a.memos == 0 and b.memos == 0
+  claim a.facing(now) == b.facing(now)
+}

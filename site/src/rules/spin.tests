@@ -1,0 +1,24 @@
+expect turns_per_minute(cruising_speed) == 4.0
+
+// Two 9.3 kg weights at 80 cm add 11.9 kg m² to the body's 1.2, and the notch below 1310 is 1287.
+expect inertia(:ferns, 0) == 1287 and inertia(:ferns, tuck_ticks / 2) == 156
+expect turns_per_minute(speed(:ferns, tuck_ticks / 2)) == 33.0
+
+test "staplers gain a little, ferns gain a lot, and no two loads gain nearly the same" {
+  gains = Load.all.map(load => degrees(gain(load, tuck_ticks)))
+  expect gains[0].round() == 29.0 and gains[8].round() == 250.0
+  for i in 1..gains.size { expect gains[i] > gains[i - 1] + 20.0 }
+}
+
+test "the arms come in and go out again, and the nearer they are the faster the chair turns" (
+  load: Load,
+) {
+  expect reach(load, 0) > 75.0 and reach(load, tuck_ticks / 2) < 15.0
+  for phase in 1..tuck_ticks {
+    before = phase - 1
+    expect (reach(load, phase) < reach(load, before)) == (speed(load, phase) > speed(load, before))
+    expect (reach(load, phase) == reach(load, before))
+      == (speed(load, phase) == speed(load, before))
+    expect reach(load, phase) == reach(load, tuck_ticks - phase)
+  }
+}
