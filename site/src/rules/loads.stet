@@ -10,3 +10,5 @@ pub table Load | label: Str       | short_label: Str | grams: Int {
   goldfish     | "goldfish bowls" | "Goldfish"       | 7500
   ferns        | "potted ferns"   | "Ferns"          | 9000
 }
+
+pub const load_count = Load.all.size

@@ -1,0 +1,37 @@
+import ./seating { seat_in }
+import ./spin { tuck_ticks }
+
+fn facings(wall: Wall, now: Int) -> Set<Int> {
+  Set.of(wall.staff.map(person => Int(person.facing(now))))
+}
+
+test "a memo to all staff breaks the unison into nine directions, whenever it reaches each pod" {
+  var sent = Ledger(), wall = Wall(sent)
+  expect facings(wall, 77).size == 1
+  for pod in 0..3 {
+    sent.send(:all_staff, pod)
+    wall.follow(sent, 100 + 17 * pod)
+  }
+
+  // The tenth direction is that of everyone else.
+  expect facings(wall, 134 + tuck_ticks).size == 10
+}
+
+test "a memo to one load in one pod reaches one person" {
+  var sent = Ledger(), wall = Wall(sent)
+  sent.send(:holders(:cakes), 500)
+  wall.follow(sent, 0)
+  expect wall.staff.filter(person => person.memos > 0).map(person => person.load) == [:cakes]
+  expect List.filled_by(9, place => Int(wall.at(seat_in(500, place)).memos)).sum() == 1
+}
+
+test "a wall that's opened later is the same as one that saw the memos arrive" {
+  var sent = Ledger(), wall = Wall(sent)
+  sent.send(:all_staff, 9)
+  sent.send(:holders(:ferns), 9)
+  wall.follow(sent, 40)
+  reopened = Wall(sent)
+  for seat in 0..headcount {
+    expect reopened.at(seat).facing(999) == wall.at(seat).facing(999)
+  }
+}
