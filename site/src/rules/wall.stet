@@ -1,7 +1,8 @@
 // All hundred thousand employees.
 import ./employee { Employee }
 import ./ledger { Ledger }
-import ./seating { Seat, headcount, pod_of }
+import ./loads { Load, load_count }
+import ./seating { Pod, Seat, headcount, pod_of }
 
 pub type Wall { staff: List<Employee> }
   claim @staff.size == headcount
@@ -17,6 +18,17 @@ pub fn Wall.new(sent: Ledger) -> Wall {
 }
 
 pub fn Wall.at(self, seat: Seat) -> read Employee { @staff[seat] }
+
+pub fn Wall.holder(self, load: Load, pod: Pod) -> Seat {
+  claim @staff[result].load == load
+
+  for place in 0..load_count {
+    seat = seating.seat_in(pod, place)
+    if @staff[seat].load == load { return seat }
+  }
+
+  panic("every pod has a holder of every load")
+}
 
 // Brings everyone's inbox up to date. Nothing else can change a wall.
 pub fn Wall.follow(edit self, sent: Ledger, now: Int) {

@@ -1,0 +1,29 @@
+import test_tabs { BrowserTab, TestColor, css, open_blank_tab, wait }
+
+pub const wall = css("#wall")
+
+// Every frame paints a hundred thousand tiles, so the tests make do with a few frames a second.
+pub fn open_office(address: Str = "/", browser: Str = "tab") -> BrowserTab {
+  tab = open_blank_tab(browser: browser)
+  tab.set_frame_rate(5)
+  tab.visit(address)
+  wait(400ms)
+  tab
+}
+
+// Where the middle of a seat is on the canvas, while the whole wall is in view.
+pub fn spot(tab: BrowserTab, column: Int, row: Int) -> (F64, F64) {
+  box = tab.bounding_box(wall)
+  size = min(box.width / 400.0, box.height / 250.0)
+  (box.width / 2.0 + (F64(column) - 199.5) * size, box.height / 2.0 + (F64(row) - 124.5) * size)
+}
+
+pub fn color_of(tab: BrowserTab, column: Int, row: Int) -> TestColor {
+  (x, y) = spot(tab, column, row)
+  tab.color_at(wall, x, y)
+}
+
+// Tiles of one glaze differ a little in shade, but much less than the smallest gain changes them.
+pub fn is_same_glaze(a: TestColor, b: TestColor) -> Bool {
+  (a.r - b.r).abs() <= 10 and (a.g - b.g).abs() <= 10 and (a.b - b.b).abs() <= 10
+}

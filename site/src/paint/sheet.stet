@@ -1,0 +1,21 @@
+// Canvases to paint on.
+import browser
+
+pub type Pen = CanvasRenderingContext2D
+
+pub fn pen_of(canvas: HTMLCanvasElement) -> Pen {
+  canvas.get_context("2d") else panic("a canvas has a 2D context")
+}
+
+// A canvas that isn't on the page.
+pub fn spare(width: Int, height: Int) -> Pen {
+  pen = pen_of(document.create_element("canvas"))
+  resize(pen, width, height)
+  pen
+}
+
+// Setting a canvas's size is slow and wipes it, even if that's the size it has.
+pub fn resize(pen: Pen, width: Int, height: Int) {
+  if pen.canvas.width != width { pen.canvas.width = width }
+  if pen.canvas.height != height { pen.canvas.height = height }
+}
