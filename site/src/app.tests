@@ -1,5 +1,5 @@
-import test_tabs { wait }
-import ./helpers { color_of, is_same_glaze, open_office }
+import test_tabs { BrowserTab, wait }
+import ./helpers { color_of, is_same_glaze, open_office, wall }
 
 with test_tabs
 
@@ -12,4 +12,19 @@ test "the wall changes color in unison, and comes round in fifteen seconds" {
   expect is_same_glaze(color_of(tab, 1, 1), color_of(tab, 397, 247))
   wait(10s)
   expect is_same_glaze(at_first, color_of(tab, 1, 1))
+}
+
+// No glaze is anywhere near as dark as a chair or a pair of trousers.
+fn shows_people(tab: BrowserTab) -> Bool {
+  List
+    .filled_by(40, step => tab.color_at(wall, 300.0 + F64(step) * 7.0, 200.0 + F64(step) * 3.0))
+    .any(color => color.r + color.g + color.b < 300)
+}
+
+test "close up, the tiles are people" {
+  tab = open_office()
+  expect not shows_people(tab)
+  for _ in 0..10 { tab.scroll_by(wall, 0.0, -300.0) }
+  wait(400ms)
+  expect shows_people(tab)
 }

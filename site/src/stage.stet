@@ -2,6 +2,7 @@
 import browser
 import extra/gestures
 import ./office
+import ./paint/crowd
 import ./paint/layout { Layout }
 import ./paint/sheet
 import ./paint/tiles { Tiler }
@@ -13,12 +14,15 @@ fn animate(canvas: HTMLCanvasElement) {
   ResizeObserver(_ => measure(canvas)).observe(canvas)
   pen = sheet.pen_of(canvas)
   tiler = Tiler()
+  sprites = sheet.spare(1, 1)
   loop {
     ratio = min(window.device_pixel_ratio, 2.0)
     (width, height) = (viewer.eye.width * ratio, viewer.eye.height * ratio)
     sheet.resize(pen, width.round().to_int_clamped(1), height.round().to_int_clamped(1))
     pen.clear_rect(0, 0, canvas.width, canvas.height)
-    tiler.paint(pen, office.staff, office.now, Layout(Grid(:all_staff), viewer.eye, ratio))
+    place = Layout(Grid(:all_staff), viewer.eye, ratio)
+    tiler.paint(pen, office.staff, office.now, place)
+    crowd.paint(pen, sprites, office.staff, office.now, place)
     _ = await Window.next_frame()
   }
 }

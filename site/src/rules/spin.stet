@@ -43,8 +43,11 @@ fn notch_below(wanted: Int) -> Inertia {
   body_inertia
 }
 
+// How far in the arms are, as the number of ticks that it takes to pull them there.
+pub fn ticks_pulled(phase: Phase) -> Int { min(min(phase, tuck_ticks - phase), pull_ticks) }
+
 pub fn inertia(load: Load, phase: Phase) -> Inertia {
-  pulled = min(min(phase, tuck_ticks - phase), pull_ticks)
+  pulled = ticks_pulled(phase)
   wanted_reach = longest_reach - (longest_reach - shortest_reach) * pulled / pull_ticks
   notch_below(body_inertia + swung_grams(load) * wanted_reach * wanted_reach / inertia_unit)
 }
