@@ -14,3 +14,30 @@
 }
 
 body { background: var(--cabinet) }
+
+/* A sheet of office stationery. */
+.paper {
+  display: grid;
+  grid-template-columns: minmax(0, 1fr);
+  align-content: start;
+  gap: 0.5rem;
+  padding: 0.75rem 0.9rem;
+  border-radius: 3px;
+  background: var(--paper);
+  box-shadow: 0 2px 10px rgb(0 0 0 / 0.35);
+  color: var(--ink);
+}
+
+.paper h2 {
+  margin: 0;
+  padding-bottom: 0.3rem;
+  border-bottom: 3px double var(--red-ink);
+  color: var(--red-ink);
+  font-size: 0.85rem;
+  letter-spacing: 0.18em;
+  text-transform: uppercase;
+}
+
+.paper p { margin: 0 }
+
+.typed { font: 0.82rem / 1.35 var(--typewriter) }

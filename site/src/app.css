@@ -1,6 +1,6 @@
 .office {
   display: grid;
-  grid-template-rows: auto minmax(0, 1fr);
+  grid-template: auto minmax(0, 1fr) / minmax(0, 1fr) 18.5rem;
   gap: 0.6rem 1rem;
   height: 100dvh;
   padding: 0.6rem 1rem 0.9rem;
@@ -9,6 +9,7 @@
 
 header {
   display: flex;
+  grid-column: 1 / -1;
   align-items: center;
   gap: 0.25rem 1rem;
 }
@@ -29,4 +30,11 @@ main {
   display: grid;
   grid-template: minmax(0, 1fr) / minmax(0, 1fr);
   gap: 0.6rem;
+}
+
+aside {
+  display: flex;
+  flex-direction: column;
+  gap: 0.7rem;
+  overflow-y: auto;
 }

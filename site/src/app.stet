@@ -1,3 +1,4 @@
+import ./memo_pad { MemoPad }
 import ./stage { Stage }
 
 view Page() {
@@ -7,5 +8,6 @@ view Page() {
       <p>"100,000 employees, revolving as one"</p>
     </header>
     <main><Stage/></main>
+    <aside><MemoPad/></aside>
   </div>
 }

@@ -6,6 +6,9 @@ pub const wall = css("#wall")
 pub fn open_office(address: Str = "/", browser: Str = "tab") -> BrowserTab {
   tab = open_blank_tab(browser: browser)
   tab.set_frame_rate(5)
+
+  // At this density, the middle of every tile is clear of the grout.
+  tab.resize(1280, 800, pixel_ratio: 2.0)
   tab.visit(address)
   wait(400ms)
   tab
@@ -26,4 +29,32 @@ pub fn color_of(tab: BrowserTab, column: Int, row: Int) -> TestColor {
 // Tiles of one glaze differ a little in shade, but much less than the smallest gain changes them.
 pub fn is_same_glaze(a: TestColor, b: TestColor) -> Bool {
   (a.r - b.r).abs() <= 10 and (a.g - b.g).abs() <= 10 and (a.b - b.b).abs() <= 10
+}
+
+pub fn point(tab: BrowserTab, column: Int, row: Int) {
+  (x, y) = spot(tab, column, row)
+  tab.point_at(wall, x, y)
+}
+
+pub fn drag_along(tab: BrowserTab, seats: [(Int, Int)]) {
+  for index, (column, row) in seats {
+    point(tab, column, row)
+    if index == 0 { tab.pointer_down() }
+  }
+
+  tab.pointer_up()
+}
+
+// Takes the pointer's outline off the wall, and waits for one tuck.
+pub fn settle(tab: BrowserTab) {
+  tab.hover(css("h1"))
+  wait(2400ms)
+}
+
+// How many of the nine in this seat's pod are out of step with the top left corner of the wall.
+pub fn out_of_step(tab: BrowserTab, column: Int, row: Int) -> Int {
+  unison = color_of(tab, 1, 1)
+  List
+    .filled_by(9, place => color_of(tab, column / 3 * 3 + place % 3, row / 3 * 3 + place / 3))
+    .count(color => not is_same_glaze(color, unison))
 }

@@ -19,3 +19,5 @@ task keep_time {
     last_frame = frame
   }
 }
+
+pub fn follow(sent: Ledger) { @staff.follow(sent, @now) }

@@ -9,5 +9,8 @@ canvas {
   inset: 0;
   width: 100%;
   height: 100%;
+  cursor: grab;
   touch-action: none;
 }
+
+canvas.can-write { cursor: crosshair }

@@ -1,13 +1,20 @@
 // The canvas that shows the wall.
 import browser
 import extra/gestures
+import ./drawing
+import ./hand
 import ./office
 import ./paint/crowd
 import ./paint/layout { Layout }
+import ./paint/marks
 import ./paint/sheet
 import ./paint/tiles { Tiler }
+import ./rules/brush
 import ./rules/grid { Grid }
 import ./viewer
+
+live pointed_cell = brush.cell_at(viewer.pointer)
+live footprint = drawing.footprint(@pointed_cell)
 
 fn animate(canvas: HTMLCanvasElement) {
   measure(canvas)
@@ -23,6 +30,7 @@ fn animate(canvas: HTMLCanvasElement) {
     place = Layout(Grid(:all_staff), viewer.eye, ratio)
     tiler.paint(pen, office.staff, office.now, place)
     crowd.paint(pen, sprites, office.staff, office.now, place)
+    if viewer.is_pointing { marks.outline_pods(pen, @footprint, place) }
     _ = await Window.next_frame()
   }
 }
@@ -38,7 +46,14 @@ pub view Stage() {
       id="wall"
       role="img"
       aria-label="The wall"
+      class.can-write={hand.can_write}
       on.mount={await animate(element)}
+      on.pointerdown={hand.press(event)}
+      on.pointermove={hand.move(event)}
+      on.pointerup={hand.lift(event)}
+      on.pointercancel={hand.cancel(event)}
+      on.pointerleave={viewer.stop_pointing()}
+      on.contextmenu={event.prevent_default()}
       on.wheel.prevent={viewer.follow(gestures.wheel(event, always_zooms: true))}
     ></canvas>
   </div>

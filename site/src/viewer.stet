@@ -1,8 +1,12 @@
 // How the wall is being looked at. Nothing here can change the staff.
 import extra/gestures { Motion }
-import ./rules/camera { Camera }
+import ./rules/camera { Camera, Point }
 
 pub var eye = Camera {}
+
+// The point of the wall that was last pointed at, and whether the pointer is still there.
+pub var pointer = Point { x: 200.5, y: 125.5 }
+pub var is_pointing = false
 
 pub fn fit(width: F64, height: F64) {
   @eye = Camera { ..@eye, width: max(width, 1.0), height: max(height, 1.0) }
@@ -12,3 +16,10 @@ pub fn fit(width: F64, height: F64) {
 }
 
 pub fn follow(motion: Motion) { @eye.follow(motion) }
+
+pub fn point_at(pixel: Point) {
+  @pointer = @eye.to_wall(pixel)
+  @is_pointing = true
+}
+
+pub fn stop_pointing() { @is_pointing = false }

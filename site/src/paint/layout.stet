@@ -19,13 +19,14 @@ pub fn Axis.start(self) -> F64 { @edge(@first) }
 pub fn Axis.count(self) -> Int { @end - @first }
 pub fn Axis.length(self) -> F64 { F64(@count()) * @tile }
 
-pub data Layout { grid: Grid, tile: F64, across: Axis, down: Axis }
+pub data Layout { grid: Grid, pixel_ratio: F64, tile: F64, across: Axis, down: Axis }
 
 pub fn Layout.new(shown: Grid, view_of: Camera, pixel_ratio: F64) -> Layout {
   corner = view_of.to_screen(Point { x: 0.0, y: 0.0 })
   tile = view_of.seat_size() * F64(shown.span) * pixel_ratio
   Layout {
     grid: shown,
+    pixel_ratio,
     tile,
     across: Axis(corner.x * pixel_ratio, tile, view_of.width * pixel_ratio, shown.columns),
     down: Axis(corner.y * pixel_ratio, tile, view_of.height * pixel_ratio, shown.rows),

@@ -12,6 +12,18 @@ pub fn Group.includes(self, load: Load) -> Bool {
   }
 }
 
+// All staff are group 0, and the loads follow from the lightest.
+pub fn Group.number(self) -> Int {
+  match self {
+    :all_staff => 0
+    :holders(load) => Int(load) + 1
+  }
+}
+
+pub fn Group.numbered(number: Int) -> Group {
+  if Load.all.get(number - 1) is some(load) { :holders(load) } else { :all_staff }
+}
+
 pub type Ledger { counts: List<u16> }
   claim @counts.size == load_count * pod_count
 

@@ -1,0 +1,85 @@
+// The person's own drawing, and the memo that they're writing.
+import extra/undo
+import ./office
+import ./rules/brush { BrushSize, Cell, Stroke }
+import ./rules/ledger { Group, Ledger }
+import ./rules/seating { Pod }
+
+pub table Tool | label: Str {
+  brush        | "Brush"
+  move         | "Move"
+}
+
+pub var tool = Tool.brush
+pub var size: BrushSize = 3
+pub var recipients = Group.all_staff
+
+pub var sent = Ledger()
+pub var history = undo.History<Ledger>.new(max_steps: 100)
+var stroke: Stroke? = none
+
+// What Undo will bring back, from the first delivery of a memo until it's finished.
+var before_memo: Ledger? = none
+
+pub fn choose_tool(choice: Tool) {
+  finish_memo()
+  @tool = choice
+}
+
+pub fn choose_size(choice: Int) { @size = BrushSize.of(choice) else @size }
+
+pub fn address_to(group: Group) {
+  finish_memo()
+  @recipients = group
+}
+
+// The pods that a click here would send the memo to.
+pub fn footprint(cell: Cell) -> List<Pod> {
+  match @tool {
+    :brush => brush.sweep(cell, cell, @size)
+    :move => []
+  }
+}
+
+pub fn begin_memo(cell: Cell) {
+  finish_memo()
+  @stroke = Stroke(cell, @size)
+  continue_memo(cell)
+}
+
+pub fn continue_memo(cell: Cell) {
+  var current = @stroke.take() else return
+  deliver(current.extend(cell))
+  @stroke = current
+}
+
+fn deliver(pods: [Pod]) {
+  if pods.is_empty() { return }
+  if @before_memo is none { @before_memo = @sent }
+  for pod in pods { @sent.send(@recipients, pod) }
+  office.follow(@sent)
+}
+
+pub fn finish_memo() {
+  @stroke = none
+  before = @before_memo.take() else return
+  @history.record(before)
+}
+
+pub fn take_back() {
+  finish_memo()
+  @history.undo(edit @sent)
+  office.follow(@sent)
+}
+
+pub fn send_again() {
+  finish_memo()
+  @history.redo(edit @sent)
+  office.follow(@sent)
+}
+
+pub fn shred_all() {
+  finish_memo()
+  @history.change(edit @sent, it => it = Ledger())
+  office.follow(@sent)
+}

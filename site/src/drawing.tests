@@ -1,0 +1,72 @@
+import test_tabs { wait }
+import ./helpers { drag_along, open_office, out_of_step, point, settle, spot, wall }
+
+with test_tabs
+
+test "a memo to all staff comes out as confetti, along the stroke and nowhere else" {
+  tab = open_office()
+  drag_along(tab, [(30, 30), (120, 30)])
+  settle(tab)
+
+  // The brush reaches two pods to each side.
+  expect [21, 24, 30, 36, 39].map(row => out_of_step(tab, 75, row)) == [0, 9, 9, 9, 0]
+  expect out_of_step(tab, 129, 30) == 0
+}
+
+test "a memo to one group moves one person in each pod, and the smallest brush is one pod" {
+  tab = open_office()
+  tab.type("To", "Staff with staplers")
+  tab.type("Size", "1")
+  drag_along(tab, [(30, 30)])
+  settle(tab)
+  expect [27, 30, 33].map(column => out_of_step(tab, column, 30)) == [0, 1, 0]
+}
+
+test "memos can be undone, redone and shredded, and the shredding undone" {
+  tab = open_office()
+  expect tab.is_disabled("Undo") and tab.is_disabled("Redo")
+  drag_along(tab, [(30, 30), (45, 30), (60, 30)])
+  drag_along(tab, [(150, 30)])
+  tab.click("Undo")
+  settle(tab)
+  expect [30, 60, 150].map(column => out_of_step(tab, column, 30)) == [9, 9, 0]
+  tab.click("Redo")
+  tab.click("Shred all")
+  settle(tab)
+  expect out_of_step(tab, 30, 30) == 0 and tab.is_disabled("Shred all")
+  tab.click("Undo")
+  settle(tab)
+  expect [30, 150].map(column => out_of_step(tab, column, 30)) == [9, 9]
+}
+
+test "moving the wall sends no memo" {
+  tab = open_office()
+  tab.key_down("shift")
+  drag_along(tab, [(30, 30), (60, 30)])
+  tab.key_up("shift")
+  tab.finger_down(wall, 300.0, 300.0)
+  tab.finger_down(wall, 340.0, 300.0, finger: 2)
+  tab.finger_move(wall, 600.0, 300.0, finger: 2)
+  tab.finger_up(finger: 2)
+  tab.finger_move(wall, 200.0, 200.0)
+  tab.finger_up()
+  tab.click("Move")
+  drag_along(tab, [(30, 30), (60, 30)])
+  expect tab.is_disabled("Undo")
+}
+
+test "a finger draws, and an interrupted stroke is kept as one step" {
+  tab = open_office()
+  (x, y) = spot(tab, 30, 30)
+  tab.finger_down(wall, x, y)
+  tab.finger_move(wall, spot(tab, 90, 30).0, y)
+  tab.cancel_touch()
+  point(tab, 150, 30)
+  settle(tab)
+  expect [30, 90, 150].map(column => out_of_step(tab, column, 30)) == [9, 9, 0]
+  tab.click("Undo")
+  wait(400ms)
+  expect out_of_step(tab, 30, 30) == 0 and tab.is_disabled("Undo")
+  tab.tap(wall)
+  expect tab.is_enabled("Undo")
+}

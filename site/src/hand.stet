@@ -1,0 +1,62 @@
+// Turns presses and drags on the wall into memos and moves of the camera.
+import extra/gestures
+import ./drawing
+import ./rules/brush { Cell }
+import ./rules/camera { Point }
+import ./viewer
+
+// A finger is `undecided` until it moves or lifts, since it may be the first half of a pinch.
+type Gesture = idle | undecided(Cell) | writing | moving
+
+var gesture = Gesture.idle
+var pointers = gestures.Pointers.new()
+
+pub live can_write = drawing.tool != :move
+
+fn cell_under(event: PointerEvent) -> Cell {
+  brush.cell_at(viewer.eye.to_wall(Point { x: event.x, y: event.y }))
+}
+
+pub fn press(event: PointerEvent) {
+  @pointers.press(event)
+  viewer.point_at(Point { x: event.x, y: event.y })
+  if not @can_write or @pointers.count() > 1 or event.button != 0 or event.shift {
+    drawing.finish_memo()
+    @gesture = :moving
+  } else if event.touch {
+    @gesture = :undecided(cell_under(event))
+  } else {
+    begin_writing(cell_under(event))
+  }
+}
+
+fn begin_writing(cell: Cell) {
+  @gesture = :writing
+  drawing.begin_memo(cell)
+}
+
+pub fn move(event: PointerEvent) {
+  if @pointers.move(event) is some(motion) {
+    if @gesture is :undecided(start) { begin_writing(start) }
+    if @gesture == :moving { viewer.follow(motion) }
+  }
+
+  if @gesture == :writing { drawing.continue_memo(cell_under(event)) }
+  viewer.point_at(Point { x: event.x, y: event.y })
+}
+
+pub fn lift(event: PointerEvent) {
+  @pointers.lift(event)
+  if @gesture is :undecided(start) { begin_writing(start) }
+  end_gesture()
+}
+
+pub fn cancel(event: PointerEvent) {
+  @pointers.cancel(event)
+  end_gesture()
+}
+
+fn end_gesture() {
+  drawing.finish_memo()
+  if @pointers.count() == 0 { @gesture = :idle }
+}

@@ -1,0 +1,42 @@
+.line {
+  display: grid;
+  grid-template-columns: 2.6rem minmax(0, 1fr);
+  align-items: center;
+  margin: 0;
+}
+
+.line > span {
+  font: bold 0.8rem var(--typewriter);
+  text-transform: uppercase;
+}
+
+input[type=range] { accent-color: var(--red-ink) }
+
+.tools {
+  display: grid;
+  grid-auto-flow: column;
+  grid-auto-columns: minmax(0, 1fr);
+  gap: 0.25rem;
+}
+
+.tools button {
+  flex-direction: column;
+  gap: 0.1rem;
+  height: auto;
+  min-width: 0;
+  padding: 0.35rem 0 0.25rem;
+  background: none;
+  font-size: 0.75rem;
+}
+
+.tools button[aria-pressed=true] {
+  border-color: var(--ink);
+  background: var(--ink);
+  color: var(--paper);
+}
+
+.history {
+  display: flex;
+  justify-content: space-between;
+  margin: -0.1rem -0.4rem -0.3rem;
+}

@@ -1,0 +1,50 @@
+// Which pods a brush reaches.
+import ./camera { Point }
+import ./seating { Pod }
+
+// A pod's column and row. A drag may leave the wall, so this may be outside it.
+pub data Cell { column: Int, row: Int }
+
+// `span` is how many seats wide a cell is.
+pub fn cell_at(point: Point, span: Int = seating.pod_side) -> Cell {
+  Cell {
+    column: (point.x / F64(span)).floor().to_int_clamped(),
+    row: (point.y / F64(span)).floor().to_int_clamped(),
+  }
+}
+
+pub type BrushSize = Int where 1 <= it <= 8
+
+// The pods whose middles a round brush passes over, on a straight line.
+pub fn sweep(from: Cell, to: Cell, size: BrushSize) -> List<Pod> {
+  var pods = List<Pod>()
+  for pod in 0..seating.pod_count {
+    cell = Cell { column: pod % seating.pod_columns, row: pod / seating.pod_columns }
+    if distance(cell, from, to) <= F64(size) - 0.5 { pods.push(pod) }
+  }
+
+  pods
+}
+
+// From a cell to the nearest point of a line.
+fn distance(cell: Cell, from: Cell, to: Cell) -> F64 {
+  (x, y) = (F64(cell.column - from.column), F64(cell.row - from.row))
+  (dx, dy) = (F64(to.column - from.column), F64(to.row - from.row))
+  along = if from == to { 0.0 } else { ((x * dx + y * dy) / (dx * dx + dy * dy)).clamp(0.0, 1.0) }
+  ((x - along * dx).powi(2) + (y - along * dy).powi(2)).sqrt()
+}
+
+// One stroke is one memo, so it reaches a pod only once, however often it passes.
+pub type Stroke { tip: Cell, size: BrushSize, pub readonly reached: Set<Pod> }
+
+pub fn Stroke.new(start: Cell, size: BrushSize) -> Stroke {
+  Stroke { tip: start, size, reached: Set() }
+}
+
+// Moves the brush, and returns the pods that are reached for the first time.
+pub fn Stroke.extend(edit self, to: Cell) -> List<Pod> {
+  fresh = sweep(@tip, to, @size).filter(pod => not @reached.has(pod))
+  for pod in fresh { @reached.add(pod) }
+  @tip = to
+  fresh
+}

@@ -1,0 +1,21 @@
+const middle = Cell { column: 10, row: 2 }
+
+expect cell_at(Point { x: 5.9, y: -0.1 }) == Cell { column: 1, row: -1 }
+expect sweep(middle, middle, 1) == [276]
+expect sweep(middle, middle, 2) == [142, 143, 144, 275, 276, 277, 408, 409, 410]
+
+// A brush that hangs over the edge doesn't come back on the other side.
+expect sweep(Cell { column: -1, row: 1 }, Cell { column: -9, row: 1 }, 2) == [0, 133, 266]
+
+test "a quick stroke has no gaps" (column: u8, row: u8) {
+  end = Cell { column: column % 133, row: row % 83 }
+  pods = sweep(Cell { column: 0, row: 0 }, end, 1)
+  expect Set.of(pods.map(pod => pod % 133)).size == end.column + 1
+  expect Set.of(pods.map(pod => pod / 133)).size == end.row + 1
+}
+
+test "a stroke that goes back over itself reaches nobody twice" {
+  var stroke = Stroke(middle, 1)
+  expect stroke.extend(Cell { column: 12, row: 2 }) == [276, 277, 278]
+  expect stroke.extend(Cell { column: 9, row: 2 }) == [275]
+}
