@@ -33,7 +33,7 @@ body { background: var(--cabinet) }
   padding-bottom: 0.3rem;
   border-bottom: 3px double var(--red-ink);
   color: var(--red-ink);
-  font-size: 0.85rem;
+  font: bold 0.9rem var(--font-heading);
   letter-spacing: 0.18em;
   text-transform: uppercase;
 }

@@ -1,3 +1,4 @@
+import ./filter_bar { FilterBar }
 import ./memo_pad { MemoPad }
 import ./stage { Stage }
 
@@ -7,7 +8,7 @@ view Page() {
       <h1>"All Staff Tuck In"</h1>
       <p>"100,000 employees, revolving as one"</p>
     </header>
-    <main><Stage/></main>
+    <main><Stage/><FilterBar/></main>
     <aside><MemoPad/></aside>
   </div>
 }

@@ -51,10 +51,10 @@ pub fn settle(tab: BrowserTab) {
   wait(2400ms)
 }
 
-// How many of the nine in this seat's pod are out of step with the top left corner of the wall.
+// At how many of its nine seats a pod differs from the top left one. A filtered pod is one glossy
+// tile, so each seat is compared with the one that catches the same light.
 pub fn out_of_step(tab: BrowserTab, column: Int, row: Int) -> Int {
-  unison = color_of(tab, 1, 1)
-  List
-    .filled_by(9, place => color_of(tab, column / 3 * 3 + place % 3, row / 3 * 3 + place / 3))
-    .count(color => not is_same_glaze(color, unison))
+  List.filled_by(9, place => (place % 3, place / 3)).count(((x, y)) => {
+    not is_same_glaze(color_of(tab, column / 3 * 3 + x, row / 3 * 3 + y), color_of(tab, x, y))
+  })
 }

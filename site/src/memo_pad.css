@@ -1,16 +1,23 @@
 .line {
-  display: grid;
-  grid-template-columns: 2.6rem minmax(0, 1fr);
+  display: flex;
+  gap: 0;
   align-items: center;
   margin: 0;
 }
 
+.line > :last-child {
+  flex: 1;
+  min-width: 0;
+  margin: 0;
+}
+
 .line > span {
+  width: 2.75rem;
   font: bold 0.8rem var(--typewriter);
   text-transform: uppercase;
 }
 
-input[type=range] { accent-color: var(--red-ink) }
+input[type=range] { --primary: var(--red-ink) }
 
 .tools {
   display: grid;

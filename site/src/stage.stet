@@ -10,7 +10,6 @@ import ./paint/marks
 import ./paint/sheet
 import ./paint/tiles { Tiler }
 import ./rules/brush
-import ./rules/grid { Grid }
 import ./viewer
 
 live pointed_cell = brush.cell_at(viewer.pointer)
@@ -27,7 +26,7 @@ fn animate(canvas: HTMLCanvasElement) {
     (width, height) = (viewer.eye.width * ratio, viewer.eye.height * ratio)
     sheet.resize(pen, width.round().to_int_clamped(1), height.round().to_int_clamped(1))
     pen.clear_rect(0, 0, canvas.width, canvas.height)
-    place = Layout(Grid(:all_staff), viewer.eye, ratio)
+    place = Layout(viewer.shown, viewer.eye, ratio)
     tiler.paint(pen, office.staff, office.now, place)
     crowd.paint(pen, sprites, office.staff, office.now, place)
     if viewer.is_pointing { marks.outline_pods(pen, @footprint, place) }

@@ -1,8 +1,12 @@
 // How the wall is being looked at. Nothing here can change the staff.
 import extra/gestures { Motion }
 import ./rules/camera { Camera, Point }
+import ./rules/grid { Grid }
+import ./rules/ledger { Group }
 
 pub var eye = Camera {}
+pub var filter = Group.all_staff
+pub live shown = Grid(@filter)
 
 // The point of the wall that was last pointed at, and whether the pointer is still there.
 pub var pointer = Point { x: 200.5, y: 125.5 }
@@ -23,3 +27,5 @@ pub fn point_at(pixel: Point) {
 }
 
 pub fn stop_pointing() { @is_pointing = false }
+
+pub fn show_only(group: Group) { @filter = group }

@@ -1,7 +1,9 @@
 // A model of each load, standing on the palm of a hand.
+import browser
 import math { tau }
 import /site/src/rules/loads { Load }
-import ./solids { Solid, at, solid }
+import ./sheet { Pen }
+import ./solids { Part, Solid, at, solid }
 
 pub fn model(load: Load) -> List<Solid> {
   match load {
@@ -104,4 +106,12 @@ fn fronds(color: Str, count: Size, spread: F64, tip_height: F64) -> List<Solid> 
     (x, z) = (spread * angle.cos(), spread * angle.sin())
     solid(color, :leaf(at(0.0, 0.18, 0.0), at(x * 0.4, 0.44, z * 0.4), at(x, tip_height, z)))
   })
+}
+
+// Fills a square canvas with one load.
+pub fn draw_icon(pen: Pen, load: Load) {
+  size = F64(pen.canvas.width)
+  meters = if load == :ferns { 0.66 } else { 0.5 }
+  pen.set_transform(size / meters, 0, 0, size / meters, size * 0.5, size * 0.8)
+  solids.draw(pen, [Part { origin: at(0.0, 0.0, 0.0), solids: model(load) }], 0.4, true)
 }
