@@ -1,5 +1,6 @@
 import ./filter_bar { FilterBar }
 import ./memo_pad { MemoPad }
+import ./personnel_file { PersonnelFile }
 import ./stage { Stage }
 
 view Page() {
@@ -9,6 +10,6 @@ view Page() {
       <p>"100,000 employees, revolving as one"</p>
     </header>
     <main><Stage/><FilterBar/></main>
-    <aside><MemoPad/></aside>
+    <aside><MemoPad/><PersonnelFile/></aside>
   </div>
 }

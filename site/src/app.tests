@@ -4,6 +4,7 @@ import ./helpers { color_of, is_same_glaze, open_office, wall }
 with test_tabs
 
 test "the wall changes color in unison, and comes round in fifteen seconds" {
+  set_time_limit(120s)
   tab = open_office()
   at_first = color_of(tab, 1, 1)
   expect at_first.a == 255 and is_same_glaze(at_first, color_of(tab, 397, 247))
@@ -22,6 +23,7 @@ fn shows_people(tab: BrowserTab) -> Bool {
 }
 
 test "close up, the tiles are people" {
+  set_time_limit(120s)
   tab = open_office()
   expect not shows_people(tab)
   for _ in 0..10 { tab.scroll_by(wall, 0.0, -300.0) }

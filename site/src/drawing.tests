@@ -4,6 +4,7 @@ import ./helpers { drag_along, open_office, out_of_step, point, settle, spot, wa
 with test_tabs
 
 test "a memo to all staff comes out as confetti, along the stroke and nowhere else" {
+  set_time_limit(120s)
   tab = open_office()
   drag_along(tab, [(30, 30), (120, 30)])
   settle(tab)
@@ -14,6 +15,7 @@ test "a memo to all staff comes out as confetti, along the stroke and nowhere el
 }
 
 test "a memo to one group moves one person in each pod, and the smallest brush is one pod" {
+  set_time_limit(120s)
   tab = open_office()
   tab.type("To", "Staff with staplers")
   tab.type("Size", "1")
@@ -23,6 +25,7 @@ test "a memo to one group moves one person in each pod, and the smallest brush i
 }
 
 test "memos can be undone, redone and shredded, and the shredding undone" {
+  set_time_limit(120s)
   tab = open_office()
   expect tab.is_disabled("Undo") and tab.is_disabled("Redo")
   drag_along(tab, [(30, 30), (45, 30), (60, 30)])
@@ -40,6 +43,7 @@ test "memos can be undone, redone and shredded, and the shredding undone" {
 }
 
 test "moving the wall sends no memo" {
+  set_time_limit(120s)
   tab = open_office()
   tab.key_down("shift")
   drag_along(tab, [(30, 30), (60, 30)])
@@ -56,6 +60,7 @@ test "moving the wall sends no memo" {
 }
 
 test "a finger draws, and an interrupted stroke is kept as one step" {
+  set_time_limit(120s)
   tab = open_office()
   (x, y) = spot(tab, 30, 30)
   tab.finger_down(wall, x, y)

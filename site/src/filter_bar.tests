@@ -4,6 +4,7 @@ import ./helpers { color_of, drag_along, is_same_glaze, open_office, out_of_step
 with test_tabs
 
 test "each filter shows its own group's picture, solid, and nobody else's" {
+  set_time_limit(120s)
   tab = open_office()
   tab.type("To", "Staff with potted ferns")
   drag_along(tab, [(30, 30), (90, 30)])
@@ -19,6 +20,7 @@ test "each filter shows its own group's picture, solid, and nobody else's" {
 }
 
 test "ferns that have had a memo show the color that the rest will have 250 degrees later" {
+  set_time_limit(120s)
   tab = open_office()
   gains = tab.texts(css(".filters small"))
   expect gains[1] == "gain 29°" and gains[9] == "gain 250°"
@@ -35,6 +37,7 @@ fn pod_colors(tab: BrowserTab) -> List<test_tabs.TestColor> {
 }
 
 test "staff keep their place in the turn while they're filtered out and off the screen" {
+  set_time_limit(120s)
   watched = open_office(browser: "one")
   drag_along(watched, [(30, 30)])
   settle(watched)

@@ -30,6 +30,7 @@ fn animate(canvas: HTMLCanvasElement) {
     tiler.paint(pen, office.staff, office.now, place)
     crowd.paint(pen, sprites, office.staff, office.now, place)
     if viewer.is_pointing { marks.outline_pods(pen, @footprint, place) }
+    marks.frame_tile(pen, viewer.pointed_tile, place)
     _ = await Window.next_frame()
   }
 }

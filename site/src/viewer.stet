@@ -1,5 +1,6 @@
 // How the wall is being looked at. Nothing here can change the staff.
 import extra/gestures { Motion }
+import ./office
 import ./rules/camera { Camera, Point }
 import ./rules/grid { Grid }
 import ./rules/ledger { Group }
@@ -11,6 +12,10 @@ pub live shown = Grid(@filter)
 // The point of the wall that was last pointed at, and whether the pointer is still there.
 pub var pointer = Point { x: 200.5, y: 125.5 }
 pub var is_pointing = false
+pub live pointed_tile = @shown.nearest_tile(@pointer)
+
+pub live subject = @shown.occupant(office.staff, @pointed_tile.column, @pointed_tile.row)
+  else panic("the nearest tile is on the wall")
 
 pub fn fit(width: F64, height: F64) {
   @eye = Camera { ..@eye, width: max(width, 1.0), height: max(height, 1.0) }

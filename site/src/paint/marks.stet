@@ -1,5 +1,6 @@
 // What's drawn over the wall to show where the pointer is.
 import browser
+import /site/src/rules/brush { Cell }
 import /site/src/rules/seating { Pod }
 import ./layout { Layout }
 import ./sheet { Pen }
@@ -24,4 +25,12 @@ pub fn outline_pods(pen: Pen, pods: [Pod], place: Layout) {
   pen.stroke_style = "rgb(45 42 38 / 0.6)"
   pen.line_width = 1.5 * place.pixel_ratio
   pen.stroke()
+}
+
+// Frames the tile of the person whose file is open, once it's large enough to see them.
+pub fn frame_tile(pen: Pen, cell: Cell, place: Layout) {
+  if place.tile < 10.0 * place.pixel_ratio { return }
+  pen.stroke_style = "#b23a2e"
+  pen.line_width = 2.5 * place.pixel_ratio
+  pen.stroke_rect(place.across.edge(cell.column), place.down.edge(cell.row), place.tile, place.tile)
 }

@@ -1,5 +1,7 @@
 // The tiles that a filter shows. With no filter there's one for each seat. With one, the holder of
 // that load takes up the whole of their pod, so that the picture has no gaps.
+import ./brush { Cell }
+import ./camera { Point }
 import ./ledger { Group }
 import ./seating { Seat }
 import ./wall { Wall }
@@ -18,4 +20,10 @@ pub fn Grid.occupant(self, staff: Wall, column: Int, row: Int) -> Seat? {
     :all_staff => seating.seat_at(column, row)
     :holders(load) => staff.holder(load, try seating.pod_at(column, row))
   }
+}
+
+// The tile that's at this point, or else the nearest one to it.
+pub fn Grid.nearest_tile(self, point: Point) -> Cell {
+  cell = brush.cell_at(point, span: @span)
+  Cell { column: cell.column.clamp(0, @columns - 1), row: cell.row.clamp(0, @rows - 1) }
 }

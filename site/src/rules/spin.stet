@@ -121,3 +121,11 @@ pub fn degrees(angle: Int) -> F64 { F64(angle) * 360.0 / F64(full_turn) }
 pub fn turns_per_minute(chair_speed: Int) -> F64 {
   F64(chair_speed * ticks_per_second * 60) / F64(full_turn)
 }
+
+// In kg m².
+pub fn inertia_in_si(amount: Int) -> F64 { F64(amount) / 100.0 }
+
+// In kg m² a second.
+pub fn momentum_in_si(amount: Int) -> F64 {
+  degrees(amount * ticks_per_second).to_radians() / 100.0
+}
