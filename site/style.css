@@ -39,5 +39,20 @@ body { background: var(--cabinet) }
 }
 
 .paper p { margin: 0 }
+.paper > p { color: inherit }
 
 .typed { font: 0.82rem / 1.35 var(--typewriter) }
+
+dialog.paper {
+  gap: 0.7rem;
+  width: min(36rem, 100vw - 1.5rem);
+  padding: 1.25rem 1.5rem;
+}
+
+dialog.paper footer {
+  display: flex;
+  flex-wrap: wrap;
+  justify-content: end;
+  gap: 0.5rem;
+  margin: 0;
+}

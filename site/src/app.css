@@ -38,3 +38,9 @@ aside {
   gap: 0.7rem;
   overflow-y: auto;
 }
+
+nav {
+  display: flex;
+  gap: 0.4rem;
+  margin-inline-start: auto;
+}

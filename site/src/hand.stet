@@ -60,3 +60,25 @@ fn end_gesture() {
   drawing.finish_memo()
   if @pointers.count() == 0 { @gesture = :idle }
 }
+
+// The arrows move the pointer, and Space or Enter is its button.
+pub fn press_key(event: KeyEvent) {
+  if event.ctrl or event.meta or event.alt { return }
+  stride = if event.shift { 10 } else { 1 }
+  match event.key {
+    "ArrowLeft" => viewer.step_pointer(-stride, 0)
+    "ArrowRight" => viewer.step_pointer(stride, 0)
+    "ArrowUp" => viewer.step_pointer(0, -stride)
+    "ArrowDown" => viewer.step_pointer(0, stride)
+    " " | "Enter" => if @can_write and @gesture == :idle { begin_writing(brush.cell_at(viewer.pointer)) }
+    else => return
+  }
+
+  event.prevent_default()
+  if @gesture == :writing { drawing.continue_memo(brush.cell_at(viewer.pointer)) }
+}
+
+// The wall may also lose the focus while a key is down, and then it never hears of its release.
+pub fn release_key() {
+  if @pointers.count() == 0 { end_gesture() }
+}

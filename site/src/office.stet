@@ -7,11 +7,14 @@ import ./rules/wall { Wall }
 const longest_frame_ms = 250.0
 
 pub var staff = Wall(Ledger())
+pub var is_paused = false
 var elapsed_ms = 0.0
 
 pub live now = (@elapsed_ms * F64(spin.ticks_per_second) / 1000.0).round().to_int_clamped(0)
 
 task keep_time {
+  run while not @is_paused
+
   var last_frame = await Window.next_frame()
   loop {
     frame = await Window.next_frame()
@@ -20,4 +23,10 @@ task keep_time {
   }
 }
 
-pub fn follow(sent: Ledger) { @staff.follow(sent, @now) }
+// This ends a pause, since a memo does nothing that can be seen until time passes.
+pub fn follow(sent: Ledger) {
+  @staff.follow(sent, @now)
+  @is_paused = false
+}
+
+pub fn set_paused(is_paused_now: Bool) { @is_paused = is_paused_now }

@@ -1,4 +1,4 @@
-section { background: #f3e2b8 }
+section.paper { background: #f3e2b8 }
 
 .identity {
   display: flex;

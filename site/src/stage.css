@@ -14,3 +14,15 @@ canvas {
 }
 
 canvas.can-write { cursor: crosshair }
+
+.camera {
+  position: absolute;
+  right: 0.6rem;
+  bottom: 0.6rem;
+  display: flex;
+  padding: 0.15rem;
+  border-radius: 8px;
+  background: rgb(38 48 47 / 0.92);
+}
+
+.camera button { color: var(--paper) }

@@ -1,6 +1,7 @@
 // The canvas that shows the wall.
 import browser
 import extra/gestures
+import icons { Icon }
 import ./drawing
 import ./hand
 import ./office
@@ -44,8 +45,9 @@ pub view Stage() {
   <div class="stage">
     <canvas
       id="wall"
-      role="img"
-      aria-label="The wall"
+      role="application"
+      aria-label="The wall of staff. The arrow keys point, and Space presses."
+      tabindex="0"
       class.can-write={hand.can_write}
       on.mount={await animate(element)}
       on.pointerdown={hand.press(event)}
@@ -53,8 +55,35 @@ pub view Stage() {
       on.pointerup={hand.lift(event)}
       on.pointercancel={hand.cancel(event)}
       on.pointerleave={viewer.stop_pointing()}
+      on.keydown={hand.press_key(event)}
+      on.keyup={if event.key is " " | "Enter" { hand.release_key() }}
+      on.blur={hand.release_key()}
       on.contextmenu={event.prevent_default()}
       on.wheel.prevent={viewer.follow(gestures.wheel(event, always_zooms: true))}
     ></canvas>
+    <CameraButtons/>
   </div>
+}
+
+view CameraButtons() {
+  <div class="camera">
+    <button class="ghost small" on.click={viewer.toggle_close_up()}>
+      if viewer.is_close {
+        <Icon name={icons.grid_3x3}/>"Step back"
+      } else {
+        <Icon name={icons.scan_face}/>"Meet the staff"
+      }
+    </button>
+    <IconButton label="Zoom out" icon={icons.minus} disabled={not viewer.can_zoom_out} on.click={viewer.zoom_by(0.5)}/>
+    <IconButton label="Zoom in" icon={icons.plus} disabled={not viewer.can_zoom_in} on.click={viewer.zoom_by(2.0)}/>
+    <IconButton
+      label={if office.is_paused { "Resume" } else { "Pause" }}
+      icon={if office.is_paused { icons.play } else { icons.pause }}
+      on.click={office.set_paused(not office.is_paused)}
+    />
+  </div>
+}
+
+view IconButton(label: Str, icon: icons.Drawing, ...button) {
+  <button class="ghost small icon" aria-label={label} data-tip={label} ...><Icon name={icon}/></button>
 }

@@ -1,11 +1,19 @@
 // How the wall is being looked at. Nothing here can change the staff.
 import extra/gestures { Motion }
 import ./office
+import ./rules/brush { Cell }
 import ./rules/camera { Camera, Point }
 import ./rules/grid { Grid }
 import ./rules/ledger { Group }
 
+// How many pixels wide a tile is in a close-up.
+const close_up_tile = 120.0
+
 pub var eye = Camera {}
+pub live can_zoom_in = @eye.seat_size() < camera.largest_seat * 0.999
+pub live can_zoom_out = @eye.seat_size() > @eye.smallest_seat() * 1.001
+pub live is_close = @eye.seat_size() * F64(@shown.span) > close_up_tile / 4.0
+
 pub var filter = Group.all_staff
 pub live shown = Grid(@filter)
 
@@ -24,7 +32,10 @@ pub fn fit(width: F64, height: F64) {
   @eye.follow(Motion { x: 0.0, y: 0.0 })
 }
 
-pub fn follow(motion: Motion) { @eye.follow(motion) }
+pub fn follow(motion: Motion) {
+  glide.stop()
+  @eye.follow(motion)
+}
 
 pub fn point_at(pixel: Point) {
   @pointer = @eye.to_wall(pixel)
@@ -34,3 +45,45 @@ pub fn point_at(pixel: Point) {
 pub fn stop_pointing() { @is_pointing = false }
 
 pub fn show_only(group: Group) { @filter = group }
+
+// Moves the pointer by whole tiles, for the keyboard.
+pub fn step_pointer(right: Int, down: Int) {
+  wanted = Cell { column: @pointed_tile.column + right, row: @pointed_tile.row + down }
+  @pointer = @shown.middle_of(@shown.nearest_tile(@shown.middle_of(wanted)))
+  @is_pointing = true
+  @eye.bring_into_view(@pointer)
+}
+
+pub fn zoom_by(factor: F64) {
+  glide(@eye.to_wall(@eye.middle()), @eye.seat_size() * factor)
+}
+
+// Flies in to whoever is being pointed at or is in the middle, or back out to the whole wall.
+pub fn toggle_close_up() {
+  if @is_close {
+    zoom_by(0.0)
+  } else {
+    if not @is_pointing { @pointer = @eye.to_wall(@eye.middle()) }
+    glide(@shown.middle_of(@pointed_tile), close_up_tile / F64(@shown.span))
+  }
+}
+
+action glide(point: Point, seat_size: F64) {
+  restart if running
+
+  (first_pixel, first_size) = (@eye.to_screen(point), @eye.seat_size())
+  growth = min(max(seat_size, @eye.smallest_seat()), camera.largest_seat) / first_size
+  length_ms = if Window.matches_media("(prefers-reduced-motion: reduce)") {
+    1.0
+  } else {
+    80.0 + 260.0 * growth.log2().abs()
+  }
+
+  start = await Window.next_frame()
+  var progress = 0.0
+  while progress < 1.0 {
+    progress = min((await Window.next_frame() - start) / length_ms, 1.0)
+    eased = progress * progress * (3.0 - 2.0 * progress)
+    @eye.place(point, first_pixel.toward(@eye.middle(), eased), first_size * growth.pow(eased))
+  }
+}

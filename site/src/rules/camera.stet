@@ -13,7 +13,7 @@ pub data Point { x: F64, y: F64 }
 
 pub data Camera { width: F64 = wall_width, height: F64 = wall_height, lens: Zoom = Zoom() }
 
-fn Camera.smallest_seat(self) -> F64 { min(@width / wall_width, @height / wall_height) }
+pub fn Camera.smallest_seat(self) -> F64 { min(@width / wall_width, @height / wall_height) }
 fn Camera.across(self) -> Extent { Extent(@width, wall_width * @smallest_seat()) }
 fn Camera.down(self) -> Extent { Extent(@height, wall_height * @smallest_seat()) }
 
@@ -36,4 +36,23 @@ pub fn Camera.to_wall(self, pixel: Point) -> Point {
 
 pub fn Camera.follow(edit self, motion: Motion) {
   @lens.follow(motion, @across(), @down(), largest_seat / @smallest_seat())
+}
+
+pub fn Camera.middle(self) -> Point { Point { x: @width / 2.0, y: @height / 2.0 } }
+
+// Shows a point of the wall at this pixel and at this size, as nearly as the wall's edges allow.
+pub fn Camera.place(edit self, point: Point, pixel: Point, seat_size: F64) {
+  was = @to_screen(point)
+  @follow(Motion { x: pixel.x, y: pixel.y, dx: pixel.x - was.x, dy: pixel.y - was.y, scale: seat_size / @seat_size() })
+}
+
+// Moves just far enough to bring a point well inside the frame.
+pub fn Camera.bring_into_view(edit self, point: Point) {
+  was = @to_screen(point)
+  pixel = Point { x: was.x.clamp(@width * 0.15, @width * 0.85), y: was.y.clamp(@height * 0.15, @height * 0.85) }
+  @place(point, pixel, @seat_size())
+}
+
+pub fn Point.toward(self, other: Point, share: F64) -> Point {
+  Point { x: @x + (other.x - @x) * share, y: @y + (other.y - @y) * share }
 }

@@ -27,3 +27,7 @@ pub fn Grid.nearest_tile(self, point: Point) -> Cell {
   cell = brush.cell_at(point, span: @span)
   Cell { column: cell.column.clamp(0, @columns - 1), row: cell.row.clamp(0, @rows - 1) }
 }
+
+pub fn Grid.middle_of(self, tile: Cell) -> Point {
+  Point { x: (F64(tile.column) + 0.5) * F64(@span), y: (F64(tile.row) + 0.5) * F64(@span) }
+}

@@ -1,0 +1,39 @@
+// The keyboard shortcuts.
+import widgets/shortcuts { Command }
+import ./drawing
+import ./office
+import ./rules/ledger { Group }
+import ./rules/loads { load_count }
+import ./viewer
+
+pub type Order = next_filter | previous_filter | everyone | zoom_in | zoom_out | close_up | pause | undo | redo
+
+pub const all: List<Command<Order>> = [
+  Command { id: :next_filter, label: "Next filter", keys: "]" },
+  Command { id: :previous_filter, label: "Previous filter", keys: "[" },
+  Command { id: :everyone, label: "Show everyone", keys: "0" },
+  Command { id: :zoom_in, label: "Zoom in", keys: "plus" },
+  Command { id: :zoom_out, label: "Zoom out", keys: "-" },
+  Command { id: :close_up, label: "Meet the staff, or step back", keys: "m" },
+  Command { id: :pause, label: "Pause or resume", keys: "p" },
+  Command { id: :undo, label: "Undo", keys: "mod+z" },
+  Command { id: :redo, label: "Redo", keys: "mod+shift+z" },
+]
+
+pub fn run(order: Order) {
+  match order {
+    :next_filter => step_filter(1)
+    :previous_filter => step_filter(-1)
+    :everyone => viewer.show_only(:all_staff)
+    :zoom_in => viewer.zoom_by(2.0)
+    :zoom_out => viewer.zoom_by(0.5)
+    :close_up => viewer.toggle_close_up()
+    :pause => office.set_paused(not office.is_paused)
+    :undo => drawing.take_back()
+    :redo => drawing.send_again()
+  }
+}
+
+fn step_filter(step: Int) {
+  viewer.show_only(Group.numbered((viewer.filter.number() + step).floor_mod(load_count + 1)))
+}

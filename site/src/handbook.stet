@@ -1,0 +1,33 @@
+// The help dialog.
+import widgets/dialog
+import widgets/shortcuts
+import ./commands
+
+pub view Handbook(on.close) {
+  <dialog.Dialog class="paper light" aria-label="Staff handbook" on.close={on.close()}>
+    <h2>"Staff handbook"</h2>
+    <p>
+      <b>"1. Rotation. "</b>
+      "Every tile is a colleague on a swivel chair, glazed by the way that they face. "
+      "All chairs turn four times a minute."
+    </p>
+    <p>
+      <b>"2. Memos. "</b>
+      "On getting a memo, staff pull their arms in for two seconds. Angular momentum is company "
+      "property and may not be lost, so they speed up. The heavier the load, the more of a turn "
+      "they gain. A second memo gains as much again."
+    </p>
+    <p>
+      <b>"3. Discretion. "</b>
+      "Staff sit in pods of nine, each with a different load. A filter gives the whole pod to one "
+      "of them, so every load can carry a picture of its own."
+    </p>
+    <p>
+      <b>"4. Getting around. "</b>
+      "Scroll or pinch to zoom. To move, drag with Shift, the right button or two fingers. "
+      "On the wall, the arrow keys point and Space presses."
+    </p>
+    <shortcuts.Sheet commands={commands.all}/>
+    <footer><button on.click={on.close()}>"Noted"</button></footer>
+  </dialog.Dialog>
+}
