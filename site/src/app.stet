@@ -12,12 +12,17 @@ view Page() {
   var listener = shortcuts.Listener()
   var is_reading_handbook = false
 
-  <div class="office dark" on.keydown={if @listener.press(event, commands.all) is some(order) { commands.run(order) }}>
+  <div
+    class="office dark"
+    on.keydown={if @listener.press(event, commands.all) is some(order) { commands.run(order) }}
+  >
     <header>
       <h1>"All Staff Tuck In"</h1>
       <p>"100,000 employees, revolving as one"</p>
       <nav>
-        <button class="ghost" on.click={@is_reading_handbook = true}><Icon name={icons.book_open}/>"Handbook"</button>
+        <button class="ghost" on.click={@is_reading_handbook = true}>
+          <Icon name={icons.book_open}/>"Handbook"
+        </button>
       </nav>
     </header>
     <main><Stage/><FilterBar/></main>

@@ -6,7 +6,16 @@ import ./rules/ledger { Group }
 import ./rules/loads { load_count }
 import ./viewer
 
-pub type Order = next_filter | previous_filter | everyone | zoom_in | zoom_out | close_up | pause | undo | redo
+pub type Order =
+  | next_filter
+  | previous_filter
+  | everyone
+  | zoom_in
+  | zoom_out
+  | close_up
+  | pause
+  | undo
+  | redo
 
 pub const all: List<Command<Order>> = [
   Command { id: :next_filter, label: "Next filter", keys: "]" },

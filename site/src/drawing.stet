@@ -3,15 +3,22 @@ import extra/undo
 import ./office
 import ./rules/brush { BrushSize, Cell, Stroke }
 import ./rules/ledger { Group, Ledger }
+import ./rules/lettering
 import ./rules/seating { Pod }
+import ./rules/stamps { Stamp }
+import ./rules/stencil { Stencil }
 
 pub table Tool | label: Str {
   brush        | "Brush"
+  stamp        | "Stamp"
+  words        | "Words"
   move         | "Move"
 }
 
 pub var tool = Tool.brush
 pub var size: BrushSize = 3
+pub var stamp = Stamp.cat
+pub var message = "See me"
 pub var recipients = Group.all_staff
 
 pub var sent = Ledger()
@@ -28,6 +35,10 @@ pub fn choose_tool(choice: Tool) {
 
 pub fn choose_size(choice: Int) { @size = BrushSize.of(choice) else @size }
 
+pub fn choose_stamp(choice: Stamp) { @stamp = choice }
+
+pub fn write_message(text: Str) { @message = text }
+
 pub fn address_to(group: Group) {
   finish_memo()
   @recipients = group
@@ -35,16 +46,23 @@ pub fn address_to(group: Group) {
 
 // The pods that a click here would send the memo to.
 pub fn footprint(cell: Cell) -> List<Pod> {
+  scale = (@size + 1) / 2
   match @tool {
     :brush => brush.sweep(cell, cell, @size)
+    :stamp => Stencil { rows: @stamp.rows(), scale }.pods(cell)
+    :words => lettering.typeset(@message, scale).pods(cell)
     :move => []
   }
 }
 
 pub fn begin_memo(cell: Cell) {
   finish_memo()
-  @stroke = Stroke(cell, @size)
-  continue_memo(cell)
+  if @tool == :brush {
+    @stroke = Stroke(cell, @size)
+    continue_memo(cell)
+  } else {
+    deliver(footprint(cell))
+  }
 }
 
 pub fn continue_memo(cell: Cell) {

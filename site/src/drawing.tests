@@ -75,3 +75,33 @@ test "a finger draws, and an interrupted stroke is kept as one step" {
   tab.tap(wall)
   expect tab.is_enabled("Undo")
 }
+
+test "a stamp prints its picture once, where it's pressed" {
+  set_time_limit(120s)
+  tab = open_office()
+  tab.click("Stamp")
+  tab.click("Heart")
+  tab.type("Size", "1")
+  drag_along(tab, [(60, 60), (150, 60)])
+  settle(tab)
+
+  // A heart's middle column is empty at the top, and runs down to its point.
+  expect [45, 48, 78, 81].map(row => out_of_step(tab, 60, row)) == [0, 9, 9, 0]
+  expect out_of_step(tab, 150, 60) == 0
+}
+
+test "words are printed in capitals, and a message with nothing to print sends no memo" {
+  set_time_limit(120s)
+  tab = open_office()
+  tab.click("Words")
+  tab.type("Re", "€")
+  expect tab.is_visible("Staff can only form A to Z, digits and plain punctuation.")
+  drag_along(tab, [(60, 60)])
+  expect tab.is_disabled("Undo")
+  tab.type("Re", "t")
+  tab.type("Size", "1")
+  drag_along(tab, [(60, 60)])
+  settle(tab)
+  expect [(54, 51), (54, 54), (60, 69)].map(((column, row)) => out_of_step(tab, column, row))
+    == [9, 0, 9]
+}

@@ -70,7 +70,9 @@ pub fn press_key(event: KeyEvent) {
     "ArrowRight" => viewer.step_pointer(stride, 0)
     "ArrowUp" => viewer.step_pointer(0, -stride)
     "ArrowDown" => viewer.step_pointer(0, stride)
-    " " | "Enter" => if @can_write and @gesture == :idle { begin_writing(brush.cell_at(viewer.pointer)) }
+    " " | "Enter" => if @can_write and @gesture == :idle {
+      begin_writing(brush.cell_at(viewer.pointer))
+    }
     else => return
   }
 

@@ -47,3 +47,9 @@ input[type=range] { --primary: var(--red-ink) }
   justify-content: space-between;
   margin: -0.1rem -0.4rem -0.3rem;
 }
+
+.tools button[aria-label] svg {
+  width: 1.5rem;
+  height: 1.5rem;
+  fill: currentColor;
+}

@@ -1,12 +1,17 @@
 // The memo, which is also the brush's settings.
 import icons { Icon }
 import ./drawing { Tool }
-import ./rules/loads { Load }
 import ./rules/ledger { Group }
+import ./rules/lettering
+import ./rules/loads { Load }
+import ./rules/stamps { Stamp }
+import ./rules/stencil
 
 fn icon_of(tool: Tool) -> icons.Drawing {
   match tool {
     :brush => icons.brush
+    :stamp => icons.stamp
+    :words => icons.case_upper
     :move => icons.hand
   }
 }
@@ -34,6 +39,8 @@ pub view MemoPad() {
         </button>
       }
     </div>
+    if drawing.tool == :stamp { <StampChoices/> }
+    if drawing.tool == :words { <MessageField/> }
     if drawing.tool != :move {
       <label class="line">
         <span>"Size"</span>
@@ -66,4 +73,46 @@ pub view MemoPad() {
       </button>
     </div>
   </section>
+}
+
+view StampChoices() {
+  <div class="tools" role="group" aria-label="Picture">
+    for stamp in Stamp.all {
+      <button
+        aria-label={stamp.label}
+        aria-pressed={drawing.stamp == stamp}
+        on.click={drawing.choose_stamp(stamp)}
+      >
+        <svg viewBox="0 0 {stamp.rows()[0].size} {stamp.rows().size}" aria-hidden="true">
+          <path d={outline_of(stamp)}/>
+        </svg>
+      </button>
+    }
+  </div>
+}
+
+fn outline_of(stamp: Stamp) -> Text {
+  var path = ""
+  for y, marks in stamp.rows() {
+    for x, mark in marks.bytes {
+      if stencil.memos_for(mark) > 0 { path.add("M{x} {y}h1v1h-1z") }
+    }
+  }
+
+  path
+}
+
+view MessageField() {
+  <label class="line">
+    <span>"Re"</span>
+    <input
+      maxlength={lettering.longest_message}
+      placeholder="Type, then click the wall"
+      value={drawing.message}
+      on.input={drawing.write_message(value)}
+    />
+  </label>
+  if not lettering.can_print(drawing.message) {
+    <small class="danger">"Staff can only form A to Z, digits and plain punctuation."</small>
+  }
 }

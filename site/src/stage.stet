@@ -1,7 +1,7 @@
 // The canvas that shows the wall.
 import browser
-import extra/gestures
 import icons { Icon }
+import extra/gestures
 import ./drawing
 import ./hand
 import ./office
@@ -74,8 +74,18 @@ view CameraButtons() {
         <Icon name={icons.scan_face}/>"Meet the staff"
       }
     </button>
-    <IconButton label="Zoom out" icon={icons.minus} disabled={not viewer.can_zoom_out} on.click={viewer.zoom_by(0.5)}/>
-    <IconButton label="Zoom in" icon={icons.plus} disabled={not viewer.can_zoom_in} on.click={viewer.zoom_by(2.0)}/>
+    <IconButton
+      label="Zoom out"
+      icon={icons.minus}
+      disabled={not viewer.can_zoom_out}
+      on.click={viewer.zoom_by(0.5)}
+    />
+    <IconButton
+      label="Zoom in"
+      icon={icons.plus}
+      disabled={not viewer.can_zoom_in}
+      on.click={viewer.zoom_by(2.0)}
+    />
     <IconButton
       label={if office.is_paused { "Resume" } else { "Pause" }}
       icon={if office.is_paused { icons.play } else { icons.pause }}
@@ -85,5 +95,7 @@ view CameraButtons() {
 }
 
 view IconButton(label: Str, icon: icons.Drawing, ...button) {
-  <button class="ghost small icon" aria-label={label} data-tip={label} ...><Icon name={icon}/></button>
+  <button class="ghost small icon" aria-label={label} data-tip={label} ...>
+    <Icon name={icon}/>
+  </button>
 }

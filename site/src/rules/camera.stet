@@ -43,13 +43,23 @@ pub fn Camera.middle(self) -> Point { Point { x: @width / 2.0, y: @height / 2.0 
 // Shows a point of the wall at this pixel and at this size, as nearly as the wall's edges allow.
 pub fn Camera.place(edit self, point: Point, pixel: Point, seat_size: F64) {
   was = @to_screen(point)
-  @follow(Motion { x: pixel.x, y: pixel.y, dx: pixel.x - was.x, dy: pixel.y - was.y, scale: seat_size / @seat_size() })
+  @follow(Motion {
+    x: pixel.x,
+    y: pixel.y,
+    dx: pixel.x - was.x,
+    dy: pixel.y - was.y,
+    scale: seat_size / @seat_size(),
+  })
 }
 
 // Moves just far enough to bring a point well inside the frame.
 pub fn Camera.bring_into_view(edit self, point: Point) {
   was = @to_screen(point)
-  pixel = Point { x: was.x.clamp(@width * 0.15, @width * 0.85), y: was.y.clamp(@height * 0.15, @height * 0.85) }
+  pixel = Point {
+    x: was.x.clamp(@width * 0.15, @width * 0.85),
+    y: was.y.clamp(@height * 0.15, @height * 0.85),
+  }
+
   @place(point, pixel, @seat_size())
 }
 
