@@ -28,7 +28,7 @@ header p {
 
 main {
   display: grid;
-  grid-template: minmax(0, 1fr) auto / minmax(0, 1fr);
+  grid-template: auto minmax(0, 1fr) auto / minmax(0, 1fr);
   gap: 0.6rem;
 }
 

@@ -3,6 +3,7 @@ import widgets/shortcuts
 import widgets/tooltips
 import ./commands
 import ./filter_bar { FilterBar }
+import ./guidance { Guidance }
 import ./handbook { Handbook }
 import ./memo_pad { MemoPad }
 import ./personnel_file { PersonnelFile }
@@ -25,7 +26,7 @@ view Page() {
         </button>
       </nav>
     </header>
-    <main><Stage/><FilterBar/></main>
+    <main><Guidance/><Stage/><FilterBar/></main>
     <aside><MemoPad/><PersonnelFile/></aside>
     if @is_reading_handbook { <Handbook on.close={@is_reading_handbook = false}/> }
     <tooltips.Tooltips/>

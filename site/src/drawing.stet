@@ -1,9 +1,12 @@
 // The person's own drawing, and the memo that they're writing.
+import storage
 import extra/undo
 import ./office
 import ./rules/brush { BrushSize, Cell, Stroke }
+import ./rules/greeting { greeting }
 import ./rules/ledger { Group, Ledger }
 import ./rules/lettering
+import ./rules/packing
 import ./rules/seating { Pod }
 import ./rules/stamps { Stamp }
 import ./rules/stencil { Stencil }
@@ -27,6 +30,32 @@ var stroke: Stroke? = none
 
 // What Undo will bring back, from the first delivery of a memo until it's finished.
 var before_memo: Ledger? = none
+
+live saved = storage.slot("wall", "", on.outside_change: adopt_saved())
+
+task open_saved {
+  if packing.unpack(@saved.value) is some(found) {
+    @sent = found
+    office.restaff(@sent)
+  } else {
+    @sent = greeting()
+    office.follow(@sent)
+  }
+}
+
+// Another tab has saved. The history goes, since Undo would erase that tab's work.
+fn adopt_saved() {
+  @stroke = none
+  @before_memo = none
+  @history.clear()
+  @sent = packing.unpack(@saved.value) else Ledger()
+  office.follow(@sent)
+}
+
+fn show_and_save() {
+  office.follow(@sent)
+  @saved.set(packing.pack(@sent))
+}
 
 pub fn choose_tool(choice: Tool) {
   finish_memo()
@@ -82,22 +111,21 @@ pub fn finish_memo() {
   @stroke = none
   before = @before_memo.take() else return
   @history.record(before)
+  @saved.set(packing.pack(@sent))
 }
 
 pub fn take_back() {
   finish_memo()
-  @history.undo(edit @sent)
-  office.follow(@sent)
+  if @history.undo(edit @sent) { show_and_save() }
 }
 
 pub fn send_again() {
   finish_memo()
-  @history.redo(edit @sent)
-  office.follow(@sent)
+  if @history.redo(edit @sent) { show_and_save() }
 }
 
 pub fn shred_all() {
   finish_memo()
   @history.change(edit @sent, it => it = Ledger())
-  office.follow(@sent)
+  show_and_save()
 }

@@ -105,3 +105,36 @@ test "words are printed in capitals, and a message with nothing to print sends n
   expect [(54, 51), (54, 54), (60, 69)].map(((column, row)) => out_of_step(tab, column, row))
     == [9, 0, 9]
 }
+
+test "a first visit is greeted, and once that's shredded it stays shredded" {
+  set_time_limit(120s)
+  tab = open_office(saved: none)
+  settle(tab)
+  expect out_of_step(tab, 42, 182) == 9
+  tab.click("Shred all")
+  tab.reload()
+  settle(tab)
+  expect out_of_step(tab, 42, 182) == 0
+}
+
+test "a drawing outlasts a reload, and another tab's memos are added to it" {
+  set_time_limit(120s)
+  tab = open_office()
+  drag_along(tab, [(30, 30)])
+  other = open_office(saved: tab.stored(:local, "wall"))
+  drag_along(other, [(90, 30)])
+  other.close()
+  wait(400ms)
+  expect tab.is_disabled("Undo")
+  drag_along(tab, [(150, 30)])
+  tab.reload()
+  settle(tab)
+  expect [30, 90, 150].map(column => out_of_step(tab, column, 30)) == [9, 9, 9]
+}
+
+test "a saved wall that can't be read gives way to the greeting" {
+  set_time_limit(120s)
+  tab = open_office(saved: "coffee stain")
+  settle(tab)
+  expect out_of_step(tab, 42, 182) == 9
+}

@@ -1,14 +1,22 @@
+import json
 import test_tabs { BrowserTab, TestColor, css, open_blank_tab, wait }
+import ./rules/ledger { Ledger }
+import ./rules/packing
 
 pub const wall = css("#wall")
 
 // Every frame paints a hundred thousand tiles, so the tests make do with a few frames a second.
-pub fn open_office(address: Str = "/", browser: Str = "tab") -> BrowserTab {
+pub fn open_office(
+  address: Str = "/",
+  browser: Str = "tab",
+  saved: Text? = json.encode(packing.pack(Ledger())),
+) -> BrowserTab {
   tab = open_blank_tab(browser: browser)
   tab.set_frame_rate(5)
 
   // At this density, the middle of every tile is clear of the grout.
   tab.resize(1280, 800, pixel_ratio: 2.0)
+  tab.store(:local, "wall", saved)
   tab.visit(address)
   wait(400ms)
   tab

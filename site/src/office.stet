@@ -29,4 +29,7 @@ pub fn follow(sent: Ledger) {
   @is_paused = false
 }
 
+// Shows another wall, whose memos were all answered before anyone looked.
+pub fn restaff(sent: Ledger) { @staff = Wall(sent) }
+
 pub fn set_paused(is_paused_now: Bool) { @is_paused = is_paused_now }

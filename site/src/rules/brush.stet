@@ -18,9 +18,11 @@ pub type BrushSize = Int where 1 <= it <= 8
 // The pods whose middles a round brush passes over, on a straight line.
 pub fn sweep(from: Cell, to: Cell, size: BrushSize) -> List<Pod> {
   var pods = List<Pod>()
-  for pod in 0..seating.pod_count {
-    cell = Cell { column: pod % seating.pod_columns, row: pod / seating.pod_columns }
-    if distance(cell, from, to) <= F64(size) - 0.5 { pods.push(pod) }
+  for row in min(from.row, to.row) - size..=max(from.row, to.row) + size {
+    for column in min(from.column, to.column) - size..=max(from.column, to.column) + size {
+      pod = seating.pod_at(column, row) else continue
+      if distance(Cell { column, row }, from, to) <= F64(size) - 0.5 { pods.push(pod) }
+    }
   }
 
   pods

@@ -24,46 +24,42 @@ pub fn Group.numbered(number: Int) -> Group {
   if Load.all.get(number - 1) is some(load) { :holders(load) } else { :all_staff }
 }
 
-pub type Ledger { counts: List<u16> }
-  claim @counts.size == load_count * pod_count
+// There's a layer of counts for each group, in the order of their numbers.
+pub const entry_count = (load_count + 1) * pod_count
 
-pub fn Ledger.new() -> Ledger {
-  Ledger { counts: List.filled(load_count * pod_count, u16(0)) }
+pub type Ledger { pub readonly counts: List<u16> }
+  claim @counts.size == entry_count
+
+pub fn Ledger.new() -> Ledger { Ledger { counts: List.filled(entry_count, u16(0)) } }
+
+pub fn Ledger.from_counts(take counts: List<u16>) -> Ledger? {
+  if counts.size == entry_count { Ledger { counts } } else { none }
 }
 
-fn entry(load: Load, pod: Pod) -> Int { Int(load) * pod_count + pod }
+fn entry(group: Group, pod: Pod) -> Int { group.number() * pod_count + pod }
 
-pub fn Ledger.memos(self, load: Load, pod: Pod) -> u16 { @counts[entry(load, pod)] }
+pub fn Ledger.addressed_to(self, group: Group, pod: Pod) -> u16 { @counts[entry(group, pod)] }
+
+// How many memos the holder of this load has had. An inbox is full at 65,535, and any more are
+// lost.
+pub fn Ledger.memos(self, load: Load, pod: Pod) -> u16 {
+  @addressed_to(:all_staff, pod).saturating_add(@addressed_to(:holders(load), pod))
+}
 
 pub fn Ledger.is_blank(self) -> Bool { @counts.all(count => count == 0) }
 
-// An inbox is full at 65,535 memos, and any more are lost.
-pub fn Ledger.add(edit self, load: Load, pod: Pod, memos: u16) {
-  claim @memos(load, pod) == min(Int(old @memos(load, pod)) + memos, 65_535)
-
-  // One picture never leaks into another.
-  claim every other: Load {
-    every elsewhere: Pod {
-      (other, elsewhere) == (load, pod) or @memos(other, elsewhere) == old @memos(other, elsewhere)
-    }
-  }
-
-  @counts[entry(load, pod)] = @memos(load, pod).saturating_add(memos)
-}
-
-pub fn Ledger.send(edit self, to: Group, pod: Pod) {
+pub fn Ledger.send(edit self, to: Group, pod: Pod, copies: u16 = 1) {
+  // A memo reaches everyone that it's for and nobody else, so one picture never leaks into another.
   claim every load: Load {
     every reader: Pod {
       @memos(load, reader)
         == if reader == pod and (to == :all_staff or to == :holders(load)) {
-          min(Int(old @memos(load, reader)) + 1, 65_535)
+          min(Int(old @memos(load, reader)) + copies, 65_535)
         } else {
           Int(old @memos(load, reader))
         }
     }
   }
 
-  for load in Load.all {
-    if to.includes(load) { @add(load, pod, 1) }
-  }
+  @counts[entry(to, pod)] = @addressed_to(to, pod).saturating_add(copies)
 }
