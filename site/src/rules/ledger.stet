@@ -46,6 +46,10 @@ pub fn Ledger.memos(self, load: Load, pod: Pod) -> u16 {
   @addressed_to(:all_staff, pod).saturating_add(@addressed_to(:holders(load), pod))
 }
 
+pub fn Ledger.layer(self, group: Group) -> [u16] {
+  @counts[entry(group, 0)..entry(group, 0) + pod_count]
+}
+
 pub fn Ledger.is_blank(self) -> Bool { @counts.all(count => count == 0) }
 
 pub fn Ledger.send(edit self, to: Group, pod: Pod, copies: u16 = 1) {

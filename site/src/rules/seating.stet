@@ -9,8 +9,8 @@ pub const headcount = columns * rows
 
 // One column and one row of seats are left over, and they join the pods beside them.
 pub const pod_side = 3
-pub const pod_columns = columns / pod_side
-pub const pod_rows = rows / pod_side
+pub const pod_columns: Int = columns / pod_side
+pub const pod_rows: Int = rows / pod_side
 pub const pod_count = pod_columns * pod_rows
 
 // Both are numbered in reading order.

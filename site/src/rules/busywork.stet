@@ -1,0 +1,81 @@
+// Hides pictures, by sending pointless memos to the loads that have none.
+//
+// Plain noise isn't enough, since from far away the eye averages it out and sees a ghost of each
+// picture. So each pod's busywork leans against its pictures, to even out the pods' mean colors.
+import ./ledger { Ledger }
+import ./loads { Load }
+import ./scatter { scatter }
+import ./seating { Pod, pod_count }
+import ./spin
+
+// It takes this many memos to bring staplers nearly all the way round.
+const most_memos = 12
+
+// With more choices the wall is more even, but the busywork begins to show the pictures' negatives.
+const choices = 3
+
+// A sum of the directions that some people face, each as an arrow of length 1.
+data Lean { x: F64 = 0.0, y: F64 = 0.0 }
+
+fn Lean.plus(self, load: Load, memos: Int) -> Lean {
+  angle = spin.degrees(spin.gain(load, memos * spin.tuck_ticks)).to_radians()
+  Lean { x: @x + angle.cos(), y: @y + angle.sin() }
+}
+
+fn Lean.gap_to(self, other: Lean) -> F64 { (@x - other.x).powi(2) + (@y - other.y).powi(2) }
+
+data Chore { load: Load, pod: Pod, memos: u16 }
+
+pub fn bury(pictures: Ledger, keepers: [Load]) -> Ledger {
+  // Whatever the plan is, it can't smudge a picture.
+  claim every load in keepers {
+    every pod: Pod { result.memos(load, pod) == pictures.memos(load, pod) }
+  }
+
+  var buried = pictures
+  for chore in plan(pictures, keepers) {
+    if not keepers.has(chore.load) {
+      buried.send(:holders(chore.load), chore.pod, copies: chore.memos)
+    }
+  }
+
+  buried
+}
+
+fn plan(pictures: Ledger, keepers: [Load]) -> List<Chore> {
+  leans = List.filled_by(pod_count, pod => lean_of(pictures, keepers, pod))
+  mean = Lean {
+    x: leans.sum(lean => lean.x) / F64(pod_count),
+    y: leans.sum(lean => lean.y) / F64(pod_count),
+  }
+
+  decoys = Load.all.filter(load => not keepers.has(load))
+  var chores = List<Chore>()
+  for pod in 0..pod_count {
+    var lean = leans[pod]
+
+    // The first to choose leans the hardest, so the decoys take turns at it.
+    for turn in 0..decoys.size {
+      load = decoys[(scatter(pod, 20, decoys.size) + turn) % decoys.size]
+      memos = best_count(lean, mean, load, pod)
+      lean = lean.plus(load, memos)
+      chores.push(Chore { load, pod, memos: u16(memos) })
+    }
+  }
+
+  chores
+}
+
+fn lean_of(pictures: Ledger, keepers: [Load], pod: Pod) -> Lean {
+  var lean = Lean {}
+  for load in keepers { lean = lean.plus(load, pictures.memos(load, pod)) }
+  lean
+}
+
+fn best_count(lean: Lean, mean: Lean, load: Load, pod: Pod) -> Int {
+  counts = List.filled_by(
+    choices,
+    choice => 1 + scatter(pod, 30 + Int(load) * choices + choice, most_memos),
+  )
+  counts.min_by(count => lean.plus(load, count).gap_to(mean)) else panic("there's always a choice")
+}

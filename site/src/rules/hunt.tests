@@ -1,0 +1,34 @@
+fn ledger_of(memos: [(Group, Int)]) -> Ledger {
+  var sent = Ledger()
+  for (group, pod) in memos { sent.send(group, pod) }
+  sent
+}
+
+expect Hunt(Ledger()) is none
+expect secrets(ledger_of([(:all_staff, 5)])) == ledger_of([(:holders(:ferns), 5)])
+
+expect secrets(ledger_of([(:all_staff, 5), (:holders(:cakes), 6)]))
+  == ledger_of([(:holders(:cakes), 6)])
+
+expect keepers(practice(each(0..20))).size == 3
+
+test "a picture is found by clicking near it, through its own filter" {
+  var search =
+    Hunt(ledger_of([(:holders(:cakes), 0), (:holders(:ferns), 99)])) else panic("it has two")
+  (near, far) = (Cell { column: 3, row: 0 }, Cell { column: 4, row: 0 })
+  expect search.report(:all_staff, near) == :unfiltered
+  expect search.report(:holders(:phones), near) == :only_busywork
+  expect search.report(:holders(:ferns), near) == :missed
+  expect search.report(:holders(:cakes), far) == :missed
+  expect search.report(:holders(:cakes), near) == :found
+  expect search.report(:holders(:cakes), near) == :found_before
+  expect not search.is_over()
+}
+
+test "an audit is wasted once, and not at all after the hunt is over" {
+  var search = Hunt(ledger_of([(:holders(:cakes), 0)])) else panic("it has one")
+  for load in [Load.phones, :phones, :cakes] { search.audit(load) }
+  expect search.report(:holders(:cakes), Cell { column: 0, row: 0 }) == :found
+  search.audit(:ferns)
+  expect search.is_over() and search.wasted_audits() == 1
+}
