@@ -56,3 +56,9 @@ dialog.paper footer {
   gap: 0.5rem;
   margin: 0;
 }
+
+.thumbnails {
+  display: grid;
+  grid-template-columns: repeat(3, minmax(0, 1fr));
+  gap: 0.4rem;
+}

@@ -39,7 +39,7 @@ aside {
   overflow-y: auto;
 }
 
-nav {
+.menu {
   display: flex;
   gap: 0.4rem;
   margin-inline-start: auto;

@@ -1,6 +1,7 @@
 // The keyboard shortcuts.
 import widgets/shortcuts { Command }
 import ./drawing
+import ./hunting
 import ./office
 import ./rules/ledger { Group }
 import ./rules/loads { load_count }
@@ -33,16 +34,16 @@ pub fn run(order: Order) {
   match order {
     :next_filter => step_filter(1)
     :previous_filter => step_filter(-1)
-    :everyone => viewer.show_only(:all_staff)
+    :everyone => hunting.show_only(:all_staff)
     :zoom_in => viewer.zoom_by(2.0)
     :zoom_out => viewer.zoom_by(0.5)
     :close_up => viewer.toggle_close_up()
     :pause => office.set_paused(not office.is_paused)
-    :undo => drawing.take_back()
-    :redo => drawing.send_again()
+    :undo => if not hunting.is_on { drawing.take_back() }
+    :redo => if not hunting.is_on { drawing.send_again() }
   }
 }
 
 fn step_filter(step: Int) {
-  viewer.show_only(Group.numbered((viewer.filter.number() + step).floor_mod(load_count + 1)))
+  hunting.show_only(Group.numbered((viewer.filter.number() + step).floor_mod(load_count + 1)))
 }

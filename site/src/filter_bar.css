@@ -40,3 +40,19 @@ small {
   height: 2.75rem;
   font-size: 1.5rem;
 }
+
+.outcome {
+  position: absolute;
+  top: 0.25rem;
+  right: 0.25rem;
+  display: grid;
+  padding: 0.15rem;
+  border-radius: 50%;
+  background: #1d2524;
+  color: #aebbb6;
+}
+
+.outcome.found {
+  background: #7fd1b9;
+  color: #1d2524;
+}

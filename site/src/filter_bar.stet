@@ -1,6 +1,7 @@
 // The buttons that filter the wall by what the staff are holding.
 import browser
 import icons { Icon }
+import ./hunting
 import ./paint/props
 import ./paint/sheet
 import ./rules/ledger { Group }
@@ -18,6 +19,7 @@ pub view FilterBar() {
     for load in Load.all {
       <Filter group={:holders(load)} label="Show only {load.label}">
         <LoadPicture load={load}/>
+        <Outcome load={load}/>
         <b>{load.short_label}</b>
         <small>"gain {spin.degrees(spin.gain(load, spin.tuck_ticks)).to_fixed(0)}°"</small>
       </Filter>
@@ -30,7 +32,7 @@ view Filter(group: Group, label: Str, children: view()) {
     class="plain"
     aria-label={label}
     aria-pressed={viewer.filter == group}
-    on.click={viewer.show_only(group)}
+    on.click={hunting.show_only(group)}
   >
     children()
   </button>
@@ -44,4 +46,15 @@ view LoadPicture(load: Load) {
     aria-hidden="true"
     on.mount={props.draw_icon(sheet.pen_of(element), load)}
   ></canvas>
+}
+
+// Marks the loads that a hunter is done with.
+view Outcome(load: Load) {
+  search = hunting.current else return
+
+  if search.found.has(load) {
+    <span class="outcome found"><Icon name={icons.check}/></span>
+  } else if search.audited.has(load) and not search.hidden.has(load) {
+    <span class="outcome"><Icon name={icons.x}/></span>
+  }
 }

@@ -1,13 +1,18 @@
 // The line above the wall, which says what's showing and what to try next.
 import ./drawing
+import ./hunting
+import ./rules/hunt { Hunt, Verdict }
 import ./rules/loads { Load }
 import ./viewer
 
 pub view Guidance() {
   <p class="guidance" role="status">
-    match viewer.filter {
-      :all_staff => <WithEveryone/>
-      :holders(load) => <WithOnly load={load}/>
+    if hunting.current is some(search) {
+      <WhileHunting search={search}/>
+    } else if viewer.filter is :holders(load) {
+      <WithOnly load={load}/>
+    } else {
+      <WithEveryone/>
     }
   </p>
 }
@@ -38,5 +43,25 @@ view WithOnly(load: Load) {
       "Write to the {load.label}"
     </button>
     " to give them a picture of their own."
+  }
+}
+
+table advice(verdict: Verdict) -> Str {
+  :found         => "Found one. It has been added to the file."
+  :found_before  => "That one is already on file."
+  :missed        => "These staff are hiding something, but not there. Click on the picture itself."
+  :only_busywork => "These staff are only doing busywork. Try another load."
+  :unfiltered    => "That's only confetti. Filter by a load first."
+}
+
+view WhileHunting(search: Hunt) {
+  if search.is_over() {
+    <b>"You've found everything. The staff deny all knowledge."</b>
+  } else if hunting.verdict is some(verdict) {
+    <b>{advice(verdict)}</b>
+  } else if viewer.filter is :holders(load) {
+    "Auditing the {load.label}. If you see a picture, click on it."
+  } else {
+    "There's more to this wall than confetti. Filter by what the staff are holding."
   }
 }

@@ -1,6 +1,7 @@
 // Turns presses and drags on the wall into memos and moves of the camera.
 import extra/gestures
 import ./drawing
+import ./hunting
 import ./rules/brush { Cell }
 import ./rules/camera { Point }
 import ./viewer
@@ -11,7 +12,7 @@ type Gesture = idle | undecided(Cell) | writing | moving
 var gesture = Gesture.idle
 var pointers = gestures.Pointers.new()
 
-pub live can_write = drawing.tool != :move
+pub live can_write = drawing.tool != :move and not hunting.is_on
 
 fn cell_under(event: PointerEvent) -> Cell {
   brush.cell_at(viewer.eye.to_wall(Point { x: event.x, y: event.y }))
@@ -46,7 +47,7 @@ pub fn move(event: PointerEvent) {
 }
 
 pub fn lift(event: PointerEvent) {
-  @pointers.lift(event)
+  if @pointers.lift(event) { hunting.report(cell_under(event)) }
   if @gesture is :undecided(start) { begin_writing(start) }
   end_gesture()
 }
@@ -70,14 +71,17 @@ pub fn press_key(event: KeyEvent) {
     "ArrowRight" => viewer.step_pointer(stride, 0)
     "ArrowUp" => viewer.step_pointer(0, -stride)
     "ArrowDown" => viewer.step_pointer(0, stride)
-    " " | "Enter" => if @can_write and @gesture == :idle {
-      begin_writing(brush.cell_at(viewer.pointer))
-    }
+    " " | "Enter" => if not event.repeat { press_at_pointer() }
     else => return
   }
 
   event.prevent_default()
   if @gesture == :writing { drawing.continue_memo(brush.cell_at(viewer.pointer)) }
+}
+
+fn press_at_pointer() {
+  cell = brush.cell_at(viewer.pointer)
+  if @can_write and @gesture == :idle { begin_writing(cell) } else { hunting.report(cell) }
 }
 
 // The wall may also lose the focus while a key is down, and then it never hears of its release.

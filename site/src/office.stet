@@ -6,7 +6,12 @@ import ./rules/wall { Wall }
 // A hidden tab gets no frames. The office waits for it, so that nobody misses a tuck.
 const longest_frame_ms = 250.0
 
-pub var staff = Wall(Ledger())
+var home = Wall(Ledger())
+
+// A hunt has a wall of its own, and the staff at home go on turning meanwhile.
+var away: Wall? = none
+
+pub live staff = @away else @home
 pub var is_paused = false
 var elapsed_ms = 0.0
 
@@ -25,11 +30,14 @@ task keep_time {
 
 // This ends a pause, since a memo does nothing that can be seen until time passes.
 pub fn follow(sent: Ledger) {
-  @staff.follow(sent, @now)
+  @home.follow(sent, @now)
   @is_paused = false
 }
 
-// Shows another wall, whose memos were all answered before anyone looked.
-pub fn restaff(sent: Ledger) { @staff = Wall(sent) }
+// Opens a saved wall, whose memos were all answered before anyone looked.
+pub fn restaff(sent: Ledger) { @home = Wall(sent) }
+
+// Shows someone else's wall, or the one at home again if this is none.
+pub fn visit(sent: Ledger?) { @away = sent.map(it => Wall(it)) }
 
 pub fn set_paused(is_paused_now: Bool) { @is_paused = is_paused_now }

@@ -87,3 +87,8 @@ action glide(point: Point, seat_size: F64) {
     @eye.place(point, first_pixel.toward(@eye.middle(), eased), first_size * growth.pow(eased))
   }
 }
+
+pub fn start_over() {
+  @filter = :all_staff
+  follow(Motion { x: 0.0, y: 0.0, scale: 0.0 })
+}

@@ -1,0 +1,54 @@
+// The hunt that the page's address holds, if any.
+import router
+import widgets/toasts
+import ./office
+import ./rules/brush { Cell }
+import ./rules/busywork
+import ./rules/hunt { Hunt, Verdict }
+import ./rules/ledger { Group, Ledger }
+import ./rules/packing
+import ./viewer
+
+pub var current: Hunt? = none
+pub live is_on = @current is not none
+
+// How the last click through this filter went.
+pub var verdict: Verdict? = none
+
+pub fn fragment_for(sent: Ledger) -> Href { "#hunt={packing.pack(hunt.secrets(sent))}" }
+
+pub fn start_practice() {
+  router.push(fragment_for(hunt.practice(Random.below(1_000_000))))
+}
+
+pub fn leave() { router.push("#") }
+
+task follow_address {
+  restart on router.fragment()
+
+  @current = read_address()
+  office.visit(@current.map(it => busywork.bury(it.pictures, it.hidden)))
+  viewer.start_over()
+}
+
+fn read_address() -> Hunt? {
+  fragment = router.fragment()
+  packed = try fragment.strip_prefix("hunt=")
+  if packing.unpack(packed) is some(sent) and Hunt(sent) is some(found) { return found }
+  toasts.show(
+    "That hunt was damaged in the internal mail. Ask for the whole link again.",
+    kind: :warning,
+  )
+  none
+}
+
+// Sets the filter, which counts as an audit if there's a hunt on.
+pub fn show_only(group: Group) {
+  viewer.show_only(group)
+  @verdict = none
+  if group is :holders(load) and edit @current is some(search) { search.audit(load) }
+}
+
+pub fn report(cell: Cell) {
+  if edit @current is some(search) { @verdict = search.report(viewer.filter, cell) }
+}

@@ -1,0 +1,97 @@
+import test_tabs { BrowserTab, css, role, wait }
+import ./helpers { drag_along, open_office, out_of_step, settle }
+
+with test_tabs
+
+fn score(tab: BrowserTab) -> Text { tab.texts(css(".score")).join("") }
+
+// The goldfish keep one pod, at seat (30, 30).
+fn one_dot() -> Text {
+  var sent = Ledger()
+  sent.send(:holders(:goldfish), 10 * 133 + 10)
+  "/{fragment_for(sent)}"
+}
+
+test "two pictures are hidden in a link, and a friend finds them" {
+  set_time_limit(120s)
+  mine = open_office()
+  mine.type("Size", "1")
+  drag_along(mine, [(300, 90)])
+  mine.type("To", "Staff with potted ferns")
+  drag_along(mine, [(30, 30)])
+  mine.type("To", "Staff with farewell cakes")
+  drag_along(mine, [(150, 90)])
+  mine.click("Hide it for a friend")
+  expect mine.texts(css("figcaption")) == ["Cakes", "Ferns"]
+  mine.click("Copy link")
+  link = mine.copied() else panic("the link was copied")
+  mine.close()
+
+  tab = open_office(address: "/#{link.cut('#').1 else ""}", browser: "friend")
+  expect score(tab) == "0 of 2 found, in 0 audits"
+  tab.press("]")
+  drag_along(tab, [(30, 30)])
+  expect tab.has_text(css(".guidance"), "only doing busywork")
+  tab.click("Show only potted ferns")
+  drag_along(tab, [(300, 90)])
+  expect tab.has_text(css(".guidance"), "but not there")
+  drag_along(tab, [(30, 30)])
+  drag_along(tab, [(30, 30)])
+  expect score(tab) == "1 of 2 found, in 2 audits"
+  expect tab.attribute(css("figure path:first-child"), "d") == "M10 10h1v1h-1z"
+  tab.click("Show only farewell cakes")
+  drag_along(tab, [(150, 90)])
+  expect score(tab) == "2 of 2 found, in 3 audits"
+  expect tab.texts(css("figcaption")) == ["Ferns", "Cakes"]
+  expect tab.texts(css("button:has(.outcome:not(.found)) b")) == ["Staplers"]
+  expect tab.has_text(css(".finding"), "Meets expectations.")
+}
+
+test "a hunt is confetti all over, and crisp through the right filter" {
+  set_time_limit(120s)
+  tab = open_office(address: one_dot())
+  expect out_of_step(tab, 300, 200) > 4
+  tab.click("Show only goldfish bowls")
+  wait(600ms)
+  expect [27, 30, 33].map(column => out_of_step(tab, column, 30)) == [0, 9, 0]
+}
+
+test "nothing that's done in a hunt touches one's own wall" {
+  set_time_limit(120s)
+  tab = open_office()
+  drag_along(tab, [(90, 30)])
+  saved = tab.stored(:local, "wall")
+  tab.click("Show only staplers")
+  tab.click("Practice hunt")
+  expect score(tab) == "0 of 3 found, in 0 audits"
+  drag_along(tab, [(150, 30)])
+  expect tab.has_text(css(".guidance"), "Filter by a load first.")
+  tab.press("ctrl+z")
+  tab.click("Back to my wall")
+  settle(tab)
+  expect tab.stored(:local, "wall") == saved
+  expect [90, 150].map(column => out_of_step(tab, column, 30)) == [9, 0]
+  tab.back()
+  expect score(tab) == "0 of 3 found, in 0 audits"
+}
+
+test "a link that's been cut short says so, and shows one's own wall" {
+  set_time_limit(120s)
+  link = one_dot()
+  tab = open_office(address: link[..link.size - 2])
+  expect tab.has_text(css(".toast"), "damaged in the internal mail")
+  expect tab.is_visible("Brush")
+}
+
+test "a blank wall has nothing to share, and the ferns keep a drawing that went to all staff" {
+  set_time_limit(120s)
+  tab = open_office()
+  tab.click("Hide it for a friend")
+  expect tab.has_text(role(:dialog), "nothing to hide yet")
+  tab.click("Close")
+  drag_along(tab, [(90, 30)])
+  tab.click("Hide it for a friend")
+  expect tab.texts(css("figcaption")) == ["Ferns"]
+  tab.click("Try it yourself")
+  expect score(tab) == "0 of 1 found, in 0 audits" and not tab.is_visible(role(:dialog))
+}
