@@ -1,5 +1,5 @@
 import test_tabs { BrowserTab, css, role, wait }
-import ./helpers { drag_along, open_office, out_of_step, settle }
+import ./helpers { drag_along, open_office, out_of_step, point, settle, spot, wall }
 
 with test_tabs
 
@@ -54,6 +54,21 @@ test "a hunt is confetti all over, and crisp through the right filter" {
   tab.click("Show only goldfish bowls")
   wait(600ms)
   expect [27, 30, 33].map(column => out_of_step(tab, column, 30)) == [0, 9, 0]
+}
+
+test "a hunt doesn't show the outline of the words that were last typed, which may be the secret" {
+  set_time_limit(120s)
+  tab = open_office()
+  tab.click("Words")
+  tab.type("Re", "T")
+  tab.click("Pause")
+  tab.click("Practice hunt")
+  wait(400ms)
+  (x, y) = spot(tab, 52, 61)
+  before = List.filled_by(24, step => tab.color_at(wall, x + F64(step), y))
+  point(tab, 61, 61)
+  wait(400ms)
+  expect List.filled_by(24, step => tab.color_at(wall, x + F64(step), y)) == before
 }
 
 test "nothing that's done in a hunt touches one's own wall" {

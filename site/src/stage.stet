@@ -30,7 +30,7 @@ fn animate(canvas: HTMLCanvasElement) {
     place = Layout(viewer.shown, viewer.eye, ratio)
     tiler.paint(pen, office.staff, office.now, place)
     crowd.paint(pen, sprites, office.staff, office.now, place)
-    if viewer.is_pointing { marks.outline_pods(pen, @footprint, place) }
+    if viewer.is_pointing and hand.can_write { marks.outline_pods(pen, @footprint, place) }
     marks.frame_tile(pen, viewer.pointed_tile, place)
     _ = await Window.next_frame()
   }
