@@ -5,7 +5,7 @@ import extra/gestures
 import ./drawing
 import ./hand
 import ./office
-import ./paint/crowd
+import ./paint/crowd { Crowd }
 import ./paint/layout { Layout }
 import ./paint/marks
 import ./paint/sheet
@@ -21,7 +21,7 @@ fn animate(canvas: HTMLCanvasElement) {
   ResizeObserver(_ => measure(canvas)).observe(canvas)
   pen = sheet.pen_of(canvas)
   tiler = Tiler()
-  sprites = sheet.spare(1, 1)
+  var figures = Crowd()
   loop {
     ratio = min(window.device_pixel_ratio, 2.0)
     (width, height) = (viewer.eye.width * ratio, viewer.eye.height * ratio)
@@ -29,7 +29,7 @@ fn animate(canvas: HTMLCanvasElement) {
     pen.clear_rect(0, 0, canvas.width, canvas.height)
     place = Layout(viewer.shown, viewer.eye, ratio)
     tiler.paint(pen, office.staff, office.now, place)
-    crowd.paint(pen, sprites, office.staff, office.now, place)
+    figures.paint(pen, office.staff, office.now, place)
     if viewer.is_pointing and hand.can_write { marks.outline_pods(pen, @footprint, place) }
     marks.frame_tile(pen, viewer.pointed_tile, place)
     _ = await Window.next_frame()

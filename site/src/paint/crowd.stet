@@ -1,5 +1,5 @@
-// Draws everyone who's in view. Most of them look just like somebody else, so each frame draws one
-// of each kind on a sheet, and copies it from there.
+// Draws everyone who's in view. Most of them look just like somebody else, and just as they did a
+// frame ago, so each pose is drawn once on a sheet of sprites and copied from there.
 import browser
 import /site/src/rules/seating { Seat }
 import /site/src/rules/spin
@@ -7,79 +7,119 @@ import /site/src/rules/wall { Wall }
 import ./figure
 import ./layout { Layout, ramp }
 import ./sheet { Pen }
+import ./slots { Slots }
 
 // Any more figures than this would be too slow to draw, and too small to make out.
-const most_figures = 3000.0
+const most_figures = 2400.0
+const sheet_width = 2048
 
 type Sprite = body(Seat) | head(Seat)
 
-// A place on the screen for the sprite that has this number.
-data Use { sprite: Int, x: F64, y: F64 }
+// A place on the screen for a sprite. Those that look alike have the same key.
+data Use { key: Int, sprite: Sprite, x: F64, y: F64 }
 
-// `numbers` finds a sprite by its key, which is the same for those that look alike.
-type Cast { numbers: Map<Int, Int> = Map(), sprites: List<Sprite> = [], places: List<Use> = [] }
-
-fn Cast.add(edit self, key: Int, sprite: Sprite, x: F64, y: F64) {
-  number = @numbers.get_or_insert(key, @sprites.size)
-  if number == @sprites.size { @sprites.push(sprite) }
-  @places.push(Use { sprite: number, x, y })
+// `size` is how many pixels wide the sprites were drawn, and `tile` how wide they were last shown.
+pub type Crowd {
+  spare: Pen,
+  places: Slots = Slots(),
+  size: Int = 1,
+  tile: F64 = 0.0,
+  still_frames: Int = 0,
 }
 
-pub fn paint(pen: Pen, spare: Pen, staff: Wall, now: Int, place: Layout) {
+pub fn Crowd.new() -> Crowd { Crowd { spare: sheet.spare(sheet_width, 1) } }
+
+pub fn Crowd.paint(edit self, pen: Pen, staff: Wall, now: Int, place: Layout) {
   smallest = max((F64(pen.canvas.width * pen.canvas.height) / most_figures).sqrt(), 12.0)
   if place.tile <= smallest { return }
-  cast = cast_of(staff, now, place)
-  cell = place.tile.ceil().to_int_clamped(1)
-  per_row = max(2048 / cell, 1)
-
-  // The height is rounded up, so that it seldom changes.
-  sheet.resize(spare, 2048, (cast.sprites.size.ceil_div(per_row) * cell).ceil_div(128) * 128)
-  spare.clear_rect(0, 0, spare.canvas.width, spare.canvas.height)
-  for number, sprite in cast.sprites {
-    spare.translate(number % per_row * cell, number / per_row * cell)
-    match sprite {
-      :body(seat) => figure.draw_body(spare, place.tile, staff.at(seat), now)
-      :head(seat) =>
-        figure.draw_head(spare, place.tile, figure.head_of(seat), staff.at(seat).facing(now))
-    }
-
-    spare.reset_transform()
-  }
-
-  source = spare.canvas
+  @follow_zoom(place.tile)
+  cast = cast_of(staff, now, place, @size)
+  @draw_missing(Map.of(cast, use => (use.key, use.sprite)), staff, now)
   pen.global_alpha = ramp(place.tile, smallest, smallest * 1.5)
-  for Use { sprite, x, y } in cast.places {
-    pen.draw_image(
-      source,
-      sprite % per_row * cell,
-      sprite / per_row * cell,
-      cell,
-      cell,
-      x,
-      y,
-      cell,
-      cell,
-    )
-  }
-
+  @copy_to(pen, cast)
   pen.global_alpha = 1
 }
 
-fn cast_of(staff: Wall, now: Int, place: Layout) -> Cast {
-  // Poses count as alike if they're about a pixel apart.
-  angle_step = spin.full_turn / place.tile.to_int_clamped(1, 360)
-  phase_step = (160.0 / place.tile).to_int_clamped(1)
-  var cast = Cast {}
+// During a zoom the old sprites are stretched a little. They're drawn afresh once it has stopped.
+fn Crowd.follow_zoom(edit self, tile: F64) {
+  @still_frames = if tile == @tile { @still_frames + 1 } else { 0 }
+  @tile = tile
+  wanted = tile.round().to_int_clamped(1, sheet_width)
+  if wanted != @size and (@still_frames > 8 or not (0.7 < tile / F64(@size) < 1.4)) {
+    @size = wanted
+    @places = Slots()
+    sheet.resize(@spare, sheet_width, 1)
+  }
+}
+
+fn Crowd.corner_of(self, key: Int) -> (F64, F64) {
+  (slot, per_row) = (@places.of_key(key), sheet_width / @size)
+  (F64(slot % per_row * @size), F64(slot / per_row * @size))
+}
+
+fn Crowd.draw_missing(edit self, sprites: Map<Int, Sprite>, staff: Wall, now: Int) {
+  rows = sprites.size.ceil_div(sheet_width / @size)
+  if rows * @size > @spare.canvas.height {
+    sheet.resize(@spare, sheet_width, (rows + rows / 2) * @size)
+    @places = Slots()
+  }
+
+  for key in @places.keep(sprites.keys()) {
+    (x, y) = @corner_of(key)
+    @spare.set_transform(1, 0, 0, 1, x, y)
+    @spare.clear_rect(0, 0, @size, @size)
+    match sprites.get(key) else panic("a new key is a wanted one") {
+      :body(seat) => figure.draw_body(@spare, F64(@size), staff.at(seat), now)
+      :head(seat) =>
+        figure.draw_head(@spare, F64(@size), figure.head_of(seat), staff.at(seat).facing(now))
+    }
+  }
+}
+
+fn Crowd.copy_to(self, pen: Pen, cast: [Use]) {
+  source = @spare.canvas
+  size = F64(@size)
+  stretch = @tile.round() / size
+  for Use { key, sprite, x, y } in cast {
+    (from_x, from_y) = @corner_of(key)
+
+    // A head takes up only a small square of its sprite.
+    (left, top, side) = match sprite {
+      :body(_) => (0.0, 0.0, size)
+      :head(_) => ((size * 0.32).floor(), (size * 0.13).floor(), (size * 0.4).ceil())
+    }
+
+    pen.draw_image(
+      source,
+      from_x + left,
+      from_y + top,
+      side,
+      side,
+      x + left * stretch,
+      y + top * stretch,
+      side * stretch,
+      side * stretch,
+    )
+  }
+}
+
+fn cast_of(staff: Wall, now: Int, place: Layout, size: Int) -> List<Use> {
+  // Poses count as alike if they're less than about a pixel apart.
+  angle_step = spin.full_turn / (3 * size)
+  arm_step = max(160 / size, 1)
+  var cast = List<Use>()
   for row in place.down.first..place.down.end {
     for column in place.across.first..place.across.end {
       seat = place.grid.occupant(staff, column, row) else continue
       person = staff.at(seat)
       angle = person.facing(now) / angle_step
-      arms = spin.ticks_pulled(person.phase(now)).ceil_div(phase_step)
+      arms = spin.ticks_pulled(person.phase(now)).ceil_div(arm_step)
       head = figure.head_of(seat)
       (x, y) = (place.across.edge(column).round(), place.down.edge(row).round())
-      cast.add(key_of(angle, 0, Int(person.load), arms), :body(seat), x, y)
-      cast.add(key_of(angle, 1 + Int(head.haircut), head.skin, head.hair), :head(seat), x, y)
+      body_key = key_of(angle, 0, Int(person.load), arms)
+      head_key = key_of(angle / 4, 1 + Int(head.haircut), head.skin, head.hair)
+      cast.push(Use { key: body_key, sprite: :body(seat), x, y })
+      cast.push(Use { key: head_key, sprite: :head(seat), x, y })
     }
   }
 
