@@ -1,6 +1,6 @@
 @import "stet/look";
 
-@palette { color: #7fd1b9; gray: warm }
+@palette { color: #7fd1b9 }
 
 :root {
   --radius: 6px;
@@ -13,7 +13,7 @@
   --red-ink: #b23a2e;
 }
 
-body { background: var(--cabinet) }
+html, body { background: var(--cabinet) }
 
 /* A sheet of office stationery. */
 .paper {
@@ -49,12 +49,13 @@ dialog.paper {
   padding: 1.25rem 1.5rem;
 }
 
+dialog.paper > * { margin: 0 }
+
 dialog.paper footer {
   display: flex;
   flex-wrap: wrap;
   justify-content: end;
   gap: 0.5rem;
-  margin: 0;
 }
 
 .thumbnails {

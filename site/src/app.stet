@@ -50,7 +50,9 @@ view Menu() {
       <Icon name={icons.search}/>"Practice hunt"
     </button>
     if hunting.is_on {
-      <button on.click={hunting.leave()}><Icon name={icons.brush}/>"Back to my wall"</button>
+      <button class="ghost" on.click={hunting.leave()}>
+        <Icon name={icons.brush}/>"Back to my wall"
+      </button>
     } else {
       <button class="primary" on.click={@is_sharing = true}>
         <Icon name={icons.send}/>"Hide it for a friend"

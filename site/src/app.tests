@@ -1,4 +1,4 @@
-import test_tabs { BrowserTab, wait }
+import test_tabs { BrowserTab, css, wait }
 import ./helpers { color_of, is_same_glaze, open_office, wall }
 
 with test_tabs
@@ -29,4 +29,20 @@ test "close up, the tiles are people" {
   for _ in 0..10 { tab.scroll_by(wall, 0.0, -300.0) }
   wait(400ms)
   expect shows_people(tab)
+}
+
+test "the page fits a small phone, and the wall stays put as the guidance changes" {
+  set_time_limit(120s)
+  tab = open_office()
+  tab.resize(340, 700)
+  wait(400ms)
+  expect not tab.overflows_horizontally(css("html"))
+  place = tab.bounding_box(wall)
+  tab.tap(wall)
+  expect tab.bounding_box(wall) == place
+}
+
+test "nothing that a restless visitor does makes it panic" {
+  set_time_limit(120s)
+  open_office(saved: none).run_random_steps(40)
 }

@@ -15,7 +15,7 @@ pub table Tool | label: Str {
   brush        | "Brush"
   stamp        | "Stamp"
   words        | "Words"
-  move         | "Move"
+  look         | "Look"
 }
 
 pub var tool = Tool.brush
@@ -80,7 +80,7 @@ pub fn footprint(cell: Cell) -> List<Pod> {
     :brush => brush.sweep(cell, cell, @size)
     :stamp => Stencil { rows: @stamp.rows(), scale }.pods(cell)
     :words => lettering.typeset(@message, scale).pods(cell)
-    :move => []
+    :look => []
   }
 }
 

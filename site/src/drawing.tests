@@ -54,7 +54,7 @@ test "moving the wall sends no memo" {
   tab.finger_up(finger: 2)
   tab.finger_move(wall, 200.0, 200.0)
   tab.finger_up()
-  tab.click("Move")
+  tab.click("Look")
   drag_along(tab, [(30, 30), (60, 30)])
   expect tab.is_disabled("Undo")
 }

@@ -13,7 +13,7 @@ button {
   border-radius: 6px;
   background: #3a4745;
   color: var(--paper);
-  font-size: 0.8rem;
+  font-size: clamp(0.68rem, 1.1vw, 0.8rem);
   line-height: 1.25;
   text-align: center;
   white-space: nowrap;
@@ -55,4 +55,15 @@ small {
 .outcome.found {
   background: #7fd1b9;
   color: #1d2524;
+}
+
+@media (width < 640px) {
+  .filters { grid-template-columns: repeat(5, minmax(0, 1fr)) }
+  button { font-size: 0.72rem }
+  small { display: none }
+
+  .picture {
+    width: 2rem;
+    height: 2rem;
+  }
 }

@@ -9,3 +9,19 @@
 
 b { color: #ffd98a }
 button { text-decoration: underline }
+
+/* This leaves room for the longest line, so that the wall doesn't shift in the middle of a stroke. */
+@media (width < 1250px) {
+  .guidance {
+    align-content: center;
+    min-height: calc(2lh + 0.9rem);
+  }
+}
+
+@media (width < 520px) {
+  .guidance {
+    min-height: calc(3lh + 0.9rem);
+    font-size: 0.82rem;
+    line-height: 1.25;
+  }
+}

@@ -12,7 +12,7 @@ type Gesture = idle | undecided(Cell) | writing | moving
 var gesture = Gesture.idle
 var pointers = gestures.Pointers.new()
 
-pub live can_write = drawing.tool != :move and not hunting.is_on
+pub live can_write = drawing.tool != :look and not hunting.is_on
 
 fn cell_under(event: PointerEvent) -> Cell {
   brush.cell_at(viewer.eye.to_wall(Point { x: event.x, y: event.y }))

@@ -12,7 +12,7 @@ fn icon_of(tool: Tool) -> icons.Drawing {
     :brush => icons.brush
     :stamp => icons.stamp
     :words => icons.case_upper
-    :move => icons.hand
+    :look => icons.hand
   }
 }
 
@@ -41,7 +41,7 @@ pub view MemoPad() {
     </div>
     if drawing.tool == :stamp { <StampChoices/> }
     if drawing.tool == :words { <MessageField/> }
-    if drawing.tool != :move {
+    if drawing.tool != :look {
       <label class="line">
         <span>"Size"</span>
         <input

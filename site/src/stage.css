@@ -26,3 +26,13 @@ canvas.can-write { cursor: crosshair }
 }
 
 .camera button { color: var(--paper) }
+
+/* On a small wall the buttons would cover too much, so they go below it. */
+@media (width < 900px), (height < 480px) {
+  canvas { height: calc(100% - 2.75rem) }
+
+  .camera {
+    right: 0;
+    bottom: 0;
+  }
+}

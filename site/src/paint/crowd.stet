@@ -35,7 +35,7 @@ pub fn Crowd.paint(edit self, pen: Pen, staff: Wall, now: Int, place: Layout) {
   @follow_zoom(place.tile)
   cast = cast_of(staff, now, place, @size)
   @draw_missing(Map.of(cast, use => (use.key, use.sprite)), staff, now)
-  pen.global_alpha = ramp(place.tile, smallest, smallest * 1.5)
+  pen.global_alpha = ramp(place.tile, smallest, smallest * 1.25)
   @copy_to(pen, cast)
   pen.global_alpha = 1
 }
