@@ -54,3 +54,17 @@ test "staff keep their place in the turn while they're filtered out and off the 
   wait(1400ms)
   expect pod_colors(tab) == expected
 }
+
+test "one filter's picture fades away as the next is chosen" {
+  set_time_limit(120s)
+  tab = open_office()
+  tab.type("To", "Staff with sales trophies")
+  tab.click("Show only sales trophies")
+  drag_along(tab, [(30, 30)])
+  settle(tab)
+  tab.click("Show only staplers")
+  wait(200ms)
+  expect out_of_step(tab, 30, 30) == 9
+  wait(400ms)
+  expect out_of_step(tab, 30, 30) == 0
+}

@@ -6,6 +6,7 @@ import ./drawing
 import ./hand
 import ./office
 import ./paint/crowd { Crowd }
+import ./paint/dissolve { Dissolve }
 import ./paint/layout { Layout }
 import ./paint/marks
 import ./paint/sheet
@@ -22,18 +23,25 @@ fn animate(canvas: HTMLCanvasElement) {
   pen = sheet.pen_of(canvas)
   tiler = Tiler()
   var figures = Crowd()
+  var fade = Dissolve()
   loop {
-    ratio = min(window.device_pixel_ratio, 2.0)
-    (width, height) = (viewer.eye.width * ratio, viewer.eye.height * ratio)
-    sheet.resize(pen, width.round().to_int_clamped(1), height.round().to_int_clamped(1))
-    pen.clear_rect(0, 0, canvas.width, canvas.height)
-    place = Layout(viewer.shown, viewer.eye, ratio)
+    frame_ms = await Window.next_frame()
+    place = Layout(viewer.shown, viewer.eye, min(window.device_pixel_ratio, 2.0))
+    fade.watch(pen, viewer.filter, frame_ms)
+    wipe(pen, place.pixel_ratio)
     tiler.paint(pen, office.staff, office.now, place)
     figures.paint(pen, office.staff, office.now, place)
+    fade.paint(pen, frame_ms)
     if viewer.is_pointing and hand.can_write { marks.outline_pods(pen, @footprint, place) }
     marks.frame_tile(pen, viewer.pointed_tile, place)
-    _ = await Window.next_frame()
   }
+}
+
+fn wipe(pen: sheet.Pen, pixel_ratio: F64) {
+  width = (viewer.eye.width * pixel_ratio).round().to_int_clamped(1)
+  height = (viewer.eye.height * pixel_ratio).round().to_int_clamped(1)
+  sheet.resize(pen, width, height)
+  pen.clear_rect(0, 0, width, height)
 }
 
 fn measure(canvas: HTMLCanvasElement) {
