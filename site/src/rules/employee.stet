@@ -43,6 +43,11 @@ pub fn Employee.set_memos(edit self, memos: u16, now: Int) {
     @facing(now) == old @facing(now) and @speed(now) == old @speed(now)
   }
 
+  // Nobody is left with their arms in.
+  claim every later: Size {
+    if later >= now + Int(memos) * tuck_ticks { @is_done(later) and @phase(later) == 0 }
+  }
+
   @started = now - @ticks_tucked(now)
   @memos = memos
 }
