@@ -90,14 +90,6 @@ fn Gains.total(self, ticks: Size) -> Int {
   ticks / tuck_ticks * @after[tuck_ticks] + @after[ticks % tuck_ticks]
 }
 
-proof fn total_follows_speed(gains: Gains, ticks: u32) {
-  claim gains.total(ticks + 1)
-    == gains.total(ticks) + speed(gains.load, ticks % tuck_ticks) - cruising_speed
-
-  phase = ticks % tuck_ticks
-  prove gains.after[phase + 1] == gains.after[phase] + speed(gains.load, phase) - cruising_speed
-}
-
 const gains_by_load: List<Gains> = Load.all.map(load => Gains(load))
 
 fn gains_of(load: Load) -> read Gains {
@@ -112,8 +104,6 @@ pub fn gain(load: Load, ticks: Size) -> Int { gains_of(load).total(ticks) }
 pub proof fn gain_follows_speed(load: Load, ticks: u32) {
   claim gain(load, ticks + 1)
     == gain(load, ticks) + speed(load, ticks % tuck_ticks) - cruising_speed
-
-  total_follows_speed(gains_of(load), ticks)
 }
 
 pub fn degrees(angle: Int) -> F64 { F64(angle) * 360.0 / F64(full_turn) }
