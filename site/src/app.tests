@@ -46,3 +46,28 @@ test "nothing that a restless visitor does makes it panic" {
   set_time_limit(120s)
   open_office(saved: none).run_random_steps(40)
 }
+
+// Whether anything dark is drawn at arm's length from the middle of a close-up.
+fn shows_outstretched_fern(tab: BrowserTab) -> Bool {
+  box = tab.bounding_box(wall)
+  List
+    .filled_by(
+      20,
+      step => tab.color_at(wall, box.width / 2.0 - 40.0, box.height / 2.0 - F64(step) * 1.5),
+    )
+    .any(color => color.r + color.g + color.b < 300)
+}
+
+test "someone who gets a memo is seen to pull their arms in" {
+  set_time_limit(120s)
+  tab = open_office()
+  tab.click("Show only potted ferns")
+  tab.click("Meet the staff")
+
+  // Both looks come when the chair is square to the screen, half a turn apart.
+  wait(7s)
+  expect shows_outstretched_fern(tab)
+  tab.click(wall)
+  wait(1200ms)
+  expect not shows_outstretched_fern(tab)
+}
