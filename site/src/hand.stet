@@ -31,9 +31,15 @@ pub fn press(event: PointerEvent) {
   }
 }
 
+// These two ask afresh whether they can write, since Back may open a hunt in the middle of a gesture.
 fn begin_writing(cell: Cell) {
+  if not @can_write { return }
   @gesture = :writing
   drawing.begin_memo(cell)
+}
+
+fn continue_writing(cell: Cell) {
+  if @can_write and @gesture == :writing { drawing.continue_memo(cell) }
 }
 
 pub fn move(event: PointerEvent) {
@@ -42,7 +48,7 @@ pub fn move(event: PointerEvent) {
     if @gesture == :moving { viewer.follow(motion) }
   }
 
-  if @gesture == :writing { drawing.continue_memo(cell_under(event)) }
+  continue_writing(cell_under(event))
   viewer.point_at(Point { x: event.x, y: event.y })
 }
 
@@ -76,7 +82,7 @@ pub fn press_key(event: KeyEvent) {
   }
 
   event.prevent_default()
-  if @gesture == :writing { drawing.continue_memo(brush.cell_at(viewer.pointer)) }
+  continue_writing(brush.cell_at(viewer.pointer))
 }
 
 fn press_at_pointer() {

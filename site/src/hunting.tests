@@ -110,3 +110,30 @@ test "a blank wall has nothing to share, and the ferns keep a drawing that went 
   tab.click("Try it yourself")
   expect score(tab) == "0 of 1 found, in 0 audits" and not tab.is_visible(role(:dialog))
 }
+
+test "a stroke that's under way when Back opens a hunt draws no more on one's own wall" {
+  set_time_limit(120s)
+  tab = open_office(address: one_dot())
+  tab.click("Back to my wall")
+  point(tab, 90, 30)
+  tab.pointer_down()
+  tab.back()
+  expect score(tab) == "0 of 1 found, in 0 audits"
+  point(tab, 150, 30)
+  tab.pointer_up()
+  tab.forward()
+  settle(tab)
+  expect [90, 150].map(column => out_of_step(tab, column, 30)) == [9, 0]
+}
+
+test "a finger that's down when Back opens a hunt sends no memo as it lifts" {
+  set_time_limit(120s)
+  tab = open_office(address: one_dot())
+  tab.click("Back to my wall")
+  tab.finger_down(wall, 300.0, 300.0)
+  tab.back()
+  expect score(tab) == "0 of 1 found, in 0 audits"
+  tab.finger_up()
+  tab.forward()
+  expect tab.is_disabled("Undo")
+}
