@@ -27,6 +27,7 @@ task follow_address {
   restart on router.fragment()
 
   @current = read_address()
+  @verdict = none
   office.visit(@current.map(it => busywork.bury(it.pictures, it.hidden)))
   viewer.start_over()
 }

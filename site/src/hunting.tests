@@ -137,3 +137,13 @@ test "a finger that's down when Back opens a hunt sends no memo as it lifts" {
   tab.forward()
   expect tab.is_disabled("Undo")
 }
+
+test "a new hunt doesn't open with the last one's verdict" {
+  set_time_limit(120s)
+  tab = open_office(address: one_dot())
+  tab.click("Show only staplers")
+  drag_along(tab, [(30, 30)])
+  expect tab.has_text(css(".guidance"), "only doing busywork")
+  tab.click("Practice hunt")
+  expect tab.has_text(css(".guidance"), "There's more to this wall than confetti.")
+}
