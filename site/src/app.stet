@@ -1,20 +1,53 @@
 import icons { Icon }
+import router
 import site
 import widgets/shortcuts
 import widgets/toasts
 import widgets/tooltips
 import ./commands
+import ./drawing
 import ./filter_bar { FilterBar }
 import ./guidance { Guidance }
+import ./hand
 import ./handbook { Handbook }
 import ./hunt_sheet { HuntSheet }
 import ./hunting
 import ./memo_pad { MemoPad }
+import ./office
 import ./personnel_file { PersonnelFile }
+import ./rules/stopwatch { Stopwatch }
+import ./rules/wall { Wall }
 import ./share_dialog { ShareDialog }
 import ./stage { Stage }
 
 const config = site.Config { base: "./" }
+
+// Everyone keeps their place in the turn, however they're looked at. These claims cover every
+// handler and task, and list all that may reach the staff or their clock. Nothing that zooms,
+// moves, filters, points or resizes is on a list.
+
+// The clock is started once, and only frames advance it. Only Pause stops it.
+claim never uses Stopwatch.new except [office.clock]
+claim never uses Stopwatch.advance except [office.keep_time]
+claim never uses office.set_paused except [stage.PauseButton, commands.toggle_pause]
+
+// A wall is staffed only as the page loads, or as its address changes.
+claim never uses Wall.new except [office.home, office.restaff, office.visit]
+claim never uses office.restaff except [drawing.open_saved]
+claim never uses office.visit except [hunting.follow_address]
+claim never uses router.push except [Menu, HuntSheet, share_dialog.Invitation]
+
+// After that, it's changed only by writing, undoing, redoing or shredding a memo, here or in
+// another tab.
+claim never uses Wall.follow except [office.follow]
+
+claim never uses office.follow except [
+  drawing.open_saved, drawing.adopt_saved, hand.begin_writing, hand.continue_writing,
+  commands.take_back, commands.send_again, MemoPad,
+]
+
+// Each of these claims that it begins a memo only for a press that's meant to draw.
+claim never uses hand.begin_writing except [hand.press, hand.write_if_undecided, hand.press_key]
 
 view Page() {
   var listener = shortcuts.Listener()

@@ -31,6 +31,11 @@ pub const all: List<Command<Order>> = [
 ]
 
 pub fn run(order: Order) {
+  // No key that zooms or filters reaches the staff or their clock.
+  claim before toggle_pause() { order == :pause }
+  claim before take_back() { order == :undo }
+  claim before send_again() { order == :redo }
+
   match order {
     :next_filter => step_filter(1)
     :previous_filter => step_filter(-1)
@@ -38,10 +43,20 @@ pub fn run(order: Order) {
     :zoom_in => viewer.zoom_by(2.0)
     :zoom_out => viewer.zoom_by(0.5)
     :close_up => viewer.toggle_close_up()
-    :pause => office.set_paused(not office.is_paused)
-    :undo => if not hunting.is_on { drawing.take_back() }
-    :redo => if not hunting.is_on { drawing.send_again() }
+    :pause => toggle_pause()
+    :undo => take_back()
+    :redo => send_again()
   }
+}
+
+fn toggle_pause() { office.set_paused(not office.is_paused) }
+
+fn take_back() {
+  if not hunting.is_on { drawing.take_back() }
+}
+
+fn send_again() {
+  if not hunting.is_on { drawing.send_again() }
 }
 
 fn step_filter(step: Int) {

@@ -19,6 +19,8 @@ fn cell_under(event: PointerEvent) -> Cell {
 }
 
 pub fn press(event: PointerEvent) {
+  claim before begin_writing(_) { event.button == 0 and not event.shift and not event.touch }
+
   @pointers.press(event)
   viewer.point_at(Point { x: event.x, y: event.y })
   if not @can_write or @pointers.count() > 1 or event.button != 0 or event.shift {
@@ -31,20 +33,31 @@ pub fn press(event: PointerEvent) {
   }
 }
 
-// These two ask afresh whether they can write, since Back may open a hunt in the middle of a gesture.
+// These two ask afresh whether they can write, since Back may open a hunt in the middle of a
+// gesture.
 fn begin_writing(cell: Cell) {
+  claim before drawing.begin_memo(_) { old hunting.current is none and old drawing.tool != :look }
+
   if not @can_write { return }
   @gesture = :writing
   drawing.begin_memo(cell)
 }
 
 fn continue_writing(cell: Cell) {
+  claim before drawing.continue_memo(_) { old hunting.current is none and old @gesture == :writing }
+
   if @can_write and @gesture == :writing { drawing.continue_memo(cell) }
+}
+
+fn write_if_undecided() {
+  claim before begin_writing(_) { old @gesture is :undecided(_) }
+
+  if @gesture is :undecided(start) { begin_writing(start) }
 }
 
 pub fn move(event: PointerEvent) {
   if @pointers.move(event) is some(motion) {
-    if @gesture is :undecided(start) { begin_writing(start) }
+    write_if_undecided()
     if @gesture == :moving { viewer.follow(motion) }
   }
 
@@ -54,7 +67,7 @@ pub fn move(event: PointerEvent) {
 
 pub fn lift(event: PointerEvent) {
   if @pointers.lift(event) { hunting.report(cell_under(event)) }
-  if @gesture is :undecided(start) { begin_writing(start) }
+  write_if_undecided()
   end_gesture()
 }
 
@@ -70,6 +83,8 @@ fn end_gesture() {
 
 // The arrows move the pointer, and Space or Enter is its button.
 pub fn press_key(event: KeyEvent) {
+  claim before begin_writing(_) { event.key is " " | "Enter" }
+
   if event.ctrl or event.meta or event.alt { return }
   stride = if event.shift { 10 } else { 1 }
   match event.key {

@@ -1,10 +1,7 @@
 // The staff and their clock.
 import ./rules/ledger { Ledger }
-import ./rules/spin
+import ./rules/stopwatch { Stopwatch }
 import ./rules/wall { Wall }
-
-// A hidden tab gets no frames. The office waits for it, so that nobody misses a tuck.
-const longest_frame_ms = 250.0
 
 var home = Wall(Ledger())
 
@@ -13,9 +10,9 @@ var away: Wall? = none
 
 pub live staff = @away else @home
 pub var is_paused = false
-var elapsed_ms = 0.0
+var clock = Stopwatch()
 
-pub live now = (@elapsed_ms * F64(spin.ticks_per_second) / 1000.0).round().to_int_clamped(0)
+pub live now = @clock.ticks()
 
 task keep_time {
   run while not @is_paused
@@ -23,7 +20,7 @@ task keep_time {
   var last_frame = await Window.next_frame()
   loop {
     frame = await Window.next_frame()
-    @elapsed_ms += min(frame - last_frame, longest_frame_ms)
+    @clock.advance(frame - last_frame)
     last_frame = frame
   }
 }

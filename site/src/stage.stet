@@ -94,12 +94,16 @@ view CameraButtons() {
       disabled={not viewer.can_zoom_in}
       on.click={viewer.zoom_by(2.0)}
     />
-    <IconButton
-      label={if office.is_paused { "Resume" } else { "Pause" }}
-      icon={if office.is_paused { icons.play } else { icons.pause }}
-      on.click={office.set_paused(not office.is_paused)}
-    />
+    <PauseButton/>
   </div>
+}
+
+view PauseButton() {
+  <IconButton
+    label={if office.is_paused { "Resume" } else { "Pause" }}
+    icon={if office.is_paused { icons.play } else { icons.pause }}
+    on.click={office.set_paused(not office.is_paused)}
+  />
 }
 
 view IconButton(label: Str, icon: icons.Drawing, ...button) {
