@@ -27,6 +27,9 @@ task keep_time {
 
 // This ends a pause, since a memo does nothing that can be seen until time passes.
 pub fn follow(sent: Ledger) {
+  // A memo that was dated at any other tick would jolt whoever got it.
+  claim before Wall.follow(_, _, tick) { tick == (old @clock).ticks() }
+
   @home.follow(sent, @now)
   @is_paused = false
 }

@@ -9,6 +9,9 @@ pub type Employee { pub readonly load: Load, pub readonly memos: u16, started: I
 
 // Someone who has answered all of their memos by tick 0.
 pub fn Employee.new(load: Load, memos: u16 = 0) -> Employee {
+  claim result.load == load and result.memos == memos
+  claim result.is_current_at(0) and result.backlog(0) == 0
+
   Employee { load, memos, started: -Int(memos) * tuck_ticks }
 }
 
@@ -17,6 +20,14 @@ pub fn Employee.ticks_tucked(self, now: Int) -> Size {
 }
 
 pub fn Employee.is_done(self, now: Int) -> Bool { @ticks_tucked(now) == Int(@memos) * tuck_ticks }
+
+// How many ticks of tucking are still owed. Memos that have been answered don't count.
+pub spec fn Employee.backlog(self, now: Int) -> Int {
+  max(@started + @memos * tuck_ticks - max(now, @started), 0)
+}
+
+// None of their memos is dated after this tick.
+pub spec fn Employee.is_current_at(self, now: Int) -> Bool { @started <= now }
 
 pub fn Employee.phase(self, now: Int) -> Phase { @ticks_tucked(now) % tuck_ticks }
 
@@ -48,8 +59,25 @@ pub fn Employee.set_memos(edit self, memos: u16, now: Int) {
     if later >= now + Int(memos) * tuck_ticks { @is_done(later) and @phase(later) == 0 }
   }
 
+  // Each memo adds one tuck to what's owed, and each one that's withdrawn takes one away.
+  claim @backlog(now) == max(old @backlog(now) + (memos - old @memos) * tuck_ticks, 0)
+  claim @is_current_at(now)
+
   @started = now - @ticks_tucked(now)
   @memos = memos
+}
+
+// With no more memos, they're done exactly as their backlog runs out, and they stay done.
+pub proof fn arms_go_out_on_time(employee: Employee, now: Int, later: Int) {
+  require employee.is_current_at(now) and later >= now
+  claim employee.backlog(later) == max(employee.backlog(now) - (later - now), 0)
+  claim employee.is_done(later) == (later >= now + employee.backlog(now))
+  claim if employee.is_done(later) { employee.is_cruising(later) }
+}
+
+// They owe no tucks, their arms are right out, and they turn at the common speed.
+pub spec fn Employee.is_cruising(self, now: Int) -> Bool {
+  @is_done(now) and @phase(now) == 0 and @speed(now) == cruising_speed
 }
 
 pub proof fn turns_by_its_speed(employee: Employee, now: Size) {

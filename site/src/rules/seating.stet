@@ -17,6 +17,9 @@ pub const pod_count = pod_columns * pod_rows
 pub type Seat = Int where 0 <= it < headcount
 pub type Pod = Int where 0 <= it < pod_count
 
+pub spec fn column_of(seat: Seat) -> Int { seat % columns }
+pub spec fn row_of(seat: Seat) -> Int { seat / columns }
+
 pub fn seat_at(column: Int, row: Int) -> Seat? {
   if 0 <= column < columns and 0 <= row < rows { row * columns + column } else { none }
 }
@@ -26,6 +29,9 @@ pub fn pod_at(column: Int, row: Int) -> Pod? {
 }
 
 pub fn pod_of(seat: Seat) -> Pod {
+  claim result % pod_columns == min(column_of(seat), 398) / 3
+  claim result / pod_columns == min(row_of(seat), 248) / 3
+
   column = min(seat % columns / pod_side, pod_columns - 1)
   row = min(seat / columns / pod_side, pod_rows - 1)
   row * pod_columns + column
@@ -33,6 +39,11 @@ pub fn pod_of(seat: Seat) -> Pod {
 
 // The nine seats of a pod's square are its places 0 to 8.
 pub fn seat_in(pod: Pod, place: Int) -> Seat {
+  require 0 <= place < 9
+  claim pod_of(result) == pod
+  claim column_of(result) == pod % pod_columns * pod_side + place % pod_side
+  claim row_of(result) == pod / pod_columns * pod_side + place / pod_side
+
   column = pod % pod_columns * pod_side + place % pod_side
   row = pod / pod_columns * pod_side + place / pod_side
   row * columns + column
@@ -41,14 +52,42 @@ pub fn seat_in(pod: Pod, place: Int) -> Seat {
 // What the person in each seat holds.
 pub fn hand_out_loads() -> List<Load> {
   claim result.size == headcount
+  claim every pod: Pod {
+    every load: Load { has_holder(result, pod, load) }
+  }
 
   var held = List.filled_by(headcount, seat => Load.all[scatter(seat, 0, Load.all.size)])
   for pod in 0..pod_count {
-    for place, load in Load.all {
+    invariant every earlier in 0..pod { is_dealt(held, earlier, 9) }
+
+    for place, load in order_in(pod) {
+      invariant every earlier in 0..pod { is_dealt(held, earlier, 9) }
+      invariant is_dealt(held, pod, place)
+
       held[seat_in(pod, place)] = load
-      held.swap(seat_in(pod, place), seat_in(pod, scatter(pod, place, place + 1)))
     }
   }
 
   held
+}
+
+fn order_in(pod: Pod) -> List<Load> {
+  claim is_permutation(result, Load.all)
+
+  var order: List<Load> = Load.all
+  for place in 0..order.size { order.swap(place, scatter(pod, place, place + 1)) }
+  order
+}
+
+// The first `places` seats of this pod have been given their loads.
+spec fn is_dealt(held: [Load], pod: Pod, places: Int) -> Bool {
+  require held.size == headcount and places <= 9
+
+  every place in 0..places { held[seat_in(pod, place)] == order_in(pod)[place] }
+}
+
+pub spec fn has_holder(held: [Load], pod: Pod, load: Load) -> Bool {
+  require held.size == headcount
+
+  any place in 0..9 { held[seat_in(pod, place)] == load }
 }

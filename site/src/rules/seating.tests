@@ -25,3 +25,9 @@ test "no load favors a place in its pod, so the confetti has no pattern" {
     }
   }
 }
+
+// A saved wall holds only memos, so a change to the seating would rearrange its confetti.
+test "the seating is as it has always been" {
+  held = hand_out_loads()
+  expect List.filled_by(headcount, seat => Int(held[seat]) * (seat % 1009)).sum() == 201_099_207
+}

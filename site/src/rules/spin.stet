@@ -14,6 +14,9 @@ pub const full_turn = cruising_speed * ticks_per_turn
 pub const tuck_ticks = 120
 const pull_ticks = 24
 
+// The handbook promises this.
+claim tuck_ticks == 2 * ticks_per_second
+
 // How far the hands are from the chair's axis, in centimeters.
 pub const longest_reach = 80
 pub const shortest_reach = 14

@@ -3,12 +3,22 @@ import ./employee { Employee }
 import ./ledger { Ledger }
 import ./loads { Load, load_count }
 import ./seating { Pod, Seat, headcount, pod_of }
+import ./spin { tuck_ticks }
 
-pub type Wall { staff: List<Employee> }
+// `delivered` is the tick at which memos were last delivered.
+pub type Wall { staff: List<Employee>, delivered: Int = 0 }
   claim @staff.size == headcount
+  // A seat has the same load on every wall.
+  claim every seat: Seat { @staff[seat].load == seating.hand_out_loads()[seat] }
+  claim every person in @staff { person.is_current_at(@delivered) }
 
 // A wall whose staff have answered all of the ledger's memos by tick 0.
 pub fn Wall.new(sent: Ledger) -> Wall {
+  claim result.shows(sent)
+  claim every seat: Seat {
+    every now: Size { result.at(seat).is_cruising(now) }
+  }
+
   held = seating.hand_out_loads()
   staff = List.filled_by(
     headcount,
@@ -17,10 +27,17 @@ pub fn Wall.new(sent: Ledger) -> Wall {
   Wall { staff }
 }
 
+// Everyone has had just the memos that the ledger has for their load in their pod.
+pub spec fn Wall.shows(self, sent: Ledger) -> Bool {
+  every seat: Seat { @at(seat).memos == sent.memos(@at(seat).load, pod_of(seat)) }
+}
+
 pub fn Wall.at(self, seat: Seat) -> read Employee { @staff[seat] }
 
 pub fn Wall.holder(self, load: Load, pod: Pod) -> Seat {
-  claim @staff[result].load == load
+  claim @staff[result].load == load and pod_of(result) == pod
+  claim any place in 0..load_count { result == seating.seat_in(pod, place) }
+  claim never panics
 
   for place in 0..load_count {
     seat = seating.seat_in(pod, place)
@@ -32,6 +49,8 @@ pub fn Wall.holder(self, load: Load, pod: Pod) -> Seat {
 
 // Brings everyone's inbox up to date. Nothing else can change a wall.
 pub fn Wall.follow(edit self, sent: Ledger, now: Int) {
+  require now >= @delivered
+  claim @shows(sent)
   claim every seat in 0..headcount {
     has_followed(
       old @staff[seat],
@@ -41,6 +60,16 @@ pub fn Wall.follow(edit self, sent: Ledger, now: Int) {
     )
   }
 
+  // Nobody is left with their arms in. They finish what they owed, and one tuck for each new memo.
+  claim every seat: Seat {
+    before = old @staff[seat]
+    owed = before.backlog(now) + (@staff[seat].memos - before.memos) * tuck_ticks
+    every later: Size {
+      later < now or @staff[seat].is_cruising(later) == (later >= now + owed)
+    }
+  }
+
+  @delivered = now
   for seat in 0..headcount {
     memos = sent.memos(@staff[seat].load, pod_of(seat))
     if memos != @staff[seat].memos { @staff[seat].set_memos(memos, now) }
@@ -54,4 +83,11 @@ spec fn has_followed(before: Employee, after: Employee, memos: u16, now: Int) ->
     and after.memos == memos
     and (memos < before.memos
       or (after.facing(now) == before.facing(now) and after.speed(now) == before.speed(now)))
+}
+
+// Once someone has answered their memos, a reload puts them where they'd be at the same tick.
+pub proof fn reopens_as_it_was(wall: Wall, sent: Ledger, seat: Seat, now: Size) {
+  require wall.shows(sent) and wall.at(seat).is_done(now)
+  claim Wall(sent).at(seat).load == wall.at(seat).load
+  claim Wall(sent).at(seat).facing(now) == wall.at(seat).facing(now)
 }

@@ -35,3 +35,17 @@ test "a wall that's opened later is the same as one that saw the memos arrive" {
     expect reopened.at(seat).facing(999) == wall.at(seat).facing(999)
   }
 }
+
+test "someone who has answered a thousand memos takes two seconds over the next" {
+  var sent = Ledger()
+  sent.send(:all_staff, 0, copies: 1000)
+  var wall = Wall(sent)
+  sent.send(:all_staff, 0)
+  wall.follow(sent, 50)
+  expect [51, 169, 170].map(now => Int(wall.at(0).phase(now))) == [1, 119, 0]
+
+  // One that comes in the middle of that tuck waits its turn.
+  sent.send(:all_staff, 0)
+  wall.follow(sent, 100)
+  expect not wall.at(0).is_done(289) and wall.at(0).is_done(290)
+}
