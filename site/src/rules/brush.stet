@@ -17,9 +17,19 @@ pub type BrushSize = Int where 1 <= it <= 8
 
 // The pods whose middles a round brush passes over, on a straight line.
 pub fn sweep(from: Cell, to: Cell, size: BrushSize) -> List<Pod> {
+  // A dab reaches the pod that it's on, and none that's further off than its size.
+  claim if from == to { covers(result, from) }
+  claim if from == to {
+    every pod in result { is_within(pod, from, size) }
+  }
+
   var pods = List<Pod>()
   for row in min(from.row, to.row) - size..=max(from.row, to.row) + size {
+    invariant if from == to and row > from.row { covers(pods, from) }
+
     for column in min(from.column, to.column) - size..=max(from.column, to.column) + size {
+      invariant if from == to and (row, column) > (from.row, from.column) { covers(pods, from) }
+
       pod = seating.pod_at(column, row) else continue
       if distance(Cell { column, row }, from, to) <= F64(size) - 0.5 { pods.push(pod) }
     }
@@ -28,8 +38,19 @@ pub fn sweep(from: Cell, to: Cell, size: BrushSize) -> List<Pod> {
   pods
 }
 
+spec fn covers(pods: [Pod], cell: Cell) -> Bool {
+  seating.pod_at(cell.column, cell.row) is not some(pod) or pods.has(pod)
+}
+
+pub spec fn is_within(pod: Pod, cell: Cell, steps: Int) -> Bool {
+  (pod % seating.pod_columns - cell.column).abs() <= steps
+    and (pod / seating.pod_columns - cell.row).abs() <= steps
+}
+
 // From a cell to the nearest point of a line.
 fn distance(cell: Cell, from: Cell, to: Cell) -> F64 {
+  claim if cell == from and from == to { result < 0.5 }
+
   (x, y) = (F64(cell.column - from.column), F64(cell.row - from.row))
   (dx, dy) = (F64(to.column - from.column), F64(to.row - from.row))
   along = if from == to { 0.0 } else { ((x * dx + y * dy) / (dx * dx + dy * dy)).clamp(0.0, 1.0) }

@@ -3,30 +3,62 @@ import random
 import ./brush { Cell }
 import ./ledger { Group, Ledger }
 import ./loads { Load }
-import ./seating { pod_count }
+import ./seating { Pod, pod_count }
 import ./stamps { Stamp }
 import ./stencil { Stencil }
 
+pub spec fn has_own_picture(sent: Ledger, load: Load) -> Bool {
+  any pod: Pod { sent.addressed_to(:holders(load), pod) > 0 }
+}
+
+// The memos that a friend should see in this pod, if this load keeps a picture.
+pub spec fn as_drawn(sent: Ledger, load: Load, pod: Pod) -> u16 {
+  if load == :ferns and not any keeper: Load { has_own_picture(sent, keeper) } {
+    sent.addressed_to(:all_staff, pod)
+  } else {
+    sent.addressed_to(:holders(load), pod)
+  }
+}
+
+spec fn has_no_repeats(loads: [Load]) -> Bool {
+  every later in 0..loads.size {
+    every earlier in 0..later { loads[earlier] != loads[later] }
+  }
+}
+
 // The loads that have been sent a picture of their own.
 pub fn keepers(sent: Ledger) -> List<Load> {
+  claim every load: Load { result.has(load) == has_own_picture(sent, load) }
+  claim has_no_repeats(result)
+
   Load.all.filter(load => sent.layer(:holders(load)).any(count => count > 0))
 }
 
 // The part of a drawing that a friend will hunt for. What went to all staff is no secret, and is
 // left out. If there's nothing else, though, the ferns look after it.
 pub fn secrets(sent: Ledger) -> Ledger {
-  var kept = Ledger()
-  loads = keepers(sent)
-  for pod in 0..pod_count {
-    for load in loads {
-      kept.send(:holders(load), pod, copies: sent.addressed_to(:holders(load), pod))
-    }
-
-    if loads.is_empty() {
-      kept.send(:holders(:ferns), pod, copies: sent.addressed_to(:all_staff, pod))
+  claim every load: Load {
+    every pod: Pod {
+      result.addressed_to(:holders(load), pod) == as_drawn(sent, load, pod)
     }
   }
 
+  claim every pod: Pod { result.addressed_to(:all_staff, pod) == 0 }
+
+  var kept = Ledger()
+  loads = keepers(sent)
+  for index, load in loads {
+    invariant every group: Group {
+      every pod: Pod {
+        is_copied = group is :holders(held) and loads[..index].has(held)
+        kept.addressed_to(group, pod) == if is_copied { sent.addressed_to(group, pod) } else { 0 }
+      }
+    }
+
+    kept.set_layer(:holders(load), sent.layer(:holders(load)))
+  }
+
+  if loads.is_empty() { kept.set_layer(:holders(:ferns), sent.layer(:all_staff)) }
   kept
 }
 
@@ -55,18 +87,41 @@ pub type Hunt {
 }
   // Only a picture that's there can be found, and only once.
   claim every load in @found { @hidden.has(load) }
-  claim every later in 0..@found.size {
-    every earlier in 0..later { @found[earlier] != @found[later] }
+  claim has_no_repeats(@found)
+  // The list has each load that has a picture, once, and no other.
+  claim every load: Load {
+    @hidden.has(load) == any pod: Pod { @pictures.memos(load, pod) > 0 }
+  }
+  claim has_no_repeats(@hidden) and not @hidden.is_empty()
+  // Hunting doesn't change what's hidden, or take back what's been found.
+  claim every method {
+    @pictures == old @pictures and @hidden == old @hidden and (old @found).is_prefix_of(@found)
   }
 
 // Returns none if there's nothing to find.
 pub fn Hunt.new(sent: Ledger) -> Hunt? {
+  claim (result is none) == every group: Group {
+    every pod: Pod { sent.addressed_to(group, pod) == 0 }
+  }
+
+  claim if result is some(search) {
+    search.found.is_empty() and every load: Load {
+      every pod: Pod {
+        search.pictures.memos(load, pod) == as_drawn(sent, load, pod)
+      }
+    }
+  }
+
   pictures = secrets(sent)
   hidden = keepers(pictures)
   if hidden.is_empty() { none } else { Hunt { pictures, hidden } }
 }
 
-pub fn Hunt.is_over(self) -> Bool { @hidden.all(load => @found.has(load)) }
+pub fn Hunt.is_over(self) -> Bool {
+  claim result == every load: Load { @found.has(load) == @hidden.has(load) }
+
+  @hidden.all(load => @found.has(load))
+}
 
 pub fn Hunt.audit(edit self, load: Load) {
   if not @is_over() { @audited.add(load) }
@@ -79,6 +134,20 @@ pub fn Hunt.wasted_audits(self) -> Int {
 // A click counts if it's within three pods of the picture, since a line may be very thin.
 pub fn Hunt.report(edit self, filter: Group, cell: Cell) -> Verdict {
   claim @found.size == old @found.size + (if result == :found { 1 } else { 0 })
+
+  // A click on any part of a picture, through its filter, finds it.
+  claim if filter is :holders(load)
+      and seating.pod_at(cell.column, cell.row) is some(pod)
+      and @pictures.memos(load, pod) > 0 {
+    @found.has(load)
+  }
+
+  // No other filter will do, and nor will a click that's far from it.
+  claim if result == :found {
+    filter is :holders(load) and @found == old @found + [load] and any pod: Pod {
+      brush.is_within(pod, cell, 4) and @pictures.memos(load, pod) > 0
+    }
+  }
 
   :holders(load) = filter else return :unfiltered
   if not @hidden.has(load) { return :only_busywork }

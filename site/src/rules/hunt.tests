@@ -32,3 +32,12 @@ test "an audit is wasted once, and not at all after the hunt is over" {
   search.audit(:ferns)
   expect search.is_over() and search.wasted_audits() == 1
 }
+
+test "a lone dot can be found, whoever keeps it and whichever corner it's in" {
+  for load in Load.all {
+    (column, row) = [(0, 0), (132, 0), (0, 82), (132, 82)][Int(load) % 4]
+    var search = Hunt(ledger_of([(:holders(load), row * 133 + column)])) else panic("it has one")
+    expect search.hidden == [load]
+    expect search.report(:holders(load), Cell { column, row }) == :found and search.is_over()
+  }
+}

@@ -30,7 +30,13 @@ pub const entry_count = (load_count + 1) * pod_count
 pub type Ledger { pub readonly counts: List<u16> }
   claim @counts.size == entry_count
 
-pub fn Ledger.new() -> Ledger { Ledger { counts: List.filled(entry_count, u16(0)) } }
+pub fn Ledger.new() -> Ledger {
+  claim every group: Group {
+    every pod: Pod { result.addressed_to(group, pod) == 0 }
+  }
+
+  Ledger { counts: List.filled(entry_count, u16(0)) }
+}
 
 pub fn Ledger.from_counts(take counts: List<u16>) -> Ledger? {
   if counts.size == entry_count { Ledger { counts } } else { none }
@@ -43,11 +49,28 @@ pub fn Ledger.addressed_to(self, group: Group, pod: Pod) -> u16 { @counts[entry(
 // How many memos the holder of this load has had. An inbox is full at 65,535, and any more are
 // lost.
 pub fn Ledger.memos(self, load: Load, pod: Pod) -> u16 {
+  claim result == min(@addressed_to(:all_staff, pod) + @addressed_to(:holders(load), pod), 65_535)
+
   @addressed_to(:all_staff, pod).saturating_add(@addressed_to(:holders(load), pod))
 }
 
 pub fn Ledger.layer(self, group: Group) -> [u16] {
+  claim result.size == pod_count
+  claim every pod: Pod { result[pod] == @addressed_to(group, pod) }
+
   @counts[entry(group, 0)..entry(group, 0) + pod_count]
+}
+
+pub fn Ledger.set_layer(edit self, to: Group, counts: [u16]) {
+  require counts.size == pod_count
+  claim every group: Group {
+    every pod: Pod {
+      @addressed_to(group, pod)
+        == if group == to { counts[pod] } else { old @addressed_to(group, pod) }
+    }
+  }
+
+  for pod in 0..pod_count { @counts[entry(to, pod)] = counts[pod] }
 }
 
 pub fn Ledger.is_blank(self) -> Bool { @counts.all(count => count == 0) }
@@ -62,6 +85,14 @@ pub fn Ledger.send(edit self, to: Group, pod: Pod, copies: u16 = 1) {
         } else {
           Int(old @memos(load, reader))
         }
+    }
+  }
+
+  // It's filed under the group that it was addressed to.
+  claim every group: Group {
+    every reader: Pod {
+      added = if group == to and reader == pod { Int(copies) } else { 0 }
+      @addressed_to(group, reader) == min(old @addressed_to(group, reader) + added, 65_535)
     }
   }
 

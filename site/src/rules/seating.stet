@@ -25,6 +25,9 @@ pub fn seat_at(column: Int, row: Int) -> Seat? {
 }
 
 pub fn pod_at(column: Int, row: Int) -> Pod? {
+  claim (result is not none) == (0 <= column < 133 and 0 <= row < 83)
+  claim if result is some(pod) { pod % pod_columns == column and pod / pod_columns == row }
+
   if 0 <= column < pod_columns and 0 <= row < pod_rows { row * pod_columns + column } else { none }
 }
 
