@@ -1,12 +1,13 @@
 // The hunt that the page's address holds, if any.
 import router
 import widgets/toasts
+import ./drawing
 import ./office
 import ./rules/brush { Cell }
-import ./rules/busywork
 import ./rules/hunt { Hunt, Verdict }
 import ./rules/ledger { Group, Ledger }
 import ./rules/packing
+import ./rules/seating { pod_of }
 import ./viewer
 
 pub var current: Hunt? = none
@@ -14,6 +15,16 @@ pub live is_on = @current is not none
 
 // How the last click through this filter went.
 pub var verdict: Verdict? = none
+
+// The file that's open belongs to this hunt's wall, or to one's own drawing if there's no hunt.
+tested claim is_file_right()
+
+fn is_file_right() -> Bool {
+  (person, pod) = (office.staff.at(viewer.subject), pod_of(viewer.subject))
+  search = @current else return person.memos == drawing.sent.memos(person.load, pod)
+  if not search.hidden.has(person.load) { return person.memos > 0 }
+  person.memos == search.pictures.memos(person.load, pod)
+}
 
 pub fn fragment_for(sent: Ledger) -> Href { "#hunt={packing.pack(hunt.secrets(sent))}" }
 
@@ -28,7 +39,7 @@ task follow_address {
 
   @current = read_address()
   @verdict = none
-  office.visit(@current.map(it => busywork.bury(it.pictures, it.hidden)))
+  office.visit(@current)
   viewer.start_over()
 }
 

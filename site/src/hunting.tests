@@ -56,6 +56,26 @@ test "a hunt is confetti all over, and crisp through the right filter" {
   expect [27, 30, 33].map(column => out_of_step(tab, column, 30)) == [0, 9, 0]
 }
 
+// The loads of those in a pod whose files show no memos.
+fn idle_loads(tab: BrowserTab, column: Int, row: Int) -> List<Text> {
+  var idle = List<Text>()
+  for place in 0..9 {
+    point(tab, column + place % 3, row + place / 3)
+    file = tab.texts(css("dd"))
+    if file[4] == "0" { idle.push(file[0]) }
+  }
+
+  idle
+}
+
+test "anyone whose file shows no memos is in on it" {
+  set_time_limit(120s)
+  tab = open_office(address: one_dot())
+  expect tab.has_text(css(".finding"), "Anyone whose file shows no memos is in on it.")
+  expect idle_loads(tab, 300, 90) == ["2 goldfish bowls, 15.0 kg"]
+  expect idle_loads(tab, 30, 30).is_empty()
+}
+
 test "a hunt doesn't show the outline of the words that were last typed, which may be the secret" {
   set_time_limit(120s)
   tab = open_office()

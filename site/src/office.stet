@@ -1,4 +1,5 @@
 // The staff and their clock.
+import ./rules/hunt { Hunt }
 import ./rules/ledger { Ledger }
 import ./rules/stopwatch { Stopwatch }
 import ./rules/wall { Wall }
@@ -37,7 +38,7 @@ pub fn follow(sent: Ledger) {
 // Opens a saved wall, whose memos were all answered before anyone looked.
 pub fn restaff(sent: Ledger) { @home = Wall(sent) }
 
-// Shows someone else's wall, or the one at home again if this is none.
-pub fn visit(sent: Ledger?) { @away = sent.map(it => Wall(it)) }
+// Shows a hunt's wall, or the one at home again if this is none.
+pub fn visit(search: Hunt?) { @away = search.map(it => it.staff()) }
 
 pub fn set_paused(is_paused_now: Bool) { @is_paused = is_paused_now }

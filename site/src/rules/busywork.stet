@@ -24,7 +24,8 @@ fn Lean.plus(self, load: Load, memos: Int) -> Lean {
 
 fn Lean.gap_to(self, other: Lean) -> F64 { (@x - other.x).powi(2) + (@y - other.y).powi(2) }
 
-data Chore { load: Load, pod: Pod, memos: u16 }
+// How many memos one decoy gets. It's never none.
+type Chores = u16 where 1 <= it <= most_memos
 
 pub fn bury(pictures: Ledger, keepers: [Load]) -> Ledger {
   // Whatever the plan is, it can't smudge a picture.
@@ -32,17 +33,24 @@ pub fn bury(pictures: Ledger, keepers: [Load]) -> Ledger {
     every pod: Pod { result.memos(load, pod) == pictures.memos(load, pod) }
   }
 
+  // Nor can it leave a decoy idle.
+  claim every load: Load {
+    every pod: Pod { keepers.has(load) or result.memos(load, pod) > 0 }
+  }
+
+  chores = plan(pictures, keepers)
   var buried = pictures
-  for chore in plan(pictures, keepers) {
-    if not keepers.has(chore.load) {
-      buried.send(:holders(chore.load), chore.pod, copies: chore.memos)
+  for load in Load.all {
+    if not keepers.has(load) {
+      buried.set_layer(:holders(load), chores[Int(load)].map(memos => u16(memos)))
     }
   }
 
   buried
 }
 
-fn plan(pictures: Ledger, keepers: [Load]) -> List<Chore> {
+// A count for each load and then each pod. The keepers' counts aren't used.
+fn plan(pictures: Ledger, keepers: [Load]) -> List<List<Chores>> {
   leans = List.filled_by(pod_count, pod => lean_of(pictures, keepers, pod))
   mean = Lean {
     x: leans.sum(lean => lean.x) / F64(pod_count),
@@ -50,7 +58,7 @@ fn plan(pictures: Ledger, keepers: [Load]) -> List<Chore> {
   }
 
   decoys = Load.all.filter(load => not keepers.has(load))
-  var chores = List<Chore>()
+  var chores = List.filled(Load.all.size, List.filled(pod_count, Chores(1)))
   for pod in 0..pod_count {
     var lean = leans[pod]
 
@@ -59,7 +67,7 @@ fn plan(pictures: Ledger, keepers: [Load]) -> List<Chore> {
       load = decoys[(scatter(pod, 20, decoys.size) + turn) % decoys.size]
       memos = best_count(lean, mean, load, pod)
       lean = lean.plus(load, memos)
-      chores.push(Chore { load, pod, memos: u16(memos) })
+      chores[Int(load)][pod] = Chores(memos)
     }
   }
 

@@ -15,3 +15,13 @@ test "busywork takes most of a picture's ghost away, and leaves no decoy idle" {
   expect contrast(buried) < 0.4
   expect List.filled_by(pod_count, pod => buried.memos(:ferns, pod)).all(memos => memos > 0)
 }
+
+test "every decoy gets every amount of busywork, whichever loads keep the pictures" {
+  first = each(0..9)
+  keepers = List.filled_by(1 + first % 8, index => Load.all[(first + index) % 9])
+  buried = bury(Ledger(), keepers)
+  for load in Load.all {
+    amounts = Set.of(buried.layer(:holders(load)))
+    expect (amounts.size, amounts.has(0)) == if keepers.has(load) { (1, true) } else { (12, false) }
+  }
+}

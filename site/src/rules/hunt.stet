@@ -1,11 +1,13 @@
 // A hunt for the pictures that are hidden in a wall.
 import random
 import ./brush { Cell }
+import ./busywork
 import ./ledger { Group, Ledger }
 import ./loads { Load }
-import ./seating { Pod, pod_count }
+import ./seating { Pod, Seat, pod_of }
 import ./stamps { Stamp }
 import ./stencil { Stencil }
+import ./wall { Wall }
 
 pub spec fn has_own_picture(sent: Ledger, load: Load) -> Bool {
   any pod: Pod { sent.addressed_to(:holders(load), pod) > 0 }
@@ -115,6 +117,22 @@ pub fn Hunt.new(sent: Ledger) -> Hunt? {
   pictures = secrets(sent)
   hidden = keepers(pictures)
   if hidden.is_empty() { none } else { Hunt { pictures, hidden } }
+}
+
+// The wall that the hunter sees.
+pub fn Hunt.staff(self) -> Wall {
+  // Anyone whose file shows no memos is in on it, as the hunter is told.
+  claim every seat: Seat {
+    result.at(seat).memos > 0 or @hidden.has(result.at(seat).load)
+  }
+
+  // Those who are in on it have had their picture's memos, and no others.
+  claim every seat: Seat {
+    person = result.at(seat)
+    if @hidden.has(person.load) { person.memos == @pictures.memos(person.load, pod_of(seat)) }
+  }
+
+  Wall(busywork.bury(@pictures, @hidden))
 }
 
 pub fn Hunt.is_over(self) -> Bool {
