@@ -6,7 +6,6 @@ import ./office
 import ./rules/brush { Cell }
 import ./rules/hunt { Hunt, Verdict }
 import ./rules/ledger { Group, Ledger }
-import ./rules/packing
 import ./rules/seating { pod_of }
 import ./viewer
 
@@ -26,7 +25,7 @@ fn is_file_right() -> Bool {
   person.memos == search.pictures.memos(person.load, pod)
 }
 
-pub fn fragment_for(sent: Ledger) -> Href { "#hunt={packing.pack(hunt.secrets(sent))}" }
+pub fn fragment_for(sent: Ledger) -> Href { "#hunt={hunt.to_link(sent)}" }
 
 pub fn start_practice() {
   router.push(fragment_for(hunt.practice(Random.below(1_000_000))))
@@ -46,7 +45,7 @@ task follow_address {
 fn read_address() -> Hunt? {
   fragment = router.fragment()
   packed = try fragment.strip_prefix("hunt=")
-  if packing.unpack(packed) is some(sent) and Hunt(sent) is some(found) { return found }
+  if hunt.from_link(packed) is some(found) { return found }
   toasts.show(
     "That hunt was damaged in the internal mail. Ask for the whole link again.",
     kind: :warning,

@@ -4,6 +4,7 @@ import ./brush { Cell }
 import ./busywork
 import ./ledger { Group, Ledger }
 import ./loads { Load }
+import ./packing
 import ./seating { Pod, Seat, pod_of }
 import ./stamps { Stamp }
 import ./stencil { Stencil }
@@ -117,6 +118,19 @@ pub fn Hunt.new(sent: Ledger) -> Hunt? {
   pictures = secrets(sent)
   hidden = keepers(pictures)
   if hidden.is_empty() { none } else { Hunt { pictures, hidden } }
+}
+
+// What a link to a hunt for this drawing holds.
+pub fn to_link(sent: Ledger) -> Text { packing.pack(secrets(sent)) }
+
+// Returns none if the link is damaged, or has nothing to find.
+pub fn from_link(packed: Str) -> Hunt? { Hunt(try packing.unpack(packed)) }
+
+pub proof fn a_friend_gets_every_picture(sent: Ledger, load: Load, pod: Pod) {
+  claim match from_link(to_link(sent)) {
+    some(search) => search.pictures.memos(load, pod) == as_drawn(sent, load, pod)
+    none => sent.memos(load, pod) == 0
+  }
 }
 
 // The wall that the hunter sees.
