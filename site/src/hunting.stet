@@ -16,11 +16,11 @@ pub live is_on = @current is not none
 pub var verdict: Verdict? = none
 
 // The file that's open belongs to this hunt's wall, or to one's own drawing if there's no hunt.
-tested claim is_file_right()
+tested claim is_file_from(@current)
 
-fn is_file_right() -> Bool {
+fn is_file_from(open_hunt: Hunt?) -> Bool {
   (person, pod) = (office.staff.at(viewer.subject), pod_of(viewer.subject))
-  search = @current else return person.memos == drawing.sent.memos(person.load, pod)
+  search = open_hunt else return person.memos == drawing.sent.memos(person.load, pod)
   if not search.hidden.has(person.load) { return person.memos > 0 }
   person.memos == search.pictures.memos(person.load, pod)
 }
