@@ -31,17 +31,60 @@ pub fn head_of(seat: Seat) -> Head {
 
 // These two draw in a square of this size, whose top left corner is at the pen's origin.
 pub fn draw_body(pen: Pen, size: F64, person: Employee, now: Int) {
-  facing = person.facing(now)
-  shirt = glaze.fired(spin.degrees(facing), darker_by: 0.17).css()
-  reach = spin.reach(person.load, person.phase(now))
-  stretch = (reach - F64(spin.shortest_reach)) / F64(spin.longest_reach - spin.shortest_reach)
-  var parts = [casters(facing)] + chair() + trunk(shirt)
-  for side in [-1.0, 1.0] { parts += arm(side, stretch, shirt, props.model(person.load)) }
-  draw(pen, size, parts, facing)
+  claim before draw(_, _, parts, angle) {
+    angle == person.facing(now) and identical(parts, body(person, now))
+  }
+
+  draw(pen, size, body(person, now), person.facing(now))
 }
 
 pub fn draw_head(pen: Pen, size: F64, head: Head, facing: Angle) {
   draw(pen, size, [face(head), hair(head)], facing)
+}
+
+// The last four parts are the left sleeve, the left load, the right sleeve and the right load.
+fn body(person: Employee, now: Int) -> List<Part> {
+  claim result.size >= 4
+  claim is_to_scale(spread(result, -1.0), person.reach(now))
+  claim is_to_scale(spread(result, 1.0), person.reach(now))
+
+  facing = person.facing(now)
+  shirt = glaze.fired(spin.degrees(facing), darker_by: 0.17).css()
+  (reach, held) = (person.reach(now), props.model(person.load))
+  [casters(facing)]
+    + chair()
+    + trunk(shirt)
+    + arm(-1.0, reach, shirt, held)
+    + arm(1.0, reach, shirt, held)
+}
+
+// How far out to one side a load is drawn, in meters.
+spec fn spread(parts: [Part], side: F64) -> F64 {
+  require parts.size >= 4
+
+  if side < 0.0 { -parts[parts.size - 3].origin.x } else { parts[parts.size - 1].origin.x }
+}
+
+// Arms are drawn a little short, to fit the tile: a reach of 14 to 80 cm comes out as 14 to 66.
+spec fn is_to_scale(meters: F64, reach: F64) -> Bool {
+  meters.abs() <= 5.0 and (meters - (0.14 + 0.52 * (reach - 14.0) / 66.0)).abs() <= 1e-9
+}
+
+pub proof fn a_faster_chair_is_drawn_with_its_hands_nearer(person: Employee, a: Int, b: Int) {
+  require person.speed(a) > person.speed(b)
+  claim spread(body(person, a), -1.0) < spread(body(person, b), -1.0)
+  claim spread(body(person, a), 1.0) < spread(body(person, b), 1.0)
+
+  spin.arms_set_the_speed(person.load, person.phase(a), person.phase(b))
+  (near, far) = (person.reach(a), person.reach(b))
+  scale_keeps_order(spread(body(person, a), -1.0), near, spread(body(person, b), -1.0), far)
+  scale_keeps_order(spread(body(person, a), 1.0), near, spread(body(person, b), 1.0), far)
+}
+
+proof fn scale_keeps_order(near_meters: F64, near: F64, far_meters: F64, far: F64) {
+  require 0.0 <= near <= 500.0 and 0.0 <= far <= 500.0 and far - near >= 0.001
+  require is_to_scale(near_meters, near) and is_to_scale(far_meters, far)
+  claim near_meters < far_meters
 }
 
 fn draw(pen: Pen, size: F64, take parts: List<Part>, facing: Angle) {
@@ -110,8 +153,13 @@ fn leg(x: F64) -> Part {
   }
 }
 
-// `stretch` is 1 when the arm is straight out, and 0 when the load is hugged to the chest.
-fn arm(side: F64, stretch: F64, shirt: Str, take held: List<Solid>) -> List<Part> {
+fn arm(side: F64, reach: F64, shirt: Str, take held: List<Solid>) -> List<Part> {
+  proved require (side == -1.0 or side == 1.0) and 0.0 <= reach <= 500.0
+  claim result.size == 2
+    and is_to_scale(if side < 0.0 { -result[1].origin.x } else { result[1].origin.x }, reach)
+
+  // This is 1 when the arm is straight out, and 0 when the load is hugged to the chest.
+  stretch = (reach - F64(spin.shortest_reach)) / F64(spin.longest_reach - spin.shortest_reach)
   shoulder = at(side * 0.16, 0.88, 0.0)
   elbow = at(side * (0.1 + 0.15 * stretch), -0.2 + 0.17 * stretch, 0.06 * (1.0 - stretch))
   hand = at(side * (-0.02 + 0.52 * stretch), -0.24 + 0.22 * stretch, 0.25 * (1.0 - stretch))

@@ -33,6 +33,8 @@ pub fn Employee.phase(self, now: Int) -> Phase { @ticks_tucked(now) % tuck_ticks
 
 pub fn Employee.inertia(self, now: Int) -> Inertia { spin.inertia(@load, @phase(now)) }
 
+pub fn Employee.reach(self, now: Int) -> F64 { spin.reach(@load, @phase(now)) }
+
 pub fn Employee.speed(self, now: Int) -> Int {
   claim result * @inertia(now) == spin.momentum(@load)
   claim if @is_done(now) { result == cruising_speed }
@@ -90,6 +92,10 @@ pub proof fn turns_by_its_speed(employee: Employee, now: Size) {
 pub proof fn speed_changes_only_when_arms_move(employee: Employee, earlier: Int, later: Int) {
   claim (employee.speed(earlier) == employee.speed(later))
     == (employee.inertia(earlier) == employee.inertia(later))
+  claim (employee.speed(earlier) == employee.speed(later))
+    == (employee.reach(earlier) == employee.reach(later))
+
+  spin.arms_set_the_speed(employee.load, employee.phase(earlier), employee.phase(later))
 }
 
 // This is why a filtered picture is crisp. It doesn't matter when the memos came.

@@ -39,6 +39,8 @@ fn swung_grams(load: Load) -> Int { 2 * (arm_grams + load.grams) }
 // The arms stop a little short of where they're going, at the next inertia that gives an exact
 // speed.
 fn notch_below(wanted: Int) -> Inertia {
+  claim result <= max(wanted, body_inertia)
+
   for notch in reverse body_inertia..=wanted {
     if cruising_speed % notch == 0 { return notch }
   }
@@ -58,7 +60,30 @@ pub fn inertia(load: Load, phase: Phase) -> Inertia {
 // Where the hands are, in centimeters. It's worked out from the inertia, so the arms that are drawn
 // are the ones that set the speed.
 pub fn reach(load: Load, phase: Phase) -> F64 {
-  (F64((inertia(load, phase) - body_inertia) * inertia_unit) / F64(swung_grams(load))).sqrt()
+  claim 0.0 <= result <= 500.0
+
+  radius(F64(swung_grams(load)), F64(swung_inertia(load, phase)))
+}
+
+// What the arms and their loads add to the body's inertia, in g cm².
+fn swung_inertia(load: Load, phase: Phase) -> Int {
+  claim 0 <= result <= swung_grams(load) * longest_reach * longest_reach
+
+  (inertia(load, phase) - body_inertia) * inertia_unit
+}
+
+// How far from the axis a weight has to be, to have this moment of inertia.
+fn radius(grams: F64, moment: F64) -> F64 {
+  require 1000.0 <= grams <= 20_000.0 and 0.0 <= moment <= 2e8
+  claim 0.0 <= result <= 500.0 and (grams * result * result - moment).abs() <= 0.001
+
+  (moment / grams).sqrt()
+}
+
+proof fn radius_grows(grams: F64, less: F64, more: F64) {
+  require 1000.0 <= grams <= 20_000.0 and 0.0 <= less <= 2e8 and 0.0 <= more <= 2e8
+  require more - less >= 99_999.0
+  claim radius(grams, more) - radius(grams, less) >= 0.001
 }
 
 // Each chair was given one push, just hard enough to bring it to the speed of all the others.
@@ -71,6 +96,29 @@ pub fn speed(load: Load, phase: Phase) -> Int {
   // This is the momentum divided by the inertia, in an order that shows that it leaves no
   // remainder.
   inertia(load, 0) * (cruising_speed / inertia(load, phase))
+}
+
+// The nearer the hands are, the faster the chair turns. Rounding never hides a move of the arms.
+pub proof fn arms_set_the_speed(load: Load, a: Phase, b: Phase) {
+  claim (speed(load, a) == speed(load, b)) == (reach(load, a) == reach(load, b))
+  claim (speed(load, a) > speed(load, b)) == (reach(load, a) < reach(load, b))
+  claim if speed(load, a) > speed(load, b) { reach(load, b) - reach(load, a) >= 0.001 }
+
+  if inertia(load, a) < inertia(load, b) { less_inertia_is_nearer(load, a, b) }
+  if inertia(load, b) < inertia(load, a) { less_inertia_is_nearer(load, b, a) }
+  prove if inertia(load, a) == inertia(load, b) {
+    speed(load, a) == speed(load, b) and reach(load, a) == reach(load, b)
+  }
+}
+
+proof fn less_inertia_is_nearer(load: Load, a: Phase, b: Phase) {
+  require inertia(load, a) < inertia(load, b)
+  claim speed(load, a) > speed(load, b)
+  claim reach(load, b) - reach(load, a) >= 0.001 and reach(load, a) < reach(load, b)
+
+  prove swung_inertia(load, b) - swung_inertia(load, a) >= inertia_unit
+
+  radius_grows(F64(swung_grams(load)), F64(swung_inertia(load, a)), F64(swung_inertia(load, b)))
 }
 
 // How far a chair has pulled ahead of a cruising one after each tick of a tuck.

@@ -4,6 +4,9 @@ expect turns_per_minute(cruising_speed) == 4.0
 expect inertia(:ferns, 0) == 1287 and inertia(:ferns, tuck_ticks / 2) == 156
 expect turns_per_minute(speed(:ferns, tuck_ticks / 2)) == 33.0
 
+// 11.67 kg m² over 18.6 kg is 0.6274 m², whose root is 79.2 cm.
+expect reach(:ferns, 0).to_fixed(1) == "79.2"
+
 test "staplers gain a little, ferns gain a lot, and no two loads gain nearly the same" {
   gains = Load.all.map(load => degrees(gain(load, tuck_ticks)))
   expect gains[0].round() == 29.0 and gains[8].round() == 250.0
