@@ -54,7 +54,7 @@ view Page() {
 
   <div
     class="office dark"
-    on.keydown={if @listener.press(event, commands.all) is some(order) { commands.run(order) }}
+    on.keydown={if @listener.press(event, commands.heard) is some(order) { commands.run(order) }}
   >
     <header>
       <h1>"All Staff Tuck In"</h1>

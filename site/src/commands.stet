@@ -30,6 +30,9 @@ pub const all: List<Command<Order>> = [
   Command { id: :redo, label: "Redo", keys: "mod+shift+z" },
 ]
 
+// Many keyboards type a plus with Shift, which counts as another shortcut.
+pub const heard = all + [Command { id: Order.zoom_in, label: "Zoom in", keys: "shift+plus" }]
+
 pub fn run(order: Order) {
   // No key that zooms or filters reaches the staff or their clock.
   claim before toggle_pause() { order == :pause }

@@ -59,3 +59,14 @@ test "the handbook opens and closes" {
   tab.click("Noted")
   expect not tab.is_visible(role(:dialog))
 }
+
+test "the keys zoom in and out" {
+  set_time_limit(120s)
+  tab = open_office()
+  tab.press("+")
+  wait(1s)
+  expect tab.is_enabled("Zoom out")
+  tab.press("-")
+  wait(1s)
+  expect tab.is_disabled("Zoom out")
+}
