@@ -1,8 +1,9 @@
 // Draws everyone who's in view. Most of them look just like somebody else, and just as they did a
 // frame ago, so each pose is drawn once on a sheet of sprites and copied from there.
 import browser
+import /site/src/rules/loads { Load }
 import /site/src/rules/seating { Seat }
-import /site/src/rules/spin
+import /site/src/rules/spin { Phase }
 import /site/src/rules/wall { Wall }
 import ./figure
 import ./layout { Layout, ramp }
@@ -113,10 +114,9 @@ fn cast_of(staff: Wall, now: Int, place: Layout, size: Int) -> List<Use> {
       seat = place.grid.occupant(staff, column, row) else continue
       person = staff.at(seat)
       angle = person.facing(now) / angle_step
-      arms = spin.ticks_pulled(person.phase(now)).ceil_div(arm_step)
       head = figure.head_of(seat)
       (x, y) = (place.across.edge(column).round(), place.down.edge(row).round())
-      body_key = key_of(angle, 0, Int(person.load), arms)
+      body_key = key_of_body(angle, person.load, person.phase(now), arm_step)
       head_key = key_of(angle / 4, 1 + Int(head.haircut), head.skin, head.hair)
       cast.push(Use { key: body_key, sprite: :body(seat), x, y })
       cast.push(Use { key: head_key, sprite: :head(seat), x, y })
@@ -124,6 +124,21 @@ fn cast_of(staff: Wall, now: Int, place: Layout, size: Int) -> List<Use> {
   }
 
   cast
+}
+
+fn key_of_body(angle: Int, load: Load, phase: Phase, arm_step: Int) -> Int {
+  key_of(angle, 0, Int(load), spin.ticks_pulled(phase).ceil_div(arm_step))
+}
+
+spec data Pose { angle: u32, load: Load, phase: Phase }
+
+// At no zoom does someone who's tucking share a sprite with someone whose arms are right out.
+pub proof fn only_like_poses_share_a_sprite(a: Pose, b: Pose, arm_step: Size) {
+  require arm_step >= 1
+  require key_of_body(a.angle, a.load, a.phase, arm_step)
+    == key_of_body(b.angle, b.load, b.phase, arm_step)
+  claim a.angle == b.angle and a.load == b.load and (a.phase == 0) == (b.phase == 0)
+  claim (spin.ticks_pulled(a.phase) - spin.ticks_pulled(b.phase)).abs() < arm_step
 }
 
 // All but the angle are below 32.

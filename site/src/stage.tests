@@ -1,0 +1,77 @@
+import test_tabs { BrowserTab, css, wait }
+import ./helpers { open_office, wall }
+import ./rules/employee { Employee }
+import ./rules/loads { Load }
+import ./rules/spin
+
+with test_tabs
+
+// Whether anything breaks the smooth glaze at arm's length, on each side of the middle tile.
+fn arms_seen(tab: BrowserTab, tile: F64) -> List<Bool> {
+  box = tab.bounding_box(wall)
+  [-0.3, 0.3].map(across => {
+    x = box.width / 2.0 + across * tile
+    lights = List
+      .filled_by(10, step => {
+        color = tab.color_at(wall, x, box.height / 2.0 + (F64(step) * 0.025 - 0.175) * tile)
+        color.r + color.g + color.b
+      })
+      .sorted()
+    lights[9] - lights[0] > 60
+  })
+}
+
+// This looks first at the zoom that it's given, whose sprites are left from earlier frames.
+fn arms_seen_at_three_zooms(tab: BrowserTab) -> List<Bool> {
+  var seen = List<Bool>()
+  for (keys, tile) in [("", 120.0), ("-", 60.0), ("+ +", 240.0)] {
+    for key in keys.words() {
+      tab.press(key)
+      wait(400ms)
+    }
+
+    wait(200ms)
+    seen += arms_seen(tab, tile)
+  }
+
+  tab.press("-")
+  wait(600ms)
+  seen
+}
+
+// Arms that point at the screen would look tucked in, so this finds a frame at which they're right
+// in and the chair is square to the screen. A frame is 12 ticks, and the memos come after the
+// first.
+fn frames_until_square(load: Load, memos: u16) -> Int {
+  var person = Employee(load)
+  person.set_memos(memos, 12)
+  for frames in 1..Int(memos) * 10 {
+    now = 12 + 12 * frames
+    is_square = spin.degrees(person.facing(now)).to_radians().sin().abs() < 0.2
+    if is_square and 24 <= person.phase(now) <= 96 { return frames }
+  }
+
+  panic("these memos never bring the chair square")
+}
+
+test "whatever they hold, staff are seen with arms out when cruising and in when fast" {
+  set_time_limit(300s)
+  load = Load.all[each(0..9)]
+  tab = open_office()
+  tab.resize(500, 700)
+  tab.set_reduced_motion(true)
+  tab.click("Pause")
+  tab.click("Show only {load.label}")
+  tab.click("Meet the staff")
+  wait(600ms)
+  expect tab.texts(css("dd"))[1] == "4.00 rpm"
+  expect arms_seen_at_three_zooms(tab) == List.filled(6, true)
+
+  // A memo ends the pause.
+  for _ in 0..4 { tab.click(wall) }
+  wait(200ms * frames_until_square(load, 4))
+  tab.click("Pause")
+  fastest = spin.turns_per_minute(spin.speed(load, spin.tuck_ticks / 2))
+  expect tab.texts(css("dd"))[1] == "{fastest.to_fixed(2)} rpm"
+  expect arms_seen_at_three_zooms(tab) == List.filled(6, false)
+}
