@@ -25,3 +25,12 @@ test "the arms come in and go out again, and the nearer they are the faster the 
     expect reach(load, phase) == reach(load, tuck_ticks - phase)
   }
 }
+
+// More memos can add up to nearly whole turns. Five leave the cakes only 6 degrees out.
+test "a picture that's drawn up to four times over stands out from its background" {
+  for load in Load.all {
+    for memos in 1..=4 {
+      expect 14.0 < degrees(gain(load, memos * tuck_ticks) % full_turn) < 346.0
+    }
+  }
+}
