@@ -71,6 +71,13 @@ pub fn hand_out_loads() -> List<Load> {
     }
   }
 
+  // Without this step, the proof takes a long search.
+  prove every pod: Pod {
+    every load: Load { has_holder(held, pod, load) }
+  } by {
+    a_dealt_pod_has_every_load(held, pod, load)
+  }
+
   held
 }
 
@@ -93,4 +100,12 @@ pub spec fn has_holder(held: [Load], pod: Pod, load: Load) -> Bool {
   require held.size == headcount
 
   any place in 0..9 { held[seat_in(pod, place)] == load }
+}
+
+proof fn a_dealt_pod_has_every_load(held: [Load], pod: Pod, load: Load) {
+  require held.size == headcount and is_dealt(held, pod, 9)
+  claim has_holder(held, pod, load)
+
+  // The holder sits at the load's place in the pod's order.
+  prove order_in(pod).find(load) is some(place) and held[seat_in(pod, place)] == load
 }

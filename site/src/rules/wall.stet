@@ -10,6 +10,12 @@ pub type Wall { staff: List<Employee>, delivered: Int = 0 }
   claim @staff.size == headcount
   // A seat has the same load on every wall.
   claim every seat: Seat { @staff[seat].load == seating.hand_out_loads()[seat] }
+  // Every pod has a holder of every load.
+  claim every pod: Pod {
+    every load: Load {
+      any place in 0..load_count { @staff[seating.seat_in(pod, place)].load == load }
+    }
+  }
   claim every person in @staff { person.is_current_at(@delivered) }
 
 // A wall whose staff have answered all of the ledger's memos by tick 0.
