@@ -78,6 +78,8 @@ pub proof fn a_faster_chair_is_drawn_with_its_hands_nearer(person: Employee, a: 
   spin.arms_set_the_speed(person.load, person.phase(a), person.phase(b))
   (near, far) = (person.reach(a), person.reach(b))
   scale_keeps_order(spread(body(person, a), -1.0), near, spread(body(person, b), -1.0), far)
+
+  // The same goes for the other arm.
   scale_keeps_order(spread(body(person, a), 1.0), near, spread(body(person, b), 1.0), far)
 }
 

@@ -25,8 +25,6 @@ pub fn sweep(from: Cell, to: Cell, size: BrushSize) -> List<Pod> {
 
   var pods = List<Pod>()
   for row in min(from.row, to.row) - size..=max(from.row, to.row) + size {
-    invariant if from == to and row > from.row { covers(pods, from) }
-
     for column in min(from.column, to.column) - size..=max(from.column, to.column) + size {
       invariant if from == to and (row, column) > (from.row, from.column) { covers(pods, from) }
 

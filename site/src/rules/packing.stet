@@ -49,7 +49,6 @@ pub fn unpack(text: Str) -> Ledger? {
   if bytes.first() != version { return none }
   var counts = List<u16>(), at = 1
   while at < bytes.size {
-    invariant 1 <= at <= bytes.size
     invariant if counts_in(bytes[1..]) is some(written) {
       counts_in(bytes[at..]) is some(rest) and written == counts + rest
     }

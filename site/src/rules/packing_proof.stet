@@ -40,23 +40,10 @@ pub spec fn written_in(text: Str) -> [u16]? {
   if bytes.first() == version { counts_in(bytes[1..]) } else { none }
 }
 
-proof fn number_reads_back(number: u64, rest: [u8]) {
-  claim next_number(leb128.encoding(Int(number)) + rest) == some((Int(number), rest))
-
-  leb128.reads_back(leb128.encoding(Int(number)) + rest, number)
-}
-
 proof fn run_reads_back(run: Run, rest: [u8]) {
   claim if counts_in(rest) is some(later) {
     counts_in(run.bytes() + rest) == some(repeated(run.count, run.length) + later)
   }
-
-  prove run.bytes() + rest == leb128.encoding(run.head()) + (run.tail() + rest)
-
-  number_reads_back(u64(run.head()), run.tail() + rest)
-  number_reads_back(run.count, rest)
-  prove run.head() / 4 == run.length and run.head() % 4 == min(Int(run.count), large)
-  if run.count < large { prove run.tail() + rest == rest }
 }
 
 proof fn runs_read_back(runs: [Run]) {

@@ -64,7 +64,6 @@ pub fn hand_out_loads() -> List<Load> {
     invariant every earlier in 0..pod { is_dealt(held, earlier, 9) }
 
     for place, load in order_in(pod) {
-      invariant every earlier in 0..pod { is_dealt(held, earlier, 9) }
       invariant is_dealt(held, pod, place)
 
       held[seat_in(pod, place)] = load
