@@ -1,6 +1,7 @@
 // Draws everyone who's in view. Most of them look just like somebody else, and just as they did a
 // frame ago, so each pose is drawn once on a sheet of sprites and copied from there.
 import browser
+import /site/src/rules/employee { Employee }
 import /site/src/rules/loads { Load }
 import /site/src/rules/seating { Seat }
 import /site/src/rules/spin { Phase }
@@ -105,9 +106,11 @@ fn Crowd.copy_to(self, pen: Pen, cast: [Use]) {
 }
 
 fn cast_of(staff: Wall, now: Int, place: Layout, size: Int) -> List<Use> {
-  // Poses count as alike if they're less than about a pixel apart.
-  angle_step = spin.full_turn / (3 * size)
-  arm_step = max(160 / size, 1)
+  claim every use in result {
+    if use.sprite is :body(seat) { use.key == key_for(staff.at(seat), now, size) }
+  }
+
+  (angle_step, arm_step) = steps_at(size)
   var cast = List<Use>()
   for row in place.down.first..place.down.end {
     for column in place.across.first..place.across.end {
@@ -124,6 +127,17 @@ fn cast_of(staff: Wall, now: Int, place: Layout, size: Int) -> List<Use> {
   }
 
   cast
+}
+
+// Poses count as alike if they're less than about a pixel apart. These are how far that is in the
+// angle and in the arms.
+fn steps_at(size: Int) -> (Int, Int) { (spin.full_turn / (3 * size), max(160 / size, 1)) }
+
+// A body's sprite is chosen by that person's own pose, at this tick.
+spec fn key_for(person: Employee, now: Int, size: Int) -> Int {
+  (angle_step, arm_step) = steps_at(size)
+  if angle_step == 0 { return 0 }
+  key_of_body(person.facing(now) / angle_step, person.load, person.phase(now), arm_step)
 }
 
 fn key_of_body(angle: Int, load: Load, phase: Phase, arm_step: Int) -> Int {
