@@ -22,31 +22,64 @@ The *Handbook* lists the keys.
 
 Staff sit in pods of nine, with one holder of each load. A memo goes to whole pods, and a filter gives each pod to one person, so a picture is 133 by 83. The 649 people in the last row and column share the memos of the pods beside them, and show only when there's no filter.
 
-These are **proved**, for calls that return. The clock would overflow after some 6,000 years.
+Where someone faces depends only on their load, their memos and the clock. *Undo* and *Shred all* stand outside the physics: they put people where they'd have been without those memos. *Pause* and a hidden tab stop the clock for everyone at once, a memo ends a pause, and a reload starts the clock again.
 
-| Rule | Claim, in site/src/rules/ |
-|-|-|
-| A chair's speed times its inertia is always exactly the same. Both are whole numbers. | `Employee.speed` |
-| Its speed changes when its inertia does, and only then. | `speed_changes_only_when_arms_move` |
-| In each tick, it turns by exactly its speed. | `turns_by_its_speed` |
-| A memo for a group in a pod is counted for that group in that pod, and for nobody else. An inbox is full at 65,535. | `Ledger.send` |
-| Delivering memos changes nobody's seat or load, and jolts nobody's direction or speed. | `Wall.follow` |
-| Everyone has their arms out again within two seconds for each memo they've had, and is back at the common speed. | `Employee.set_memos`, `Employee.speed` |
-| Staff who've had no memos turn in unison. | `undisturbed_staff_turn_in_unison` |
-| Those with the same load and as many memos end up facing exactly the same way, whenever the memos came. That's what makes a picture crisp. | `colleagues_end_in_step` |
-| Busywork never reaches the loads that it's told to spare. | `bury` |
-| A hunter is only credited with loads on the hunt's list, and with each only once. | `Hunt` |
+Memos add up, so many of them can come to nearly whole turns. A picture that's drawn five times over for the cakes is only 6° from its background. A hunt still lists it and a click still finds it, but it's hard to see.
 
-Where someone faces depends only on their memos and the clock, so there's nothing for a zoom or a filter to disturb. *Undo* and *Shred all* stand outside the physics: they put people where they'd have been without those memos. *Pause* and a hidden tab stop the clock for everyone at once, and a reload starts it again.
+### Proved
 
-These are **only tested**:
+These hold for calls that return. The clock would overflow after some 4,000 years. No proof covers the pixels, or what a view shows.
 
-- That inertia follows the arms, and that each load gains at least 20° more than the one before, from 29° for staplers to 250° for ferns.
-- That every pod has every load, and that all 100,000 names differ.
-- Which pods a brush, a stamp or a message reaches, and that Undo leaves no trace.
-- That a link or a saved wall reads back as it was, and that one that's cut short is refused.
-- Which loads a hunt lists and spares, how well busywork hides them, and how clicks and audits are scored.
-- All that the page draws and says, and its pointer, touch and keys. That includes staff keeping their place in the turn through a zoom and a filter.
+| The chairs | Claim | Where it stops |
+|-|-|-|
+| A chair's speed times its inertia is always exactly the same. Both are whole numbers. | `Employee.speed` | |
+| Its speed changes when its arms move, and only then. The nearer the hands, the faster it turns. | `speed_changes_only_when_arms_move`, `arms_set_the_speed` | That the arms move at all, and how far, is only tested. |
+| The figure that's drawn holds its loads at that reach, to scale, so a faster chair has its hands nearer together. | `draw_body`, `body` and the lemma below it | It stops at the 3D model. |
+| A body's sprite is chosen by that person's pose, and someone who's tucking never shares one with someone whose arms are out. | `cast_of`, `only_like_poses_share_a_sprite` | Nearly equal poses do share. Keeping and copying sprites is only tested. |
+| In each tick, a chair turns by exactly its speed. | `turns_by_its_speed` | |
+| Staff who've had no memos turn in unison. | `undisturbed_staff_turn_in_unison` | |
+
+| Keeping their place | Claim | Where it stops |
+|-|-|-|
+| Nothing that zooms, moves the camera, filters, points or resizes can send a memo, staff a wall, restart or advance the clock, or press Pause, at home or in a hunt. | The claims at the top of app.stet, and `commands.run` | They list who may make each call. They don't see office.stet setting its own vars, or when its clock's task runs. |
+| A memo is begun only by the main button without Shift, Space, Enter or a touch that's been taken for drawing. None is begun or continued in a hunt. | hand.stet | Telling a finger's stroke from a pinch, and ending a stroke, are only tested. |
+| The clock never runs backward. | `Stopwatch` | Its rate is only tested. |
+
+| Memos and walls | Claim | Where it stops |
+|-|-|-|
+| A memo for a group in a pod is counted for that group in that pod, and for nobody else. An inbox is full at 65,535. | `Ledger.send` | |
+| Delivering memos gives everyone their own, changes nobody's seat or load, and jolts nobody's direction or speed. | `Wall.follow`, `office.follow` | Someone whose memo is withdrawn does jump. |
+| After a delivery, everyone finishes the tucks that they owed, and takes exactly two seconds for each new memo. Then their arms are out, at the common speed. | `Wall.follow`, `arms_go_out_on_time` | |
+| A wall opens with everyone's own memos answered and their arms out, and with the same load in each seat every time. | `Wall.new`, `Employee.new`, `reopens_as_it_was` | |
+| Every pod has every load. A filtered tile shows that pod's holder, with that pod's memos for that load. With no filter, everyone has a tile. | `Wall`, `Grid.occupant` and the lemmas below it | Where a tile falls on the screen is only tested. |
+| Those with the same load and as many memos end up facing exactly the same way, whenever the memos came. That's what makes a picture crisp. | `colleagues_end_in_step` | |
+| The text of a link or a saved wall reads back as it was. | `reads_back` | The address bar and the browser's storage are only tested. |
+
+| Hunts | Claim | Where it stops |
+|-|-|-|
+| A friend gets each load's picture as it was drawn, with no busywork on it. Memos to all staff are left out, or go to the ferns if there are no others. | `a_friend_gets_every_picture`, `Hunt.staff` | |
+| The hunt's list has each load that has a picture, once, and no other. Only a blank wall makes no hunt. | `Hunt`, `Hunt.new` | |
+| A click on any part of a picture, through its filter, finds it. One that's over four pods away doesn't. The hunt is over when all are found. | `Hunt.report`, `Hunt.is_over` | A near miss, and whether the eye can see a picture, are only tested. |
+| A hunter is only credited with loads on the hunt's list, and with each only once. | `Hunt` | |
+| Anyone whose file shows no memos is in on it, in all 100,000 seats. | `Hunt.staff`, `bury` | |
+
+### Checked as it runs
+
+`Wall.follow` panics if a delivery is dated before the last one.
+
+### Only tested
+
+- That a wall that's zoomed, moved, filtered, pointed at and resized ends up just like a twin that's left alone. That's compared at 31 seats: in the middle of a tuck, during a pause and in a hunt.
+- That the open file belongs to the right wall. A `tested claim` in hunting.stet checks that all through every page test.
+- That arms are seen out when cruising and in when fast, for every load at three zooms.
+- That each load gains at least 20° more than the one before, from 29° for staplers to 250° for ferns, and that up to four memos leave it at least 14° out of step.
+- That all 100,000 names differ.
+- Which pods a stroke, a stamp or a message reaches, and that Undo leaves no trace.
+- That a link or a saved wall that's cut short is refused.
+- How well busywork hides the pictures, and how audits are scored.
+- All else that the page draws and says, and its pointer, touch and keys.
+
+### Speed
 
 With no GPU, in a window of 1280 by 800, `stet profile` gave about 60 frames a second for the whole wall, and 20 to 35 for a hunt at the zooms that show the most people. It hasn't been timed with a GPU or on a phone.
 
