@@ -34,7 +34,7 @@ These hold for calls that return. The clock would overflow after some 4,000 year
 |-|-|-|
 | A chair's speed times its inertia is always exactly the same. Both are whole numbers. | `Employee.speed` | |
 | Its speed changes when its arms move, and only then. The nearer the hands, the faster it turns. | `speed_changes_only_when_arms_move`, `arms_set_the_speed` | That the arms move at all, and how far, is only tested. |
-| The figure that's drawn holds its loads at that reach, to scale, so a faster chair has its hands nearer together. | `draw_body`, `body` and the lemma below it | It stops at the 3D model. |
+| That same reach sets how far apart the drawn figure holds its loads, so a faster chair has its hands nearer together. | `draw_body`, `body` and the lemma below it | It stops at the 3D model. |
 | A body's sprite is chosen by that person's pose, and someone who's tucking never shares one with someone whose arms are out. | `cast_of`, `only_like_poses_share_a_sprite` | Nearly equal poses do share. Keeping and copying sprites is only tested. |
 | In each tick, a chair turns by exactly its speed. | `turns_by_its_speed` | |
 | Staff who've had no memos turn in unison. | `undisturbed_staff_turn_in_unison` | |
