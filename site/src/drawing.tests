@@ -1,5 +1,5 @@
 import test_tabs { wait }
-import ./helpers { drag_along, open_office, out_of_step, point, settle, spot, wall }
+import ./helpers { drag_along, memos_at, open_office, out_of_step, point, settle, spot, wall }
 
 with test_tabs
 
@@ -137,4 +137,21 @@ test "a saved wall that can't be read gives way to the greeting" {
   tab = open_office(saved: "coffee stain")
   settle(tab)
   expect out_of_step(tab, 42, 182) == 9
+}
+
+test "a saved wall that can't be read is put aside, and not drawn over" {
+  set_time_limit(120s)
+
+  // This is a blank wall whose version is 2.
+  tab = open_office(saved: `"Atj5Gg"`)
+  drag_along(tab, [(30, 30)])
+  expect tab.stored(:local, "wall.unread") == `"Atj5Gg"`
+}
+
+test "a save that can't be read doesn't wipe the wall in a tab that's open" {
+  set_time_limit(120s)
+  tab = open_office()
+  drag_along(tab, [(30, 30)])
+  tab.store(:local, "wall", `"Atj5Gg"`)
+  expect memos_at(tab, 30, 30) == 1 and tab.is_enabled("Undo")
 }

@@ -44,6 +44,12 @@ pub fn point(tab: BrowserTab, column: Int, row: Int) {
   tab.point_at(wall, x, y)
 }
 
+// How many memos this person's file shows.
+pub fn memos_at(tab: BrowserTab, column: Int, row: Int) -> Int? {
+  point(tab, column, row)
+  tab.texts(css("dd"))[4].to_int()
+}
+
 pub fn drag_along(tab: BrowserTab, seats: [(Int, Int)]) {
   for index, (column, row) in seats {
     point(tab, column, row)
