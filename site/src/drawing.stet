@@ -31,16 +31,13 @@ var stroke: Stroke? = none
 // What Undo will bring back, from the first delivery of a memo until it's finished.
 var before_memo: Ledger? = none
 
-live saved = storage.slot("wall", "", on.outside_change: adopt_saved())
+live saved = storage.slot("wall", greeting(), on.outside_change: adopt_saved())
 
 task open_saved {
-  if packing.unpack(@saved.value) is some(found) {
-    @sent = found
-    office.restaff(@sent)
-  } else {
-    @sent = greeting()
-    office.follow(@sent)
-  }
+  @sent = @saved.value
+
+  // A first visit sees the staff answer the greeting.
+  if @saved.found is none { office.follow(@sent) } else { office.restaff(@sent) }
 }
 
 // Another tab has saved. The history goes, since Undo would erase that tab's work.
@@ -48,13 +45,13 @@ fn adopt_saved() {
   @stroke = none
   @before_memo = none
   @history.clear()
-  @sent = packing.unpack(@saved.value) else Ledger()
+  @sent = @saved.value
   office.follow(@sent)
 }
 
 fn show_and_save() {
   office.follow(@sent)
-  @saved.set(packing.pack(@sent))
+  @saved.set(@sent)
 }
 
 pub fn choose_tool(choice: Tool) {
@@ -111,7 +108,7 @@ pub fn finish_memo() {
   @stroke = none
   before = @before_memo.take() else return
   @history.record(before)
-  @saved.set(packing.pack(@sent))
+  @saved.set(@sent)
 }
 
 pub fn take_back() {

@@ -1,5 +1,6 @@
 // The record of who has been sent how many memos. This is the drawing, as it's saved and undone.
 import ./loads { Load, load_count }
+import ./packing
 import ./seating { Pod, pod_count }
 
 // Who a memo is for, or who a filter shows.
@@ -29,6 +30,15 @@ pub const entry_count = (load_count + 1) * pod_count
 
 pub type Ledger { pub readonly counts: List<u16> }
   claim @counts.size == entry_count
+
+// It's saved as the same text that a link holds.
+pub Ledger is Shown {
+  fn text(self) -> Text { packing.pack(self) }
+}
+
+pub Ledger is FromText {
+  fn read(text: Str) -> Ledger? { packing.unpack(text) }
+}
 
 pub fn Ledger.new() -> Ledger {
   claim every group: Group {
