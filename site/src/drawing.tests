@@ -1,5 +1,7 @@
-import test_tabs { wait }
+import json
+import test_tabs { css, wait }
 import ./helpers { drag_along, memos_at, open_office, out_of_step, point, settle, spot, wall }
+import ./rules/packing
 
 with test_tabs
 
@@ -154,4 +156,20 @@ test "a save that can't be read doesn't wipe the wall in a tab that's open" {
   drag_along(tab, [(30, 30)])
   tab.store(:local, "wall", `"Atj5Gg"`)
   expect memos_at(tab, 30, 30) == 1 and tab.is_enabled("Undo")
+}
+
+// No test can kill its browser, so this looks at where the wall is kept.
+test "a wall that an earlier version saved is opened, and then kept where a crash can't undo it" {
+  set_time_limit(120s)
+  var drawn = Ledger()
+  drawn.send(:all_staff, 10 * 133 + 10)
+  tab = open_office(saved: none)
+  tab.store(:local, "wall", json.encode(packing.pack(drawn)))
+  tab.reload()
+  wait(400ms)
+  expect memos_at(tab, 30, 30) == 1 and tab.texts(css("dd"))[1] == "4.00 rpm"
+  tab.type("Size", "1")
+  drag_along(tab, [(90, 30)])
+  drawn.send(:all_staff, 10 * 133 + 30)
+  expect tab.stored(:unsent, "wall") == json.encode(packing.pack(drawn))
 }
