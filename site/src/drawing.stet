@@ -1,4 +1,5 @@
 // The person's own drawing, and the memo that they're writing.
+import json
 import storage
 import extra/undo
 import ./office
@@ -6,7 +7,6 @@ import ./rules/brush { BrushSize, Cell, Stroke }
 import ./rules/greeting { greeting }
 import ./rules/ledger { Group, Ledger }
 import ./rules/lettering
-import ./rules/packing
 import ./rules/seating { Pod }
 import ./rules/stamps { Stamp }
 import ./rules/stencil { Stencil }
@@ -31,13 +31,23 @@ var stroke: Stroke? = none
 // What Undo will bring back, from the first delivery of a memo until it's finished.
 var before_memo: Ledger? = none
 
-live saved = storage.slot("wall", greeting(), on.outside_change: adopt_saved())
+// Earlier versions kept the wall in :local. It stands in until something is saved here.
+var earlier_wall = json.try_decode<Ledger>(Storage.get(:local, "wall") else "")
+
+// Only :unsent outlasts a crash of the browser.
+live saved = storage.slot(
+  "wall",
+  @earlier_wall else greeting(),
+  area: :unsent,
+  on.outside_change: adopt_saved(),
+)
 
 task open_saved {
   @sent = @saved.value
 
   // A first visit sees the staff answer the greeting.
-  if @saved.found is none { office.follow(@sent) } else { office.restaff(@sent) }
+  is_first_visit = @saved.found is none and @earlier_wall is none
+  if is_first_visit { office.follow(@sent) } else { office.restaff(@sent) }
 }
 
 // Another tab has saved. The history goes, since Undo would erase that tab's work.

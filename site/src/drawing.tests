@@ -123,7 +123,7 @@ test "a drawing outlasts a reload, and another tab's memos are added to it" {
   set_time_limit(120s)
   tab = open_office()
   drag_along(tab, [(30, 30)])
-  other = open_office(saved: tab.stored(:local, "wall"))
+  other = open_office()
   drag_along(other, [(90, 30)])
   other.close()
   wait(400ms)
@@ -137,6 +137,8 @@ test "a drawing outlasts a reload, and another tab's memos are added to it" {
 test "a saved wall that can't be read gives way to the greeting" {
   set_time_limit(120s)
   tab = open_office(saved: "coffee stain")
+  tab.store(:unsent, "wall", "coffee stain")
+  tab.reload()
   settle(tab)
   expect out_of_step(tab, 42, 182) == 9
 }
@@ -146,15 +148,19 @@ test "a saved wall that can't be read is put aside, and not drawn over" {
 
   // This is a blank wall whose version is 2.
   tab = open_office(saved: `"Atj5Gg"`)
+  tab.store(:unsent, "wall", `"Atj5Gg"`)
+  tab.reload()
+  wait(400ms)
   drag_along(tab, [(30, 30)])
-  expect tab.stored(:local, "wall.unread") == `"Atj5Gg"`
+  expect tab.stored(:local, "wall") == `"Atj5Gg"`
+  expect tab.stored(:unsent, "wall.unread") == `"Atj5Gg"`
 }
 
 test "a save that can't be read doesn't wipe the wall in a tab that's open" {
   set_time_limit(120s)
   tab = open_office()
   drag_along(tab, [(30, 30)])
-  tab.store(:local, "wall", `"Atj5Gg"`)
+  tab.store(:unsent, "wall", `"Atj5Gg"`)
   expect memos_at(tab, 30, 30) == 1 and tab.is_enabled("Undo")
 }
 

@@ -16,6 +16,8 @@ pub fn open_office(
 
   // At this density, the middle of every tile is clear of the grout.
   tab.resize(1280, 800, pixel_ratio: 2.0)
+
+  // A test can't write to :unsent before the page loads, so this is a wall from an earlier version.
   tab.store(:local, "wall", saved)
   tab.visit(address)
   wait(400ms)

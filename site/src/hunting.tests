@@ -95,7 +95,7 @@ test "nothing that's done in a hunt touches one's own wall" {
   set_time_limit(120s)
   tab = open_office()
   drag_along(tab, [(90, 30)])
-  saved = tab.stored(:local, "wall")
+  saved = tab.stored(:unsent, "wall")
   tab.click("Show only staplers")
   tab.click("Practice hunt")
   expect score(tab) == "0 of 3 found, in 0 audits"
@@ -104,7 +104,7 @@ test "nothing that's done in a hunt touches one's own wall" {
   tab.press("ctrl+z")
   tab.click("Back to my wall")
   settle(tab)
-  expect tab.stored(:local, "wall") == saved
+  expect tab.stored(:unsent, "wall") == saved
   expect [90, 150].map(column => out_of_step(tab, column, 30)) == [9, 0]
   tab.back()
   expect score(tab) == "0 of 3 found, in 0 audits"
