@@ -1,5 +1,5 @@
 import json
-import test_tabs { css, wait }
+import test_tabs { BrowserTab, css, wait }
 import ./helpers { drag_along, memos_at, open_office, out_of_step, point, settle, spot, wall }
 import ./rules/packing
 
@@ -178,4 +178,39 @@ test "a wall that an earlier version saved is opened, and then kept where a cras
   drag_along(tab, [(90, 30)])
   drawn.send(:all_staff, 10 * 133 + 30)
   expect tab.stored(:unsent, "wall") == json.encode(packing.pack(drawn))
+}
+
+fn saved_wall(tab: BrowserTab) -> Ledger {
+  text = tab.stored(:unsent, "wall") else return Ledger()
+  json.try_decode<Ledger>(text) else panic("the saved wall can be read")
+}
+
+// A tab that's frozen, or waiting behind the Back button, doesn't hear of this.
+fn send_from_another_tab(tab: BrowserTab, pod: Pod, is_heard: Bool) {
+  var theirs = saved_wall(tab)
+  theirs.send(:all_staff, pod)
+  tab.store(:unsent, "wall", json.encode(theirs), is_heard: is_heard)
+}
+
+test "a tab that slept through another's save doesn't erase it" {
+  set_time_limit(120s)
+  tab = open_office()
+  send_from_another_tab(tab, 10 * 133 + 30, false)
+  drag_along(tab, [(30, 30)])
+  tab.reload()
+  wait(400ms)
+  expect [30, 90].all(column => memos_at(tab, column, 30) == 1)
+}
+
+test "a stroke outlasts another tab's save and a reload, before it's finished" {
+  set_time_limit(120s)
+  tab = open_office()
+  point(tab, 30, 30)
+  tab.pointer_down()
+  send_from_another_tab(tab, 10 * 133 + 30, true)
+  point(tab, 60, 30)
+  tab.reload()
+  wait(400ms)
+  tab.pointer_up()
+  expect [30, 60, 90].all(column => memos_at(tab, column, 30) == 1)
 }
