@@ -1,4 +1,5 @@
 import json
+import random
 import test_tabs { BrowserTab, css, wait }
 import ./helpers { drag_along, memos_at, open_office, out_of_step, point, settle, spot, wall }
 import ./rules/packing
@@ -213,4 +214,81 @@ test "a stroke outlasts another tab's save and a reload, before it's finished" {
   wait(400ms)
   tab.pointer_up()
   expect [30, 60, 90].all(column => memos_at(tab, column, 30) == 1)
+}
+
+type Step = draw | lift | undo | redo | shred | reload | heard_save | unheard_save
+
+// What should be saved, and what Undo and Redo should bring back.
+data Model {
+  wall: Ledger = Ledger(),
+  past: List<Ledger> = [],
+  future: List<Ledger> = [],
+  is_in_memo: Bool = false,
+}
+
+fn Model.begin_step(edit self) {
+  @past.push(@wall)
+  @future = []
+}
+
+fn Model.follow(edit self, step: Step, pod: Pod) {
+  match step {
+    :draw => {
+      if not @is_in_memo { @begin_step() }
+      @wall.send(:all_staff, pod)
+    }
+    :lift => {}
+    :undo => if @past.pop() is some(earlier) { @future.push(replace(edit @wall, earlier)) }
+    :redo => if @future.pop() is some(later) { @past.push(replace(edit @wall, later)) }
+    :shred => {
+      @begin_step()
+      @wall = Ledger()
+    }
+    :reload => self = Model { wall: @wall }
+    :heard_save | :unheard_save => {
+      self = Model { wall: @wall }
+      @wall.send(:all_staff, pod)
+    }
+  }
+
+  @is_in_memo = step == :draw
+}
+
+test "whatever two tabs do, in any order, what's saved is every memo that nobody took back" {
+  set_time_limit(300s)
+  var dice = random.new(each(0..3)), model = Model {}, column = 0, is_down = false
+  tab = open_office()
+  tab.resize(1000, 600)
+  tab.type("Size", "1")
+  steps: List<Step> = Step.all + [:draw, :draw, :draw, :undo, :undo, :redo]
+  for _ in 0..60 {
+    step = steps[dice.below(steps.size)]
+    if step == :reload { tab.reload() }
+    if is_down and step is :lift | :undo | :redo | :shred | :reload {
+      tab.pointer_up()
+      is_down = false
+    }
+
+    match step {
+      :draw => {
+        column += 1
+        point(tab, column * 3 + 1, 31)
+        if not is_down { tab.pointer_down() }
+        is_down = true
+      }
+      :lift => {}
+      :undo => tab.press("ctrl+z")
+      :redo => tab.press("ctrl+shift+z")
+      :shred => if tab.is_enabled("Shred all") { tab.click("Shred all") } else { continue }
+      :reload => tab.type("Size", "1")
+      :heard_save | :unheard_save =>
+        send_from_another_tab(tab, 10 * 133 + column, step == :heard_save)
+    }
+
+    model.follow(step, 10 * 133 + column)
+    expect packing.pack(saved_wall(tab)) == packing.pack(model.wall)
+    if step == :draw {
+      expect memos_at(tab, column * 3 + 1, 31) == Int(model.wall.memos(:ferns, 10 * 133 + column))
+    }
+  }
 }
