@@ -24,7 +24,6 @@ pub var stamp = Stamp.cat
 pub var message = "See me"
 pub var recipients = Group.all_staff
 
-pub var sent = Ledger()
 pub var history = undo.History<Ledger>.new(max_steps: 100)
 var stroke: Stroke? = none
 
@@ -42,9 +41,10 @@ live saved = storage.slot(
   on.outside_change: adopt_saved(),
 )
 
-task open_saved {
-  @sent = @saved.value
+// The drawing is whatever was last saved, so a reload has nothing to lose.
+pub live sent = @saved.value
 
+task open_saved {
   // A first visit sees the staff answer the greeting.
   is_first_visit = @saved.found is none and @earlier_wall is none
   if is_first_visit { office.follow(@sent) } else { office.restaff(@sent) }
@@ -52,16 +52,20 @@ task open_saved {
 
 // Another tab has saved. The history goes, since Undo would erase that tab's work.
 fn adopt_saved() {
-  @stroke = none
   @before_memo = none
   @history.clear()
-  @sent = @saved.value
   office.follow(@sent)
 }
 
-fn show_and_save() {
+// Changes the drawing, saves it and tells the staff.
+fn revise(make_change: fn(edit Ledger)) {
+  // A tab that has been frozen may not have heard of another's save.
+  @saved.read_again()
+  var revised = copy @sent
+  make_change(edit revised)
+  if revised == @sent { return }
+  @saved.set(revised)
   office.follow(@sent)
-  @saved.set(@sent)
 }
 
 pub fn choose_tool(choice: Tool) {
@@ -109,30 +113,28 @@ pub fn continue_memo(cell: Cell) {
 
 fn deliver(pods: [Pod]) {
   if pods.is_empty() { return }
-  if @before_memo is none { @before_memo = @sent }
-  for pod in pods { @sent.send(@recipients, pod) }
-  office.follow(@sent)
+  revise(wall => {
+    if @before_memo is none { @before_memo = wall }
+    for pod in pods { wall.send(@recipients, pod) }
+  })
 }
 
 pub fn finish_memo() {
   @stroke = none
-  before = @before_memo.take() else return
-  @history.record(before)
-  @saved.set(@sent)
+  if @before_memo.take() is some(before) { @history.record(before) }
 }
 
 pub fn take_back() {
   finish_memo()
-  if @history.undo(edit @sent) { show_and_save() }
+  revise(wall => @history.undo(edit wall))
 }
 
 pub fn send_again() {
   finish_memo()
-  if @history.redo(edit @sent) { show_and_save() }
+  revise(wall => @history.redo(edit wall))
 }
 
 pub fn shred_all() {
   finish_memo()
-  @history.change(edit @sent, it => it = Ledger())
-  show_and_save()
+  revise(wall => @history.change(edit wall, it => it = Ledger()))
 }
