@@ -1,5 +1,5 @@
-import test_tabs { css, role, wait }
-import ./helpers { color_of, drag_along, open_office, out_of_step, point, settle, wall }
+import test_tabs { BrowserTab, css, role, wait }
+import ./helpers { color_of, drag_along, open_office, out_of_step, point, settle, spot, wall }
 
 with test_tabs
 
@@ -69,4 +69,48 @@ test "the keys zoom in and out" {
   tab.press("-")
   wait(1s)
   expect tab.is_disabled("Zoom out")
+}
+
+// Whether there's a line just to the right of this seat that's darker than any glaze.
+fn is_marked(tab: BrowserTab, column: Int, row: Int) -> Bool {
+  (x, y) = spot(tab, column, row)
+  List.filled_by(10, step => tab.color_at(wall, x + F64(step), y)).any(color => color.g < 130)
+}
+
+// The column and row of the tile whose file is open.
+fn open_tile(tab: BrowserTab) -> (Int, Int) {
+  title = tab.texts(css("[aria-label='Personnel file'] h2"))[0]
+  number = title.replace("Employee ", "").replace(",", "").to_int() else panic("it has a number")
+  span = if tab.attribute("Show everyone", "aria-pressed") == "true" { 1 } else { 3 }
+  ((number - 1) % 400 / span, (number - 1) / 400 / span)
+}
+
+// This points at two corners of the screen, so it leaves another file open.
+fn is_open_tile_in_view(tab: BrowserTab) -> Bool {
+  (column, row) = open_tile(tab)
+  box = tab.bounding_box(wall)
+  tab.point_at(wall, box.width - 1.0, 1.0)
+  (right, top) = open_tile(tab)
+  tab.point_at(wall, 1.0, box.height - 1.0)
+  (left, bottom) = open_tile(tab)
+  left <= column <= right and top <= row <= bottom
+}
+
+test "a hunter with only a keyboard can see where they're pointing" {
+  set_time_limit(120s)
+  tab = open_office()
+  tab.press_in("Practice hunt", "enter")
+  tab.press("]")
+  tab.press_in(wall, "shift+left")
+  wait(600ms)
+  expect is_marked(tab, 169, 124) and not is_marked(tab, 199, 124)
+}
+
+test "zooming in doesn't leave the keyboard's pointer behind" {
+  set_time_limit(120s)
+  tab = open_office()
+  for _ in 0..15 { tab.press_in(wall, "shift+left") }
+  tab.press("+")
+  wait(1s)
+  expect open_tile(tab) == (50, 125) and is_open_tile_in_view(tab)
 }
