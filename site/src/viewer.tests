@@ -1,3 +1,4 @@
+import random
 import test_tabs { BrowserTab, css, role, wait }
 import ./helpers { color_of, drag_along, open_office, out_of_step, point, settle, spot, wall }
 
@@ -113,4 +114,50 @@ test "zooming in doesn't leave the keyboard's pointer behind" {
   tab.press("+")
   wait(1s)
   expect open_tile(tab) == (50, 125) and is_open_tile_in_view(tab)
+}
+
+test "the keyboard's pointer is marked with every tool, filtered or not" {
+  set_time_limit(120s)
+  tab = open_office()
+  tab.click("Words")
+  tab.type("Re", "")
+  for filter in ["Show everyone", "Show only staplers"] {
+    tab.click(filter)
+    for tool in ["Brush", "Stamp", "Words", "Look"] {
+      tab.click(tool)
+      for key in ["left", "right"] { tab.press_in(wall, key) }
+      wait(400ms)
+      expect is_marked(tab, 200, 125)
+    }
+  }
+}
+
+test "whatever keys are pressed, the keyboard's pointer ends up on the screen" {
+  set_time_limit(300s)
+  var dice = random.new(each(0..2))
+  keys = "+ + + - m ] 0 shift+left shift+left shift+down shift+up".words().list()
+  tab = open_office()
+  tab.resize(500, 700)
+  for _ in 0..8 {
+    tab.press_in(wall, "right")
+    for _ in 0..4 {
+      tab.press(keys[dice.below(keys.size)])
+      wait(200ms * dice.below(4))
+    }
+
+    tab.resize(400 + dice.below(200), 300 + dice.below(400))
+    wait(2200ms)
+    expect is_open_tile_in_view(tab)
+  }
+}
+
+test "the keyboard presses on the screen, wherever the mouse left the pointer" {
+  set_time_limit(120s)
+  tab = open_office()
+  point(tab, 30, 30)
+  tab.press("+")
+  wait(1s)
+  if each(true, false) { tab.hover(css("h1")) }
+  tab.press_in(wall, "space")
+  expect tab.texts(css("dd"))[4] == "1" and is_open_tile_in_view(tab)
 }
