@@ -101,6 +101,7 @@ pub fn press_key(event: KeyEvent) {
 }
 
 fn press_at_pointer() {
+  viewer.reveal_pointer()
   cell = brush.cell_at(viewer.pointer)
   if @can_write and @gesture == :idle { begin_writing(cell) } else { hunting.report(cell) }
 }

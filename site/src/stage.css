@@ -1,7 +1,6 @@
 .stage {
   position: relative;
   min-height: 0;
-  overflow: hidden;
 }
 
 canvas {

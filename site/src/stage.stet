@@ -33,7 +33,7 @@ fn animate(canvas: HTMLCanvasElement) {
     figures.paint(pen, office.staff, office.now, place)
     fade.paint(pen, frame_ms)
     if viewer.is_pointing and hand.can_write { marks.outline_pods(pen, @footprint, place) }
-    marks.frame_tile(pen, viewer.pointed_tile, place)
+    marks.frame_tile(pen, viewer.pointed_tile, place, is_cursor: viewer.pointing == :keys)
   }
 }
 

@@ -17,9 +17,13 @@ pub live is_close = @eye.seat_size() * F64(@shown.span) > close_up_tile / 4.0
 pub var filter = Group.all_staff
 pub live shown = Grid(@filter)
 
-// The point of the wall that was last pointed at, and whether the pointer is still there.
+// `hand` is a mouse, a pen or a finger.
+pub type Pointing = nothing | hand | keys
+
+// The point of the wall that was last pointed at, and what's still pointing there.
 pub var pointer = Point { x: 200.5, y: 125.5 }
-pub var is_pointing = false
+pub var pointing = Pointing.nothing
+pub live is_pointing = @pointing != :nothing
 pub live pointed_tile = @shown.nearest_tile(@pointer)
 
 pub live subject = @shown.occupant(office.staff, @pointed_tile.column, @pointed_tile.row)
@@ -30,6 +34,7 @@ pub fn fit(width: F64, height: F64) {
 
   // A motion that goes nowhere still pulls the wall's edges back to the new frame.
   @eye.follow(Motion { x: 0.0, y: 0.0 })
+  keep_up_with_keys()
 }
 
 pub fn follow(motion: Motion) {
@@ -39,10 +44,12 @@ pub fn follow(motion: Motion) {
 
 pub fn point_at(pixel: Point) {
   @pointer = @eye.to_wall(pixel)
-  @is_pointing = true
+  @pointing = :hand
 }
 
-pub fn stop_pointing() { @is_pointing = false }
+pub fn stop_pointing() {
+  if @pointing == :hand { @pointing = :nothing }
+}
 
 pub fn show_only(group: Group) { @filter = group }
 
@@ -50,8 +57,17 @@ pub fn show_only(group: Group) { @filter = group }
 pub fn step_pointer(right: Int, down: Int) {
   wanted = Cell { column: @pointed_tile.column + right, row: @pointed_tile.row + down }
   @pointer = @shown.middle_of(@shown.nearest_tile(@shown.middle_of(wanted)))
-  @is_pointing = true
-  @eye.bring_into_view(@pointer)
+  @pointing = :keys
+  keep_up_with_keys()
+}
+
+// Hands the pointer to the keyboard, if a hand has left it where it can't be seen.
+pub fn reveal_pointer() {
+  if not @is_pointing or not @eye.shows(@pointer) { step_pointer(0, 0) }
+}
+
+fn keep_up_with_keys() {
+  if @pointing == :keys { @eye.bring_into_view(@pointer) }
 }
 
 pub fn zoom_by(factor: F64) {
@@ -85,6 +101,7 @@ action glide(point: Point, seat_size: F64) {
     progress = min((await Window.next_frame() - start) / length_ms, 1.0)
     eased = progress * progress * (3.0 - 2.0 * progress)
     @eye.place(point, first_pixel.toward(@eye.middle(), eased), first_size * growth.pow(eased))
+    keep_up_with_keys()
   }
 }
 

@@ -30,7 +30,7 @@ test "the keyboard can point and draw, and a stroke ends when the focus leaves" 
   expect tab.is_visible("Employee 12,051")
   tab.focus("Size")
   tab.key_up("space")
-  for _ in 0..3 { tab.press_in(wall, "shift+right") }
+  for _ in 0..5 { tab.press_in(wall, "shift+right") }
   settle(tab)
   expect [30, 50, 80].map(column => out_of_step(tab, column, 30)) == [9, 9, 0]
   tab.press("ctrl+z")

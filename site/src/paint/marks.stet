@@ -27,10 +27,14 @@ pub fn outline_pods(pen: Pen, pods: [Pod], place: Layout) {
   pen.stroke()
 }
 
-// Frames the tile of the person whose file is open, once it's large enough to see them.
-pub fn frame_tile(pen: Pen, cell: Cell, place: Layout) {
-  if place.tile < 10.0 * place.pixel_ratio { return }
+// Frames the tile of the person whose file is open, once it's large enough to see them. As the
+// keyboard's cursor, the frame is drawn at any zoom, and stays large enough to find.
+pub fn frame_tile(pen: Pen, cell: Cell, place: Layout, is_cursor: Bool = false) {
+  smallest = 10.0 * place.pixel_ratio
+  if place.tile < smallest and not is_cursor { return }
+  side = max(place.tile, smallest)
+  margin = (side - place.tile) / 2.0
   pen.stroke_style = "#b23a2e"
   pen.line_width = 2.5 * place.pixel_ratio
-  pen.stroke_rect(place.across.edge(cell.column), place.down.edge(cell.row), place.tile, place.tile)
+  pen.stroke_rect(place.across.edge(cell.column) - margin, place.down.edge(cell.row) - margin, side, side)
 }

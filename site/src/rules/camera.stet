@@ -34,6 +34,11 @@ pub fn Camera.to_wall(self, pixel: Point) -> Point {
   }
 }
 
+pub fn Camera.shows(self, point: Point) -> Bool {
+  pixel = @to_screen(point)
+  0.0 <= pixel.x <= @width and 0.0 <= pixel.y <= @height
+}
+
 pub fn Camera.follow(edit self, motion: Motion) {
   @lens.follow(motion, @across(), @down(), largest_seat / @smallest_seat())
 }
