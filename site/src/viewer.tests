@@ -161,3 +161,22 @@ test "the keyboard presses on the screen, wherever the mouse left the pointer" {
   tab.press_in(wall, "space")
   expect tab.texts(css("dd"))[4] == "1" and is_open_tile_in_view(tab)
 }
+
+// This leaves the key down.
+fn hold(tab: BrowserTab, key: Str, time: Duration, repeat_gap: Duration) {
+  tab.key_down(key)
+  for _ in 0..time.ms() / repeat_gap.ms() {
+    wait(repeat_gap)
+    tab.key_repeat(key)
+  }
+}
+
+test "holding + zooms in" {
+  set_time_limit(120s)
+  tab = open_office()
+  tab.resize(1000, 600)
+  tab.click("Show only staplers")
+  tab.set_frame_rate(30)
+  hold(tab, "+", 1600ms, 40ms)
+  expect tab.is_visible("Step back")
+}
