@@ -171,12 +171,20 @@ fn hold(tab: BrowserTab, key: Str, time: Duration, repeat_gap: Duration) {
   }
 }
 
-test "holding + zooms in" {
-  set_time_limit(120s)
+test "holding any key that zooms gets where it's going, however fast it repeats" {
+  set_time_limit(300s)
+  repeat_gap = each(40ms, 100ms)
   tab = open_office()
   tab.resize(1000, 600)
   tab.click("Show only staplers")
   tab.set_frame_rate(30)
-  hold(tab, "+", 1600ms, 40ms)
-  expect tab.is_visible("Step back")
+  for (key, time, offer) in [
+    ("+", 1600ms, "Step back"),
+    ("-", 1600ms, "Meet the staff"),
+    ("m", 1200ms, "Step back"),
+  ] {
+    hold(tab, key, time, repeat_gap)
+    expect tab.is_visible(offer)
+    tab.key_up(key)
+  }
 }
