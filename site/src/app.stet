@@ -19,6 +19,7 @@ import ./rules/stopwatch { Stopwatch }
 import ./rules/wall { Wall }
 import ./share_dialog { ShareDialog }
 import ./stage { Stage }
+import ./viewer
 
 const config = site.Config { base: "./" }
 
@@ -49,12 +50,20 @@ claim never uses office.follow except [
 // Each of these claims that it begins a memo only for a press that's meant to draw.
 claim never uses hand.begin_writing except [hand.press, hand.write_if_undecided, hand.press_key]
 
-view Page() {
-  var listener = shortcuts.Listener()
+var listener = shortcuts.Listener()
 
+fn hear_shortcut(event: KeyEvent) {
+  order = @listener.press(event, commands.heard) else return
+
+  // A key that's held would begin the glide again before it had got anywhere.
+  if event.repeat and viewer.is_gliding { return }
+  commands.run(order)
+}
+
+view Page() {
   <div
     class="office dark"
-    on.keydown={if @listener.press(event, commands.heard) is some(order) { commands.run(order) }}
+    on.keydown={hear_shortcut(event)}
   >
     <header>
       <h1>"All Staff Tuck In"</h1>

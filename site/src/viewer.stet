@@ -12,6 +12,7 @@ const close_up_tile = 120.0
 pub var eye = Camera {}
 pub live can_zoom_in = @eye.seat_size() < camera.largest_seat * 0.999
 pub live can_zoom_out = @eye.seat_size() > @eye.smallest_seat() * 1.001
+pub live is_gliding = glide.running
 pub live is_close = @eye.seat_size() * F64(@shown.span) > close_up_tile / 4.0
 
 pub var filter = Group.all_staff
