@@ -27,6 +27,14 @@ test "a memo to one group moves one person in each pod, and the smallest brush i
   expect [27, 30, 33].map(column => out_of_step(tab, column, 30)) == [0, 1, 0]
 }
 
+test "the smallest brush reaches the very last employee" {
+  set_time_limit(120s)
+  tab = open_office()
+  tab.type("Size", "1")
+  drag_along(tab, [(399, 249)])
+  expect memos_at(tab, 399, 249) == 1
+}
+
 test "memos can be undone, redone and shredded, and the shredding undone" {
   set_time_limit(120s)
   tab = open_office()
