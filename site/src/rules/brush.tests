@@ -19,3 +19,12 @@ test "a stroke that goes back over itself reaches nobody twice" {
   expect stroke.extend(Cell { column: 12, row: 2 }) == [276, 277, 278]
   expect stroke.extend(Cell { column: 9, row: 2 }) == [275]
 }
+
+test "a dab anywhere on anyone's tile reaches their pod, and no other" {
+  for seat in 0..seating.headcount {
+    for inset in [0.0, 0.999] {
+      cell = cell_at(Point { x: F64(seat % 400) + inset, y: F64(seat / 400) + inset })
+      expect sweep(cell, cell, 1) == [seating.pod_of(seat)]
+    }
+  }
+}
