@@ -8,9 +8,15 @@ pub data Cell { column: Int, row: Int }
 // `span` is how many seats wide a cell is.
 pub fn cell_at(point: Point, span: Int = seating.pod_side) -> Cell {
   Cell {
-    column: (point.x / F64(span)).floor().to_int_clamped(),
-    row: (point.y / F64(span)).floor().to_int_clamped(),
+    column: index_at(point.x, span, seating.columns),
+    row: index_at(point.y, span, seating.rows),
   }
+}
+
+// A seat that's left over at the end of a line belongs to the last cell.
+fn index_at(position: F64, span: Int, seats: Int) -> Int {
+  index = (position / F64(span)).floor().to_int_clamped()
+  if position < F64(seats) { min(index, seats / span - 1) } else { index }
 }
 
 pub type BrushSize = Int where 1 <= it <= 8
