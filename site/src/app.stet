@@ -61,10 +61,7 @@ fn hear_shortcut(event: KeyEvent) {
 }
 
 view Page() {
-  <div
-    class="office dark"
-    on.keydown={hear_shortcut(event)}
-  >
+  <div class="office dark" on.keydown={hear_shortcut(event)}>
     <header>
       <h1>"All Staff Tuck In"</h1>
       <p>"100,000 employees, revolving as one"</p>

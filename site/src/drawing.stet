@@ -44,6 +44,11 @@ live saved = storage.slot(
 // The drawing is whatever was last saved, so a reload has nothing to lose.
 pub live sent = @saved.value
 
+// What was stored when this tab last saved, failed to save, or took in another's save.
+var known_text = ""
+
+fn stored_text() -> Text { Storage.get(:unsent, "wall") else "" }
+
 task open_saved {
   // A first visit sees the staff answer the greeting.
   is_first_visit = @saved.found is none and @earlier_wall is none
@@ -52,19 +57,31 @@ task open_saved {
 
 // Another tab has saved. The history goes, since Undo would erase that tab's work.
 fn adopt_saved() {
+  @known_text = stored_text()
   @before_memo = none
   @history.clear()
   office.follow(@sent)
 }
 
+// A tab that has been frozen may not have heard of another's save. The slot's own `read_again` runs
+// a handler, which the claims in hand.stet and commands.stet can't be proved across.
+fn catch_up() {
+  text = stored_text()
+  if text == @known_text { return }
+  if json.try_decode<Ledger>(text) is some(newest) and newest != @sent {
+    @saved.set(newest)
+    adopt_saved()
+  }
+}
+
 // Changes the drawing, saves it and tells the staff.
 fn revise(make_change: fn(edit Ledger)) {
-  // A tab that has been frozen may not have heard of another's save.
-  @saved.read_again()
+  catch_up()
   var revised = copy @sent
   make_change(edit revised)
   if revised == @sent { return }
   @saved.set(revised)
+  @known_text = stored_text()
   office.follow(@sent)
 }
 

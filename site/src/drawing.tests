@@ -211,6 +211,17 @@ test "a tab that slept through another's save doesn't erase it" {
   expect [30, 90].all(column => memos_at(tab, column, 30) == 1)
 }
 
+test "a tab that heard of a shredding, and slept through its Undo, doesn't shred again" {
+  set_time_limit(120s)
+  tab = open_office()
+  drag_along(tab, [(30, 30)])
+  drawn = tab.stored(:unsent, "wall")
+  tab.store(:unsent, "wall", json.encode(Ledger()))
+  tab.store(:unsent, "wall", drawn, is_heard: false)
+  drag_along(tab, [(90, 30)])
+  expect [30, 90].all(column => memos_at(tab, column, 30) == 1)
+}
+
 test "a stroke outlasts another tab's save and a reload, before it's finished" {
   set_time_limit(120s)
   tab = open_office()
@@ -222,6 +233,21 @@ test "a stroke outlasts another tab's save and a reload, before it's finished" {
   wait(400ms)
   tab.pointer_up()
   expect [30, 60, 90].all(column => memos_at(tab, column, 30) == 1)
+}
+
+test "memos that couldn't be saved stay on the wall, and are saved once there's room" {
+  set_time_limit(120s)
+  tab = open_office()
+  drag_along(tab, [(30, 30)])
+  tab.set_storage_full(true)
+  drag_along(tab, [(60, 30)])
+  tab.click("Dismiss")
+  drag_along(tab, [(90, 30)])
+  tab.set_storage_full(false)
+  drag_along(tab, [(120, 30)])
+  tab.reload()
+  wait(400ms)
+  expect [30, 60, 90, 120].all(column => memos_at(tab, column, 30) == 1)
 }
 
 type Step = draw | lift | undo | redo | shred | reload | heard_save | unheard_save

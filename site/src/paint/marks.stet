@@ -36,5 +36,10 @@ pub fn frame_tile(pen: Pen, cell: Cell, place: Layout, is_cursor: Bool = false) 
   margin = (side - place.tile) / 2.0
   pen.stroke_style = "#b23a2e"
   pen.line_width = 2.5 * place.pixel_ratio
-  pen.stroke_rect(place.across.edge(cell.column) - margin, place.down.edge(cell.row) - margin, side, side)
+  pen.stroke_rect(
+    place.across.edge(cell.column) - margin,
+    place.down.edge(cell.row) - margin,
+    side,
+    side,
+  )
 }
