@@ -37,6 +37,9 @@ claim never uses Wall.new except [office.home, office.restaff, office.visit]
 claim never uses office.restaff except [drawing.open_saved]
 claim never uses office.visit except [hunting.follow_address]
 claim never uses router.push except [Menu, HuntSheet, share_dialog.Invitation]
+claim never uses router.replace
+claim never uses router.step
+claim never uses router.return_to
 
 // After that, it's changed only by writing, undoing, redoing or shredding a memo, here or in
 // another tab.
@@ -49,6 +52,9 @@ claim never uses office.follow except [
 
 // Each of these claims that it begins a memo only for a press that's meant to draw.
 claim never uses hand.begin_writing except [hand.press, hand.write_if_undecided, hand.press_key]
+
+// Only a shortcut gives an order, so no other control can undo, redo or pause by way of one.
+claim never uses commands.run except [hear_shortcut]
 
 var listener = shortcuts.Listener()
 

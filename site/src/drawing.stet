@@ -129,10 +129,14 @@ pub fn continue_memo(cell: Cell) {
 }
 
 fn deliver(pods: [Pod]) {
+  // A memo goes only to the group that it's addressed to.
+  claim before Ledger.send(_, to, _, copies) { to == old @recipients and copies == 1 }
+
   if pods.is_empty() { return }
+  group = @recipients
   revise(wall => {
     if @before_memo is none { @before_memo = wall }
-    for pod in pods { wall.send(@recipients, pod) }
+    for pod in pods { wall.send(group, pod) }
   })
 }
 

@@ -6,8 +6,10 @@ import ./rules/brush { Cell }
 import ./rules/camera { Point }
 import ./viewer
 
+type Touch = PointerEvent where it.touch
+
 // A finger is `undecided` until it moves or lifts, since it may be the first half of a pinch.
-type Gesture = idle | undecided(Cell) | writing | moving
+type Gesture = idle | undecided(Touch) | writing | moving
 
 var gesture = Gesture.idle
 var pointers = gestures.Pointers.new()
@@ -27,7 +29,7 @@ pub fn press(event: PointerEvent) {
     drawing.finish_memo()
     @gesture = :moving
   } else if event.touch {
-    @gesture = :undecided(cell_under(event))
+    @gesture = :undecided(event)
   } else {
     begin_writing(cell_under(event))
   }
@@ -52,7 +54,7 @@ fn continue_writing(cell: Cell) {
 fn write_if_undecided() {
   claim before begin_writing(_) { old @gesture is :undecided(_) }
 
-  if @gesture is :undecided(start) { begin_writing(start) }
+  if @gesture is :undecided(start) { begin_writing(cell_under(start)) }
 }
 
 pub fn move(event: PointerEvent) {

@@ -174,6 +174,9 @@ pub fn Hunt.report(edit self, filter: Group, cell: Cell) -> Verdict {
     @found.has(load)
   }
 
+  // A hunter is never told that a load with a picture has none.
+  claim (result == :only_busywork) == (filter is :holders(load) and not @hidden.has(load))
+
   // No other filter will do, and nor will a click that's far from it.
   claim if result == :found {
     filter is :holders(load) and @found == old @found + [load] and any pod: Pod {
