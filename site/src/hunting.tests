@@ -1,5 +1,7 @@
+import json
 import test_tabs { BrowserTab, css, role, wait }
 import ./helpers { drag_along, open_office, out_of_step, point, settle, spot, wall }
+import ./rules/loads { Load }
 
 with test_tabs
 
@@ -166,4 +168,23 @@ test "a new hunt doesn't open with the last one's verdict" {
   expect tab.has_text(css(".guidance"), "only doing busywork")
   tab.click("Practice hunt")
   expect tab.has_text(css(".guidance"), "There's more to this wall than confetti.")
+}
+
+// What the dialog says about a wall on which each of these loads has one dot.
+fn invitation(tab: BrowserTab, loads: [Load], memos: u16) -> Text {
+  var sent = Ledger()
+  for load in loads { sent.send(:holders(load), 0, copies: memos) }
+  tab.store(:unsent, "wall", json.encode(sent))
+  if not tab.is_visible(role(:dialog)) { tab.click("Hide it for a friend") }
+  tab.texts(role(:dialog)).join("")
+}
+
+test "a sender isn't promised confetti when no load is left for busywork" {
+  set_time_limit(120s)
+  expect not invitation(open_office(), Load.all, 1).contains("only confetti")
+}
+
+test "a sender is told if a picture can hardly be seen" {
+  set_time_limit(120s)
+  expect invitation(open_office(), [:cakes], 5).contains("hard to see")
 }
