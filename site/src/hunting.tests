@@ -1,7 +1,9 @@
 import json
 import test_tabs { BrowserTab, css, role, wait }
 import ./helpers { drag_along, open_office, out_of_step, point, settle, spot, wall }
+import ./rules/employee { Employee }
 import ./rules/loads { Load }
+import ./rules/spin
 
 with test_tabs
 
@@ -179,12 +181,26 @@ fn invitation(tab: BrowserTab, loads: [Load], memos: u16) -> Text {
   tab.texts(role(:dialog)).join("")
 }
 
-test "a sender isn't promised confetti when no load is left for busywork" {
+test "a sender is promised confetti only if three loads are left for busywork" {
   set_time_limit(120s)
-  expect not invitation(open_office(), Load.all, 1).contains("only confetti")
+  tab = open_office()
+  for count in 1..=9 {
+    words = invitation(tab, Load.all[..count], 1)
+    expect words.contains("only confetti") == (count <= 6)
+    expect words.contains("may show through") == (count > 6)
+  }
 }
 
-test "a sender is told if a picture can hardly be seen" {
+test "a sender is told of each picture that can hardly be seen, and of no other" {
   set_time_limit(120s)
-  expect invitation(open_office(), [:cakes], 5).contains("hard to see")
+  tab = open_office()
+  for memos in 1..=13 {
+    words = invitation(tab, Load.all, u16(memos))
+    for load in Load.all {
+      lead = spin.degrees(Employee(load, memos: u16(memos)).facing(0))
+      expect words.contains("{load.label} will be hard to see") == (lead < 14.0 or lead > 346.0)
+    }
+  }
+
+  expect invitation(tab, [:cakes], 5).contains("hard to see")
 }
