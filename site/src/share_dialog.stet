@@ -27,11 +27,22 @@ view Invitation(search: Hunt, on.close) {
 
   <p>
     "This link hides {search.hidden.size.with_noun("picture", "pictures")}. "
-    "Every other load is sent busywork, so your friend sees only confetti until they find the right filter."
+    if search.is_well_buried() {
+      "Every other load is sent busywork, so your friend sees only confetti until they find the right filter."
+    } else {
+      "Too few loads are left to cover them with busywork, so they may show through."
+    }
   </p>
   <div class="thumbnails">
     for load in search.hidden { <Thumbnail pictures={search.pictures} load={load}/> }
   </div>
+  for load in search.hidden {
+    if search.is_faint(load) {
+      <small class="danger">
+        "The picture for the {load.label} will be hard to see, since its memos add up to nearly whole turns."
+      </small>
+    }
+  }
   <p class="typed">
     if hunt.keepers(drawing.sent).is_empty() {
       "You've only written to all staff, so the ferns will keep that. To hide several pictures, address each to a different load."

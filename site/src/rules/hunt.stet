@@ -6,6 +6,7 @@ import ./ledger { Group, Ledger }
 import ./loads { Load }
 import ./packing
 import ./seating { Pod, Seat, pod_of }
+import ./spin
 import ./stamps { Stamp }
 import ./stencil { Stencil }
 import ./wall { Wall }
@@ -147,6 +148,23 @@ pub fn Hunt.staff(self) -> Wall {
   }
 
   Wall(busywork.bury(@pictures, @hidden))
+}
+
+// It takes about three loads' busywork to cover the pictures.
+pub fn Hunt.is_well_buried(self) -> Bool { Load.all.size - @hidden.size >= 3 }
+
+// Staff who are fewer degrees out of step than this hardly differ from their background.
+const faint_degrees = 14.0
+
+// Whether the memos add up to nearly whole turns, in most of this load's picture.
+pub fn Hunt.is_faint(self, load: Load) -> Bool {
+  drawn = @pictures.layer(:holders(load)).filter(memos => memos > 0)
+  faint = drawn.count(memos => {
+    lead = spin.degrees(spin.gain(load, Int(memos) * spin.tuck_ticks) % spin.full_turn)
+    min(lead, 360.0 - lead) < faint_degrees
+  })
+
+  2 * faint > drawn.size
 }
 
 pub fn Hunt.is_over(self) -> Bool {

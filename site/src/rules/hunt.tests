@@ -41,3 +41,11 @@ test "a lone dot can be found, whoever keeps it and whichever corner it's in" {
     expect search.report(:holders(load), Cell { column, row }) == :found and search.is_over()
   }
 }
+
+test "a picture is faint only if most of it is" {
+  var sent = ledger_of([(:holders(:cakes), 0)])
+  for pod in 1..=2 {
+    sent.send(:holders(:cakes), pod, copies: 5)
+    expect Hunt(sent).map(search => search.is_faint(:cakes)) == (pod == 2)
+  }
+}
