@@ -8,12 +8,23 @@ It's written in Stet, whose pages are experimental, and it has only been tried i
     stet prove --thorough
     stet test --thorough --scripts    # needs Node 22.15 and Chromium
 
+## Questions for the owner
+
+The spec doesn't settle these.
+
+1. **Should a hunt keep its score?** A reload, or leaving and coming back, starts it again with nothing found and no audits. It could be kept with the tab.
+2. **Should a link make a faint picture plain?** Five memos leave the cakes only 6° from their background. A friend gets the picture as it was drawn, and the sender is warned. The link could send one memo in place of the five.
+3. **Should a drawing be unreadable on one's own wall?** Its shape shows there, filled with confetti. Only a hunt buries it, and not even that with pictures on all nine loads. Three loads could be kept for busywork.
+4. **Should *Shred all* ask first?** It can be undone, but not after a reload or another tab's save.
+5. **Should a late second finger take a stroke back?** If the first finger of a pinch slides about 10 pixels before the second lands, it has sent a memo, which needs Undo.
+6. **May Undo and *Shred all* break the physics?** They make people jump. Without that, no memo could be taken back exactly.
+
 ## Using it
 
 - **Draw** with the brush, a stamp or some words. Address the memo to all staff or to one of nine loads. Your wall is kept in the browser.
 - **Filter** with the buttons below the wall.
 - **Zoom** by scrolling or pinching, or press *Meet the staff*. To move about, drag with Shift, the right button, two fingers or the *Look* tool.
-- **Point** at anyone to read their file.
+- **Point** at anyone to read their file. On the wall, the arrow keys move a red frame, which the camera follows.
 - ***Hide it for a friend*** makes a link that holds each load's picture, with the other loads buried in busywork. The fewer loads you use, the better they're hidden. *Practice hunt* makes one up for you.
 
 The *Handbook* lists the keys.
@@ -22,9 +33,11 @@ The *Handbook* lists the keys.
 
 Staff sit in pods of nine, with one holder of each load. A memo goes to whole pods, and a filter gives each pod to one person, so a picture is 133 by 83. The 649 people in the last row and column share the memos of the pods beside them, and show only when there's no filter.
 
-Where someone faces depends only on their load, their memos and the clock. *Undo* and *Shred all* stand outside the physics: they put people where they'd have been without those memos. *Pause* and a hidden tab stop the clock for everyone at once, a memo ends a pause, and a reload starts the clock again.
+Where someone faces depends only on their load, their memos and the clock. *Undo* and *Shred all* stand outside the physics: they put people where they'd have been without those memos. *Pause* and a hidden tab stop the clock for everyone at once, any change to your drawing ends a pause, even from another tab, and a reload starts the clock again.
 
-Memos add up, so many of them can come to nearly whole turns. A picture that's drawn five times over for the cakes is only 6° from its background. A hunt still lists it and a click still finds it, but it's hard to see.
+Memos add up, so many of them can come to nearly whole turns. A hunt still lists such a picture and a click still finds it, but it's hard to see. The sender is warned if most of a picture is within 14° of its background, or if fewer than three loads are left for busywork.
+
+Your wall is saved as you draw, where a crash of the browser can't undo it. Tabs share it, and a save in one clears Undo in the others. If two save within a few milliseconds, one change may be lost. If the storage is full, the page says so, and new memos last only until a reload or another tab's save, unless a later save succeeds. A saved wall that can't be read gives way to the greeting, and its text is kept under "wall.unread".
 
 ### Proved
 
@@ -41,13 +54,13 @@ These hold for calls that return. The clock would overflow after some 4,000 year
 
 | Keeping their place | Claim | Where it stops |
 |-|-|-|
-| Nothing that zooms, moves the camera, filters, points or resizes can send a memo, staff a wall, restart or advance the clock, or press Pause, at home or in a hunt. | The claims at the top of app.stet, and `commands.run` | They list who may make each call. They don't see office.stet setting its own vars, or when its clock's task runs. |
+| Only the memo pad, the keys for Undo and Redo, the saved wall and hand.stet can send or withdraw a memo. Only loading the page or changing its address staffs a wall. Only frames advance the clock, and only Pause stops it. | The claims at the top of app.stet, and `commands.run` | They list who may make each call. They don't see which events are passed to hand.stet, a link that changes the address, office.stet setting its own vars, or when its clock's task runs. |
 | A memo is begun only by the main button without Shift, Space, Enter or a touch that's been taken for drawing. None is begun or continued in a hunt. | hand.stet | Telling a finger's stroke from a pinch, and ending a stroke, are only tested. |
 | The clock never runs backward. | `Stopwatch` | Its rate is only tested. |
 
 | Memos and walls | Claim | Where it stops |
 |-|-|-|
-| A memo for a group in a pod is counted for that group in that pod, and for nobody else. An inbox is full at 65,535. | `Ledger.send` | |
+| A memo for a group in a pod is counted for that group in that pod, and for nobody else. An inbox is full at 65,535. | `Ledger.send`, `drawing.deliver` | That the *To* field chooses the group is only tested. |
 | Delivering memos gives everyone their own, changes nobody's seat or load, and jolts nobody's direction or speed. | `Wall.follow`, `office.follow` | Someone whose memo is withdrawn does jump. |
 | After a delivery, everyone finishes the tucks that they owed, and takes exactly two seconds for each new memo. Then their arms are out, at the common speed. | `Wall.follow`, `arms_go_out_on_time` | |
 | A wall opens with everyone's own memos answered and their arms out, and with the same load in each seat every time. | `Wall.new`, `Employee.new`, `reopens_as_it_was` | |
@@ -60,7 +73,7 @@ These hold for calls that return. The clock would overflow after some 4,000 year
 | A friend gets each load's picture as it was drawn, with no busywork on it. Memos to all staff are left out, or go to the ferns if there are no others. | `a_friend_gets_every_picture`, `Hunt.staff` | |
 | The hunt's list has each load that has a picture, once, and no other. Only a blank wall makes no hunt. | `Hunt`, `Hunt.new` | |
 | A click on any part of a picture, through its filter, finds it. One that's over four pods away doesn't. The hunt is over when all are found. | `Hunt.report`, `Hunt.is_over` | A near miss, and whether the eye can see a picture, are only tested. |
-| A hunter is only credited with loads on the hunt's list, and with each only once. | `Hunt` | |
+| A hunter is only credited with loads on the hunt's list, and with each only once. A click is judged to be on busywork just when the filter's load isn't on it. | `Hunt`, `Hunt.report` | |
 | Anyone whose file shows no memos is in on it, in all 100,000 seats. | `Hunt.staff`, `bury` | |
 
 ### Checked as it runs
@@ -74,14 +87,16 @@ These hold for calls that return. The clock would overflow after some 4,000 year
 - That arms are seen out when cruising and in when fast, for every load at three zooms.
 - That each load gains at least 20° more than the one before, from 29° for staplers to 250° for ferns, and that up to four memos leave it at least 14° out of step.
 - That all 100,000 names differ.
-- Which pods a stroke, a stamp or a message reaches, and that Undo leaves no trace.
+- Which pods a stroke, a stamp or a message reaches, and that Undo leaves no trace. A dab is tried on all 100,000 seats.
+- That what's saved is every memo that nobody took back. It's compared with a model through random strokes, Undo, reloads and another tab's saves. A killed browser was only tried by hand.
+- That the keyboard's pointer is drawn, and stays on the screen.
 - That a link or a saved wall that's cut short is refused.
-- How well busywork hides the pictures, and how audits are scored.
+- How well busywork hides the pictures, what the sender is warned of, and how audits are scored.
 - All else that the page draws and says, and its pointer, touch and keys.
 
 ### Speed
 
-With no GPU, in a window of 1280 by 800, `stet profile` gave about 60 frames a second for the whole wall, and 20 to 35 for a hunt at the zooms that show the most people. It hasn't been timed with a GPU or on a phone.
+With no GPU, in a window of 1280 by 800, `stet profile` gave about 60 frames a second for the whole wall, and 20 to 35 for a hunt at the zooms that show the most people. Drawing without a break ran at about 35, and at 20 on a wall where every pod's memos differ from the last one's. It hasn't been timed with a GPU or on a phone.
 
 ## The code
 
