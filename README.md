@@ -8,17 +8,6 @@ It's written in Stet, whose pages are experimental, and it has only been tried i
     stet prove --thorough
     stet test --thorough --scripts    # needs Node 22.15 and Chromium
 
-## Questions for the owner
-
-The spec doesn't settle these.
-
-1. **Should a hunt keep its score?** A reload, or leaving and coming back, starts it again with nothing found and no audits. It could be kept with the tab.
-2. **Should a link make a faint picture plain?** Five memos leave the cakes only 6° from their background. A friend gets the picture as it was drawn, and the sender is warned. The link could send one memo in place of the five.
-3. **Should a drawing be unreadable on one's own wall?** Its shape shows there, filled with confetti. Only a hunt buries it, and not even that with pictures on all nine loads. Three loads could be kept for busywork.
-4. **Should *Shred all* ask first?** It can be undone, but not after a reload or another tab's save.
-5. **Should a late second finger take a stroke back?** If the first finger of a pinch slides about 10 pixels before the second lands, it has sent a memo, which needs Undo.
-6. **May Undo and *Shred all* break the physics?** They make people jump. Without that, no memo could be taken back exactly.
-
 ## Using it
 
 - **Draw** with the brush, a stamp or some words. Address the memo to all staff or to one of nine loads. Your wall is kept in the browser.
@@ -33,11 +22,19 @@ The *Handbook* lists the keys.
 
 Staff sit in pods of nine, with one holder of each load. A memo goes to whole pods, and a filter gives each pod to one person, so a picture is 133 by 83. The 649 people in the last row and column share the memos of the pods beside them, and show only when there's no filter.
 
-Where someone faces depends only on their load, their memos and the clock. *Undo* and *Shred all* stand outside the physics: they put people where they'd have been without those memos. *Pause* and a hidden tab stop the clock for everyone at once, any change to your drawing ends a pause, even from another tab, and a reload starts the clock again.
+Where someone faces depends only on their load, their memos and the clock. *Undo* and *Shred all* stand outside the physics: they put people where they'd have been without those memos. A pinch doesn't, so it never makes anyone jump. *Pause* and a hidden tab stop the clock for everyone at once, any change to your drawing ends a pause, even from another tab, and a reload starts the clock again.
 
-Memos add up, so many of them can come to nearly whole turns. A hunt still lists such a picture and a click still finds it, but it's hard to see. The sender is warned if most of a picture is within 14° of its background, or if fewer than three loads are left for busywork.
+If a second finger lands within 300 ms of the first, while that's still down, it's a pinch, however far the first has slid. It leaves no trace on the staff, the saved wall, Undo, Redo or a pause. If the second finger comes later, a stroke that has begun stays.
 
-Your wall is saved as you draw, where a crash of the browser can't undo it. Tabs share it, and a save in one clears Undo in the others. If two save within a few milliseconds, one change may be lost. If the storage is full, the page says so, and new memos last only until a reload or another tab's save, unless a later save succeeds. A saved wall that can't be read gives way to the greeting, and its text is kept under "wall.unread".
+*Shred all* asks first. It can be undone, but not after a reload or another tab's save.
+
+A drawing's shape may show on your own wall, and all nine loads may have pictures. A link carries each picture as it was drawn, even one whose memos add up to nearly whole turns. A hunt still lists such a picture and a click still finds it, but it's hard to see. The sender is warned if most of a picture is within 14° of its background, or if fewer than three loads are left for busywork.
+
+A tab remembers what was found and which loads were audited, separately for each hunt that it opens. After a reload, or on coming back, the score is as it was, and there's no filter, which costs no audit. The same link in a new tab starts from nothing. So does a hunt whose score can't be kept or read.
+
+Your wall is saved as you draw, where a crash of the browser can't undo it. Tabs share it, and a save in one clears Undo in the others. If two save within a few milliseconds, one change may be lost. If the storage is full, the page says so, and new memos last only until a reload or another tab's save, unless a later save succeeds. That's an accepted limit. A saved wall that can't be read gives way to the greeting, and its text is kept under "wall.unread".
+
+In windows up to 1440 by 1024, no canvas has more than 16,777,216 pixels. In windows up to 3008 by 1692, none has a side over 16,384. That goes for every zoom, filter and pixel ratio.
 
 ### Proved
 
