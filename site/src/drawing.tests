@@ -1,7 +1,7 @@
 import json
 import random
 import test_tabs { BrowserTab, css, wait }
-import ./helpers { drag_along, memos_at, open_office, out_of_step, point, settle, spot, wall }
+import ./helpers { drag_along, memos_at, open_office, out_of_step, point, saved_wall, settle, spot, wall }
 import ./rules/packing
 
 with test_tabs
@@ -187,11 +187,6 @@ test "a wall that an earlier version saved is opened, and then kept where a cras
   drag_along(tab, [(90, 30)])
   drawn.send(:all_staff, 10 * 133 + 30)
   expect tab.stored(:unsent, "wall") == json.encode(packing.pack(drawn))
-}
-
-fn saved_wall(tab: BrowserTab) -> Ledger {
-  text = tab.stored(:unsent, "wall") else return Ledger()
-  json.try_decode<Ledger>(text) else panic("the saved wall can be read")
 }
 
 // A tab that's frozen, or waiting behind the Back button, doesn't hear of this.

@@ -24,6 +24,24 @@ pub fn open_office(
   tab
 }
 
+pub fn open_phone(address: Str = "/", browser: Str = "tab") -> BrowserTab {
+  tab = open_office(address: address, browser: browser)
+  tab.resize(390, 844, pixel_ratio: 2.0)
+  wait(400ms)
+  tab
+}
+
+pub fn click_at(tab: BrowserTab, x: F64, y: F64) {
+  tab.point_at(wall, x, y)
+  tab.pointer_down()
+  tab.pointer_up()
+}
+
+pub fn saved_wall(tab: BrowserTab) -> Ledger {
+  text = tab.stored(:unsent, "wall") else return Ledger()
+  json.try_decode<Ledger>(text) else panic("the saved wall can be read")
+}
+
 // Where the middle of a seat is on the canvas, while the whole wall is in view.
 pub fn spot(tab: BrowserTab, column: Int, row: Int) -> (F64, F64) {
   box = tab.bounding_box(wall)
