@@ -1,5 +1,7 @@
+import random
 import test_tabs { BrowserTab, TestColor, css, wait }
 import ./helpers { click_at, open_phone, saved_wall, wall }
+import ./rules/ledger { Ledger }
 
 with test_tabs
 
@@ -89,4 +91,89 @@ test "a quick stroke is drawn whole, and so is one that a late second finger end
   tab.click("Undo")
   wait(600ms)
   expect saved_wall(tab).is_blank() and tab.is_disabled("Undo")
+}
+
+// A point that's far from this one, and eight whole steps away, as a test's finger moves.
+fn far_from(edit dice: random.Rng, point: (F64, F64)) -> (F64, F64) {
+  across = F64(8 * (12 + dice.below(4)))
+  (if point.0 < 180.0 { point.0 + across } else { point.0 - across }, F64(8 * (3 + dice.below(22))))
+}
+
+// What the mouse adds to the wall along this path. It's then undone, which leaves a Redo.
+fn drawn_by_mouse(tab: BrowserTab, path: [(F64, F64)]) -> Ledger {
+  tab.point_at(wall, path[0].0, path[0].1)
+  tab.pointer_down()
+  for index in 1..path.size {
+    (from, to) = (path[index - 1], path[index])
+    for step in 1..=8 {
+      share = F64(step) / 8.0
+      tab.point_at(wall, from.0 + (to.0 - from.0) * share, from.1 + (to.1 - from.1) * share)
+    }
+  }
+
+  tab.pointer_up()
+  drawn = saved_wall(tab)
+  tab.click("Undo")
+  drawn
+}
+
+type Ending = lift | interruption | finger_on_wall | finger_beside_wall
+
+test "however a finger slides, a second within 300 ms leaves no trace, and else it draws as a mouse would" {
+  set_time_limit(300s)
+  ending = Ending.all[each(0..4)]
+  var dice = random.new(Int(ending))
+  tab = open_phone()
+  for round, time in [0ms, 200ms, 300ms, 320ms, 600ms] {
+    tab.click(["Brush", "Stamp", "Brush", "Words"][dice.below(4)])
+    var path: List<(F64, F64)> = [(F64(40 + dice.below(280)), 120.0)]
+    for _ in 0..1 + dice.below(2) { path.push(far_from(edit dice, path[path.size - 1])) }
+
+    // This tap has lifted, so it's no part of a pinch, and its 300 ms mustn't count for the next.
+    tab.finger_down(wall, 20.0 + 10.0 * F64(round), 20.0)
+    tab.finger_up()
+    wait(200ms)
+    (before, drawn) = (saved_wall(tab), drawn_by_mouse(tab, path))
+    tab.click("Pause")
+
+    tab.finger_down(wall, path[0].0, path[0].1)
+    for (x, y) in path[1..] {
+      wait(time / (path.size - 1))
+      tab.finger_move(wall, x, y)
+    }
+
+    if ending == :finger_on_wall { tab.finger_down(wall, 180.0, 10.0, finger: 2) }
+    if ending == :finger_beside_wall { tab.finger_down(css("h1"), 5.0, 5.0, finger: 2) }
+    if ending == :interruption { tab.cancel_touch() } else { tab.finger_up() }
+    has_second_finger = ending is :finger_on_wall | :finger_beside_wall
+    if has_second_finger { tab.finger_up(finger: 2) }
+    if has_second_finger and time <= 300ms {
+      wait(400ms)
+      expect tab.is_visible("Resume") and tab.is_enabled("Redo")
+    } else {
+      expect saved_wall(tab) == drawn and drawn != before
+      tab.click("Undo")
+    }
+
+    expect saved_wall(tab) == before
+  }
+}
+
+test "a finger that rests, and is joined late, sends nothing" {
+  set_time_limit(120s)
+  tab = open_phone()
+  tab.finger_down(wall, 150.0, 120.0)
+  wait(1s)
+  spread_with_second_finger(tab)
+  expect tab.is_enabled("Zoom out") and tab.is_disabled("Undo")
+}
+
+test "a pinch whose first finger misses the wall sends nothing" {
+  set_time_limit(120s)
+  tab = open_phone()
+  tab.finger_down(css("h1"), 5.0, 5.0)
+  wait(100ms)
+  spread_with_second_finger(tab)
+  wait(400ms)
+  expect tab.is_disabled("Undo")
 }
