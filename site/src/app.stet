@@ -47,11 +47,18 @@ claim never uses Wall.follow except [office.follow]
 
 claim never uses office.follow except [
   drawing.open_saved, drawing.adopt_saved, hand.begin_writing, hand.continue_writing,
-  commands.take_back, commands.send_again, MemoPad,
+  hand.stop_waiting,  commands.take_back, commands.send_again, MemoPad,
 ]
 
 // Each of these claims that it begins a memo only for a press that's meant to draw.
 claim never uses hand.begin_writing except [hand.press, hand.write_if_undecided, hand.press_key]
+
+// A finger's draft is sent only as a press ends, or once it's too late for a pinch.
+claim never uses drawing.send_draft except [hand.stop_waiting]
+
+claim never uses hand.stop_waiting except [
+  hand.lift, hand.cancel, hand.lift_anywhere, hand.stop_waiting_if_late, hand.wait_for_second_finger,
+]
 
 // Only a shortcut gives an order, so no other control can undo, redo or pause by way of one.
 claim never uses commands.run except [hear_shortcut]
@@ -67,7 +74,7 @@ fn hear_shortcut(event: KeyEvent) {
 }
 
 view Page() {
-  <div class="office dark" on.keydown={hear_shortcut(event)}>
+  <div class="office dark" on.keydown={hear_shortcut(event)} on.pointerdown={hand.press_anywhere(event)} on.pointerup={hand.lift_anywhere(event)} on.pointercancel={hand.lift_anywhere(event)}>
     <header>
       <h1>"All Staff Tuck In"</h1>
       <p>"100,000 employees, revolving as one"</p>

@@ -27,6 +27,11 @@ pub var recipients = Group.all_staff
 pub var history = undo.History<Ledger>.new(max_steps: 100)
 var stroke: Stroke? = none
 
+// The start of a memo that's being held back, which nobody has seen and nothing has saved.
+data Draft { to: Group, pods: List<Pod> = [] }
+
+var draft: Draft? = none
+
 // What Undo will bring back, from the first delivery of a memo until it's finished.
 var before_memo: Ledger? = none
 
@@ -112,28 +117,48 @@ pub fn footprint(cell: Cell) -> List<Pod> {
   }
 }
 
-pub fn begin_memo(cell: Cell) {
+// A draft goes no further until `send_draft`.
+pub fn begin_memo(cell: Cell, is_draft: Bool) {
+  claim if is_draft { revise never called }
+
   finish_memo()
+  if is_draft { @draft = Draft { to: @recipients } }
   if @tool == :brush {
     @stroke = Stroke(cell, @size)
     continue_memo(cell)
   } else {
-    deliver(footprint(cell))
+    write(footprint(cell))
   }
 }
 
 pub fn continue_memo(cell: Cell) {
+  claim if old @draft is not none { revise never called }
+
   var current = @stroke.take() else return
-  deliver(current.extend(cell))
+  write(current.extend(cell))
   @stroke = current
 }
 
-fn deliver(pods: [Pod]) {
+fn write(pods: [Pod]) {
+  claim before deliver(group, _) { group == old @recipients }
+
+  if edit @draft is some(held) { held.pods.extend(pods) } else { deliver(@recipients, pods) }
+}
+
+pub fn send_draft() {
+  claim before deliver(group, pods) { old @draft is some(held) and group == held.to and pods == held.pods }
+
+  if @draft.take() is some(held) { deliver(held.to, held.pods) }
+}
+
+// Returns whether there was one.
+pub fn drop_draft() -> Bool { @draft.take() is not none }
+
+fn deliver(group: Group, pods: [Pod]) {
   // A memo goes only to the group that it's addressed to.
-  claim before Ledger.send(_, to, _, copies) { to == old @recipients and copies == 1 }
+  claim before Ledger.send(_, to, _, copies) { to == group and copies == 1 }
 
   if pods.is_empty() { return }
-  group = @recipients
   revise(wall => {
     if @before_memo is none { @before_memo = wall }
     for pod in pods { wall.send(group, pod) }

@@ -8,11 +8,17 @@ import ./viewer
 
 type Touch = PointerEvent where it.touch
 
+// Two fingers that land within this time of each other are a pinch.
+const pinch_time = 300ms
+
 // A finger is `undecided` until it moves or lifts, since it may be the first half of a pinch.
 type Gesture = idle | undecided(Touch) | writing | moving
 
 var gesture = Gesture.idle
 var pointers = gestures.Pointers.new()
+
+// A finger that's down, and has only just landed. What it draws meanwhile is only a draft.
+var first_finger: Touch? = none
 
 pub live can_write = drawing.tool != :look and not hunting.is_on
 
@@ -23,6 +29,7 @@ fn cell_under(event: PointerEvent) -> Cell {
 pub fn press(event: PointerEvent) {
   claim before begin_writing(_) { event.button == 0 and not event.shift and not event.touch }
 
+  stop_waiting_if_late(event)
   @pointers.press(event)
   viewer.point_at(Point { x: event.x, y: event.y })
   if not @can_write or @pointers.count() > 1 or event.button != 0 or event.shift {
@@ -35,14 +42,51 @@ pub fn press(event: PointerEvent) {
   }
 }
 
+// These two hear the whole page, after the wall has had its turn, since half of a pinch may miss
+// the wall.
+pub fn press_anywhere(event: PointerEvent) {
+  if not event.touch { return }
+  stop_waiting_if_late(event)
+  if @first_finger is none {
+    @first_finger = event
+    wait_for_second_finger()
+  } else if drawing.drop_draft() or @gesture is :undecided(_) {
+    @gesture = :moving
+  }
+}
+
+pub fn lift_anywhere(event: PointerEvent) {
+  if @first_finger?.id == event.id { stop_waiting() }
+}
+
+// A finger that has come to rest sends no more events. This allows for one that's on its way.
+action wait_for_second_finger() {
+  restart if running
+
+  await sleep(pinch_time + 50ms)
+  stop_waiting()
+}
+
+// It goes by when the events happened, since a busy page hears of them late.
+fn stop_waiting_if_late(event: PointerEvent) {
+  first = @first_finger else return
+  if (event.time_stamp - first.time_stamp).round() > F64(pinch_time.ms()) { stop_waiting() }
+}
+
+fn stop_waiting() {
+  @first_finger = none
+  drawing.send_draft()
+}
+
 // These two ask afresh whether they can write, since Back may open a hunt in the middle of a
 // gesture.
 fn begin_writing(cell: Cell) {
   claim before drawing.begin_memo(_) { old hunting.current is none and old drawing.tool != :look }
 
   if not @can_write { return }
+  is_draft = @gesture is :undecided(_) and @first_finger is not none
   @gesture = :writing
-  drawing.begin_memo(cell)
+  drawing.begin_memo(cell, is_draft)
 }
 
 fn continue_writing(cell: Cell) {
@@ -58,6 +102,7 @@ fn write_if_undecided() {
 }
 
 pub fn move(event: PointerEvent) {
+  stop_waiting_if_late(event)
   if @pointers.move(event) is some(motion) {
     write_if_undecided()
     if @gesture == :moving { viewer.follow(motion) }
@@ -68,12 +113,14 @@ pub fn move(event: PointerEvent) {
 }
 
 pub fn lift(event: PointerEvent) {
+  stop_waiting()
   if @pointers.lift(event) { hunting.report(cell_under(event)) }
   write_if_undecided()
   end_gesture()
 }
 
 pub fn cancel(event: PointerEvent) {
+  stop_waiting()
   @pointers.cancel(event)
   end_gesture()
 }

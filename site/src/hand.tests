@@ -1,6 +1,8 @@
 import random
 import test_tabs { BrowserTab, TestColor, css, wait }
 import ./helpers { click_at, open_phone, saved_wall, wall }
+import ./hunting
+import ./rules/hunt
 import ./rules/ledger { Ledger }
 
 with test_tabs
@@ -176,4 +178,32 @@ test "a pinch whose first finger misses the wall sends nothing" {
   spread_with_second_finger(tab)
   wait(400ms)
   expect tab.is_disabled("Undo")
+}
+
+test "two fingers beside the wall don't end the mouse's stroke" {
+  set_time_limit(120s)
+  tab = open_phone()
+  drawn = drawn_by_mouse(tab, [(100.0, 120.0), (260.0, 120.0)])
+  tab.point_at(wall, 100.0, 120.0)
+  tab.pointer_down()
+  for finger in 1..=2 {
+    tab.finger_down(css("h1"), 40.0 * F64(finger), 5.0, finger: finger)
+  }
+
+  tab.point_at(wall, 260.0, 120.0)
+  expect saved_wall(tab) == drawn
+}
+
+test "a stroke's first moments keep their address, whatever happens before they're sent" {
+  set_time_limit(120s)
+  tab = open_phone(address: "/{hunting.fragment_for(hunt.practice(1))}")
+  tab.click("Back to my wall")
+  tab.type("To", "Staff with staplers")
+  drawn = drawn_by_mouse(tab, [(100.0, 120.0), (260.0, 120.0)])
+  tab.finger_down(wall, 100.0, 120.0)
+  tab.finger_move(wall, 260.0, 120.0)
+  tab.type("To", "All staff")
+  tab.back()
+  wait(400ms)
+  expect saved_wall(tab) == drawn
 }
