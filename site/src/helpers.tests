@@ -1,5 +1,6 @@
 import json
 import test_tabs { BrowserTab, TestColor, css, open_blank_tab, wait }
+import ./hunting
 import ./rules/ledger { Ledger }
 import ./rules/packing
 
@@ -29,6 +30,14 @@ pub fn open_phone(address: Str = "/", browser: Str = "tab") -> BrowserTab {
   tab.resize(390, 844, pixel_ratio: 2.0)
   wait(400ms)
   tab
+}
+
+// A hunt in which the ferns keep the pod at seat (30, 30), and the coffee pots that at (150, 90).
+pub fn ferns_and_coffee() -> Text {
+  var sent = Ledger()
+  sent.send(:holders(:ferns), 10 * 133 + 10)
+  sent.send(:holders(:coffee), 30 * 133 + 50)
+  "/{hunting.fragment_for(sent)}"
 }
 
 pub fn click_at(tab: BrowserTab, x: F64, y: F64) {

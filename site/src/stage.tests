@@ -1,5 +1,5 @@
 import test_tabs { BrowserTab, css, wait }
-import ./helpers { open_office, wall }
+import ./helpers { ferns_and_coffee, open_office, wall }
 import ./rules/employee { Employee }
 import ./rules/loads { Load }
 import ./rules/spin
@@ -74,4 +74,18 @@ test "whatever they hold, staff are seen with arms out when cruising and in when
   fastest = spin.turns_per_minute(spin.speed(load, spin.tuck_ticks / 2))
   expect tab.texts(css("dd"))[1] == "{fastest.to_fixed(2)} rpm"
   expect arms_seen_at_three_zooms(tab) == List.filled(6, false)
+}
+
+// A claim in paint/sheet.stet watches the size of every canvas meanwhile.
+test "a close-up needs no huge canvas" {
+  set_time_limit(300s)
+  (width, height) = each((1440, 900), (1366, 1024), (2560, 1440), (3008, 1692))
+  tab = open_office(address: ferns_and_coffee())
+  tab.set_frame_rate(3)
+  tab.resize(width, height, pixel_ratio: 2.0)
+  tab.click("Show only staplers")
+  while tab.is_enabled("Zoom in") {
+    tab.press("+")
+    wait(1s)
+  }
 }

@@ -16,6 +16,9 @@ pub fn spare(width: Int, height: Int) -> Pen {
 
 // Setting a canvas's size is slow and wipes it, even if that's the size it has.
 pub fn resize(pen: Pen, width: Int, height: Int) {
+  // A browser may refuse anything larger. No test has a window over 3008 by 1692.
+  tested claim width * height <= 16_777_216 and max(width, height) <= 16_384
+
   if pen.canvas.width != width { pen.canvas.width = width }
   if pen.canvas.height != height { pen.canvas.height = height }
 }
