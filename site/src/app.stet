@@ -14,6 +14,8 @@ import ./hunt_sheet { HuntSheet }
 import ./hunting
 import ./memo_pad { MemoPad }
 import ./office
+import ./paint/dissolve { Dissolve }
+import ./paint/sheet
 import ./personnel_file { PersonnelFile }
 import ./rules/stopwatch { Stopwatch }
 import ./rules/wall { Wall }
@@ -57,11 +59,18 @@ claim never uses hand.begin_writing except [hand.press, hand.write_if_undecided,
 claim never uses drawing.send_draft except [hand.stop_waiting]
 
 claim never uses hand.stop_waiting except [
-  hand.lift, hand.cancel, hand.lift_anywhere, hand.stop_waiting_if_late, hand.wait_for_second_finger,
+  hand.lift,
+  hand.cancel,
+  hand.lift_anywhere,
+  hand.stop_waiting_if_late,
+  hand.wait_for_second_finger,
 ]
 
 // Only a shortcut gives an order, so no other control can undo, redo or pause by way of one.
 claim never uses commands.run except [hear_shortcut]
+
+// Only these two canvases grow with the window. sheet.stet limits those that it makes for others.
+claim never uses sheet.fit_screen except [stage.wipe, Dissolve.watch]
 
 var listener = shortcuts.Listener()
 
@@ -74,7 +83,13 @@ fn hear_shortcut(event: KeyEvent) {
 }
 
 view Page() {
-  <div class="office dark" on.keydown={hear_shortcut(event)} on.pointerdown={hand.press_anywhere(event)} on.pointerup={hand.lift_anywhere(event)} on.pointercancel={hand.lift_anywhere(event)}>
+  <div
+    class="office dark"
+    on.keydown={hear_shortcut(event)}
+    on.pointerdown={hand.press_anywhere(event)}
+    on.pointerup={hand.lift_anywhere(event)}
+    on.pointercancel={hand.lift_anywhere(event)}
+  >
     <header>
       <h1>"All Staff Tuck In"</h1>
       <p>"100,000 employees, revolving as one"</p>

@@ -146,7 +146,9 @@ fn write(pods: [Pod]) {
 }
 
 pub fn send_draft() {
-  claim before deliver(group, pods) { old @draft is some(held) and group == held.to and pods == held.pods }
+  claim before deliver(group, pods) {
+    old @draft is some(held) and group == held.to and pods == held.pods
+  }
 
   if @draft.take() is some(held) { deliver(held.to, held.pods) }
 }

@@ -1,7 +1,9 @@
 import json
 import random
 import test_tabs { BrowserTab, css, wait }
-import ./helpers { drag_along, memos_at, open_office, out_of_step, point, saved_wall, settle, spot, wall }
+import ./helpers {
+  drag_along, memos_at, open_office, out_of_step, point, saved_wall, settle, spot, wall,
+}
 import ./rules/packing
 
 with test_tabs

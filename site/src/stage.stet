@@ -40,7 +40,7 @@ fn animate(canvas: HTMLCanvasElement) {
 fn wipe(pen: sheet.Pen, pixel_ratio: F64) {
   width = (viewer.eye.width * pixel_ratio).round().to_int_clamped(1)
   height = (viewer.eye.height * pixel_ratio).round().to_int_clamped(1)
-  sheet.resize(pen, width, height)
+  sheet.fit_screen(pen, width, height)
   pen.clear_rect(0, 0, width, height)
 }
 

@@ -16,7 +16,7 @@ pub fn Dissolve.watch(edit self, pen: Pen, filter: Group, frame_ms: F64) {
   if filter == @filter { return }
   @filter = filter
   @ends_ms = frame_ms + length_ms
-  sheet.resize(@snapshot, pen.canvas.width, pen.canvas.height)
+  sheet.fit_screen(@snapshot, pen.canvas.width, pen.canvas.height)
   @snapshot.clear_rect(0, 0, pen.canvas.width, pen.canvas.height)
   @snapshot.draw_image(pen.canvas, 0, 0)
 }
