@@ -1,5 +1,6 @@
 import test_tabs { BrowserTab, css, wait }
 import ./helpers { ferns_and_coffee, open_office, wall }
+import ./paint/figure
 import ./rules/employee { Employee }
 import ./rules/loads { Load }
 import ./rules/spin
@@ -76,8 +77,21 @@ test "whatever they hold, staff are seen with arms out when cruising and in when
   expect arms_seen_at_three_zooms(tab) == List.filled(6, false)
 }
 
+// The colors at those of these points of a tile that are in view. The closest zoom gives a filtered
+// tile 720 pixels, and has the middle of the wall in the middle of the screen.
+fn colors_in_tile(tab: BrowserTab, column: Int, row: Int, points: [(F64, F64)]) -> List<Text> {
+  box = tab.bounding_box(wall)
+  points.filter_map(((across, down)) => {
+    x = box.width / 2.0 + (F64(column) + across) * 720.0 - 200.0 * 240.0
+    y = box.height / 2.0 + (F64(row) + down) * 720.0 - 125.0 * 240.0
+    if not (0.0 <= x < box.width and 0.0 <= y < box.height) { return none }
+    color = tab.color_at(wall, x, y)
+    "#{color.r.hex(2)}{color.g.hex(2)}{color.b.hex(2)}"
+  })
+}
+
 // A claim in paint/sheet.stet watches the size of every canvas meanwhile.
-test "a close-up needs no huge canvas" {
+test "a close-up needs no huge canvas, and has everyone's head and load" {
   set_time_limit(300s)
   (width, height) = each((1440, 900), (1366, 1024), (2560, 1440), (3008, 1692))
   tab = open_office(address: ferns_and_coffee())
@@ -88,4 +102,29 @@ test "a close-up needs no huge canvas" {
     tab.press("+")
     wait(1s)
   }
+
+  // One stapler or the other is always somewhere on the near half of its circle.
+  circle = List.filled_by(24, step => {
+    angle = (7.5 * F64(step)).to_radians()
+    (0.5 + 0.33 * angle.cos(), 0.4 + 0.152 * angle.sin())
+  })
+
+  var heads = 0, loads = 0
+  for row in 40..=42 {
+    for column in 64..=68 {
+      head = colors_in_tile(tab, column, row, [(0.5, 0.27), (0.5, 0.3)])
+      if head.size == 2 {
+        expect head.any(color => figure.skins.has(color) or figure.hair_colors.has(color))
+        heads += 1
+      }
+
+      held = colors_in_tile(tab, column, row, circle)
+      if held.size == circle.size {
+        expect held.has("#e0392f")
+        loads += 1
+      }
+    }
+  }
+
+  expect heads >= 1 and loads >= 1
 }

@@ -6,37 +6,29 @@ import /site/src/rules/loads { Load }
 import /site/src/rules/seating { Seat }
 import /site/src/rules/spin { Phase }
 import /site/src/rules/wall { Wall }
+import ./atlas { Atlas }
 import ./figure
 import ./layout { Layout, ramp }
 import ./sheet { Pen }
-import ./slots { Slots }
 
 // Any more figures than this would be too slow to draw, and too small to make out.
 const most_figures = 2400.0
-const sheet_width = 2048
 
-type Sprite = body(Seat) | head(Seat)
+// Someone's place on the screen, and the keys of their sprites. Those that look alike have the same
+// key.
+data Use { seat: Seat, body: Int, head: Int, x: F64, y: F64 }
 
-// A place on the screen for a sprite. Those that look alike have the same key.
-data Use { key: Int, sprite: Sprite, x: F64, y: F64 }
+// `tile` is how many pixels wide the sprites were last shown.
+pub type Crowd { bodies: Atlas, heads: Atlas, tile: F64 = 0.0, still_frames: Int = 0 }
 
-// `size` is how many pixels wide the sprites were drawn, and `tile` how wide they were last shown.
-pub type Crowd {
-  spare: Pen,
-  places: Slots = Slots(),
-  size: Int = 1,
-  tile: F64 = 0.0,
-  still_frames: Int = 0,
-}
-
-pub fn Crowd.new() -> Crowd { Crowd { spare: sheet.spare(sheet_width, 1) } }
+pub fn Crowd.new() -> Crowd { Crowd { bodies: Atlas(), heads: Atlas() } }
 
 pub fn Crowd.paint(edit self, pen: Pen, staff: Wall, now: Int, place: Layout) {
   smallest = max((F64(pen.canvas.width * pen.canvas.height) / most_figures).sqrt(), 12.0)
   if place.tile <= smallest { return }
   @follow_zoom(place.tile)
-  cast = cast_of(staff, now, place, @size)
-  @draw_missing(Map.of(cast, use => (use.key, use.sprite)), staff, now)
+  cast = cast_of(staff, now, place, @bodies.side)
+  @draw_missing(cast, staff, now)
   pen.global_alpha = ramp(place.tile, smallest, smallest * 1.25)
   @copy_to(pen, cast)
   pen.global_alpha = 1
@@ -46,69 +38,41 @@ pub fn Crowd.paint(edit self, pen: Pen, staff: Wall, now: Int, place: Layout) {
 fn Crowd.follow_zoom(edit self, tile: F64) {
   @still_frames = if tile == @tile { @still_frames + 1 } else { 0 }
   @tile = tile
-  wanted = tile.round().to_int_clamped(1, sheet_width)
-  if wanted != @size and (@still_frames > 8 or not (0.7 < tile / F64(@size) < 1.4)) {
-    @size = wanted
-    @places = Slots()
-    sheet.resize(@spare, sheet_width, 1)
+  wanted = tile.round().to_int_clamped(1, atlas.sheet_side)
+  if wanted != @bodies.side and (@still_frames > 8 or not (0.7 < tile / F64(@bodies.side) < 1.4)) {
+    @bodies.start_over(wanted)
+    @heads.start_over((wanted * 2).ceil_div(5))
   }
 }
 
-fn Crowd.corner_of(self, key: Int) -> (F64, F64) {
-  (slot, per_row) = (@places.of_key(key), sheet_width / @size)
-  (F64(slot % per_row * @size), F64(slot / per_row * @size))
-}
+// A head's sprite is only the small square of the tile that starts here.
+fn head_corner(size: F64) -> (F64, F64) { ((size * 0.32).floor(), (size * 0.13).floor()) }
 
-fn Crowd.draw_missing(edit self, sprites: Map<Int, Sprite>, staff: Wall, now: Int) {
-  rows = sprites.size.ceil_div(sheet_width / @size)
-  if rows * @size > @spare.canvas.height {
-    sheet.resize(@spare, sheet_width, (rows + rows / 2) * @size)
-    @places = Slots()
-  }
+fn Crowd.draw_missing(edit self, cast: [Use], staff: Wall, now: Int) {
+  size = F64(@bodies.side)
+  (left, top) = head_corner(size)
+  @bodies.keep(Map.of(cast, use => (use.body, use.seat)), (pen, seat) => {
+    figure.draw_body(pen, size, staff.at(seat), now)
+  })
 
-  for key in @places.keep(sprites.keys()) {
-    (x, y) = @corner_of(key)
-    @spare.set_transform(1, 0, 0, 1, x, y)
-    @spare.clear_rect(0, 0, @size, @size)
-    match sprites.get(key) else panic("a new key is a wanted one") {
-      :body(seat) => figure.draw_body(@spare, F64(@size), staff.at(seat), now)
-      :head(seat) =>
-        figure.draw_head(@spare, F64(@size), figure.head_of(seat), staff.at(seat).facing(now))
-    }
-  }
+  @heads.keep(Map.of(cast, use => (use.head, use.seat)), (pen, seat) => {
+    pen.translate(-left, -top)
+    figure.draw_head(pen, size, figure.head_of(seat), staff.at(seat).facing(now))
+  })
 }
 
 fn Crowd.copy_to(self, pen: Pen, cast: [Use]) {
-  source = @spare.canvas
-  size = F64(@size)
+  size = F64(@bodies.side)
+  (left, top) = head_corner(size)
   stretch = @tile.round() / size
-  for Use { key, sprite, x, y } in cast {
-    (from_x, from_y) = @corner_of(key)
-
-    // A head takes up only a small square of its sprite.
-    (left, top, side) = match sprite {
-      :body(_) => (0.0, 0.0, size)
-      :head(_) => ((size * 0.32).floor(), (size * 0.13).floor(), (size * 0.4).ceil())
-    }
-
-    pen.draw_image(
-      source,
-      from_x + left,
-      from_y + top,
-      side,
-      side,
-      x + left * stretch,
-      y + top * stretch,
-      side * stretch,
-      side * stretch,
-    )
+  for use in cast { @bodies.copy_to(pen, use.body, use.x, use.y, stretch) }
+  for use in cast {
+    @heads.copy_to(pen, use.head, use.x + left * stretch, use.y + top * stretch, stretch)
   }
 }
 
 fn cast_of(staff: Wall, now: Int, place: Layout, size: Int) -> List<Use> {
-  claim every use in result {
-    if use.sprite is :body(seat) { use.key == key_for(staff.at(seat), now, size) }
-  }
+  claim every use in result { use.body == key_for(staff.at(use.seat), now, size) }
 
   (angle_step, arm_step) = steps_at(size)
   var cast = List<Use>()
@@ -121,8 +85,7 @@ fn cast_of(staff: Wall, now: Int, place: Layout, size: Int) -> List<Use> {
       (x, y) = (place.across.edge(column).round(), place.down.edge(row).round())
       body_key = key_of_body(angle, person.load, person.phase(now), arm_step)
       head_key = key_of(angle / 4, 1 + Int(head.haircut), head.skin, head.hair)
-      cast.push(Use { key: body_key, sprite: :body(seat), x, y })
-      cast.push(Use { key: head_key, sprite: :head(seat), x, y })
+      cast.push(Use { seat, body: body_key, head: head_key, x, y })
     }
   }
 

@@ -14,8 +14,8 @@ import ./solids { Part, Solid, at, solid }
 const tile_meters = 2.0
 const smallest_outlined = 36.0
 
-const skins: List<Text> = ["#f7d7bd", "#e2ac80", "#b97b50", "#83533a"]
-const hair_colors: List<Text> = ["#2e2630", "#74432a", "#d9a441", "#c9c9cf"]
+pub const skins: List<Text> = ["#f7d7bd", "#e2ac80", "#b97b50", "#83533a"]
+pub const hair_colors: List<Text> = ["#2e2630", "#74432a", "#d9a441", "#c9c9cf"]
 
 pub type Haircut = short | bun | bob
 
