@@ -17,8 +17,10 @@ import ./office
 import ./paint/dissolve { Dissolve }
 import ./paint/sheet
 import ./personnel_file { PersonnelFile }
+import ./rules/hunt { Hunt }
 import ./rules/stopwatch { Stopwatch }
 import ./rules/wall { Wall }
+import ./scores
 import ./share_dialog { ShareDialog }
 import ./stage { Stage }
 import ./viewer
@@ -68,6 +70,10 @@ claim never uses hand.stop_waiting except [
 
 // Only a shortcut gives an order, so no other control can undo, redo or pause by way of one.
 claim never uses commands.run except [hear_shortcut]
+
+// A hunt takes on a score only as it opens, and only one that this tab kept.
+claim never uses Hunt.with_score except [scores.resume]
+claim never uses scores.resume except [hunting.read_address]
 
 // Only these two canvases grow with the window. sheet.stet limits those that it makes for others.
 claim never uses sheet.fit_screen except [stage.wipe, Dissolve.watch]

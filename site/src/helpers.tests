@@ -40,6 +40,8 @@ pub fn ferns_and_coffee() -> Text {
   "/{hunting.fragment_for(sent)}"
 }
 
+pub fn score(tab: BrowserTab) -> Text { tab.texts(css(".score")).join("") }
+
 pub fn click_at(tab: BrowserTab, x: F64, y: F64) {
   tab.point_at(wall, x, y)
   tab.pointer_down()

@@ -7,6 +7,7 @@ import ./rules/brush { Cell }
 import ./rules/hunt { Hunt, Verdict }
 import ./rules/ledger { Group, Ledger }
 import ./rules/seating { pod_of }
+import ./scores
 import ./viewer
 
 pub var current: Hunt? = none
@@ -45,7 +46,7 @@ task follow_address {
 fn read_address() -> Hunt? {
   fragment = router.fragment()
   packed = try fragment.strip_prefix("hunt=")
-  if hunt.from_link(packed) is some(found) { return found }
+  if hunt.from_link(packed) is some(found) { return scores.resume(found) }
   toasts.show(
     "That hunt was damaged in the internal mail. Ask for the whole link again.",
     kind: :warning,
@@ -57,9 +58,15 @@ fn read_address() -> Hunt? {
 pub fn show_only(group: Group) {
   viewer.show_only(group)
   @verdict = none
-  if group is :holders(load) and edit @current is some(search) { search.audit(load) }
+  if group is :holders(load) and edit @current is some(search) {
+    search.audit(load)
+    scores.keep(search)
+  }
 }
 
 pub fn report(cell: Cell) {
-  if edit @current is some(search) { @verdict = search.report(viewer.filter, cell) }
+  if edit @current is some(search) {
+    @verdict = search.report(viewer.filter, cell)
+    if @verdict == :found { scores.keep(search) }
+  }
 }

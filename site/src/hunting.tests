@@ -1,13 +1,11 @@
 import json
 import test_tabs { BrowserTab, css, role, wait }
-import ./helpers { drag_along, open_office, out_of_step, point, settle, spot, wall }
+import ./helpers { drag_along, open_office, out_of_step, point, score, settle, spot, wall }
 import ./rules/employee { Employee }
 import ./rules/loads { Load }
 import ./rules/spin
 
 with test_tabs
-
-fn score(tab: BrowserTab) -> Text { tab.texts(css(".score")).join("") }
 
 // The goldfish keep one pod, at seat (30, 30).
 fn one_dot() -> Text {

@@ -1,4 +1,5 @@
 // A hunt for the pictures that are hidden in a wall.
+import json { Json }
 import random
 import ./brush { Cell }
 import ./busywork
@@ -131,6 +132,42 @@ pub proof fn a_friend_gets_every_picture(sent: Ledger, load: Load, pod: Pod) {
   claim match from_link(to_link(sent)) {
     some(search) => search.pictures.memos(load, pod) == as_drawn(sent, load, pod)
     none => sent.memos(load, pod) == 0
+  }
+}
+
+// What a tab keeps of a hunt. `found` is in the order of finding.
+pub data Score { found: List<Load>, audited: List<Load> }
+Score is Json { is_saved = true }
+
+pub fn Hunt.score(self) -> Score {
+  Score { found: @found, audited: Load.all.filter(load => @audited.has(load)) }
+}
+
+// A score that this hunt couldn't have had is ignored.
+pub fn Hunt.with_score(self, score: Score) -> Hunt {
+  claim result.pictures == @pictures and result.hidden == @hidden
+  claim if has_no_repeats(score.found) and every load in score.found { @hidden.has(load) } {
+    result.found == score.found
+      and every load: Load { result.audited.has(load) == score.audited.has(load) }
+  } else {
+    identical(result, self)
+  }
+
+  var found = List<Load>()
+  for load in score.found {
+    if found.has(load) or not @hidden.has(load) { return self }
+    found.push(load)
+  }
+
+  Hunt { ..self, found, audited: Set.of(score.audited) }
+}
+
+// Opened again, a hunt has just the finds and audits that it had.
+pub proof fn a_score_comes_back(played: Hunt, reopened: Hunt) {
+  require reopened.pictures == played.pictures
+  claim reopened.with_score(played.score()).found == played.found
+  claim every load: Load {
+    reopened.with_score(played.score()).audited.has(load) == played.audited.has(load)
   }
 }
 
