@@ -102,3 +102,16 @@ test "a hunt whose score can't be kept can be played, and then starts from nothi
   reload(tab)
   expect score(tab) == "0 of 2 found, in 0 audits"
 }
+
+test "Back to an earlier visit shows what the tab has found since, with no filter" {
+  set_time_limit(120s)
+  tab = open_phone(address: ferns_and_coffee())
+  tab.click("Show only staplers")
+  tab.visit("/?again{ferns_and_coffee()[1..]}")
+  wait(400ms)
+  find_ferns(tab)
+  tab.back()
+  wait(400ms)
+  expect score(tab) == "1 of 2 found, in 2 audits"
+  expect tab.texts(css(".filters [aria-pressed=true] b")) == ["Everyone"]
+}
