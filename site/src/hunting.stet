@@ -1,4 +1,5 @@
 // The hunt that the page's address holds, if any.
+import browser
 import router
 import widgets/toasts
 import ./drawing
@@ -34,8 +35,18 @@ pub fn start_practice() {
 
 pub fn leave() { router.push("#") }
 
+// Back can revive a page just as it was left, though the tab has hunted on in a later visit.
+var revivals = 0
+
+task count_revivals {
+  loop {
+    shown = await window.next_pageshow()
+    if shown.persisted and @is_on { @revivals += 1 }
+  }
+}
+
 task follow_address {
-  restart on router.fragment()
+  restart on router.fragment(), @revivals
 
   @current = read_address()
   @verdict = none
