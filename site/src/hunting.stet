@@ -71,13 +71,13 @@ pub fn show_only(group: Group) {
   @verdict = none
   if group is :holders(load) and edit @current is some(search) {
     search.audit(load)
-    scores.keep(search)
+    scores.keep(search.score())
   }
 }
 
 pub fn report(cell: Cell) {
   if edit @current is some(search) {
     @verdict = search.report(viewer.filter, cell)
-    if @verdict == :found { scores.keep(search) }
+    if @verdict == :found { scores.keep(search.score()) }
   }
 }

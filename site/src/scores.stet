@@ -5,21 +5,20 @@ import sha256
 import ./rules/hunt { Hunt, Score }
 import ./rules/packing
 
-// A hunt is known by its pictures. They can take half a megabyte, so this is a digest of them.
-fn key_of(search: Hunt) -> Text {
-  "score/{codec.hex(sha256.sha256(packing.pack(search.pictures)))}"
-}
+// Where the open hunt's score is kept.
+var open_key = ""
 
-pub fn keep(search: Hunt) {
-  key = key_of(search)
-
-  // If this score can't be kept, an earlier one mustn't come back in its place.
-  if not Storage.set(:session, key, json.encode(search.score())) {
-    _ = Storage.set(:session, key, none)
-  }
-}
-
+// Call this as a hunt opens. It's known by its pictures, which can take half a megabyte, so the key
+// has a digest of them.
 pub fn resume(search: Hunt) -> Hunt {
-  kept = Storage.get(:session, key_of(search)) else return search
+  @open_key = "score/{codec.hex(sha256.sha256(packing.pack(search.pictures)))}"
+  kept = Storage.get(:session, @open_key) else return search
   search.with_score(json.try_decode<Score>(kept) else return search)
+}
+
+pub fn keep(score: Score) {
+  // If this score can't be kept, an earlier one mustn't come back in its place.
+  if not Storage.set(:session, @open_key, json.encode(score)) {
+    _ = Storage.set(:session, @open_key, none)
+  }
 }
