@@ -1,6 +1,7 @@
 import icons { Icon }
 import router
 import site
+import widgets/dialog
 import widgets/shortcuts
 import widgets/toasts
 import widgets/tooltips
@@ -71,6 +72,9 @@ claim never uses hand.stop_waiting except [
 // Only a shortcut gives an order, so no other control can undo, redo or pause by way of one.
 claim never uses commands.run except [hear_shortcut]
 
+// The wall is shredded only after a yes.
+claim before drawing.shred_all() { dialog.confirm returned true }
+
 // A hunt takes on a score only as it opens, and only one that this tab kept.
 claim never uses Hunt.with_score except [scores.resume]
 claim never uses scores.resume except [hunting.read_address]
@@ -106,6 +110,7 @@ view Page() {
       if hunting.current is some(search) { <HuntSheet search={search}/> } else { <MemoPad/> }
       <PersonnelFile/>
     </aside>
+    <dialog.ConfirmDialog/>
     <toasts.ToastList/>
     <tooltips.Tooltips/>
   </div>

@@ -2,7 +2,8 @@ import json
 import random
 import test_tabs { BrowserTab, css, wait }
 import ./helpers {
-  drag_along, memos_at, open_office, out_of_step, point, saved_wall, settle, spot, wall,
+  click_at, drag_along, ferns_and_coffee, memos_at, open_office, open_phone, out_of_step, point,
+  saved_wall, settle, spot, wall,
 }
 import ./rules/packing
 
@@ -37,6 +38,48 @@ test "the smallest brush reaches the very last employee" {
   expect memos_at(tab, 399, 249) == 1
 }
 
+fn shred(tab: BrowserTab) {
+  tab.click("Shred all")
+  tab.click("Shred")
+}
+
+test "Shred all asks first, and only Shred changes anything" {
+  set_time_limit(120s)
+  tab = open_phone()
+  click_at(tab, 150.0, 120.0)
+  first_dab = saved_wall(tab)
+  click_at(tab, 250.0, 60.0)
+  tab.click("Undo")
+  tab.click("Pause")
+  for answer in ["escape", "enter", "Keep"] {
+    tab.click("Shred all")
+    expect tab.has_text(css("dialog"), "Every picture on the wall will go.")
+    expect tab.has_text(css("dialog"), "Undo can't bring them back after a reload.")
+    expect tab.texts(css("dialog button")) == ["Keep", "Shred"] and tab.is_focused("Keep")
+
+    // Nor do the shortcuts reach the wall behind the question.
+    for key in ["ctrl+z", "p"] { tab.press(key) }
+    if answer == "Keep" { tab.click(answer) } else { tab.press(answer) }
+    expect not tab.is_visible(css("dialog")) and saved_wall(tab) == first_dab
+    expect tab.is_visible("Resume") and tab.is_enabled("Redo")
+  }
+
+  shred(tab)
+  expect saved_wall(tab).is_blank()
+  tab.press("ctrl+z")
+  expect saved_wall(tab) == first_dab and not first_dab.is_blank()
+}
+
+test "Back takes the question away, and shreds nothing" {
+  set_time_limit(120s)
+  tab = open_phone(address: ferns_and_coffee())
+  tab.click("Back to my wall")
+  click_at(tab, 150.0, 120.0)
+  tab.click("Shred all")
+  tab.back()
+  expect not tab.is_visible(css("dialog")) and not saved_wall(tab).is_blank()
+}
+
 test "memos can be undone, redone and shredded, and the shredding undone" {
   set_time_limit(120s)
   tab = open_office()
@@ -47,7 +90,7 @@ test "memos can be undone, redone and shredded, and the shredding undone" {
   settle(tab)
   expect [30, 60, 150].map(column => out_of_step(tab, column, 30)) == [9, 9, 0]
   tab.click("Redo")
-  tab.click("Shred all")
+  shred(tab)
   settle(tab)
   expect out_of_step(tab, 30, 30) == 0 and tab.is_disabled("Shred all")
   tab.click("Undo")
@@ -124,7 +167,7 @@ test "a first visit is greeted, and once that's shredded it stays shredded" {
   tab = open_office(saved: none)
   settle(tab)
   expect out_of_step(tab, 42, 182) == 9
-  tab.click("Shred all")
+  shred(tab)
   tab.reload()
   settle(tab)
   expect out_of_step(tab, 42, 182) == 0
@@ -310,7 +353,7 @@ test "whatever two tabs do, in any order, what's saved is every memo that nobody
       :lift => {}
       :undo => tab.press("ctrl+z")
       :redo => tab.press("ctrl+shift+z")
-      :shred => if tab.is_enabled("Shred all") { tab.click("Shred all") } else { continue }
+      :shred => if tab.is_enabled("Shred all") { shred(tab) } else { continue }
       :reload => tab.type("Size", "1")
       :heard_save | :unheard_save =>
         send_from_another_tab(tab, 10 * 133 + column, step == :heard_save)

@@ -1,5 +1,6 @@
 // The memo, which is also the brush's settings.
 import icons { Icon }
+import widgets/dialog
 import ./drawing { Tool }
 import ./rules/ledger { Group }
 import ./rules/lettering
@@ -17,6 +18,19 @@ fn icon_of(tool: Tool) -> icons.Drawing {
 }
 
 pub view MemoPad() {
+  action ask_to_shred() {
+    skip if running
+
+    is_sure = await dialog.confirm(
+      "Shred everything?",
+      detail: "Every picture on the wall will go. Undo can't bring them back after a reload.",
+      accept: "Shred",
+      decline: "Keep",
+      is_destructive: true,
+    )
+    if is_sure { drawing.shred_all() }
+  }
+
   <section class="paper light" aria-label="Memo">
     <h2>"Memorandum"</h2>
     <label class="line">
@@ -68,7 +82,7 @@ pub view MemoPad() {
       >
         <Icon name={icons.redo_2}/>"Redo"
       </button>
-      <button class="ghost small" disabled={drawing.sent.is_blank()} on.click={drawing.shred_all()}>
+      <button class="ghost small" disabled={drawing.sent.is_blank()} on.click={ask_to_shred()}>
         <Icon name={icons.shredder}/>"Shred all"
       </button>
     </div>
