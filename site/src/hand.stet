@@ -59,11 +59,15 @@ pub fn lift_anywhere(event: PointerEvent) {
   if @first_finger?.id == event.id { stop_waiting() }
 }
 
-// A finger that has come to rest sends no more events. This allows for one that's on its way.
+// This is for a finger that has come to rest, and so sends no more events.
 action wait_for_second_finger() {
   restart if running
 
-  await sleep(pinch_time + 50ms)
+  await sleep(pinch_time)
+
+  // After a stall, a timer can overtake touches that came in time. One longer wait would be used up
+  // by the stall too, but each of these lets them through.
+  for _ in 0..8 { await sleep(10ms) }
   stop_waiting()
 }
 
