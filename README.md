@@ -24,13 +24,13 @@ Staff sit in pods of nine, with one holder of each load. A memo goes to whole po
 
 Where someone faces depends only on their load, their memos and the clock. *Undo* and *Shred all* stand outside the physics: they put people where they'd have been without those memos. A pinch doesn't, so it never makes anyone jump. *Pause* and a hidden tab stop the clock for everyone at once, any change to your drawing ends a pause, even from another tab, and a reload starts the clock again.
 
-If a second finger lands within 300 ms of the first, while that's still down, it's a pinch, however far the first has slid. It leaves no trace on the staff, the saved wall, Undo, Redo or a pause. If the second finger comes later, a stroke that has begun stays.
+If a second finger lands within 300 ms of the first, while that's still down, it's a pinch, however far the first has slid. That holds even if one of them misses the wall, though then it doesn't zoom. It leaves no trace on the staff, the saved wall, Undo, Redo or a pause. So what a finger draws is held back, and isn't seen or saved until it lifts or that time is up. If the second finger comes later, a stroke that has begun stays.
 
 *Shred all* asks first. It can be undone, but not after a reload or another tab's save.
 
 A drawing's shape may show on your own wall, and all nine loads may have pictures. A link carries each picture as it was drawn, even one whose memos add up to nearly whole turns. A hunt still lists such a picture and a click still finds it, but it's hard to see. The sender is warned if most of a picture is within 14° of its background, or if fewer than three loads are left for busywork.
 
-A tab remembers what was found and which loads were audited, separately for each hunt that it opens. After a reload, or on coming back, the score is as it was, and there's no filter, which costs no audit. The same link in a new tab starts from nothing. So does a hunt whose score can't be kept or read.
+A tab remembers what was found and which loads were audited, separately for each hunt that it opens. After a reload, or on coming back, the score is as it was, and there's no filter, which costs no audit. The same link in a new tab starts from nothing, unless the browser made that tab as a duplicate. So does a hunt whose score can't be kept or read.
 
 Your wall is saved as you draw, where a crash of the browser can't undo it. Tabs share it, and a save in one clears Undo in the others. If two save within a few milliseconds, one change may be lost. If the storage is full, the page says so, and new memos last only until a reload or another tab's save, unless a later save succeeds. That's an accepted limit. A saved wall that can't be read gives way to the greeting, and its text is kept under "wall.unread".
 
@@ -52,12 +52,14 @@ These hold for calls that return. The clock would overflow after some 4,000 year
 | Keeping their place | Claim | Where it stops |
 |-|-|-|
 | Only the memo pad, the keys for Undo and Redo, the saved wall and hand.stet can send or withdraw a memo. Only loading the page or changing its address staffs a wall. Only frames advance the clock, and only Pause stops it. | The claims at the top of app.stet, and `commands.run` | They list who may make each call. They don't see which events are passed to hand.stet, a link that changes the address, office.stet setting its own vars, or when its clock's task runs. |
-| A memo is begun only by the main button without Shift, Space, Enter or a touch that's been taken for drawing. None is begun or continued in a hunt. | hand.stet | Telling a finger's stroke from a pinch, and ending a stroke, are only tested. |
+| A memo is begun only by the main button without Shift, Space, Enter or a touch that's been taken for drawing. None is begun or continued in a hunt. | hand.stet | Telling a finger's stroke from a pinch, and ending a stroke, are only tested. What a finger drew just before a hunt opened is still sent. |
+| Drawing a memo that's held back saves nothing, and reaches nobody. | `drawing.begin_memo`, `drawing.continue_memo` | When it's held back, sent or dropped is only tested. |
 | The clock never runs backward. | `Stopwatch` | Its rate is only tested. |
 
 | Memos and walls | Claim | Where it stops |
 |-|-|-|
-| A memo for a group in a pod is counted for that group in that pod, and for nobody else. An inbox is full at 65,535. | `Ledger.send`, `drawing.deliver` | That the *To* field chooses the group is only tested. |
+| A memo for a group in a pod is counted for that group in that pod, and for nobody else. An inbox is full at 65,535. | `Ledger.send`, and `write`, `send_draft` and `deliver` in drawing.stet | That the *To* field chooses the group, also for a memo that's held back, is only tested. |
+| *Shred all* acts only after a yes. | app.stet | The question's words, buttons and focus are only tested. |
 | Delivering memos gives everyone their own, changes nobody's seat or load, and jolts nobody's direction or speed. | `Wall.follow`, `office.follow` | Someone whose memo is withdrawn does jump. |
 | After a delivery, everyone finishes the tucks that they owed, and takes exactly two seconds for each new memo. Then their arms are out, at the common speed. | `Wall.follow`, `arms_go_out_on_time` | |
 | A wall opens with everyone's own memos answered and their arms out, and with the same load in each seat every time. | `Wall.new`, `Employee.new`, `reopens_as_it_was` | |
@@ -71,7 +73,12 @@ These hold for calls that return. The clock would overflow after some 4,000 year
 | The hunt's list has each load that has a picture, once, and no other. Only a blank wall makes no hunt. | `Hunt`, `Hunt.new` | |
 | A click on any part of a picture, through its filter, finds it. One that's over four pods away doesn't. The hunt is over when all are found. | `Hunt.report`, `Hunt.is_over` | A near miss, and whether the eye can see a picture, are only tested. |
 | A hunter is only credited with loads on the hunt's list, and with each only once. A click is judged to be on busywork just when the filter's load isn't on it. | `Hunt`, `Hunt.report` | |
+| A hunt that's given its score back has just the finds and audits that it had. A score with a picture that isn't there, or with one twice, is ignored. | `a_score_comes_back`, `Hunt.with_score` | Storing it, and giving each hunt its own, are only tested. |
 | Anyone whose file shows no memos is in on it, in all 100,000 seats. | `Hunt.staff`, `bury` | |
+
+| Canvases | Claim | Where it stops |
+|-|-|-|
+| No canvas that paint/sheet.stet makes or resizes is over 4,096 pixels a side, in any window, apart from the wall's own and the copy that fades it. | `sheet.spare`, `sheet.resize`, app.stet | Those two follow the window, and are only tested. |
 
 ### Checked as it runs
 
@@ -81,6 +88,9 @@ These hold for calls that return. The clock would overflow after some 4,000 year
 
 - That a wall that's zoomed, moved, filtered, pointed at and resized ends up just like a twin that's left alone. That's compared at 31 seats: in the middle of a tuck, during a pause and in a hunt.
 - That the open file belongs to the right wall. A `tested claim` in hunting.stet checks that all through every page test.
+- That a second finger within 300 ms leaves no trace, and that any other touch draws what a mouse would. A page that stalls during a pinch was only tried by hand.
+- That no canvas is over the limits, which a `tested claim` in paint/sheet.stet checks all through every page test. Close-ups are tried in four windows up to 3008 by 1692, with a look at each head and stapler that's in full view.
+- That a dozen hunts keep their scores apart, through reloads and Back, and that one can be played with a damaged score or full storage.
 - That arms are seen out when cruising and in when fast, for every load at three zooms.
 - That each load gains at least 20° more than the one before, from 29° for staplers to 250° for ferns, and that up to four memos leave it at least 14° out of step.
 - That all 100,000 names differ.
@@ -97,6 +107,6 @@ With no GPU, in a window of 1280 by 800, `stet profile` gave about 60 frames a s
 
 ## The code
 
-site/src/rules/ has no vars or views, and site/src/paint/ draws on the canvas. In site/src/ itself, office, drawing, viewer, hand and hunting hold the state, and the rest are views and shortcuts.
+site/src/rules/ has no vars or views, and site/src/paint/ draws on the canvas. In site/src/ itself, office, drawing, viewer, hand, hunting and scores hold the state, and the rest are views and shortcuts.
 
 It uses Stet's look, icons, dialog, toasts, tooltips, shortcuts, extra/undo, extra/gestures, and the zoom rules of extra/zoomable. It leaves out that package's `Zoomable` view and buttons, because here a drag has to draw, the canvas is painted afresh at each zoom, and the buttons share a bar with two others.
