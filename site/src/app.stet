@@ -52,7 +52,7 @@ claim never uses Wall.follow except [office.follow]
 
 claim never uses office.follow except [
   drawing.open_saved, drawing.adopt_saved, hand.begin_writing, hand.continue_writing,
-  hand.stop_waiting,  commands.take_back, commands.send_again, MemoPad,
+  hand.stop_waiting, commands.take_back, commands.send_again, MemoPad,
 ]
 
 // Each of these claims that it begins a memo only for a press that's meant to draw.
