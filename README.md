@@ -10,7 +10,8 @@ It's written in Stet, whose pages are experimental, and it has only been tried i
 
 ## Using it
 
-- **Draw** with the brush, a stamp or some words. Address the memo to all staff or to one of nine loads. Your wall is kept in the browser.
+- **Draw** with the brush, a stamp, some words or the fill, in one of five inks. Address the memo to all staff or to one of nine loads. Your wall is kept in the browser.
+- ***Pictures*** lists each group's picture, to edit, discard or reassign.
 - **Filter** with the buttons below the wall.
 - **Zoom** by scrolling or pinching, or press *Meet the staff*. To move about, drag with Shift, the right button, two fingers or the *Look* tool.
 - **Point** at anyone to read their file. On the wall, the arrow keys move a red frame, which the camera follows.
@@ -22,9 +23,28 @@ The *Handbook* lists the keys.
 
 Staff sit in pods of nine, with one holder of each load. A memo goes to whole pods, and a filter gives each pod to one person, so a picture is 133 by 83. The 649 people in the last row and column share the memos of the pods beside them, and show only when there's no filter.
 
-Where someone faces depends only on their load, their memos and the clock. *Undo* and *Shred all* stand outside the physics: they put people where they'd have been without those memos. A pinch doesn't, so it never makes anyone jump. *Pause* and a hidden tab stop the clock for everyone at once, any change to your drawing ends a pause, even from another tab, and a reload starts the clock again.
+*Pile on* adds memos: one for each stroke, and two for a stamp's second tone. Every other ink sets how many are addressed to the *To* group, in each pod that it reaches. *Eraser* sets none, and the rest set these, which in a hunt are at least 55° from each other and from the background. Everyone answers both their load's memos and all staff's.
 
-If a second finger lands within 300 ms of the first, while that's still down, it's a pinch, however far the first has slid. That holds even if one of them misses the wall, though then it doesn't zoom. It leaves no trace on the staff, the saved wall, Undo, Redo or a pause. So what a finger draws is held back, and isn't seen or saved until it lifts or that time is up. If the second finger comes later, a stroke that has begun stays.
+| Group | Routine | Urgent | Final |
+|-|-|-|-|
+| Staplers | 3 | 6 | 9 |
+| Coffee | 2 | 3 | 5 |
+| Phones, cakes | 1 | 2 | 3 |
+| Trophies | 1 | 5 | 6 |
+| Monitors | 1 | 6 | 7 |
+| Binders, goldfish, ferns, all staff | 1 | 2 | 6 |
+
+A stamp's second tone takes the next of those three inks, and *Eraser* clears both tones. The page opens with Routine, and practice hunts are stamped in it. The swatches turn with the staff, and show the ferns' colors for all staff. A thumbnail has a color for each of the three, and grays for other counts.
+
+*Fill* inks a pod, and all that are joined to it, side by side, by pods with as many memos for the *To* group. Off the wall it does nothing. The pointer outlines only the pod that it starts from.
+
+In *Pictures*, *Edit* sets *To* and the filter. *Discard* asks first, and clears one picture. *Reassign* gives a picture to another group, and they swap if that has one. A count that's one of the old group's inks becomes the same ink of the new one, and any other stays, even if it's an ink there.
+
+Each stroke, stamp, message, fill, discard or reassignment is one Undo. One that changes nothing leaves Undo, Redo and a pause alone.
+
+Where someone faces depends only on their load, their memos and the clock. Withdrawing a memo stands outside the physics, whether it's by *Undo*, *Shred all*, an ink or *Pictures*: it puts people where they'd have been without it. Only someone who's left with fewer memos jumps, so a pinch never makes anyone. *Pause* and a hidden tab stop the clock for everyone at once, any change to your drawing ends a pause, even from another tab, and a reload starts the clock again.
+
+If a second finger lands within 300 ms of the first, while that's still down, it's a pinch, however far the first has slid. That holds even if one of them misses the wall, though then it doesn't zoom. It leaves no trace on the staff, the saved wall, Undo, Redo or a pause. So what a finger draws is held back, and isn't seen or saved until it lifts or that time is up. It keeps the group and the ink that it was drawn with, and is sent even if a hunt has opened in that moment. If the second finger comes later, a stroke that has begun stays.
 
 *Shred all* asks first. It can be undone, but not after a reload or another tab's save.
 
