@@ -5,9 +5,10 @@ import extra/undo
 import ./office
 import ./rules/brush { BrushSize, Cell, Stroke }
 import ./rules/greeting { greeting }
+import ./rules/inks { Ink }
 import ./rules/ledger { Group, Ledger }
 import ./rules/lettering
-import ./rules/seating { Pod }
+import ./rules/memo { Imprint, Memo }
 import ./rules/stamps { Stamp }
 import ./rules/stencil { Stencil }
 
@@ -19,6 +20,7 @@ pub table Tool | label: Str {
 }
 
 pub var tool = Tool.brush
+pub var ink = Ink.routine
 pub var size: BrushSize = 3
 pub var stamp = Stamp.cat
 pub var message = "See me"
@@ -27,12 +29,11 @@ pub var recipients = Group.all_staff
 pub var history = undo.History<Ledger>.new(max_steps: 100)
 var stroke: Stroke? = none
 
-// The start of a memo that's being held back, which nobody has seen and nothing has saved.
-data Draft { to: Group, pods: List<Pod> = [] }
+// The start of a stroke, or a whole stamp, that's being held back. Nobody has seen it, and nothing
+// has saved it.
+var draft: List<Memo>? = none
 
-var draft: Draft? = none
-
-// What Undo will bring back, from the first delivery of a memo until it's finished.
+// What Undo will bring back, from when a memo first changes something until it's finished.
 var before_memo: Ledger? = none
 
 // Earlier versions kept the wall in :local. It stands in until something is saved here.
@@ -95,6 +96,11 @@ pub fn choose_tool(choice: Tool) {
   @tool = choice
 }
 
+pub fn choose_ink(choice: Ink) {
+  finish_memo()
+  @ink = choice
+}
+
 pub fn choose_size(choice: Int) { @size = BrushSize.of(choice) else @size }
 
 pub fn choose_stamp(choice: Stamp) { @stamp = choice }
@@ -107,13 +113,13 @@ pub fn address_to(group: Group) {
 }
 
 // The pods that a click here would send the memo to.
-pub fn footprint(cell: Cell) -> List<Pod> {
+pub fn footprint(cell: Cell) -> Imprint {
   scale = (@size + 1) / 2
   match @tool {
-    :brush => brush.sweep(cell, cell, @size)
-    :stamp => Stencil { rows: @stamp.rows(), scale }.pods(cell)
-    :words => lettering.typeset(@message, scale).pods(cell)
-    :look => []
+    :brush => Imprint { first_tone: brush.sweep(cell, cell, @size) }
+    :stamp => Stencil { rows: @stamp.rows(), scale }.imprint(cell)
+    :words => lettering.typeset(@message, scale).imprint(cell)
+    :look => Imprint { first_tone: [] }
   }
 }
 
@@ -122,7 +128,7 @@ pub fn begin_memo(cell: Cell, is_draft: Bool) {
   claim if is_draft { revise never called }
 
   finish_memo()
-  if is_draft { @draft = Draft { to: @recipients } }
+  if is_draft { @draft = [] }
   if @tool == :brush {
     @stroke = Stroke(cell, @size)
     continue_memo(cell)
@@ -135,35 +141,33 @@ pub fn continue_memo(cell: Cell) {
   claim if old @draft is not none { revise never called }
 
   var current = @stroke.take() else return
-  write(current.extend(cell))
+  write(Imprint { first_tone: current.extend(cell) })
   @stroke = current
 }
 
-fn write(pods: [Pod]) {
-  claim before deliver(group, _) { group == old @recipients }
+fn write(imprint: Imprint) {
+  claim before Memo.new(to, with_ink, _) { to == old @recipients and with_ink == old @ink }
 
-  if edit @draft is some(held) { held.pods.extend(pods) } else { deliver(@recipients, pods) }
+  if imprint.pods().is_empty() { return }
+  memo = Memo(@recipients, @ink, imprint)
+  if edit @draft is some(held) { held.push(memo) } else { deliver([memo]) }
 }
 
 pub fn send_draft() {
-  claim before deliver(group, pods) {
-    old @draft is some(held) and group == held.to and pods == held.pods
-  }
+  claim before deliver(memos) { old @draft is some(held) and memos == held }
 
-  if @draft.take() is some(held) { deliver(held.to, held.pods) }
+  if @draft.take() is some(held) { deliver(held) }
 }
 
 // Returns whether there was one.
 pub fn drop_draft() -> Bool { @draft.take() is not none }
 
-fn deliver(group: Group, pods: [Pod]) {
-  // A memo goes only to the group that it's addressed to.
-  claim before Ledger.send(_, to, _, copies) { to == group and copies == 1 }
+fn deliver(memos: [Memo]) {
+  claim before Memo.enter_in(memo, _) { memos.has(memo) }
 
-  if pods.is_empty() { return }
   revise(wall => {
-    if @before_memo is none { @before_memo = wall }
-    for pod in pods { wall.send(group, pod) }
+    for memo in memos { memo.enter_in(edit wall) }
+    if @before_memo is none and wall != @sent { @before_memo = @sent }
   })
 }
 

@@ -6,6 +6,7 @@ import ./helpers {
   saved_wall, settle, spot, wall,
 }
 import ./rules/packing
+import ./rules/seating { Pod }
 
 with test_tabs
 
@@ -334,6 +335,7 @@ test "whatever two tabs do, in any order, what's saved is every memo that nobody
   tab = open_office()
   tab.resize(1000, 600)
   tab.type("Size", "1")
+  tab.click("Pile on")
   steps: List<Step> = Step.all + [:draw, :draw, :draw, :undo, :undo, :redo]
   for _ in 0..60 {
     step = steps[dice.below(steps.size)]
@@ -354,7 +356,10 @@ test "whatever two tabs do, in any order, what's saved is every memo that nobody
       :undo => tab.press("ctrl+z")
       :redo => tab.press("ctrl+shift+z")
       :shred => if tab.is_enabled("Shred all") { shred(tab) } else { continue }
-      :reload => tab.type("Size", "1")
+      :reload => {
+        tab.type("Size", "1")
+        tab.click("Pile on")
+      }
       :heard_save | :unheard_save =>
         send_from_another_tab(tab, 10 * 133 + column, step == :heard_save)
     }

@@ -126,6 +126,7 @@ test "however a finger slides, a second within 300 ms leaves no trace, and else 
   ending = Ending.all[each(0..4)]
   var dice = random.new(Int(ending))
   tab = open_phone()
+  tab.click("Pile on")
   for round, time in [0ms, 200ms, 300ms, 320ms, 600ms] {
     tab.click(["Brush", "Stamp", "Brush", "Words"][dice.below(4)])
     var path: List<(F64, F64)> = [(F64(40 + dice.below(280)), 120.0)]
@@ -194,15 +195,17 @@ test "two fingers beside the wall don't end the mouse's stroke" {
   expect saved_wall(tab) == drawn
 }
 
-test "a stroke's first moments keep their address, whatever happens before they're sent" {
+test "a stroke's first moments keep their address and their ink, whatever happens before they're sent" {
   set_time_limit(120s)
   tab = open_phone(address: "/{hunting.fragment_for(hunt.practice(1))}")
   tab.click("Back to my wall")
   tab.type("To", "Staff with staplers")
+  tab.click("Urgent")
   drawn = drawn_by_mouse(tab, [(100.0, 120.0), (260.0, 120.0)])
   tab.finger_down(wall, 100.0, 120.0)
   tab.finger_move(wall, 260.0, 120.0)
   tab.type("To", "All staff")
+  tab.click("Final")
   tab.back()
   wait(400ms)
   expect saved_wall(tab) == drawn

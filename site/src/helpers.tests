@@ -1,7 +1,8 @@
 import json
 import test_tabs { BrowserTab, TestColor, css, open_blank_tab, wait }
 import ./hunting
-import ./rules/ledger { Ledger }
+import ./rules/ledger { Group, Ledger }
+import ./rules/loads { Load }
 import ./rules/packing
 
 pub const wall = css("#wall")
@@ -102,4 +103,29 @@ pub fn out_of_step(tab: BrowserTab, column: Int, row: Int) -> Int {
   List.filled_by(9, place => (place % 3, place / 3)).count(((x, y)) => {
     not is_same_glaze(color_of(tab, column / 3 * 3 + x, row / 3 * 3 + y), color_of(tab, x, y))
   })
+}
+
+// Draws through these pods, each of which is a column and a row.
+pub fn draw_through(tab: BrowserTab, pods: [(Int, Int)]) {
+  drag_along(tab, pods.map(((column, row)) => (column * 3 + 1, row * 3 + 1)))
+}
+
+pub fn dab(tab: BrowserTab, column: Int, row: Int) { draw_through(tab, [(column, row)]) }
+
+pub fn write_to(tab: BrowserTab, load: Load) { tab.type("To", "Staff with {load.label}") }
+
+// How many memos the file shows for this load's holder in a pod. It leaves the filter on.
+pub fn file_at(tab: BrowserTab, load: Load, column: Int, row: Int) -> Int? {
+  tab.click("Show only {load.label}")
+  memos_at(tab, column * 3 + 1, row * 3 + 1)
+}
+
+// Each count that's in a group's picture, from the lowest, with how many pods have it.
+pub fn tally(sent: Ledger, group: Group) -> List<(Int, Int)> {
+  var pods = Map<Int, Int>()
+  for count in sent.layer(group) {
+    if count > 0 { pods.get_or_insert(count, 0) += 1 }
+  }
+
+  pods.map((count, size) => (count, size)).sorted()
 }

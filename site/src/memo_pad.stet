@@ -2,11 +2,11 @@
 import icons { Icon }
 import widgets/dialog
 import ./drawing { Tool }
+import ./rules/inks { Ink }
 import ./rules/ledger { Group }
 import ./rules/lettering
 import ./rules/loads { Load }
 import ./rules/stamps { Stamp }
-import ./rules/stencil
 
 fn icon_of(tool: Tool) -> icons.Drawing {
   match tool {
@@ -53,6 +53,7 @@ pub view MemoPad() {
         </button>
       }
     </div>
+    if drawing.tool != :look { <InkChoices/> }
     if drawing.tool == :stamp { <StampChoices/> }
     if drawing.tool == :words { <MessageField/> }
     if drawing.tool != :look {
@@ -89,6 +90,16 @@ pub view MemoPad() {
   </section>
 }
 
+view InkChoices() {
+  <div class="tools" role="group" aria-label="Ink">
+    for ink in Ink.all {
+      <button aria-pressed={drawing.ink == ink} on.click={drawing.choose_ink(ink)}>
+        {ink.label}
+      </button>
+    }
+  </div>
+}
+
 view StampChoices() {
   <div class="tools" role="group" aria-label="Picture">
     for stamp in Stamp.all {
@@ -109,7 +120,7 @@ fn outline_of(stamp: Stamp) -> Text {
   var path = ""
   for y, marks in stamp.rows() {
     for x, mark in marks.bytes {
-      if stencil.memos_for(mark) > 0 { path.add("M{x} {y}h1v1h-1z") }
+      if mark != '.' { path.add("M{x} {y}h1v1h-1z") }
     }
   }
 

@@ -68,6 +68,7 @@ fn outcome(tab: BrowserTab, is_restless: Bool) -> (List<TestColor>, List<Text>) 
 // The pod at seat (30, 30) will be tucking for four seconds.
 fn busy_office(browser: Str) -> BrowserTab {
   tab = open_office(browser: browser)
+  tab.click("Pile on")
   for _ in 0..2 { drag_along(tab, [(30, 30)]) }
   tab
 }

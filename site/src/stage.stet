@@ -15,7 +15,7 @@ import ./rules/brush
 import ./viewer
 
 live pointed_cell = brush.cell_at(viewer.pointer)
-live footprint = drawing.footprint(@pointed_cell)
+live footprint = drawing.footprint(@pointed_cell).pods()
 
 fn animate(canvas: HTMLCanvasElement) {
   measure(canvas)

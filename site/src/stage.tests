@@ -69,6 +69,7 @@ test "whatever they hold, staff are seen with arms out when cruising and in when
   expect arms_seen_at_three_zooms(tab) == List.filled(6, true)
 
   // A memo ends the pause.
+  tab.click("Pile on")
   for _ in 0..4 { tab.click(wall) }
   wait(200ms * frames_until_square(load, 4))
   tab.click("Pause")

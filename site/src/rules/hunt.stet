@@ -5,6 +5,7 @@ import ./brush { Cell }
 import ./busywork
 import ./ledger { Group, Ledger }
 import ./loads { Load }
+import ./memo { Memo }
 import ./packing
 import ./seating { Pod, Seat, pod_of }
 import ./spin
@@ -67,15 +68,14 @@ pub fn secrets(sent: Ledger) -> Ledger {
   kept
 }
 
-// Three large stamps, each kept by another load.
+// Three large stamps in Routine, each kept by another load.
 pub fn practice(seed: Int) -> Ledger {
   var dice = random.new(seed), sent = Ledger()
   pictures = dice.sample(Stamp.all, 3)
   for index, load in dice.sample(Load.all, 3) {
     middle = Cell { column: 36 + dice.below(62), row: 31 + dice.below(22) }
-    for pod in (Stencil { rows: pictures[index].rows(), scale: 4 }).pods(middle) {
-      sent.send(:holders(load), pod)
-    }
+    imprint = Stencil { rows: pictures[index].rows(), scale: 4 }.imprint(middle)
+    Memo(:holders(load), :routine, imprint).enter_in(edit sent)
   }
 
   sent

@@ -1,3 +1,5 @@
+import ./inks { Ink }
+
 fn ledger_of(memos: [(Group, Int)]) -> Ledger {
   var sent = Ledger()
   for (group, pod) in memos { sent.send(group, pod) }
@@ -47,5 +49,16 @@ test "a picture is faint only if most of it is" {
   for pod in 1..=2 {
     sent.send(:holders(:cakes), pod, copies: 5)
     expect Hunt(sent).map(search => search.is_faint(:cakes)) == (pod == 2)
+  }
+}
+
+test "a practice hunt is stamped in Routine, with Urgent for the second tone" {
+  sent = practice(each(0..20))
+  for load in keepers(sent) {
+    layer = sent.layer(:holders(load))
+    tones = [Ink.routine, :urgent].map(
+      ink => layer.count(memos => ink.count_for(:holders(load)) == memos)
+    )
+    expect tones[0] > tones[1] > 0 and tones.sum() == layer.count(memos => memos > 0)
   }
 }

@@ -83,6 +83,17 @@ pub fn Ledger.set_layer(edit self, to: Group, counts: [u16]) {
   for pod in 0..pod_count { @counts[entry(to, pod)] = counts[pod] }
 }
 
+pub fn Ledger.set(edit self, to: Group, pod: Pod, count: u16) {
+  claim every group: Group {
+    every reader: Pod {
+      @addressed_to(group, reader)
+        == if group == to and reader == pod { count } else { old @addressed_to(group, reader) }
+    }
+  }
+
+  @counts[entry(to, pod)] = count
+}
+
 pub fn Ledger.is_blank(self) -> Bool { @counts.all(count => count == 0) }
 
 pub fn Ledger.send(edit self, to: Group, pod: Pod, copies: u16 = 1) {

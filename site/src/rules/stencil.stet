@@ -1,19 +1,18 @@
 // A picture that's sent all at once, as a stamp or some words are.
 import ./brush { Cell }
+import ./memo { Imprint }
 import ./seating { Pod }
 
-// Each row is a line of text, in which "#" asks for one memo, "o" for two, and anything else for
-// none.
+// Each row is a line of text, in which "#" is the first tone, "o" is the second, and anything else
+// is left blank.
 pub data Stencil { rows: List<Text>, scale: Int }
 
-pub table memos_for(mark: u8) -> Int {
-  '#'  => 1
-  'o'  => 2
-  else => 0
+// The pods that it covers when each row is centered on a cell.
+pub fn Stencil.imprint(self, middle: Cell) -> Imprint {
+  Imprint { first_tone: @pods_with('#', middle), second_tone: @pods_with('o', middle) }
 }
 
-// The pods that it covers when each row is centered on a cell. A pod is listed once for each memo.
-pub fn Stencil.pods(self, middle: Cell) -> List<Pod> {
+fn Stencil.pods_with(self, mark: u8, middle: Cell) -> List<Pod> {
   var pods = List<Pod>()
   top = middle.row - @rows.size * @scale / 2
   for y in 0..@rows.size * @scale {
@@ -21,12 +20,15 @@ pub fn Stencil.pods(self, middle: Cell) -> List<Pod> {
     left = middle.column - marks.size * @scale / 2
     for x in 0..marks.size * @scale {
       pod = seating.pod_at(left + x, top + y) else continue
-      for _ in 0..memos_for(marks[x / @scale]) { pods.push(pod) }
+      if marks[x / @scale] == mark { pods.push(pod) }
     }
   }
 
   pods
 }
 
-expect Stencil { rows: [".#.", "o.."], scale: 1 }.pods(Cell { column: 1, row: 1 }) == [1, 133, 133]
-expect Stencil { rows: ["##"], scale: 2 }.pods(Cell { column: 0, row: 1 }) == [0, 1, 133, 134]
+expect Stencil { rows: [".#.", "o.."], scale: 1 }.imprint(Cell { column: 1, row: 1 })
+  == Imprint { first_tone: [1], second_tone: [133] }
+
+expect Stencil { rows: ["##"], scale: 2 }.imprint(Cell { column: 0, row: 1 })
+  == Imprint { first_tone: [0, 1, 133, 134] }

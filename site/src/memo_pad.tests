@@ -1,0 +1,126 @@
+import test_tabs { BrowserTab, TestColor, css, wait }
+import ./helpers {
+  color_of, dab, draw_through, file_at, is_same_glaze, open_office, saved_wall, tally, write_to,
+}
+
+with test_tabs
+
+fn draw_cross(tab: BrowserTab) {
+  draw_through(tab, [(20, 20), (40, 20)])
+  draw_through(tab, [(30, 10), (30, 30)])
+}
+
+test "strokes that cross add up only with Pile on, and a dab that changes nothing is no step" {
+  set_time_limit(120s)
+  tab = open_office()
+  write_to(tab, :ferns)
+  expect tab.texts(css("[aria-label=Ink] [aria-pressed=true]")) == ["Routine"]
+  draw_cross(tab)
+  expect [20, 30].map(column => file_at(tab, :ferns, column, 20)) == [1, 1]
+  tab.click("Pause")
+  dab(tab, 30, 20)
+  expect tab.is_visible("Resume")
+  for _ in 0..2 { tab.click("Undo") }
+  expect saved_wall(tab).is_blank() and tab.is_disabled("Undo")
+
+  tab.click("Eraser")
+  dab(tab, 30, 20)
+  expect tab.is_disabled("Undo") and tab.is_enabled("Redo")
+
+  tab.click("Pile on")
+  draw_cross(tab)
+  expect [20, 30].map(column => file_at(tab, :ferns, column, 20)) == [1, 2]
+}
+
+// The glaze of the pod at (60, 40), with the clock stopped.
+fn paused_glaze(tab: BrowserTab) -> TestColor {
+  tab.click("Pause")
+  tab.hover(css("h1"))
+  wait(400ms)
+  color_of(tab, 181, 121)
+}
+
+// Whether the background comes round to that pod's glaze, once it has turned this far.
+fn is_cruising_ahead(tab: BrowserTab, degrees: Int) -> Bool {
+  expect tab.texts(css("dd"))[1] == "4.00 rpm"
+  ahead = paused_glaze(tab)
+  tab.click("Resume")
+  wait(15s * degrees / 360 + 200ms)
+  is_same_glaze(ahead, color_of(tab, 1, 1))
+}
+
+test "an ink's added memos take a tuck each with no jump, and its removed ones go at once" {
+  set_time_limit(120s)
+  tab = open_office()
+  write_to(tab, :staplers)
+  tab.click("Show only staplers")
+  for (ink, memos, time, degrees) in [("Urgent", 6, 12s, 172), ("Final", 9, 6s, 259)] {
+    before = paused_glaze(tab)
+    tab.click(ink)
+    dab(tab, 60, 40)
+    expect paused_glaze(tab) == before and file_at(tab, :staplers, 60, 40) == memos
+    tab.click("Resume")
+    wait(time - 400ms)
+    expect tab.texts(css("dd"))[1] != "4.00 rpm"
+    wait(800ms)
+    expect is_cruising_ahead(tab, degrees)
+  }
+
+  tab.click("Routine")
+  dab(tab, 60, 40)
+  expect file_at(tab, :staplers, 60, 40) == 3 and is_cruising_ahead(tab, 86)
+  tab.click("Undo")
+  expect file_at(tab, :staplers, 60, 40) == 9
+}
+
+test "a stamp's second tone takes the next ink" {
+  set_time_limit(120s)
+  tab = open_office()
+  write_to(tab, :trophies)
+  tab.click("Stamp")
+  tab.click("Heart")
+  tab.type("Size", "1")
+  tallies = ["Final", "Routine", "Eraser", "Pile on"].map(ink => {
+    tab.click(ink)
+    dab(tab, 66, 41)
+    expect saved_wall(tab).is_blank() == (ink == "Eraser")
+    tally(saved_wall(tab), :holders(:trophies))
+  })
+
+  expect tallies == [[(1, 5), (6, 124)], [(1, 124), (5, 5)], [], [(1, 124), (2, 5)]]
+}
+
+test "words take the ink too" {
+  set_time_limit(120s)
+  tab = open_office()
+  write_to(tab, :monitors)
+  tab.click("Words")
+  tab.type("Re", "t")
+  tab.type("Size", "1")
+  tab.click("Final")
+  dab(tab, 66, 41)
+  expect tally(saved_wall(tab), :holders(:monitors)) == [(7, 11)]
+}
+
+test "everyone answers their load's memos and all staff's, and Eraser clears only one of those" {
+  set_time_limit(120s)
+  tab = open_office()
+  readers: List<Load> = [:ferns, :coffee, :staplers]
+  dab(tab, 60, 40)
+  write_to(tab, :ferns)
+  tab.click("Urgent")
+  dab(tab, 60, 40)
+  write_to(tab, :coffee)
+  tab.click("Routine")
+  dab(tab, 60, 40)
+  expect readers.map(load => file_at(tab, load, 60, 40)) == [3, 3, 1]
+  write_to(tab, :ferns)
+  tab.click("Eraser")
+  dab(tab, 60, 40)
+  expect readers.map(load => file_at(tab, load, 60, 40)) == [1, 3, 1]
+  tab.type("To", "All staff")
+  dab(tab, 60, 40)
+  expect readers.map(load => file_at(tab, load, 60, 40)) == [0, 2, 0]
+  tab.click("Hide it for a friend")
+  expect tab.has_text(css("dialog"), "This link hides 1 picture.")
+}

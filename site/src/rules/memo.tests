@@ -1,0 +1,35 @@
+// With only a few pods and groups, random memos often overlap.
+type Corner = Int where 0 <= it < 3
+type Few = Int where 0 <= it < 10
+data Written { to: Few, ink: Ink, first_tone: Set<Corner>, second_tone: Set<Corner> }
+
+// For each group in the To field's order: Routine, Urgent, Final and Routine again.
+const ticket_counts: List<List<Int>> = [
+  [1, 2, 6, 1], [3, 6, 9, 3], [2, 3, 5, 2], [1, 2, 3, 1], [1, 2, 6, 1],
+  [1, 2, 3, 1], [1, 5, 6, 1], [1, 6, 7, 1], [1, 2, 6, 1], [1, 2, 6, 1],
+]
+
+test "memos in any ink match a plain table of counts" (memos: List<Written>) {
+  var sent = Ledger(), model = List.filled(10, List.filled(3, 0))
+  for memo in memos {
+    var imprint = Imprint { first_tone: [] }
+    for pod in 0..3 {
+      if not memo.first_tone.has(pod) and not memo.second_tone.has(pod) { continue }
+      tone = if memo.second_tone.has(pod) { 1 } else { 0 }
+      if tone == 0 { imprint.first_tone.push(pod) } else { imprint.second_tone.push(pod) }
+      model[memo.to][pod] = match memo.ink {
+        :routine => ticket_counts[memo.to][tone]
+        :urgent => ticket_counts[memo.to][1 + tone]
+        :final => ticket_counts[memo.to][2 + tone]
+        :eraser => 0
+        :pile_on => model[memo.to][pod] + 1 + tone
+      }
+    }
+
+    Memo(Group.numbered(memo.to), memo.ink, imprint).enter_in(edit sent)
+  }
+
+  for group, counts in model {
+    expect sent.layer(Group.numbered(group))[..4].map(count => Int(count)) == counts + [0]
+  }
+}
