@@ -142,6 +142,9 @@ pub fn continue_memo(cell: Cell) {
 
   var current = @stroke.take() else return
   write(Imprint { first_tone: current.extend(cell) })
+
+  // Another tab may change a pod before the brush comes back to it.
+  if @ink != :pile_on { current.forget_trail() }
   @stroke = current
 }
 

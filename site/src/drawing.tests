@@ -276,6 +276,18 @@ test "a stroke outlasts another tab's save and a reload, before it's finished" {
   expect [30, 60, 90].all(column => memos_at(tab, column, 30) == 1)
 }
 
+test "a stroke that comes back inks a pod that another tab has changed, but piles on only once" {
+  set_time_limit(120s)
+  tab = open_office()
+  tab.click(each("Routine", "Pile on"))
+  is_piling = tab.attribute("Pile on", "aria-pressed") == "true"
+  point(tab, 30, 30)
+  tab.pointer_down()
+  point(tab, 90, 30)
+  send_from_another_tab(tab, 10 * 133 + 10, true)
+  expect memos_at(tab, 30, 30) == if is_piling { 2 } else { 1 }
+}
+
 test "memos that couldn't be saved stay on the wall, and are saved once there's room" {
   set_time_limit(120s)
   tab = open_office()

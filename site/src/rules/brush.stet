@@ -75,3 +75,6 @@ pub fn Stroke.extend(edit self, to: Cell) -> List<Pod> {
   @tip = to
   fresh
 }
+
+// Lets the stroke reach a pod afresh, once the brush has left it and come back.
+pub fn Stroke.forget_trail(edit self) { @reached = Set.of(sweep(@tip, @tip, @size)) }
