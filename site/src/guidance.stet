@@ -18,7 +18,7 @@ pub view Guidance() {
 }
 
 view WithEveryone() {
-  load = if drawing.recipients is :holders(held) { held } else { Load.ferns }
+  load = drawing.recipients.shown_by()
 
   if drawing.sent.is_blank() {
     "All staff are in step. Draw on the wall to send them a memo."

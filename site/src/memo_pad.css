@@ -53,3 +53,10 @@ input[type=range] { --primary: var(--red-ink) }
   height: 1.5rem;
   fill: currentColor;
 }
+
+.inks button :global(svg) { height: 1.25rem }
+
+.swatch {
+  width: 2rem;
+  border-radius: 3px;
+}

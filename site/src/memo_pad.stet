@@ -2,6 +2,9 @@
 import icons { Icon }
 import widgets/dialog
 import ./drawing { Tool }
+import ./office
+import ./paint/glaze
+import ./rules/employee { Employee }
 import ./rules/inks { Ink }
 import ./rules/ledger { Group }
 import ./rules/lettering
@@ -91,13 +94,31 @@ pub view MemoPad() {
 }
 
 view InkChoices() {
-  <div class="tools" role="group" aria-label="Ink">
+  <div class="tools inks" role="group" aria-label="Ink">
     for ink in Ink.all {
       <button aria-pressed={drawing.ink == ink} on.click={drawing.choose_ink(ink)}>
+        match ink {
+          :eraser => <Icon name={icons.eraser}/>
+          :pile_on => <Icon name={icons.layers}/>
+          else => <Swatch ink={ink}/>
+        }
         {ink.label}
       </button>
     }
   </div>
+}
+
+// A dot of the ink on the background. Both change color as the staff turn.
+view Swatch(ink: Ink) {
+  load = drawing.recipients.shown_by()
+  memos = ink.count_for(:holders(load)) else return
+  background = glaze.tile(Employee(load).facing(office.now), 0)
+  dot = glaze.tile(Employee(load, memos: memos).facing(office.now), 0)
+
+  <svg class="swatch" viewBox="0 0 16 10" aria-hidden="true">
+    <rect width="16" height="10" fill="rgb({background.red} {background.green} {background.blue})"/>
+    <circle cx="8" cy="5" r="3.8" fill="rgb({dot.red} {dot.green} {dot.blue})"/>
+  </svg>
 }
 
 view StampChoices() {

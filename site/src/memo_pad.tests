@@ -1,6 +1,7 @@
 import test_tabs { BrowserTab, TestColor, css, wait }
 import ./helpers {
-  color_of, dab, draw_through, file_at, is_same_glaze, open_office, saved_wall, tally, write_to,
+  color_of, dab, draw_through, file_at, is_same_glaze, open_office, point, saved_wall, tally,
+  write_to,
 }
 
 with test_tabs
@@ -123,4 +124,42 @@ test "everyone answers their load's memos and all staff's, and Eraser clears onl
   expect readers.map(load => file_at(tab, load, 60, 40)) == [0, 2, 0]
   tab.click("Hide it for a friend")
   expect tab.has_text(css("dialog"), "This link hides 1 picture.")
+}
+
+fn swatch_color(tab: BrowserTab, ink: Str, part: Str) -> TestColor {
+  position = Ink.all.find_where(it => it.label == ink) else panic("there's such an ink")
+  fill = tab.attribute(css(".inks button:nth-child({position + 1}) {part}"), "fill") else ""
+  [r, g, b] = fill[4..fill.size - 1].words().list().filter_map(word => word.to_int())
+    else panic("it has three channels")
+  TestColor { r, g, b, a: 255 }
+}
+
+test "the swatches show each ink and the background as the wall does, with the ferns for all staff" {
+  set_time_limit(120s)
+  (to, load) = each(("All staff", Load.ferns), ("Staff with coffee pots", Load.coffee))
+  tab = open_office()
+  tab.type("To", to)
+  names = ["Routine", "Urgent", "Final"]
+  for index, ink in names {
+    tab.click(ink)
+    dab(tab, 20 + 20 * index, 40)
+  }
+
+  // A reload finishes the tucks.
+  tab.reload()
+  tab.type("To", to)
+  tab.hover(css("h1"))
+  wait(2s)
+  for index, ink in names {
+    seats = List.filled_by(9, place => (60 + 60 * index + place % 3, 120 + place / 3))
+    (column, row) = seats.first_where(((x, y)) => {
+      point(tab, x, y)
+      tab.texts(css("dd"))[0].contains(load.label)
+    }) else panic("every pod has every load")
+
+    tab.hover(css("h1"))
+    wait(400ms)
+    expect is_same_glaze(swatch_color(tab, ink, "circle"), color_of(tab, column, row))
+    expect is_same_glaze(swatch_color(tab, ink, "rect"), color_of(tab, 1, 1))
+  }
 }

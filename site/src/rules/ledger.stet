@@ -13,6 +13,11 @@ pub fn Group.includes(self, load: Load) -> Bool {
   }
 }
 
+// The load that shows a group's picture. The ferns stand in for all staff.
+pub fn Group.shown_by(self) -> Load {
+  if self is :holders(load) { load } else { :ferns }
+}
+
 // All staff are group 0, and the loads follow from the lightest.
 pub fn Group.number(self) -> Int {
   match self {
