@@ -40,6 +40,11 @@ pub fn Ink.count_for(self, group: Group) -> u16? {
   }
 }
 
+// Which of a group's three colors has this many memos, if any.
+pub fn color_with(memos: u16, group: Group) -> Ink? {
+  colors.first_where(ink => ink.count_for(group) == memos)
+}
+
 // The ink of a stamp's second tone.
 pub fn Ink.next(self) -> Ink {
   match self {
