@@ -8,7 +8,8 @@ import ./rules/greeting { greeting }
 import ./rules/inks { Ink }
 import ./rules/ledger { Group, Ledger }
 import ./rules/lettering
-import ./rules/memo { Imprint, Memo }
+import ./rules/memo { Imprint, Memo, Reach }
+import ./rules/seating
 import ./rules/stamps { Stamp }
 import ./rules/stencil { Stencil }
 
@@ -16,6 +17,7 @@ pub table Tool | label: Str {
   brush        | "Brush"
   stamp        | "Stamp"
   words        | "Words"
+  fill         | "Fill"
   look         | "Look"
 }
 
@@ -29,8 +31,8 @@ pub var recipients = Group.all_staff
 pub var history = undo.History<Ledger>.new(max_steps: 100)
 var stroke: Stroke? = none
 
-// The start of a stroke, or a whole stamp, that's being held back. Nobody has seen it, and nothing
-// has saved it.
+// The start of a stroke, or a whole stamp or fill, that's being held back. Nobody has seen it, and
+// nothing has saved it.
 var draft: List<Memo>? = none
 
 // What Undo will bring back, from when a memo first changes something until it's finished.
@@ -112,13 +114,14 @@ pub fn address_to(group: Group) {
   @recipients = group
 }
 
-// The pods that a click here would send the memo to.
+// The pods that a click here would send the memo to, or that a fill would start from.
 pub fn footprint(cell: Cell) -> Imprint {
   scale = (@size + 1) / 2
   match @tool {
     :brush => Imprint { first_tone: brush.sweep(cell, cell, @size) }
     :stamp => Stencil { rows: @stamp.rows(), scale }.imprint(cell)
     :words => lettering.typeset(@message, scale).imprint(cell)
+    :fill => Imprint { first_tone: brush.sweep(cell, cell, 1) }
     :look => Imprint { first_tone: [] }
   }
 }
@@ -132,8 +135,10 @@ pub fn begin_memo(cell: Cell, is_draft: Bool) {
   if @tool == :brush {
     @stroke = Stroke(cell, @size)
     continue_memo(cell)
+  } else if @tool == :fill {
+    if seating.pod_at(cell.column, cell.row) is some(pod) { write(:fill(pod)) }
   } else {
-    write(footprint(cell))
+    write(:marks(footprint(cell)))
   }
 }
 
@@ -141,18 +146,18 @@ pub fn continue_memo(cell: Cell) {
   claim if old @draft is not none { revise never called }
 
   var current = @stroke.take() else return
-  write(Imprint { first_tone: current.extend(cell) })
+  write(:marks(Imprint { first_tone: current.extend(cell) }))
 
   // Another tab may change a pod before the brush comes back to it.
   if @ink != :pile_on { current.forget_trail() }
   @stroke = current
 }
 
-fn write(imprint: Imprint) {
+fn write(reach: Reach) {
   claim before Memo.new(to, with_ink, _) { to == old @recipients and with_ink == old @ink }
 
-  if imprint.pods().is_empty() { return }
-  memo = Memo(@recipients, @ink, imprint)
+  if reach is :marks(imprint) and imprint.pods().is_empty() { return }
+  memo = Memo(@recipients, @ink, reach)
   if edit @draft is some(held) { held.push(memo) } else { deliver([memo]) }
 }
 

@@ -252,6 +252,16 @@ test "a tab that slept through another's save doesn't erase it" {
   expect [30, 90].all(column => memos_at(tab, column, 30) == 1)
 }
 
+test "a fill stops at what another tab drew, though this one slept through that" {
+  set_time_limit(120s)
+  tab = open_office()
+  tab.click("Fill")
+  tab.click("Urgent")
+  send_from_another_tab(tab, 10 * 133 + 30, false)
+  drag_along(tab, [(30, 30)])
+  expect helpers.tally(saved_wall(tab), :all_staff) == [(1, 1), (2, 11_038)]
+}
+
 test "a tab that heard of a shredding, and slept through its Undo, doesn't shred again" {
   set_time_limit(120s)
   tab = open_office()

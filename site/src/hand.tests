@@ -1,6 +1,6 @@
 import random
 import test_tabs { BrowserTab, TestColor, css, wait }
-import ./helpers { click_at, open_phone, saved_wall, wall }
+import ./helpers { click_at, open_phone, saved_wall, tally, wall, write_to }
 import ./hunting
 import ./rules/hunt
 import ./rules/ledger { Ledger }
@@ -25,11 +25,45 @@ fn slide_and_pinch(tab: BrowserTab) {
 test "a pinch whose first finger slides only zooms, with any tool" {
   set_time_limit(120s)
   tab = open_phone()
-  tab.click(each("Brush", "Stamp", "Words"))
+  tab.click(each("Brush", "Stamp", "Words", "Fill"))
   slide_and_pinch(tab)
   expect tab.is_enabled("Zoom out") and tab.is_disabled("Undo") and tab.is_disabled("Shred all")
   tab.reload()
   expect tab.is_disabled("Shred all") and saved_wall(tab).is_blank()
+}
+
+test "a pinch erases nothing, with the brush or the fill, but a lone tap does" {
+  set_time_limit(120s)
+  tab = open_phone()
+  write_to(tab, :ferns)
+  tab.click("Fill")
+  tab.tap(wall)
+  tab.click("Pause")
+  tab.click("Eraser")
+  tab.click(each("Fill", "Brush"))
+  slide_and_pinch(tab)
+  expect tab.is_enabled("Zoom out") and tab.is_visible("Resume")
+  expect tally(saved_wall(tab), :holders(:ferns)) == [(1, 11_039)]
+  tab.click("Fill")
+  tab.tap(wall)
+  expect saved_wall(tab).is_blank()
+}
+
+test "a fill that's held back keeps its address and its ink" {
+  set_time_limit(120s)
+  tab = open_phone()
+  write_to(tab, :coffee)
+  tab.click("Fill")
+  tab.click("Final")
+  tab.finger_down(wall, 150.0, 120.0)
+  tab.finger_move(wall, 110.0, 120.0)
+  write_to(tab, :ferns)
+  tab.click("Eraser")
+  expect saved_wall(tab).is_blank()
+  tab.finger_up()
+  expect tally(saved_wall(tab), :holders(:coffee)) == [(5, 11_039)]
+  tab.click("Undo")
+  expect saved_wall(tab).is_blank() and tab.is_disabled("Undo")
 }
 
 // The glaze and the file of everyone at some points that a pinch crosses, with the whole wall in

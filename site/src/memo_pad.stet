@@ -16,6 +16,7 @@ fn icon_of(tool: Tool) -> icons.Drawing {
     :brush => icons.brush
     :stamp => icons.stamp
     :words => icons.case_upper
+    :fill => icons.paint_bucket
     :look => icons.hand
   }
 }
@@ -59,7 +60,7 @@ pub view MemoPad() {
     if drawing.tool != :look { <InkChoices/> }
     if drawing.tool == :stamp { <StampChoices/> }
     if drawing.tool == :words { <MessageField/> }
-    if drawing.tool != :look {
+    if drawing.tool is not :fill | :look {
       <label class="line">
         <span>"Size"</span>
         <input

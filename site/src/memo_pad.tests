@@ -1,7 +1,7 @@
 import test_tabs { BrowserTab, TestColor, css, wait }
 import ./helpers {
-  color_of, dab, draw_through, file_at, is_same_glaze, open_office, point, saved_wall, tally,
-  write_to,
+  click_at, color_of, dab, draw_through, file_at, is_same_glaze, open_office, point, saved_wall,
+  tally, wall, write_to,
 }
 
 with test_tabs
@@ -162,4 +162,45 @@ test "the swatches show each ink and the background as the wall does, with the f
     expect is_same_glaze(swatch_color(tab, ink, "circle"), color_of(tab, column, row))
     expect is_same_glaze(swatch_color(tab, ink, "rect"), color_of(tab, 1, 1))
   }
+}
+
+test "a fill stops at its own group's outline, even where that joins only by corners" {
+  set_time_limit(120s)
+  tab = open_office()
+  tab.type("Size", "1")
+  draw_through(tab, [(0, 40), (132, 40)])
+  write_to(tab, :cakes)
+  draw_through(tab, [(50, 30), (60, 40), (50, 50), (40, 40), (50, 30)])
+  outline = saved_wall(tab)
+  expect tab.is_visible("Size") and tally(outline, :all_staff) == [(1, 133)]
+  tab.click("Fill")
+  expect not tab.is_visible("Size")
+  tab.click("Urgent")
+  dab(tab, 50, 40)
+  tab.click("Final")
+  dab(tab, 0, 0)
+  var filled = saved_wall(tab)
+  expect tally(filled, :holders(:cakes)) == [(1, 40), (2, 181), (3, 10_818)]
+  tab.click("Eraser")
+  dab(tab, 60, 40)
+  filled.set(:holders(:cakes), 40 * 133 + 60, 0)
+  expect saved_wall(tab) == filled and filled.layer(:all_staff) == outline.layer(:all_staff)
+  for _ in 0..3 { tab.click("Undo") }
+  expect saved_wall(tab) == outline
+}
+
+test "Space and Enter fill once each, a drag fills once, and off the wall nothing happens" {
+  set_time_limit(120s)
+  tab = open_office()
+  tab.resize(1280, 600)
+  wait(400ms)
+  tab.click("Fill")
+  tab.click("Pile on")
+  click_at(tab, 5.0, 100.0)
+  expect tab.is_disabled("Undo")
+
+  // The arrow brings the pointer back onto the wall.
+  for key in ["right", "space", "enter"] { tab.press_in(wall, key) }
+  draw_through(tab, [(20, 20), (40, 20)])
+  expect tally(saved_wall(tab), :all_staff) == [(3, 11_039)]
 }

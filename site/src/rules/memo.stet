@@ -1,4 +1,5 @@
 // A memo, and what it does to the drawing.
+import ./flood
 import ./inks { Ink }
 import ./ledger { Group, Ledger }
 import ./seating { Pod }
@@ -8,10 +9,20 @@ pub data Imprint { first_tone: List<Pod>, second_tone: List<Pod> = [] }
 
 pub fn Imprint.pods(self) -> List<Pod> { @first_tone + @second_tone }
 
-// Once a memo is written, nothing can change its group or its ink.
-pub type Memo { pub readonly to: Group, pub readonly ink: Ink, pub readonly imprint: Imprint }
+// A fill spreads over the drawing as it is when the memo is entered.
+pub type Reach = marks(Imprint) | fill(Pod)
 
-pub fn Memo.new(to: Group, ink: Ink, take imprint: Imprint) -> Memo { Memo { to, ink, imprint } }
+fn Reach.imprint_on(self, counts: [u16]) -> Imprint {
+  match self {
+    :marks(imprint) => imprint
+    :fill(start) => Imprint { first_tone: flood.region(counts, start) }
+  }
+}
+
+// Once a memo is written, nothing can change its group or its ink.
+pub type Memo { pub readonly to: Group, pub readonly ink: Ink, reach: Reach }
+
+pub fn Memo.new(to: Group, ink: Ink, take reach: Reach) -> Memo { Memo { to, ink, reach } }
 
 pub fn Memo.enter_in(self, edit sent: Ledger) {
   // No other group's picture changes.
@@ -21,12 +32,14 @@ pub fn Memo.enter_in(self, edit sent: Ledger) {
     }
   }
 
+  spec reached = @reach.imprint_on((old sent).layer(@to))
   claim every pod: Pod {
-    sent.addressed_to(@to, pod) == inked(old sent.addressed_to(@to, pod), @to, @ink, @imprint, pod)
+    sent.addressed_to(@to, pod) == inked(old sent.addressed_to(@to, pod), @to, @ink, reached, pod)
   }
 
-  mark(edit sent, @to, @ink, @imprint.first_tone, 1)
-  mark(edit sent, @to, @ink.next(), @imprint.second_tone, 2)
+  imprint = @reach.imprint_on(sent.layer(@to))
+  mark(edit sent, @to, @ink, imprint.first_tone, 1)
+  mark(edit sent, @to, @ink.next(), imprint.second_tone, 2)
 }
 
 // Outside Pile on, a pod that's reached ends in its tone's ink, whatever was there.

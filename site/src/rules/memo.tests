@@ -26,7 +26,7 @@ test "memos in any ink match a plain table of counts" (memos: List<Written>) {
       }
     }
 
-    Memo(Group.numbered(memo.to), memo.ink, imprint).enter_in(edit sent)
+    Memo(Group.numbered(memo.to), memo.ink, :marks(imprint)).enter_in(edit sent)
   }
 
   for group, counts in model {
