@@ -72,8 +72,9 @@ claim never uses hand.stop_waiting except [
 // Only a shortcut gives an order, so no other control can undo, redo or pause by way of one.
 claim never uses commands.run except [hear_shortcut]
 
-// The wall is shredded only after a yes.
+// The wall is shredded, or a picture discarded, only after a yes.
 claim before drawing.shred_all() { dialog.confirm returned true }
+claim before drawing.discard(_) { dialog.confirm returned true }
 
 // A hunt takes on a score only as it opens, and only one that this tab kept.
 claim never uses Hunt.with_score except [scores.resume]

@@ -9,6 +9,7 @@ import ./rules/inks { Ink }
 import ./rules/ledger { Group, Ledger }
 import ./rules/lettering
 import ./rules/memo { Imprint, Memo, Reach }
+import ./rules/pictures
 import ./rules/seating
 import ./rules/stamps { Stamp }
 import ./rules/stencil { Stencil }
@@ -194,7 +195,13 @@ pub fn send_again() {
   revise(wall => @history.redo(edit wall))
 }
 
-pub fn shred_all() {
+fn revise_in_one_step(make_change: fn(edit Ledger)) {
   finish_memo()
-  revise(wall => @history.change(edit wall, it => it = Ledger()))
+  revise(wall => @history.change(edit wall, it => make_change(edit it)))
+}
+
+pub fn shred_all() { revise_in_one_step(wall => wall = Ledger()) }
+
+pub fn discard(owner: Group) {
+  revise_in_one_step(wall => pictures.discard(edit wall, owner))
 }

@@ -4,11 +4,11 @@ import widgets/dialog
 import ./drawing { Tool }
 import ./office
 import ./paint/glaze
+import ./picture_list { PictureList }
 import ./rules/employee { Employee }
 import ./rules/inks { Ink }
 import ./rules/ledger { Group }
 import ./rules/lettering
-import ./rules/loads { Load }
 import ./rules/stamps { Stamp }
 
 fn icon_of(tool: Tool) -> icons.Drawing {
@@ -22,6 +22,8 @@ fn icon_of(tool: Tool) -> icons.Drawing {
 }
 
 pub view MemoPad() {
+  var is_listing = false
+
   action ask_to_shred() {
     skip if running
 
@@ -43,9 +45,8 @@ pub view MemoPad() {
         value={drawing.recipients.number()}
         on.change={drawing.address_to(Group.numbered(value))}
       >
-        <option value="0">"All staff"</option>
-        for load in Load.all {
-          <option value="{Group.holders(load).number()}">"Staff with {load.label}"</option>
+        for group in ledger.groups key group.number() {
+          <option value="{group.number()}">{group.label()}</option>
         }
       </select>
     </label>
@@ -91,7 +92,11 @@ pub view MemoPad() {
         <Icon name={icons.shredder}/>"Shred all"
       </button>
     </div>
+    <button class="small" on.click={@is_listing = true}>
+      <Icon name={icons.images}/>"Pictures"
+    </button>
   </section>
+  if @is_listing { <PictureList on.close={@is_listing = false}/> }
 }
 
 view InkChoices() {

@@ -3,6 +3,7 @@ import ./helpers {
   click_at, color_of, dab, draw_through, file_at, is_same_glaze, open_office, point, saved_wall,
   tally, wall, write_to,
 }
+import ./rules/loads { Load }
 
 with test_tabs
 
@@ -122,6 +123,9 @@ test "everyone answers their load's memos and all staff's, and Eraser clears onl
   tab.type("To", "All staff")
   dab(tab, 60, 40)
   expect readers.map(load => file_at(tab, load, 60, 40)) == [0, 2, 0]
+  tab.click("Pictures")
+  expect tab.texts(css("dialog h3")) == ["Staff with coffee pots"]
+  tab.click("Close")
   tab.click("Hide it for a friend")
   expect tab.has_text(css("dialog"), "This link hides 1 picture.")
 }
@@ -203,4 +207,15 @@ test "Space and Enter fill once each, a drag fills once, and off the wall nothin
   for key in ["right", "space", "enter"] { tab.press_in(wall, key) }
   draw_through(tab, [(20, 20), (40, 20)])
   expect tally(saved_wall(tab), :all_staff) == [(3, 11_039)]
+}
+
+test "at 1280 by 800, the memo pad and the file fit without scrolling" {
+  set_time_limit(120s)
+  tab = open_office()
+  for step in 0..40 {
+    point(tab, step * 10, step * 6)
+    (file, room) =
+      (tab.bounding_box(css("[aria-label='Personnel file']")), tab.bounding_box(css("aside")))
+    expect file.y + file.height <= room.y + room.height <= 800.0
+  }
 }

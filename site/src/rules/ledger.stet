@@ -30,6 +30,13 @@ pub fn Group.numbered(number: Int) -> Group {
   if Load.all.get(number - 1) is some(load) { :holders(load) } else { :all_staff }
 }
 
+// These are in the order of their numbers.
+pub const groups = List.filled_by(load_count + 1, number => Group.numbered(number))
+
+pub fn Group.label(self) -> Text {
+  if self is :holders(load) { "Staff with {load.label}" } else { "All staff" }
+}
+
 // There's a layer of counts for each group, in the order of their numbers.
 pub const entry_count = (load_count + 1) * pod_count
 

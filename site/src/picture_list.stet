@@ -1,0 +1,75 @@
+// The dialog that lists the pictures on one's own wall.
+import icons { Icon }
+import widgets/dialog
+import ./drawing
+import ./hunting
+import ./rules/ledger { Group }
+import ./rules/pictures
+import ./thumbnail { Print }
+import ./viewer
+
+fn discard(owner: Group) {
+  claim before drawing.discard(_) { old hunting.current is none }
+
+  if not hunting.is_on { drawing.discard(owner) }
+}
+
+pub view PictureList(on.close) {
+  live owners = pictures.owners(drawing.sent)
+
+  fn take_up(owner: Group) {
+    drawing.address_to(owner)
+    viewer.show_only(owner)
+    on.close()
+    Window.focus("wall")
+  }
+
+  action ask_to_discard(owner: Group) {
+    skip if running
+
+    is_sure = await dialog.confirm(
+      "Discard the picture for {owner.label().lower_ascii()}?",
+      detail: "Only this picture will go. Undo can't bring it back after a reload.",
+      accept: "Discard",
+      decline: "Keep",
+      is_destructive: true,
+    )
+    if is_sure { discard(owner) }
+  }
+
+  <dialog.Dialog class="paper light" aria-label="Pictures" on.close={on.close()}>
+    <h2>"Pictures on file"</h2>
+    // This takes the focus if the row that had it goes.
+    <div class="pictures" tabindex="-1">
+      if @owners.is_empty() {
+        <p>
+          "Nothing is on file yet. Choose a group under To and draw on the wall, and its picture will be listed here."
+        </p>
+      }
+      for owner in @owners key owner.number() {
+        name = owner.label().lower_ascii()
+        <article>
+          <Print pictures={drawing.sent} group={owner} label="The picture for {name}"/>
+          <h3>{owner.label()}</h3>
+          <div class="actions">
+            <button
+              class="small"
+              aria-label="Edit the picture for {name}"
+              on.click={take_up(owner)}
+            >
+              <Icon name={icons.pencil}/>"Edit"
+            </button>
+            <button
+              class="small"
+              aria-label="Discard the picture for {name}"
+              on.click={ask_to_discard(owner)}
+            >
+              <Icon name={icons.trash_2}/>"Discard"
+            </button>
+          </div>
+        </article>
+      }
+    </div>
+    <footer><button on.click={on.close()}>"Close"</button></footer>
+  </dialog.Dialog>
+}
