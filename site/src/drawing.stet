@@ -205,3 +205,7 @@ pub fn shred_all() { revise_in_one_step(wall => wall = Ledger()) }
 pub fn discard(owner: Group) {
   revise_in_one_step(wall => pictures.discard(edit wall, owner))
 }
+
+pub fn reassign(from: Group, to: Group) {
+  revise_in_one_step(wall => pictures.reassign(edit wall, from, to))
+}

@@ -1,6 +1,7 @@
 // The dialog that lists the pictures on one's own wall.
 import icons { Icon }
 import widgets/dialog
+import widgets/menus
 import ./drawing
 import ./hunting
 import ./rules/ledger { Group }
@@ -14,6 +15,12 @@ fn discard(owner: Group) {
   if not hunting.is_on { drawing.discard(owner) }
 }
 
+fn reassign(from: Group, to: Group) {
+  claim before drawing.reassign(_, _) { old hunting.current is none }
+
+  if not hunting.is_on { drawing.reassign(from, to) }
+}
+
 pub view PictureList(on.close) {
   live owners = pictures.owners(drawing.sent)
 
@@ -22,6 +29,12 @@ pub view PictureList(on.close) {
     viewer.show_only(owner)
     on.close()
     Window.focus("wall")
+  }
+
+  // The focus follows the picture to its new row.
+  fn give(from: Group, to: Group) {
+    reassign(from, to)
+    Window.focus("reassign-{to.number()}")
   }
 
   action ask_to_discard(owner: Group) {
@@ -66,10 +79,28 @@ pub view PictureList(on.close) {
             >
               <Icon name={icons.trash_2}/>"Discard"
             </button>
+            <ReassignMenu owner={owner} owners={@owners} on.choose={give(owner, value)}/>
           </div>
         </article>
       }
     </div>
     <footer><button on.click={on.close()}>"Close"</button></footer>
   </dialog.Dialog>
+}
+
+view ReassignMenu(owner: Group, owners: [Group], on.choose: Group) {
+  <menus.Menu
+    id="reassign-{owner.number()}"
+    class="small"
+    aria-label="Reassign the picture for {owner.label().lower_ascii()}"
+    popup_label="Give it to"
+  >
+    view label() { <Icon name={icons.arrow_right_left}/>"Reassign" }
+    for group in ledger.groups key group.number() {
+      if group == owner { continue }
+      <menus.MenuItem on.click={on.choose(group)}>
+        if owners.has(group) { "{group.label()} (swap)" } else { {group.label()} }
+      </menus.MenuItem>
+    }
+  </menus.Menu>
 }

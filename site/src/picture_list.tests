@@ -1,8 +1,12 @@
-import test_tabs { BrowserTab, css, wait }
+import test_tabs { BrowserTab, css, role, wait }
 import ./helpers {
-  dab, ferns_and_coffee, open_office, open_phone, saved_wall, tally, wall, write_to,
+  color_of, dab, ferns_and_coffee, file_at, open_office, open_phone, saved_wall, settle, tally,
+  wall, write_to,
 }
 import ./rules/greeting { greeting }
+import ./rules/hunt
+import ./rules/ledger { Ledger }
+import ./rules/loads { Load }
 
 with test_tabs
 
@@ -85,4 +89,116 @@ test "Back to a hunt takes the list and its question away, and discards nothing"
   tab.back()
   expect not tab.is_visible(css("dialog")) and not tab.is_visible("Pictures")
   expect not saved_wall(tab).is_blank()
+}
+
+// The column, row and count of each pod in a load's picture.
+fn pods_of(sent: Ledger, load: Load) -> List<(Int, Int, Int)> {
+  var pods = List<(Int, Int, Int)>()
+  for pod, memos in sent.layer(:holders(load)) {
+    if memos > 0 { pods.push((pod % 133, pod / 133, Int(memos))) }
+  }
+
+  pods
+}
+
+test "Reassign swaps two pictures ink for ink, in one step that's saved and shared" {
+  set_time_limit(120s)
+  tab = open_office()
+  tab.type("Size", "1")
+  write_to(tab, :ferns)
+  for index, ink in ["Routine", "Urgent", "Final", "Pile on"] {
+    tab.click(ink)
+    dab(tab, 10 + 2 * index, 10)
+  }
+
+  for _ in 0..3 { dab(tab, 16, 10) }
+  write_to(tab, :staplers)
+  tab.click("Urgent")
+  dab(tab, 20, 20)
+  tab.click("Show only potted ferns")
+  before = saved_wall(tab)
+  tab.click("Pictures")
+  tab.click("Reassign the picture for staff with potted ferns")
+  expect tab.count(role(:menuitem)) == 9 and not tab.has_text(role(:menu), "ferns")
+  tab.click("Staff with staplers (swap)")
+  tab.click("Close")
+  swapped = saved_wall(tab)
+  expect pods_of(swapped, :staplers) == [(10, 10, 3), (12, 10, 6), (14, 10, 9), (16, 10, 4)]
+  expect pods_of(swapped, :ferns) == [(20, 20, 2)]
+  expect tab.value("To") == "1" and tab.texts(css(".filters [aria-pressed=true] b")) == ["Ferns"]
+  tab.click("Undo")
+  expect saved_wall(tab) == before
+  tab.click("Redo")
+  tab.reload()
+  expect file_at(tab, :staplers, 14, 10) == 9 and file_at(tab, :ferns, 20, 20) == 2
+  tab.click("Hide it for a friend")
+  expect hunt.from_link(tab.value("Link").cut('=').1 else "")?.pictures == swapped
+}
+
+test "the greeting can be given to the coffee pots by keyboard, and then edited and discarded" {
+  set_time_limit(120s)
+  tab = open_office(saved: none)
+  tab.press_in("Pictures", "enter")
+  expect listed(tab) == ["All staff"]
+  for key in ["tab", "tab", "tab", "enter", "down", "enter"] { tab.press(key) }
+  expect listed(tab) == ["Staff with coffee pots"]
+  expect tab.is_focused("Reassign the picture for staff with coffee pots")
+  given = saved_wall(tab)
+  expect given.layer(:holders(:coffee)) == greeting().layer(:all_staff).map(memos => 2 * memos)
+  expect tally(given, :all_staff).is_empty()
+  tab.press("escape")
+  write_to(tab, :ferns)
+  dab(tab, 5, 5)
+  both = saved_wall(tab)
+  tab.click("Pictures")
+  expect listed(tab) == ["Staff with coffee pots", "Staff with potted ferns"]
+  tab.click("Edit the picture for staff with coffee pots")
+  expect tab.value("To") == "2" and tab.texts(css(".filters [aria-pressed=true] b")) == ["Coffee"]
+  tab.click("Pictures")
+  tab.click("Discard the picture for staff with coffee pots")
+  tab.press("escape")
+  expect saved_wall(tab) == both
+  tab.click("Discard the picture for staff with coffee pots")
+  tab.click("Discard")
+  expect listed(tab) == ["Staff with potted ferns"]
+  tab.click("Close")
+  tab.click("Undo")
+  expect saved_wall(tab) == both
+}
+
+test "swapping two pictures that are alike leaves Undo, Redo and a pause alone" {
+  set_time_limit(120s)
+  tab = open_office()
+  for load in [Load.staplers, :ferns, :cakes] {
+    write_to(tab, load)
+    dab(tab, 5, 5)
+  }
+
+  tab.click("Undo")
+  tab.click("Pause")
+  tab.click("Pictures")
+  tab.click("Reassign the picture for staff with potted ferns")
+  tab.click("Staff with staplers (swap)")
+  tab.click("Close")
+  expect tab.is_visible("Resume") and tab.is_enabled("Redo")
+  for _ in 0..2 { tab.click("Undo") }
+  expect saved_wall(tab).is_blank()
+}
+
+test "giving all staff's picture to the ferns ends a pause, and doesn't move the ferns" {
+  set_time_limit(120s)
+  tab = open_office()
+  tab.click("Show only potted ferns")
+  dab(tab, 10, 10)
+  settle(tab)
+  tab.click("Pause")
+  wait(400ms)
+  before = color_of(tab, 31, 31)
+  tab.click("Pictures")
+  tab.click("Reassign the picture for all staff")
+  tab.click(role(:menuitem, "Staff with potted ferns"))
+  tab.click("Close")
+  tab.click("Pause")
+  wait(400ms)
+  expect color_of(tab, 31, 31) == before and tally(saved_wall(tab), :all_staff).is_empty()
 }

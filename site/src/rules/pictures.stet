@@ -1,4 +1,5 @@
 // Whole pictures. A group's picture is all of the memos that are addressed to it.
+import ./inks { Ink }
 import ./ledger { Group, Ledger }
 import ./seating { Pod, pod_count }
 
@@ -20,4 +21,39 @@ pub fn discard(edit sent: Ledger, owner: Group) {
   }
 
   sent.set_layer(owner, List.filled(pod_count, u16(0)))
+}
+
+// The two groups swap their pictures, though either may be blank.
+pub fn reassign(edit sent: Ledger, from: Group, to: Group) {
+  // No third group's picture changes.
+  claim every group: Group {
+    every pod: Pod {
+      group == from or group == to or sent.addressed_to(group, pod) == old sent.addressed_to(group, pod)
+    }
+  }
+
+  // Both shapes are kept exactly.
+  claim every pod: Pod {
+    (sent.addressed_to(to, pod) > 0) == (old sent.addressed_to(from, pod) > 0)
+      and (sent.addressed_to(from, pod) > 0) == (old sent.addressed_to(to, pod) > 0)
+  }
+
+  claim every pod: Pod {
+    sent.addressed_to(to, pod) == converted(old sent.addressed_to(from, pod), from, to)
+      and sent.addressed_to(from, pod) == converted(old sent.addressed_to(to, pod), to, from)
+  }
+
+  given = sent.layer(from).map(memos => converted(memos, from, to))
+  returned = sent.layer(to).map(memos => converted(memos, to, from))
+  sent.set_layer(to, given)
+  sent.set_layer(from, returned)
+}
+
+fn converted(memos: u16, from: Group, to: Group) -> u16 {
+  // An ink stays the same ink, and any other count stays as it is.
+  claim every ink: Ink { if ink.count_for(from) == memos { ink.count_for(to) == result } }
+  claim result == memos or any ink: Ink { ink.count_for(from) == memos }
+
+  color = inks.color_with(memos, from) else return memos
+  color.count_for(to) else panic("each color has a count")
 }
