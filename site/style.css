@@ -36,6 +36,7 @@ html, body { background: var(--cabinet) }
   font: bold 0.9rem var(--font-heading);
   letter-spacing: 0.18em;
   text-transform: uppercase;
+  outline: none;
 }
 
 .paper p { margin: 0 }

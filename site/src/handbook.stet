@@ -5,7 +5,8 @@ import ./commands
 
 pub view Handbook(on.close) {
   <dialog.Dialog class="paper light" aria-label="Staff handbook" on.close={on.close()}>
-    <h2>"Staff handbook"</h2>
+    // Otherwise the button would take the focus, and scroll the first pages out of sight.
+    <h2 tabindex="-1" autofocus>"Staff handbook"</h2>
     <p>
       <b>"1. Rotation. "</b>
       "Every tile is a colleague on a swivel chair, glazed by the way that they face. "
@@ -23,7 +24,25 @@ pub view Handbook(on.close) {
       "of them, so every load can carry a picture of its own."
     </p>
     <p>
-      <b>"4. Getting around. "</b>
+      <b>"4. Inks. "</b>
+      "Routine, Urgent and Final each set how many memos the To group has in a pod, so each is one "
+      "color, however often you go over it. Eraser withdraws them, and Pile on adds one more. "
+      "A stamp's second tone takes the next ink. Everyone answers all staff's memos as well as "
+      "their own."
+    </p>
+    <p>
+      <b>"5. Fill. "</b>
+      "Fill inks a pod, and every pod that's joined to it, side by side, by pods with as many memos "
+      "for the To group."
+    </p>
+    <p>
+      <b>"6. Pictures. "</b>
+      "Pictures lists what each group keeps, with Routine in pale blue, Urgent in dark blue and "
+      "Final in red. Edit returns you to a picture, Discard clears it, and Reassign gives it to "
+      "another group, or swaps it for theirs."
+    </p>
+    <p>
+      <b>"7. Getting around. "</b>
       "Scroll or pinch to zoom. To move, drag with Shift, the right button or two fingers. "
       "On the wall, the arrow keys point and Space presses."
     </p>

@@ -57,6 +57,8 @@ test "the handbook opens and closes" {
   tab = open_office()
   tab.click("Handbook")
   expect tab.has_text(role(:dialog), "Next filter")
+  expect tab.bounding_box(css("dialog h2")).y > 0.0
+  expect ["Inks.", "Fill.", "Pictures."].all(topic => tab.has_text(role(:dialog), topic))
   tab.click("Noted")
   expect not tab.is_visible(role(:dialog))
 }
