@@ -18,7 +18,9 @@ import ./office
 import ./paint/dissolve { Dissolve }
 import ./paint/sheet
 import ./personnel_file { PersonnelFile }
+import ./picture_list
 import ./rules/hunt { Hunt }
+import ./rules/memo { Memo }
 import ./rules/stopwatch { Stopwatch }
 import ./rules/wall { Wall }
 import ./scores
@@ -46,8 +48,8 @@ claim never uses router.replace
 claim never uses router.step
 claim never uses router.return_to
 
-// After that, it's changed only by writing, undoing, redoing or shredding a memo, here or in
-// another tab.
+// After that, it's changed only by writing, undoing or redoing a memo, or by the memo pad's
+// shredder and pictures, here or in another tab.
 claim never uses Wall.follow except [office.follow]
 
 claim never uses office.follow except [
@@ -68,6 +70,25 @@ claim never uses hand.stop_waiting except [
   hand.stop_waiting_if_late,
   hand.wait_for_second_finger,
 ]
+
+// A memo goes to the group in To, in the chosen ink, even if it's held back. `write` gives it both,
+// nothing can change them, and only such a memo is ever delivered.
+claim never uses Memo.new except [drawing.write, hunt.practice]
+claim never uses drawing.deliver except [drawing.write, drawing.send_draft]
+
+// Nothing else revises the drawing but these.
+claim never uses drawing.revise except [
+  drawing.deliver,
+  drawing.take_back,
+  drawing.send_again,
+  drawing.shred_all,
+  drawing.discard,
+  drawing.reassign,
+]
+
+// Pictures change only through these two, which claim that there's no hunt.
+claim never uses drawing.discard except [picture_list.discard]
+claim never uses drawing.reassign except [picture_list.reassign]
 
 // Only a shortcut gives an order, so no other control can undo, redo or pause by way of one.
 claim never uses commands.run except [hear_shortcut]

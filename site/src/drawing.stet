@@ -157,6 +157,17 @@ pub fn continue_memo(cell: Cell) {
 fn write(reach: Reach) {
   claim before Memo.new(to, with_ink, _) { to == old @recipients and with_ink == old @ink }
 
+  // It's delivered at once, or else it joins the draft, whose earlier memos stay as they were.
+  claim before deliver(memos) {
+    every memo in memos { memo.to == old @recipients and memo.ink == old @ink }
+  }
+
+  claim if old @draft is some(earlier) {
+    @draft is some(held) and earlier.is_prefix_of(held) and every index in earlier.size..held.size {
+      held[index].to == old @recipients and held[index].ink == old @ink
+    }
+  }
+
   if reach is :marks(imprint) and imprint.pods().is_empty() { return }
   memo = Memo(@recipients, @ink, reach)
   if edit @draft is some(held) { held.push(memo) } else { deliver([memo]) }
@@ -173,6 +184,9 @@ pub fn drop_draft() -> Bool { @draft.take() is not none }
 
 fn deliver(memos: [Memo]) {
   claim before Memo.enter_in(memo, _) { memos.has(memo) }
+  claim never uses Ledger.send except [Memo.enter_in, greeting]
+  claim never uses Ledger.set except [Memo.enter_in]
+  claim never uses Ledger.set_layer
 
   revise(wall => {
     for memo in memos { memo.enter_in(edit wall) }
@@ -203,9 +217,13 @@ fn revise_in_one_step(make_change: fn(edit Ledger)) {
 pub fn shred_all() { revise_in_one_step(wall => wall = Ledger()) }
 
 pub fn discard(owner: Group) {
+  claim before pictures.discard(_, group) { group == owner }
+
   revise_in_one_step(wall => pictures.discard(edit wall, owner))
 }
 
 pub fn reassign(from: Group, to: Group) {
+  claim before pictures.reassign(_, giver, taker) { giver == from and taker == to }
+
   revise_in_one_step(wall => pictures.reassign(edit wall, from, to))
 }

@@ -28,6 +28,14 @@ pub fn region(counts: [u16], start: Pod) -> List<Pod> {
   var found: List<Pod> = [start], is_found = List.filled(pod_count, false), done = 0
   is_found[start] = true
   while done < found.size {
+    invariant every pod: Pod { is_found[pod] == found.has(pod) }
+    invariant found.all_distinct(pod => pod)
+    invariant every index in 0..done {
+      every next: Pod {
+        if share_a_side(found[index], next) and counts[next] == counts[start] { is_found[next] }
+      }
+    }
+
     for next in neighbors(found[done]) {
       if is_found[next] or counts[next] != counts[start] { continue }
       is_found[next] = true

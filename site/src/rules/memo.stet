@@ -22,7 +22,11 @@ fn Reach.imprint_on(self, counts: [u16]) -> Imprint {
 // Once a memo is written, nothing can change its group or its ink.
 pub type Memo { pub readonly to: Group, pub readonly ink: Ink, reach: Reach }
 
-pub fn Memo.new(to: Group, ink: Ink, take reach: Reach) -> Memo { Memo { to, ink, reach } }
+pub fn Memo.new(to: Group, ink: Ink, take reach: Reach) -> Memo {
+  claim result.to == to and result.ink == ink
+
+  Memo { to, ink, reach }
+}
 
 pub fn Memo.enter_in(self, edit sent: Ledger) {
   // No other group's picture changes.

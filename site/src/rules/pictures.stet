@@ -28,7 +28,9 @@ pub fn reassign(edit sent: Ledger, from: Group, to: Group) {
   // No third group's picture changes.
   claim every group: Group {
     every pod: Pod {
-      group == from or group == to or sent.addressed_to(group, pod) == old sent.addressed_to(group, pod)
+      group == from
+        or group == to
+        or sent.addressed_to(group, pod) == old sent.addressed_to(group, pod)
     }
   }
 
@@ -51,7 +53,10 @@ pub fn reassign(edit sent: Ledger, from: Group, to: Group) {
 
 fn converted(memos: u16, from: Group, to: Group) -> u16 {
   // An ink stays the same ink, and any other count stays as it is.
-  claim every ink: Ink { if ink.count_for(from) == memos { ink.count_for(to) == result } }
+  claim every ink: Ink {
+    if ink.count_for(from) == memos { ink.count_for(to) == result }
+  }
+
   claim result == memos or any ink: Ink { ink.count_for(from) == memos }
 
   color = inks.color_with(memos, from) else return memos
