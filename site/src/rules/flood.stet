@@ -30,6 +30,8 @@ pub fn region(counts: [u16], start: Pod) -> List<Pod> {
   while done < found.size {
     invariant every pod: Pod { is_found[pod] == found.has(pod) }
     invariant found.all_distinct(pod => pod)
+
+    // Each pod that's done has had its neighbors looked at, which is why the fill leaves no gap.
     invariant every index in 0..done {
       every next: Pod {
         if share_a_side(found[index], next) and counts[next] == counts[start] { is_found[next] }
