@@ -9,6 +9,8 @@ import ./rules/employee { Employee }
 import ./rules/inks { Ink }
 import ./rules/ledger { Group }
 import ./rules/lettering
+import ./rules/loads { Load }
+import ./rules/spin
 import ./rules/stamps { Stamp }
 
 fn icon_of(tool: Tool) -> icons.Drawing {
@@ -114,12 +116,22 @@ view InkChoices() {
   </div>
 }
 
+// How far ahead of the background each load ends up in each ink. The build works these out, since
+// once `facing` has met such large gains, the browser runs it more slowly for the whole wall.
+const leads = Load.all.map(load => inks.colors.map(ink => {
+  Employee(load, memos: ink.count_for(:holders(load)) else panic("each color has a count"))
+    .facing(0)
+}))
+
+// The swatches are repainted only fifteen times a second, which is every 1.6 degrees.
+live swatch_tick = office.now / 4 * 4
+
 // A dot of the ink on the background. Both change color as the staff turn.
 view Swatch(ink: Ink) {
   load = drawing.recipients.shown_by()
-  memos = ink.count_for(:holders(load)) else return
-  background = glaze.tile(Employee(load).facing(office.now), 0)
-  dot = glaze.tile(Employee(load, memos: memos).facing(office.now), 0)
+  lead = leads[Int(load)][inks.colors.find(ink) else return]
+  facing = Employee(load).facing(@swatch_tick)
+  (background, dot) = (glaze.tile(facing, 0), glaze.tile((facing + lead) % spin.full_turn, 0))
 
   <svg class="swatch" viewBox="0 0 16 10" aria-hidden="true">
     <rect width="16" height="10" fill="rgb({background.red} {background.green} {background.blue})"/>

@@ -3,7 +3,6 @@ import ./helpers {
   click_at, color_of, dab, draw_through, file_at, is_same_glaze, open_office, point, saved_wall,
   tally, wall, write_to,
 }
-import ./rules/loads { Load }
 
 with test_tabs
 
