@@ -51,7 +51,7 @@ pub view PictureList(on.close) {
   }
 
   <dialog.Dialog class="paper light" aria-label="Pictures" on.close={on.close()}>
-    <h2>"Pictures on file"</h2>
+    <h2 tabindex="-1" autofocus>"Pictures on file"</h2>
     // This takes the focus if the row that had it goes.
     <div class="pictures" tabindex="-1">
       if @owners.is_empty() {
