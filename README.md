@@ -46,7 +46,7 @@ Where someone faces depends only on their load, their memos and the clock. Withd
 
 If a second finger lands within 300 ms of the first, while that's still down, it's a pinch, however far the first has slid. That holds even if one of them misses the wall, though then it doesn't zoom. It leaves no trace on the staff, the saved wall, Undo, Redo or a pause. So what a finger draws is held back, and isn't seen or saved until it lifts or that time is up. It keeps the group and the ink that it was drawn with, and is sent even if a hunt has opened in that moment. If the second finger comes later, a stroke that has begun stays.
 
-*Shred all* asks first. It can be undone, but not after a reload or another tab's save.
+*Shred all* asks first. It and *Discard* can be undone, but not after a reload or another tab's save.
 
 A drawing's shape may show on your own wall, and all nine loads may have pictures. A link carries each picture as it was drawn, even one whose memos add up to nearly whole turns. A hunt still lists such a picture and a click still finds it, but it's hard to see. The sender is warned if most of a picture is within 14° of its background, or if fewer than three loads are left for busywork.
 
@@ -71,16 +71,19 @@ These hold for calls that return. The clock would overflow after some 4,000 year
 
 | Keeping their place | Claim | Where it stops |
 |-|-|-|
-| Only the memo pad, the keys for Undo and Redo, the saved wall and hand.stet can send or withdraw a memo. Only loading the page or changing its address staffs a wall. Only frames advance the clock, and only Pause stops it. | The claims at the top of app.stet, and `commands.run` | They list who may make each call. They don't see which events are passed to hand.stet, a link that changes the address, office.stet setting its own vars, or when its clock's task runs. |
+| Only the memo pad with its *Pictures*, the keys for Undo and Redo, the saved wall and hand.stet can send or withdraw a memo. Only loading the page or changing its address staffs a wall. Only frames advance the clock, and only Pause stops it. | The claims at the top of app.stet, and `commands.run` | They list who may make each call. They don't see which events are passed to hand.stet, a link that changes the address, office.stet setting its own vars, or when its clock's task runs. |
 | A memo is begun only by the main button without Shift, Space, Enter or a touch that's been taken for drawing. None is begun or continued in a hunt. | hand.stet | Telling a finger's stroke from a pinch, and ending a stroke, are only tested. What a finger drew just before a hunt opened is still sent. |
 | Drawing a memo that's held back saves nothing, and reaches nobody. | `drawing.begin_memo`, `drawing.continue_memo` | When it's held back, sent or dropped is only tested. |
 | The clock never runs backward. | `Stopwatch` | Its rate is only tested. |
 
 | Memos and walls | Claim | Where it stops |
 |-|-|-|
-| A memo for a group in a pod is counted for that group in that pod, and for nobody else. An inbox is full at 65,535. | `Ledger.send`, and `write`, `send_draft` and `deliver` in drawing.stet | That the *To* field chooses the group, also for a memo that's held back, is only tested. |
-| *Shred all* acts only after a yes. | app.stet | The question's words, buttons and focus are only tested. |
-| Delivering memos gives everyone their own, changes nobody's seat or load, and jolts nobody's direction or speed. | `Wall.follow`, `office.follow` | Someone whose memo is withdrawn does jump. |
+| A memo goes to the group that was in *To* as it was drawn, in the ink that was chosen then, even if it's held back. | app.stet, `Memo.new`, and `write`, `send_draft` and `deliver` in drawing.stet | That the field and the buttons show and set those two choices, and that a memo is delivered at all, are only tested. |
+| Outside *Pile on*, each pod that a memo reaches ends in its ink, or the next for a second tone, whatever was there. *Pile on* adds one memo, or two, until an inbox is full at 65,535. No other pod changes, and no other group's picture. | `Memo.enter_in`, `Ledger.send` | The table's numbers, and which ink is next, are only tested. |
+| A fill reaches just the pods that are joined to its start by their sides and have the same count for its group, and each of them once. | `flood.region`, `Memo.enter_in` | Which pod it starts from is only tested. |
+| *Pictures* has every group with a memo, and no other. Discarding clears one picture and leaves the rest. Reassigning changes just its two groups, keeps both shapes, and turns each ink into the same ink and no other count. | rules/pictures.stet, `discard` and `reassign` in drawing.stet | The list's order, its thumbnails and which row a button acts on are only tested. |
+| *Shred all* and *Discard* act only after a yes. Nothing is discarded or reassigned in a hunt. | app.stet, picture_list.stet | The question's words, buttons and focus are only tested. |
+| Delivering memos gives everyone their own, changes nobody's seat or load, and jolts nobody's direction or speed. | `Wall.follow`, `office.follow` | Someone who's left with fewer memos may jump. |
 | After a delivery, everyone finishes the tucks that they owed, and takes exactly two seconds for each new memo. Then their arms are out, at the common speed. | `Wall.follow`, `arms_go_out_on_time` | |
 | A wall opens with everyone's own memos answered and their arms out, and with the same load in each seat every time. | `Wall.new`, `Employee.new`, `reopens_as_it_was` | |
 | Every pod has every load. A filtered tile shows that pod's holder, with that pod's memos for that load. With no filter, everyone has a tile. | `Wall`, `Grid.occupant` and the lemmas below it | Where a tile falls on the screen is only tested. |
@@ -90,6 +93,7 @@ These hold for calls that return. The clock would overflow after some 4,000 year
 | Hunts | Claim | Where it stops |
 |-|-|-|
 | A friend gets each load's picture as it was drawn, with no busywork on it. Memos to all staff are left out, or go to the ferns if there are no others. | `a_friend_gets_every_picture`, `Hunt.staff` | |
+| Once their tucks are done, a load's three inks and its background are all at least 55° apart. So are all staff's, when the ferns keep them. | `inks_stand_apart` | On your own wall, all staff's memos are added to a load's, so there it may not hold. |
 | The hunt's list has each load that has a picture, once, and no other. Only a blank wall makes no hunt. | `Hunt`, `Hunt.new` | |
 | A click on any part of a picture, through its filter, finds it. One that's over four pods away doesn't. The hunt is over when all are found. | `Hunt.report`, `Hunt.is_over` | A near miss, and whether the eye can see a picture, are only tested. |
 | A hunter is only credited with loads on the hunt's list, and with each only once. A click is judged to be on busywork just when the filter's load isn't on it. | `Hunt`, `Hunt.report` | |
@@ -115,6 +119,8 @@ These hold for calls that return. The clock would overflow after some 4,000 year
 - That each load gains at least 20° more than the one before, from 29° for staplers to 250° for ferns, and that up to four memos leave it at least 14° out of step.
 - That all 100,000 names differ.
 - Which pods a stroke, a stamp or a message reaches, and that Undo leaves no trace. A dab is tried on all 100,000 seats.
+- That each change is one Undo, and that one which changes nothing leaves Undo, Redo and a pause alone.
+- That the swatches match the wall, that thumbnails tell the inks apart, and that the memo pad and the file fit at 1280 by 800.
 - That what's saved is every memo that nobody took back. It's compared with a model through random strokes, Undo, reloads and another tab's saves. A killed browser was only tried by hand.
 - That the keyboard's pointer is drawn, and stays on the screen.
 - That a link or a saved wall that's cut short is refused.
@@ -123,10 +129,10 @@ These hold for calls that return. The clock would overflow after some 4,000 year
 
 ### Speed
 
-With no GPU, in a window of 1280 by 800, `stet profile` gave about 60 frames a second for the whole wall, and 20 to 35 for a hunt at the zooms that show the most people. Drawing without a break ran at about 35, and at 20 on a wall where every pod's memos differ from the last one's. It hasn't been timed with a GPU or on a phone.
+With no GPU, in a window of 1280 by 800, `stet profile` gave about 60 frames a second for the whole wall, and 20 to 35 for a hunt at the zooms that show the most people. Drawing without a break ran at about 35, and at 20 on a wall where every pod's memos differ from the last one's. Filling the whole wall, or reassigning one of ten pictures that cover it, takes about a fifth of a second. It hasn't been timed with a GPU or on a phone.
 
 ## The code
 
 site/src/rules/ has no vars or views, and site/src/paint/ draws on the canvas. In site/src/ itself, office, drawing, viewer, hand, hunting and scores hold the state, and the rest are views and shortcuts.
 
-It uses Stet's look, icons, dialog, toasts, tooltips, shortcuts, extra/undo, extra/gestures, and the zoom rules of extra/zoomable. It leaves out that package's `Zoomable` view and buttons, because here a drag has to draw, the canvas is painted afresh at each zoom, and the buttons share a bar with two others.
+It uses Stet's look, icons, dialog, menus, toasts, tooltips, shortcuts, extra/undo, extra/gestures, and the zoom rules of extra/zoomable. It leaves out that package's `Zoomable` view and buttons, because here a drag has to draw, the canvas is painted afresh at each zoom, and the buttons share a bar with two others. *Pictures* is a short list of prints in a fixed order, with no columns, so it isn't a table.
