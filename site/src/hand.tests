@@ -173,6 +173,9 @@ test "however a finger slides, a second within 300 ms leaves no trace, and else 
     (before, drawn) = (saved_wall(tab), drawn_by_mouse(tab, path))
     tab.click("Pause")
 
+    // Undo has scrolled the page. Reaching for the heading later would move the wall under a
+    // finger.
+    tab.hover(css("h1"))
     tab.finger_down(wall, path[0].0, path[0].1)
     for (x, y) in path[1..] {
       wait(time / (path.size - 1))
