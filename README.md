@@ -12,6 +12,7 @@ It's written in Stet, whose pages are experimental, and it has only been tried i
 
 - **Draw** with the brush, a stamp, some words or the fill, in one of five inks. Address the memo to all staff or to one of nine loads. Your wall is kept in the browser.
 - ***Pictures*** lists each group's picture, to edit, discard or reassign.
+- ***Hurry***, the double arrow beside *Pause*, brings the inks in six times as fast.
 - **Filter** with the buttons below the wall.
 - **Zoom** by scrolling or pinching, or press *Meet the staff*. To move about, drag with Shift, the right button, two fingers or the *Look* tool.
 - **Point** at anyone to read their file. On the wall, the arrow keys move a red frame, which the camera follows.
@@ -43,6 +44,8 @@ In *Pictures*, *Edit* sets *To* and the filter. *Discard* asks first, and clears
 Each stroke, stamp, message, fill, discard or reassignment is one Undo. One that changes nothing leaves Undo, Redo and a pause alone.
 
 Where someone faces depends only on their load, their memos and the clock. Withdrawing a memo stands outside the physics, whether it's by *Undo*, *Shred all*, an ink or *Pictures*: it puts people where they'd have been without it. Only someone who's left with fewer memos jumps, so a pinch never makes anyone. *Pause* and a hidden tab stop the clock for everyone at once, any change to your drawing ends a pause, even from another tab, and a reload starts the clock again.
+
+*Hurry*, or H, runs that clock six times as fast, so a tuck takes a third of a second, even one that's under way or is asked for meanwhile. Since no chair may lose or gain momentum, the background turns faster too, and a file's speeds are by the office's clock and not your watch. It's enabled while anyone on your own wall has a tuck to finish, seen or not, and never in a hunt. Pressing it ends a pause. A hurry ends when nobody has a tuck left, or with a second press, *Pause* or a hunt, and holding H counts as one press. It changes nobody's memos, nor how far ahead of the background they end. It's no change to your drawing, and neither a reload nor another tab knows of it.
 
 If a second finger lands within 300 ms of the first, while that's still down, it's a pinch, however far the first has slid. That holds even if one of them misses the wall, though then it doesn't zoom. It leaves no trace on the staff, the saved wall, Undo, Redo or a pause. So what a finger draws is held back, and isn't seen or saved until it lifts or that time is up. It keeps the group and the ink that it was drawn with, and is sent even if a hunt has opened in that moment. If the second finger comes later, a stroke that has begun stays.
 
@@ -135,4 +138,4 @@ With no GPU, in a window of 1280 by 800, `stet profile` gave about 60 frames a s
 
 site/src/rules/ has no vars or views, and site/src/paint/ draws on the canvas. In site/src/ itself, office, drawing, viewer, hand, hunting and scores hold the state, and the rest are views and shortcuts.
 
-It uses Stet's look, icons, dialog, menus, toasts, tooltips, shortcuts, extra/undo, extra/gestures, and the zoom rules of extra/zoomable. It leaves out that package's `Zoomable` view and buttons, because here a drag has to draw, the canvas is painted afresh at each zoom, and the buttons share a bar with two others. *Pictures* is a short list of prints in a fixed order, with no columns, so it isn't a table.
+It uses Stet's look, icons, dialog, menus, toasts, tooltips, shortcuts, extra/undo, extra/gestures, and the zoom rules of extra/zoomable. It leaves out that package's `Zoomable` view and buttons, because here a drag has to draw, the canvas is painted afresh at each zoom, and the buttons share a bar with three others. *Pictures* is a short list of prints in a fixed order, with no columns, so it isn't a table.
