@@ -21,6 +21,9 @@ pub fn Employee.ticks_tucked(self, now: Int) -> Size {
 
 pub fn Employee.is_done(self, now: Int) -> Bool { @ticks_tucked(now) == Int(@memos) * tuck_ticks }
 
+// The tick at which their last tuck ends.
+pub fn Employee.done_at(self) -> Int { @started + Int(@memos) * tuck_ticks }
+
 // How many ticks of tucking are still owed. Memos that have been answered don't count.
 pub spec fn Employee.backlog(self, now: Int) -> Int {
   max(@started + @memos * tuck_ticks - max(now, @started), 0)

@@ -5,8 +5,9 @@ import ./loads { Load, load_count }
 import ./seating { Pod, Seat, headcount, pod_of }
 import ./spin { tuck_ticks }
 
-// `delivered` is the tick at which memos were last delivered.
-pub type Wall { staff: List<Employee>, delivered: Int = 0 }
+// `delivered` is the tick at which memos were last delivered, and `done_at` the first from then on
+// at which nobody has a tuck left.
+pub type Wall { staff: List<Employee>, delivered: Int = 0, done_at: Int = 0 }
   claim @staff.size == headcount
   // A seat has the same load on every wall.
   claim every seat: Seat { @staff[seat].load == seating.hand_out_loads()[seat] }
@@ -39,6 +40,9 @@ pub spec fn Wall.shows(self, sent: Ledger) -> Bool {
 }
 
 pub fn Wall.at(self, seat: Seat) -> read Employee { @staff[seat] }
+
+// Whether anyone has a tuck to finish.
+pub fn Wall.is_busy(self, now: Int) -> Bool { now < @done_at }
 
 pub fn Wall.holder(self, load: Load, pod: Pod) -> Seat {
   claim @staff[result].load == load and pod_of(result) == pod
@@ -76,9 +80,11 @@ pub fn Wall.follow(edit self, sent: Ledger, now: Int) {
   }
 
   @delivered = now
+  @done_at = now
   for seat in 0..headcount {
     memos = sent.memos(@staff[seat].load, pod_of(seat))
     if memos != @staff[seat].memos { @staff[seat].set_memos(memos, now) }
+    @done_at = max(@done_at, @staff[seat].done_at())
   }
 }
 

@@ -49,3 +49,23 @@ test "someone who has answered a thousand memos takes two seconds over the next"
   wall.follow(sent, 100)
   expect not wall.at(0).is_done(289) and wall.at(0).is_done(290)
 }
+
+test "a wall is busy until its last tuck ends, or is withdrawn" {
+  var sent = Ledger()
+  sent.send(:all_staff, 5, copies: 4)
+  var wall = Wall(sent)
+  expect not wall.is_busy(0)
+
+  // The later memo is answered first.
+  sent.send(:holders(:staplers), 9, copies: 3)
+  wall.follow(sent, 10)
+  sent.send(:holders(:ferns), 11_038)
+  wall.follow(sent, 50)
+  expect [50, 170, 369, 370].map(now => wall.is_busy(now)) == [true, true, true, false]
+
+  sent.set(:holders(:staplers), 9, 0)
+  wall.follow(sent, 60)
+  expect wall.is_busy(169) and not wall.is_busy(170)
+  wall.follow(Ledger(), 70)
+  expect not wall.is_busy(70)
+}
