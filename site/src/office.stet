@@ -14,6 +14,8 @@ pub var is_paused = false
 var clock = Stopwatch()
 
 pub live now = @clock.ticks()
+pub live is_hurrying = @clock.is_hurrying
+pub live can_hurry = @away is none and @home.is_busy(@now)
 
 task keep_time {
   run while not @is_paused
@@ -22,6 +24,7 @@ task keep_time {
   loop {
     frame = await Window.next_frame()
     @clock.advance(frame - last_frame)
+    end_needless_hurry()
     last_frame = frame
   }
 }
@@ -33,12 +36,32 @@ pub fn follow(sent: Ledger) {
 
   @home.follow(sent, @now)
   @is_paused = false
+  end_needless_hurry()
 }
 
 // Opens a saved wall, whose memos were all answered before anyone looked.
 pub fn restaff(sent: Ledger) { @home = Wall(sent) }
 
 // Shows a hunt's wall, or the one at home again if this is none.
-pub fn visit(search: Hunt?) { @away = search.map(it => it.staff()) }
+pub fn visit(search: Hunt?) {
+  @away = search.map(it => it.staff())
+  end_needless_hurry()
+}
 
-pub fn set_paused(is_paused_now: Bool) { @is_paused = is_paused_now }
+pub fn set_paused(is_paused_now: Bool) {
+  @is_paused = is_paused_now
+  if is_paused_now { @clock.end_hurry() }
+}
+
+pub fn toggle_hurry() {
+  if @is_hurrying {
+    @clock.end_hurry()
+  } else if @can_hurry {
+    @clock.hurry()
+    @is_paused = false
+  }
+}
+
+fn end_needless_hurry() {
+  if not @can_hurry { @clock.end_hurry() }
+}

@@ -26,6 +26,11 @@ canvas.can-write { cursor: crosshair }
 
 .camera button { color: var(--paper) }
 
+.camera button[aria-pressed=true] {
+  background: var(--paper);
+  color: var(--ink);
+}
+
 /* On a small wall the buttons would cover too much, so they go below it. */
 @media (width < 900px), (height < 480px) {
   canvas { height: calc(100% - 2.75rem) }

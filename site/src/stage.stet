@@ -95,6 +95,7 @@ view CameraButtons() {
       on.click={viewer.zoom_by(2.0)}
     />
     <PauseButton/>
+    <HurryButton/>
   </div>
 }
 
@@ -103,6 +104,16 @@ view PauseButton() {
     label={if office.is_paused { "Resume" } else { "Pause" }}
     icon={if office.is_paused { icons.play } else { icons.pause }}
     on.click={office.set_paused(not office.is_paused)}
+  />
+}
+
+view HurryButton() {
+  <IconButton
+    label="Hurry"
+    icon={icons.fast_forward}
+    disabled={not office.can_hurry}
+    aria-pressed={office.is_hurrying}
+    on.click={office.toggle_hurry()}
   />
 }
 

@@ -1,4 +1,4 @@
-// The office's clock. It can be started and advanced, but never set.
+// The office's clock. It can be started, advanced and hurried, but never set.
 import ./spin
 
 const second_us = 1_000_000
@@ -6,7 +6,11 @@ const second_us = 1_000_000
 // A hidden tab gets no frames. The office waits for it, so that nobody misses a tuck.
 const longest_frame_us = second_us / 4
 
-pub type Stopwatch { elapsed_us: Int }
+// A hurry speeds up the whole clock. If it sped up only the tucks, the chairs would have to gain
+// momentum to end as far ahead.
+const hurry_rate = 6
+
+pub type Stopwatch { elapsed_us: Int, pub readonly is_hurrying: Bool = false }
   claim @elapsed_us >= 0
   // Time never runs backward.
   claim every method { @ticks() >= old @ticks() }
@@ -22,5 +26,10 @@ pub fn Stopwatch.ticks(self) -> Int {
 }
 
 pub fn Stopwatch.advance(edit self, frame_ms: F64) {
-  @elapsed_us += (frame_ms * 1000.0).round().to_int_clamped(0, longest_frame_us)
+  frame_us = (frame_ms * 1000.0).round().to_int_clamped(0, longest_frame_us)
+  @elapsed_us += if @is_hurrying { hurry_rate * frame_us } else { frame_us }
 }
+
+pub fn Stopwatch.hurry(edit self) { @is_hurrying = true }
+
+pub fn Stopwatch.end_hurry(edit self) { @is_hurrying = false }

@@ -1,0 +1,170 @@
+// The Hurry button, from the page's side.
+import test_tabs { BrowserTab, css, wait }
+import ./helpers { color_of, dab, file_at, open_office, open_phone, saved_wall, write_to }
+import ./paint/glaze
+import ./rules/ledger { Ledger }
+import ./rules/loads { Load }
+import ./rules/scatter { scatter }
+import ./rules/seating { Seat }
+import ./rules/spin
+import ./rules/wall { Wall }
+
+with test_tabs
+
+type Hurry = disabled | ready | pressed
+
+fn hurry(tab: BrowserTab) -> Hurry {
+  is_pressed = tab.attribute("Hurry", "aria-pressed") == "true"
+  if tab.is_enabled("Hurry") {
+    return if is_pressed { :pressed } else { :ready }
+  }
+
+  expect not is_pressed
+  :disabled
+}
+
+// The dab is at (60, 40).
+fn dab_in_final(load: Load, browser: Str = "tab") -> BrowserTab {
+  tab = open_office(browser: browser)
+  write_to(tab, load)
+  tab.click("Final")
+  dab(tab, 60, 40)
+  tab
+}
+
+// Which way someone faces, in whole degrees, going by their tile. It needs the filter to be off,
+// since a larger tile has a gloss over its glaze.
+fn facing(tab: BrowserTab, seat: Seat) -> Int {
+  seen = color_of(tab, seat % seating.columns, seat / seating.columns)
+  for degrees in 0..360 {
+    color = glaze.tile(degrees * (spin.full_turn / 360), scatter(seat, 1, glaze.shade_count))
+    if seen.r == color.red and seen.g == color.green and seen.b == color.blue { return degrees }
+  }
+
+  panic("the tile has a glaze")
+}
+
+// A pod's holder is cruising with this many memos, and this far ahead of the background.
+fn expect_holder(tab: BrowserTab, load: Load, pod: (Int, Int), memos: Int, degrees: Int) {
+  expect file_at(tab, load, pod.0, pod.1) == memos and tab.texts(css("dd"))[1] == "4.00 rpm"
+  tab.press("0")
+  tab.hover(css("h1"))
+  wait(1s)
+  holder = Wall(Ledger()).holder(load, pod.1 * 133 + pod.0)
+
+  // There's a glaze for each whole degree, so the difference of two may be one out.
+  lead = (facing(tab, holder) - facing(tab, 0)).floor_mod(360)
+  expect (lead - degrees).abs() <= 1
+}
+
+test "Hurry is enabled just while someone has a tuck to finish" {
+  set_time_limit(120s)
+  tab = open_office()
+  expect hurry(tab) == :disabled
+  write_to(tab, :ferns)
+  dab(tab, 60, 40)
+  expect hurry(tab) == :ready
+  wait(1800ms)
+  expect hurry(tab) == :ready
+  wait(700ms)
+  expect hurry(tab) == :disabled
+}
+
+test "a hurry brings the staplers' Final in three seconds, and changes nothing in the drawing" {
+  set_time_limit(120s)
+  waited = dab_in_final(:staplers, browser: "waited")
+  (saved, link) = (waited.stored(:unsent, "wall"), link_of(waited))
+  waited.close()
+
+  tab = dab_in_final(:staplers)
+  tab.click("Hurry")
+  expect hurry(tab) == :pressed
+  wait(2700ms)
+  expect hurry(tab) == :pressed
+  wait(800ms)
+  expect hurry(tab) == :disabled
+  expect_holder(tab, :staplers, (60, 40), 9, 259)
+
+  expect tab.stored(:unsent, "wall") == saved and link_of(tab) == link
+  tab.click("Undo")
+  expect saved_wall(tab).is_blank() and tab.is_disabled("Undo")
+  tab.click("Redo")
+  wait(17s)
+  expect hurry(tab) == :ready
+  wait(2s)
+  expect hurry(tab) == :disabled
+}
+
+// This leaves out the host, since each of a test's browsers has its own.
+fn link_of(tab: BrowserTab) -> Text {
+  tab.click("Hide it for a friend")
+  link = tab.value("Link").cut('#').1 else panic("a link holds a hunt")
+  tab.press("escape")
+  link
+}
+
+test "a memo that's sent during a hurry is hurried too" {
+  set_time_limit(120s)
+  tab = dab_in_final(:staplers)
+  tab.click("Hurry")
+  wait(2s)
+  dab(tab, 20, 20)
+  wait(2500ms)
+  expect hurry(tab) == :pressed
+  wait(1s)
+  expect hurry(tab) == :disabled
+  for pod in [(60, 40), (20, 20)] { expect_holder(tab, :staplers, pod, 9, 259) }
+}
+
+test "a second press or Pause ends a hurry, and what's left goes at the usual pace" {
+  set_time_limit(120s)
+  tab = dab_in_final(:staplers)
+  tab.click("Hurry")
+  wait(1s)
+  for button in each("Hurry", "Pause Resume").words() {
+    tab.click(button)
+    expect hurry(tab) == :ready
+  }
+
+  wait(11s)
+  expect hurry(tab) == :ready
+  wait(2s)
+  expect hurry(tab) == :disabled
+  expect_holder(tab, :staplers, (60, 40), 9, 259)
+}
+
+test "on a phone, Hurry is beside Pause, ends a pause and hurries a whole wall" {
+  set_time_limit(120s)
+  tab = open_phone()
+  write_to(tab, :ferns)
+  tab.click("Final")
+  tab.click("Fill")
+  dab(tab, 60, 40)
+  tab.click("Pause")
+  tab.tap("Hurry")
+  expect hurry(tab) == :pressed and tab.is_visible("Pause")
+  wait(2500ms)
+  expect hurry(tab) == :disabled
+  for (column, row) in [(0, 0), (60, 40), (132, 82)] {
+    expect file_at(tab, :ferns, column, row) == 6 and tab.texts(css("dd"))[1] == "4.00 rpm"
+  }
+
+  [first, pause, last] = ["Meet the staff", "Pause", "Hurry"].map(it => tab.bounding_box(it))
+    else panic("there are three")
+  expect first.y == pause.y and pause.y == last.y
+  expect first.x >= 0.0 and last.x + last.width <= 390.0
+  expect not tab.overflows_horizontally(css("html"))
+}
+
+test "there's no hurrying in a hunt, and opening one ends a hurry" {
+  set_time_limit(120s)
+  tab = dab_in_final(:staplers)
+  if each(false, true) { tab.click("Hurry") }
+  tab.click("Practice hunt")
+  expect hurry(tab) == :disabled
+  wait(2s)
+  tab.click("Back to my wall")
+  expect hurry(tab) == :ready
+  wait(15s)
+  expect hurry(tab) == :ready
+}
