@@ -111,6 +111,9 @@ fn hear_shortcut(event: KeyEvent) {
 
   // A key that's held would begin the glide again before it had got anywhere.
   if event.repeat and viewer.is_gliding { return }
+
+  // It would also start and end a hurry by turns, or start one for a later memo.
+  if event.repeat and order == :hurry { return }
   commands.run(order)
 }
 

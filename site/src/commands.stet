@@ -15,6 +15,7 @@ pub type Order =
   | zoom_out
   | close_up
   | pause
+  | hurry
   | undo
   | redo
 
@@ -26,6 +27,7 @@ pub const all: List<Command<Order>> = [
   Command { id: :zoom_out, label: "Zoom out", keys: "-" },
   Command { id: :close_up, label: "Meet the staff, or step back", keys: "m" },
   Command { id: :pause, label: "Pause or resume", keys: "p" },
+  Command { id: :hurry, label: "Hurry, or stop hurrying", keys: "h" },
   Command { id: :undo, label: "Undo", keys: "mod+z" },
   Command { id: :redo, label: "Redo", keys: "mod+shift+z" },
 ]
@@ -47,6 +49,7 @@ pub fn run(order: Order) {
     :zoom_out => viewer.zoom_by(0.5)
     :close_up => viewer.toggle_close_up()
     :pause => toggle_pause()
+    :hurry => office.toggle_hurry()
     :undo => take_back()
     :redo => send_again()
   }

@@ -42,7 +42,13 @@ pub view Handbook(on.close) {
       "another group, or swaps it for theirs."
     </p>
     <p>
-      <b>"7. Getting around. "</b>
+      <b>"7. Deadlines. "</b>
+      "Hurry, the double arrow beside Pause, runs the office's clock six times as fast until nobody "
+      "has a tuck left. Your picture comes out just the same, only sooner. Staff notice nothing, so "
+      "their files show the usual speeds. A second press, Pause or a hunt ends it early."
+    </p>
+    <p>
+      <b>"8. Getting around. "</b>
       "Scroll or pinch to zoom. To move, drag with Shift, the right button or two fingers. "
       "On the wall, the arrow keys point and Space presses."
     </p>

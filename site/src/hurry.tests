@@ -1,5 +1,5 @@
 // The Hurry button, from the page's side.
-import test_tabs { BrowserTab, css, wait }
+import test_tabs { BrowserTab, css, role, wait }
 import ./helpers { color_of, dab, file_at, open_office, open_phone, saved_wall, write_to }
 import ./paint/glaze
 import ./rules/ledger { Ledger }
@@ -61,6 +61,10 @@ test "Hurry is enabled just while someone has a tuck to finish" {
   set_time_limit(120s)
   tab = open_office()
   expect hurry(tab) == :disabled
+  tab.click("Pause")
+  tab.press("h")
+  expect hurry(tab) == :disabled and tab.is_visible("Resume")
+  tab.click(role(:button, "Resume"))
   write_to(tab, :ferns)
   dab(tab, 60, 40)
   expect hurry(tab) == :ready
@@ -162,9 +166,57 @@ test "there's no hurrying in a hunt, and opening one ends a hurry" {
   if each(false, true) { tab.click("Hurry") }
   tab.click("Practice hunt")
   expect hurry(tab) == :disabled
+  tab.press("h")
+  expect hurry(tab) == :disabled
   wait(2s)
   tab.click("Back to my wall")
   expect hurry(tab) == :ready
   wait(15s)
   expect hurry(tab) == :ready
+}
+
+test "H hurries staff who are filtered out" {
+  set_time_limit(120s)
+  tab = dab_in_final(:monitors)
+  tab.click("Show only potted ferns")
+  tab.press("h")
+  expect hurry(tab) == :pressed
+  wait(3s)
+  expect hurry(tab) == :disabled
+  expect_holder(tab, :monitors, (60, 40), 7, 273)
+}
+
+test "an H that's held is one press, and one that's typed in a field is none" {
+  set_time_limit(120s)
+  tab = dab_in_final(:staplers)
+  tab.key_down("h")
+  tab.key_repeat("h")
+  expect hurry(tab) == :pressed
+  tab.key_up("h")
+  tab.press("h")
+  expect hurry(tab) == :ready
+  tab.click("Words")
+  for field in ["Re", "To"] {
+    tab.press_in(field, "h")
+    expect hurry(tab) == :ready
+  }
+}
+
+test "the keys still work once Hurry has been disabled under the focus" {
+  set_time_limit(120s)
+  tab = dab_in_final(:ferns)
+  tab.click("Hurry")
+  wait(2500ms)
+  expect hurry(tab) == :disabled
+  tab.press("ctrl+z")
+  expect saved_wall(tab).is_blank()
+}
+
+test "the handbook explains Hurry, and lists its key" {
+  set_time_limit(120s)
+  tab = open_office()
+  tab.click("Handbook")
+  expect tab.has_text(role(:dialog), "six times as fast")
+  expect tab.has_text(role(:dialog), "Hurry, or stop hurrying")
+  expect tab.texts(css("dialog kbd")).has("H")
 }
