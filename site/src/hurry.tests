@@ -220,3 +220,60 @@ test "the handbook explains Hurry, and lists its key" {
   expect tab.has_text(role(:dialog), "Hurry, or stop hurrying")
   expect tab.texts(css("dialog kbd")).has("H")
 }
+
+test "a hurry leaves Redo alone, and ends as soon as Undo leaves nobody a tuck" {
+  set_time_limit(120s)
+  tab = dab_in_final(:ferns)
+  dab(tab, 20, 20)
+  tab.click("Undo")
+  tab.click("Hurry")
+  wait(400ms)
+  expect hurry(tab) == :pressed and tab.is_enabled("Redo")
+
+  // No frame comes between these two.
+  tab.click("Undo")
+  tab.click("Redo")
+  expect hurry(tab) == :ready
+  wait(11s)
+  expect hurry(tab) == :ready
+}
+
+test "another tab doesn't hurry, and a reload forgets a hurry" {
+  set_time_limit(120s)
+  other = open_office()
+  tab = dab_in_final(:staplers)
+  tab.click("Hurry")
+  wait(3500ms)
+  expect hurry(tab) == :disabled and hurry(other) == :ready
+
+  // The other tab's memo is hurried only here.
+  dab(tab, 20, 20)
+  tab.click("Hurry")
+  dab(other, 40, 20)
+  wait(400ms)
+  expect hurry(tab) == :pressed and hurry(other) == :ready
+  other.close()
+
+  tab.reload()
+  wait(400ms)
+  expect hurry(tab) == :disabled
+  dab(tab, 90, 20)
+  wait(1800ms)
+  expect hurry(tab) == :ready
+}
+
+test "H doesn't end a pause in a hunt" {
+  set_time_limit(120s)
+  tab = dab_in_final(:staplers)
+  tab.click("Practice hunt")
+  tab.press("p")
+  tab.press("h")
+  expect hurry(tab) == :disabled and tab.is_visible("Resume")
+}
+
+test "the greeting can be hurried" {
+  set_time_limit(120s)
+  tab = open_office(saved: none)
+  tab.click("Hurry")
+  expect hurry(tab) == :pressed
+}
