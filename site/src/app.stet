@@ -39,6 +39,10 @@ claim never uses Stopwatch.new except [office.clock]
 claim never uses Stopwatch.advance except [office.keep_time]
 claim never uses office.set_paused except [stage.PauseButton, commands.toggle_pause]
 
+// Nobody hurries unless they're asked to, by the button or its key.
+claim never uses Stopwatch.hurry except [office.toggle_hurry]
+claim never uses office.toggle_hurry except [stage.HurryButton, commands.run]
+
 // A wall is staffed only as the page loads, or as its address changes.
 claim never uses Wall.new except [office.home, office.restaff, office.visit]
 claim never uses office.restaff except [drawing.open_saved]
@@ -90,7 +94,7 @@ claim never uses drawing.revise except [
 claim never uses drawing.discard except [picture_list.discard]
 claim never uses drawing.reassign except [picture_list.reassign]
 
-// Only a shortcut gives an order, so no other control can undo, redo or pause by way of one.
+// Only a shortcut gives an order, so no other control can undo, redo, pause or hurry by way of one.
 claim never uses commands.run except [hear_shortcut]
 
 // The wall is shredded, or a picture discarded, only after a yes.

@@ -38,6 +38,7 @@ pub const heard = all + [Command { id: Order.zoom_in, label: "Zoom in", keys: "s
 pub fn run(order: Order) {
   // No key that zooms or filters reaches the staff or their clock.
   claim before toggle_pause() { order == :pause }
+  claim before office.toggle_hurry() { order == :hurry }
   claim before take_back() { order == :undo }
   claim before send_again() { order == :redo }
 

@@ -17,6 +17,9 @@ pub live now = @clock.ticks()
 pub live is_hurrying = @clock.is_hurrying
 pub live can_hurry = @away is none and @home.is_busy(@now)
 
+// A hurry never outlasts its tucks, or lies in wait through a pause or a hunt.
+tested claim if @is_hurrying { @can_hurry and not @is_paused }
+
 task keep_time {
   run while not @is_paused
 
@@ -44,16 +47,27 @@ pub fn restaff(sent: Ledger) { @home = Wall(sent) }
 
 // Shows a hunt's wall, or the one at home again if this is none.
 pub fn visit(search: Hunt?) {
+  claim search is none or not @clock.is_hurrying
+
   @away = search.map(it => it.staff())
   end_needless_hurry()
 }
 
 pub fn set_paused(is_paused_now: Bool) {
+  claim not (@is_paused and @clock.is_hurrying)
+
   @is_paused = is_paused_now
   if is_paused_now { @clock.end_hurry() }
 }
 
 pub fn toggle_hurry() {
+  claim if old @clock.is_hurrying or old @away is not none { not @clock.is_hurrying }
+  claim @is_paused == (old @is_paused and not @clock.is_hurrying)
+
+  // The press itself moves nobody, and saves nothing.
+  claim @clock.ticks() == old @clock.ticks()
+  claim never uses Storage
+
   if @is_hurrying {
     @clock.end_hurry()
   } else if @can_hurry {

@@ -107,6 +107,27 @@ pub proof fn colleagues_end_in_step(a: Employee, b: Employee, now: Int) {
   claim a.facing(now) == b.facing(now)
 }
 
+// How far ahead they are of someone who has had no memos.
+spec fn Employee.lead(self, now: Int) -> Int {
+  (@facing(now) - Employee(@load).facing(now)).floor_mod(full_turn)
+}
+
+// A hurry changes only the ticks at which memos come and the wall is seen, and neither matters.
+pub proof fn hurrying_keeps_the_picture(hurried: Employee, waited: Employee, now: Int, then: Int) {
+  require hurried.load == waited.load and hurried.memos == waited.memos
+  require hurried.is_done(now) and waited.is_done(then)
+  claim hurried.lead(now) == waited.lead(then)
+
+  gained = spin.gain(hurried.load, hurried.ticks_tucked(now))
+  background_cancels(now * cruising_speed, gained)
+  background_cancels(then * cruising_speed, gained)
+}
+
+proof fn background_cancels(turned: Int, gained: Int) {
+  claim ((turned + gained).floor_mod(full_turn) - turned.floor_mod(full_turn)).floor_mod(full_turn)
+    == gained.floor_mod(full_turn)
+}
+
 pub proof fn undisturbed_staff_turn_in_unison(a: Employee, b: Employee, now: Int) {
   require a.memos == 0 and b.memos == 0
   claim a.facing(now) == b.facing(now)

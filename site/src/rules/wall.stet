@@ -18,6 +18,8 @@ pub type Wall { staff: List<Employee>, delivered: Int = 0, done_at: Int = 0 }
     }
   }
   claim every person in @staff { person.is_current_at(@delivered) }
+  claim every seat: Seat { @staff[seat].done_at() <= @done_at }
+  claim @done_at == @delivered or any seat: Seat { @staff[seat].done_at() == @done_at }
 
 // A wall whose staff have answered all of the ledger's memos by tick 0.
 pub fn Wall.new(sent: Ledger) -> Wall {
@@ -41,8 +43,14 @@ pub spec fn Wall.shows(self, sent: Ledger) -> Bool {
 
 pub fn Wall.at(self, seat: Seat) -> read Employee { @staff[seat] }
 
-// Whether anyone has a tuck to finish.
-pub fn Wall.is_busy(self, now: Int) -> Bool { now < @done_at }
+pub fn Wall.is_busy(self, now: Int) -> Bool {
+  // It's busy just while someone has a tuck to finish.
+  claim if now >= @delivered {
+    result == any seat: Seat { not @staff[seat].is_done(now) }
+  }
+
+  now < @done_at
+}
 
 pub fn Wall.holder(self, load: Load, pod: Pod) -> Seat {
   claim @staff[result].load == load and pod_of(result) == pod
@@ -82,6 +90,8 @@ pub fn Wall.follow(edit self, sent: Ledger, now: Int) {
   @delivered = now
   @done_at = now
   for seat in 0..headcount {
+    invariant @done_at == now or any earlier in 0..seat { @staff[earlier].done_at() == @done_at }
+
     memos = sent.memos(@staff[seat].load, pod_of(seat))
     if memos != @staff[seat].memos { @staff[seat].set_memos(memos, now) }
     @done_at = max(@done_at, @staff[seat].done_at())
