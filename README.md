@@ -79,6 +79,14 @@ These hold for calls that return. The clock would overflow after some 4,000 year
 | Drawing a memo that's held back saves nothing, and reaches nobody. | `drawing.begin_memo`, `drawing.continue_memo` | When it's held back, sent or dropped is only tested. |
 | The clock never runs backward. | `Stopwatch` | Its rate is only tested. |
 
+| Hurrying | Claim | Where it stops |
+|-|-|-|
+| The clock starts unhurried, and only *Hurry* or its shortcut can hurry it, never while a hunt's wall is showing. | `Stopwatch`, app.stet, `commands.run`, `office.toggle_hurry` | Which key that is, and that a press does start a hurry, are only tested. |
+| A hurry sends, withdraws and saves no memo. Once their tucks are done, someone is exactly as far ahead of the background as if you had waited. | app.stet, `office.toggle_hurry`, `hurrying_keeps_the_picture` | |
+| In a hurry, each frame counts for exactly six times as much. | `Stopwatch.advance` | A frame counts for a quarter of a second at most, before that. |
+| A second press, *Pause* or showing a hunt's wall ends a hurry. Starting one ends a pause, and no other press of *Hurry* does. | office.stet | That it ends by itself is only tested. |
+| A wall is busy just while one of its 100,000 has a tuck to finish. | `Wall.is_busy` | That the button follows this is only tested. |
+
 | Memos and walls | Claim | Where it stops |
 |-|-|-|
 | A memo goes to the group that was in *To* as it was drawn, in the ink that was chosen then, even if it's held back. | app.stet, `Memo.new`, and `write`, `send_draft` and `deliver` in drawing.stet | That the field and the buttons show and set those two choices, and that a memo is delivered at all, are only tested. |
@@ -87,7 +95,7 @@ These hold for calls that return. The clock would overflow after some 4,000 year
 | *Pictures* has every group with a memo, and no other. Discarding clears one picture and leaves the rest. Reassigning changes just its two groups, keeps both shapes, and turns each ink into the same ink and no other count. | rules/pictures.stet, `discard` and `reassign` in drawing.stet | The list's order, its thumbnails and which row a button acts on are only tested. |
 | *Shred all* and *Discard* act only after a yes. Nothing is discarded or reassigned in a hunt. | app.stet, picture_list.stet | The question's words, buttons and focus are only tested. |
 | Delivering memos gives everyone their own, changes nobody's seat or load, and jolts nobody's direction or speed. | `Wall.follow`, `office.follow` | Someone who's left with fewer memos may jump. |
-| After a delivery, everyone finishes the tucks that they owed, and takes exactly two seconds for each new memo. Then their arms are out, at the common speed. | `Wall.follow`, `arms_go_out_on_time` | |
+| After a delivery, everyone finishes the tucks that they owed, and takes exactly two seconds of the office's clock for each new memo. Then their arms are out, at the common speed. | `Wall.follow`, `arms_go_out_on_time` | |
 | A wall opens with everyone's own memos answered and their arms out, and with the same load in each seat every time. | `Wall.new`, `Employee.new`, `reopens_as_it_was` | |
 | Every pod has every load. A filtered tile shows that pod's holder, with that pod's memos for that load. With no filter, everyone has a tile. | `Wall`, `Grid.occupant` and the lemmas below it | Where a tile falls on the screen is only tested. |
 | Those with the same load and as many memos end up facing exactly the same way, whenever the memos came. That's what makes a picture crisp. | `colleagues_end_in_step` | |
@@ -115,6 +123,8 @@ These hold for calls that return. The clock would overflow after some 4,000 year
 
 - That a wall that's zoomed, moved, filtered, pointed at and resized ends up just like a twin that's left alone. That's compared at 31 seats: in the middle of a tuck, during a pause and in a hunt.
 - That the open file belongs to the right wall. A `tested claim` in hunting.stet checks that all through every page test.
+- That a hurry never outlasts its tucks. A `tested claim` in office.stet checks that all through every page test.
+- That a hurry leaves Undo, Redo and the link alone, and doesn't reach another tab or outlast a reload.
 - That a second finger within 300 ms leaves no trace, and that any other touch draws what a mouse would. A page that stalls during a pinch was only tried by hand.
 - That no canvas is over the limits, which a `tested claim` in paint/sheet.stet checks all through every page test. Close-ups are tried in four windows up to 3008 by 1692, with a look at each head and stapler that's in full view.
 - That a dozen hunts keep their scores apart, through reloads and Back, and that one can be played with a damaged score or full storage.
@@ -132,7 +142,7 @@ These hold for calls that return. The clock would overflow after some 4,000 year
 
 ### Speed
 
-With no GPU, in a window of 1280 by 800, `stet profile` gave about 60 frames a second for the whole wall, and 20 to 35 for a hunt at the zooms that show the most people. Drawing without a break ran at about 35, and at 20 on a wall where every pod's memos differ from the last one's. Filling the whole wall, or reassigning one of ten pictures that cover it, takes about a fifth of a second. It hasn't been timed with a GPU or on a phone.
+With no GPU, in a window of 1280 by 800, `stet profile` gave about 60 frames a second for the whole wall, and 20 to 35 for a hunt at the zooms that show the most people. Drawing without a break ran at about 35, and at 20 on a wall where every pod's memos differ from the last one's. Filling the whole wall, or reassigning one of ten pictures that cover it, takes about a fifth of a second. A hurry with the whole wall tucking ran at about 60, and at 24 close up, as it does unhurried. It hasn't been timed with a GPU or on a phone.
 
 ## The code
 
