@@ -61,59 +61,67 @@ In windows up to 1440 by 1024, no canvas has more than 16,777,216 pixels. In win
 
 ### Proved
 
-These hold for calls that return. The clock would overflow after some 4,000 years. No proof covers the pixels, or what a view shows.
+These gaps apply to every rule below:
+
+- The proofs are about the staff, the drawing and the hunt as the page holds them. What's shown on the screen, which pod a press lands on, and the browser's storage and address bar are only tested.
+- Most rules say what a step does with the drawing that it's given. That each control takes its step, and gives it the right drawing, is only tested.
+- Speeds and times are by the office's clock, which has 60 ticks to its second. That it keeps up with your watch, and that *Pause* stops it, are only tested.
+- A proof says nothing of a step that panics or never ends. The clock would overflow after some 4,000 years.
+
+A *tuck* is one pull of the arms, in and out again, which answers one memo.
 
 | The chairs | Claim | Where it stops |
 |-|-|-|
-| A chair's speed times its inertia is always exactly the same. Both are whole numbers. | `Employee.speed` | |
-| Its speed changes when its arms move, and only then. The nearer the hands, the faster it turns. | `speed_changes_only_when_arms_move`, `arms_set_the_speed` | That the arms move at all, and how far, is only tested. |
-| That same reach sets how far apart the drawn figure holds its loads, so a faster chair has its hands nearer together. | `draw_body`, `body` and the lemma below it | It stops at the 3D model. |
-| A body's sprite is chosen by that person's pose, and someone who's tucking never shares one with someone whose arms are out. | `cast_of`, `only_like_poses_share_a_sprite` | Nearly equal poses do share. Keeping and copying sprites is only tested. |
+| A chair keeps its angular momentum exactly: its speed times its inertia never changes. | `Employee.speed` | |
+| Its speed changes when the arms move, and only then. The nearer the hands, the faster it turns. | `speed_changes_only_when_arms_move`, `arms_set_the_speed` | That the arms move at all, and how far, is only tested. |
+| The faster someone turns, the nearer together their figure's hands are. | `draw_body`, `body` and the lemma below it | This is proved of the 3D model that the figure is drawn from. |
+| People who look alike share one image of their body. Someone who's tucking never shares one with someone whose arms are out. | `cast_of`, `only_like_poses_share_a_sprite` | Nearly equal poses do share. Keeping and copying the images is only tested. |
 | In each tick, a chair turns by exactly its speed. | `turns_by_its_speed` | |
 | Staff who've had no memos turn in unison. | `undisturbed_staff_turn_in_unison` | |
 
 | Keeping their place | Claim | Where it stops |
 |-|-|-|
-| Only the memo pad with its *Pictures*, the keys for Undo and Redo, the saved wall and hand.stet can send or withdraw a memo. Only loading the page or changing its address staffs a wall. Only frames advance the clock, and only Pause stops it. | The claims at the top of app.stet, and `commands.run` | They list who may make each call. They don't see which events are passed to hand.stet, a link that changes the address, office.stet setting its own vars, or when its clock's task runs. |
-| A memo is begun only by the main button without Shift, Space, Enter or a touch that's been taken for drawing. None is begun or continued in a hunt. | hand.stet | Telling a finger's stroke from a pinch, and ending a stroke, are only tested. What a finger drew just before a hunt opened is still sent. |
-| Drawing a memo that's held back saves nothing, and reaches nobody. | `drawing.begin_memo`, `drawing.continue_memo` | When it's held back, sent or dropped is only tested. |
-| The clock never runs backward. | `Stopwatch` | Its rate is only tested. |
+| Memos are sent or withdrawn only by pressing or dragging on the wall, by the memo pad and its *Pictures*, by the keys for Undo and Redo, or by loading what was saved. Staff are seated afresh only when the page loads or its address changes. Only a new frame advances the clock. | The claims at the top of app.stet, and `commands.run` | The claims list which code may ask for each of these. They don't cover which events reach that code, or office.stet, which holds the staff and the clock and could change them itself. |
+| A memo starts only with the main button of a mouse or pen (without Shift), with Space or Enter, or with a touch. None starts or continues in a hunt. | hand.stet | Telling a finger's stroke from a pinch, ending a stroke, and that Undo and Redo do nothing in a hunt are only tested. What a finger drew just before a hunt opened is still sent. |
+| While a finger's drawing is held back in case it's a pinch, it isn't saved and reaches nobody. | `drawing.begin_memo`, `drawing.continue_memo` | When it's held back, sent or dropped is only tested. |
+| The clock never runs backward. | `Stopwatch` | |
 
 | Hurrying | Claim | Where it stops |
 |-|-|-|
-| The clock starts unhurried, and only *Hurry* or its shortcut can hurry it, never while a hunt's wall is showing. | `Stopwatch`, app.stet, `commands.run`, `office.toggle_hurry` | Which key that is, and that a press does start a hurry, are only tested. |
-| A hurry sends, withdraws and saves no memo. Once their tucks are done, someone is exactly as far ahead of the background as if you had waited. | app.stet, `office.toggle_hurry`, `hurrying_keeps_the_picture` | |
-| In a hurry, each frame counts for exactly six times as much. | `Stopwatch.advance` | A frame counts for a quarter of a second at most, before that. |
-| A second press, *Pause* or showing a hunt's wall ends a hurry. Starting one ends a pause, and no other press of *Hurry* does. | office.stet | That it ends by itself is only tested. |
-| A wall is busy just while one of its 100,000 has a tuck to finish. | `Wall.is_busy` | That the button follows this is only tested. |
+| Only the *Hurry* button or its key can start a hurry, and never in a hunt. | `Stopwatch`, app.stet, `commands.run`, `office.toggle_hurry` | Which key that is, and that a press does start a hurry, are only tested. |
+| A hurry sends, withdraws and saves no memo. Once their tucks are done, everyone is exactly as far ahead of the background as if you had waited. | app.stet, `office.toggle_hurry`, `hurrying_keeps_the_picture` | |
+| In a hurry, the clock runs exactly six times as fast. | `Stopwatch.advance` | Hurried or not, a frame that takes over a quarter of a second counts as just a quarter. |
+| A second press, a pause or opening a hunt ends a hurry. Pressing *Hurry* ends a pause only if it starts a hurry, and then it always does. | office.stet | That a hurry ends by itself is only tested. |
+| The page knows exactly when any of the 100,000 has a tuck to finish. | `Wall.is_busy` | That the button is enabled just then is only tested. |
 
 | Memos and walls | Claim | Where it stops |
 |-|-|-|
-| A memo goes to the group that was in *To* as it was drawn, in the ink that was chosen then, even if it's held back. | app.stet, `Memo.new`, and `write`, `send_draft` and `deliver` in drawing.stet | That the field and the buttons show and set those two choices, and that a memo is delivered at all, are only tested. |
-| Outside *Pile on*, each pod that a memo reaches ends in its ink, or the next for a second tone, whatever was there. *Pile on* adds one memo, or two, until an inbox is full at 65,535. No other pod changes, and no other group's picture. | `Memo.enter_in`, `Ledger.send` | The table's numbers, and which ink is next, are only tested. |
-| A fill reaches just the pods that are joined to its start by their sides and have the same count for its group, and each of them once. | `flood.region`, `Memo.enter_in` | Which pod it starts from is only tested. |
-| *Pictures* has every group with a memo, and no other. Discarding clears one picture and leaves the rest. Reassigning changes just its two groups, keeps both shapes, and turns each ink into the same ink and no other count. | rules/pictures.stet, `discard` and `reassign` in drawing.stet | The list's order, its thumbnails and which row a button acts on are only tested. |
+| A memo keeps the group and the ink that were chosen as it was drawn, even if it's held back. | app.stet, `Memo.new`, and `write`, `send_draft` and `deliver` in drawing.stet | That it's delivered at all is only tested. |
+| Each pod that a memo reaches ends in its ink, whatever was there, or in the next ink for a stamp's second tone. *Pile on* instead adds one memo, or two for a second tone, up to 65,535. No other pod changes, and no other group's picture. | `Memo.enter_in`, `Ledger.send` | The inks' counts, which ink is next, and that a stroke piles on only once in each pod are only tested. |
+| A fill reaches just the pods that are joined to its start, side by side, by pods with the same count for its group. It reaches each of them once. | `flood.region`, `Memo.enter_in` | |
+| *Pictures* has every group with a memo, and no other. *Discard* clears one picture and leaves the rest. | rules/pictures.stet, `drawing.discard` | The list's order is only tested. |
+| *Reassign* swaps two groups' pictures and changes no other. Each ink becomes the same ink of the new group, other counts stay, and each picture covers the same pods as before. | rules/pictures.stet, `drawing.reassign` | Detail inside a picture can be lost, since two counts can become one. The ferns' 1 and 3 both become 3 for the staplers. |
 | *Shred all* and *Discard* act only after a yes. Nothing is discarded or reassigned in a hunt. | app.stet, picture_list.stet | The question's words, buttons and focus are only tested. |
-| Delivering memos gives everyone their own, changes nobody's seat or load, and jolts nobody's direction or speed. | `Wall.follow`, `office.follow` | Someone who's left with fewer memos may jump. |
-| After a delivery, everyone finishes the tucks that they owed, and takes exactly two seconds of the office's clock for each new memo. Then their arms are out, at the common speed. | `Wall.follow`, `arms_go_out_on_time` | |
-| A wall opens with everyone's own memos answered and their arms out, and with the same load in each seat every time. | `Wall.new`, `Employee.new`, `reopens_as_it_was` | |
-| Every pod has every load. A filtered tile shows that pod's holder, with that pod's memos for that load. With no filter, everyone has a tile. | `Wall`, `Grid.occupant` and the lemmas below it | Where a tile falls on the screen is only tested. |
+| When the drawing changes, everyone gets just the memos that are addressed to them. Nobody's seat or load changes, and nobody's direction or speed jumps. | `Wall.follow`, `office.follow` | Someone who's left with fewer memos may jump. |
+| Each new memo adds exactly two seconds to someone's tucking, and each withdrawn one takes two off what's left. Then their arms are out, at the common speed. | `Wall.follow`, `arms_go_out_on_time` | |
+| A saved wall opens with all its memos answered and everyone's arms out. Each seat has the same load every time. | `Wall.new`, `Employee.new`, `reopens_as_it_was` | |
+| Every pod has a holder of every load. Through a filter, a pod's tile is that holder, with their own memos. With no filter, everyone has a tile. | `Wall`, `Grid.occupant` and the lemmas below it | |
 | Those with the same load and as many memos end up facing exactly the same way, whenever the memos came. That's what makes a picture crisp. | `colleagues_end_in_step` | |
-| The text of a link or a saved wall reads back as it was. | `reads_back` | The address bar and the browser's storage are only tested. |
+| A drawing that's written as a link or a saved wall reads back exactly. | `reads_back` | Text with a wrong letter in it may read as another drawing. |
 
 | Hunts | Claim | Where it stops |
 |-|-|-|
 | A friend gets each load's picture as it was drawn, with no busywork on it. Memos to all staff are left out, or go to the ferns if there are no others. | `a_friend_gets_every_picture`, `Hunt.staff` | |
-| Once their tucks are done, a load's three inks and its background are all at least 55° apart. So are all staff's, when the ferns keep them. | `inks_stand_apart` | On your own wall, all staff's memos are added to a load's, so there it may not hold. |
-| The hunt's list has each load that has a picture, once, and no other. Only a blank wall makes no hunt. | `Hunt`, `Hunt.new` | |
-| A click on any part of a picture, through its filter, finds it. One that's over four pods away doesn't. The hunt is over when all are found. | `Hunt.report`, `Hunt.is_over` | A near miss, and whether the eye can see a picture, are only tested. |
-| A hunter is only credited with loads on the hunt's list, and with each only once. A click is judged to be on busywork just when the filter's load isn't on it. | `Hunt`, `Hunt.report` | |
-| A hunt that's given its score back has just the finds and audits that it had. A score with a picture that isn't there, or with one twice, is ignored. | `a_score_comes_back`, `Hunt.with_score` | Storing it, and giving each hunt its own, are only tested. |
-| Anyone whose file shows no memos is in on it, in all 100,000 seats. | `Hunt.staff`, `bury` | |
+| In a hunt, a load's three inks and its staff with no memos all face at least 55° apart. That includes all staff's picture, when the ferns keep it. | `inks_stand_apart` | It may not hold for *Pile on*, or on your own wall, where all staff's memos are added to a load's. |
+| A hunt has one picture to find for each load that keeps one, and no others. Only a blank wall makes no hunt. | `Hunt`, `Hunt.new` | |
+| A click on any part of a picture, through its filter, finds it. One that's over four pods away doesn't. The hunt is over when all are found. | `Hunt.report`, `Hunt.is_over` | A filled background is part of the picture. A near miss, and whether the eye can see a picture, are only tested. |
+| A hunter is credited only with pictures that are there, and with each only once. A click is judged to be on busywork just when the filter's load has no picture. | `Hunt`, `Hunt.report` | |
+| A hunt that's given its score back has just the finds and audits that it had. A score is ignored if it names a picture that isn't there, or names one twice. | `a_score_comes_back`, `Hunt.with_score` | That each hunt gets its own score is only tested. |
+| The hunter's clue is true in all 100,000 seats: anyone with no memos holds a load that has a picture. | `Hunt.staff`, `bury` | |
 
 | Canvases | Claim | Where it stops |
 |-|-|-|
-| No canvas that paint/sheet.stet makes or resizes is over 4,096 pixels a side, in any window, apart from the wall's own and the copy that fades it. | `sheet.spare`, `sheet.resize`, app.stet | Those two follow the window, and are only tested. |
+| In any window, the canvases that are painted off the screen are at most 4,096 pixels a side. | `sheet.spare`, `sheet.resize`, app.stet | This covers those that paint/sheet.stet sizes, as they all are today. It leaves out the wall's own canvas and the copy that fades it, which follow the window and are only tested. |
 
 ### Checked as it runs
 
