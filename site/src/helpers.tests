@@ -129,3 +129,11 @@ pub fn tally(sent: Ledger, group: Group) -> List<(Int, Int)> {
 
   pods.map((count, size) => (count, size)).sorted()
 }
+
+pub fn open_for_ferns() -> BrowserTab {
+  tab = open_office()
+  write_to(tab, :ferns)
+  tab
+}
+
+pub fn ferns(tab: BrowserTab) -> List<(Int, Int)> { tally(saved_wall(tab), :holders(:ferns)) }
