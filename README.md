@@ -49,6 +49,8 @@ Where someone faces depends only on their load, their memos and the clock. Withd
 
 If a second finger lands within 300 ms of the first, while that's still down, it's a pinch, however far the first has slid. That holds even if one of them misses the wall, though then it doesn't zoom. It leaves no trace on the staff, the saved wall, Undo, Redo or a pause. So what a finger draws is held back, and isn't seen or saved until it lifts or that time is up. It keeps the group and the ink that it was drawn with, and is sent even if a hunt has opened in that moment. If the second finger comes later, a stroke that has begun stays.
 
+If a click or tap closes a dialog, a press on the wall within half a second and 30 pixels of it draws nothing, even if it's then dragged, and is no guess in a hunt.
+
 *Shred all* asks first. It and *Discard* can be undone, but not after a reload or another tab's save.
 
 A drawing's shape may show on your own wall, and all nine loads may have pictures. A link carries each picture as it was drawn, even one whose memos add up to nearly whole turns. A hunt still lists such a picture and a click still finds it, but it's hard to see. The sender is warned if most of a picture is within 14° of its background, or if fewer than three loads are left for busywork.
@@ -154,6 +156,6 @@ With no GPU, in a window of 1280 by 800, `stet profile` gave about 60 frames a s
 
 ## The code
 
-site/src/rules/ has no vars or views, and site/src/paint/ draws on the canvas. In site/src/ itself, office, drawing, viewer, hand, hunting and scores hold the state, and the rest are views and shortcuts.
+site/src/rules/ has no vars or views, and site/src/paint/ draws on the canvas. In site/src/ itself, office, drawing, viewer, hand, dialogs, hunting and scores hold the state, and the rest are views and shortcuts.
 
 It uses Stet's look, icons, dialog, menus, toasts, tooltips, shortcuts, extra/undo, extra/gestures, and the zoom rules of extra/zoomable. It leaves out that package's `Zoomable` view and buttons, because here a drag has to draw, the canvas is painted afresh at each zoom, and the buttons share a bar with three others. *Pictures* is a short list of prints in a fixed order, with no columns, so it isn't a table.

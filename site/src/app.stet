@@ -6,6 +6,7 @@ import widgets/shortcuts
 import widgets/toasts
 import widgets/tooltips
 import ./commands
+import ./dialogs
 import ./drawing
 import ./filter_bar { FilterBar }
 import ./guidance { Guidance }
@@ -125,8 +126,12 @@ view Page() {
   <div
     class="office dark"
     on.keydown={hear_shortcut(event)}
+    on.mount={dialogs.listen()}
     on.pointerdown={hand.press_anywhere(event)}
-    on.pointerup={hand.lift_anywhere(event)}
+    on.pointerup={
+      hand.lift_anywhere(event)
+      dialogs.hear_lift(event)
+    }
     on.pointercancel={hand.lift_anywhere(event)}
   >
     <header>

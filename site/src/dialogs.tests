@@ -138,7 +138,7 @@ test "however a click closes a dialog, a press draws just if it's over 500 ms or
     for (time, distance) in [(0ms, 28.0), (0ms, 32.0), (490ms, 0.0), (510ms, 0.0)] {
       wait(time - waited)
       waited = time
-      (before, angle) = (saved_wall(tab), F64(dice.below(360)).to_radians())
+      (before, angle) = (tab.stored(:unsent, "wall"), F64(dice.below(360)).to_radians())
       press_and_drag(
         tab,
         Input.all[dice.below(2)],
@@ -146,7 +146,7 @@ test "however a click closes a dialog, a press draws just if it's over 500 ms or
         y + distance * angle.sin(),
         F64(64 * dice.below(2)),
       )
-      expect (saved_wall(tab) != before) == (time > 500ms or distance > 30.0)
+      expect (tab.stored(:unsent, "wall") != before) == (time > 500ms or distance > 30.0)
     }
   }
 }

@@ -1,5 +1,6 @@
 // Turns presses and drags on the wall into memos and moves of the camera.
 import extra/gestures
+import ./dialogs
 import ./drawing
 import ./hunting
 import ./rules/brush { Cell }
@@ -11,14 +12,18 @@ type Touch = PointerEvent where it.touch
 // Two fingers that land within this time of each other are a pinch.
 const pinch_time = 300ms
 
-// A finger is `undecided` until it moves or lifts, since it may be the first half of a pinch.
-type Gesture = idle | undecided(Touch) | writing | moving
+// A finger is `undecided` until it moves or lifts, since it may be the first half of a pinch. A
+// `spent` press is still down, but does nothing.
+type Gesture = idle | undecided(Touch) | writing | moving | spent
 
 var gesture = Gesture.idle
 var pointers = gestures.Pointers.new()
 
 // A finger that's down, and has only just landed. What it draws meanwhile is only a draft.
 var first_finger: Touch? = none
+
+// Whether the latest press was the rest of a double click that closed a dialog.
+var is_echo = false
 
 pub live can_write = drawing.tool != :look and not hunting.is_on
 
@@ -32,9 +37,12 @@ pub fn press(event: PointerEvent) {
   stop_waiting_if_late(event)
   @pointers.press(event)
   viewer.point_at(Point { x: event.x, y: event.y })
+  @is_echo = dialogs.is_echo(event)
   if not @can_write or @pointers.count() > 1 or event.button != 0 or event.shift {
     drawing.finish_memo()
     @gesture = :moving
+  } else if @is_echo {
+    @gesture = :spent
   } else if event.touch {
     @gesture = :undecided(event)
   } else {
@@ -118,7 +126,7 @@ pub fn move(event: PointerEvent) {
 
 pub fn lift(event: PointerEvent) {
   stop_waiting()
-  if @pointers.lift(event) { hunting.report(cell_under(event)) }
+  if @pointers.lift(event) and not @is_echo { hunting.report(cell_under(event)) }
   write_if_undecided()
   end_gesture()
 }

@@ -130,8 +130,10 @@ pub fn tally(sent: Ledger, group: Group) -> List<(Int, Int)> {
   pods.map((count, size) => (count, size)).sorted()
 }
 
+// This is for tests that read the saved wall and not the canvas, so it has fewer pixels to paint.
 pub fn open_for_ferns() -> BrowserTab {
   tab = open_office()
+  tab.resize(1280, 800)
   write_to(tab, :ferns)
   tab
 }
