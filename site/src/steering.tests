@@ -72,3 +72,87 @@ test "a stroke by keyboard goes on as the camera follows the arrows" {
   tab.key_up("space")
   expect ferns(tab) == [(1, 121)]
 }
+
+// What may happen to the view in the middle of a stroke, and whether that moves the wall.
+table Upset       | moves_wall: Bool {
+  zoom_key        | true
+  wheel           | true
+  close_up        | true
+  there_and_back  | true
+  window_resized  | true
+  page_scrolled   | true
+  zoom_key_at_end | false
+  wheel_at_end    | false
+  filter          | false
+}
+
+fn upset(tab: BrowserTab, kind: Upset) {
+  match kind {
+    :zoom_key => tab.press("+")
+    :wheel => tab.scroll_by(wall, 0.0, -20.0)
+    :close_up => tab.press("m")
+    :there_and_back => for turn in [-300.0, 600.0] { tab.scroll_by(wall, 0.0, turn) }
+    :window_resized => tab.resize(760, 640)
+    :page_scrolled => tab.focus("Pictures")
+    :zoom_key_at_end => tab.press("-")
+    :wheel_at_end => tab.scroll_by(wall, 0.0, 300.0)
+    :filter => tab.press("]")
+  }
+
+  wait(600ms)
+}
+
+test "whatever moves the wall ends a stroke there, and whatever doesn't lets it go on" {
+  set_time_limit(300s)
+
+  // A finger's first 300 ms are held back.
+  (input, held) = each((Input.mouse, 0ms), (Input.finger, 0ms), (Input.finger, 400ms))
+  tab = open_for_ferns()
+  tab.set_reduced_motion(true)
+  for kind in Upset.all {
+    tab.resize(800, 640)
+    tab.hover(css("h1"))
+    while tab.is_enabled("Zoom out") { tab.scroll_by(wall, 0.0, 300.0) }
+    wait(200ms)
+    (start, middle, end) = (pod(tab, 20, 70), pod(tab, 40, 70), pod(tab, 50, 70))
+
+    // The wheel turns wherever the mouse is.
+    tab.point_at(wall, middle.0, middle.1)
+    put_down(tab, input, start)
+    slide(tab, input, middle)
+    wait(held)
+    upset(tab, kind)
+    slide(tab, input, end)
+    lift(tab, input)
+    expect (kind, ferns(tab)) == (kind, [(1, if kind.moves_wall { 121 } else { 171 })])
+    tab.click("Undo")
+    expect tab.is_disabled("Undo") and tab.is_disabled("Shred all")
+  }
+}
+
+test "arrows that pan the view end the mouse's stroke, which then doesn't drag the wall" {
+  set_time_limit(120s)
+  tab = open_for_ferns()
+  tab.click("Meet the staff")
+  wait(2s)
+  put_down(tab, :mouse, (300.0, 300.0))
+  tab.press("shift+right")
+  expect tab.is_enabled("Undo")
+  files = [300.0, 600.0].map(x => {
+    slide(tab, :mouse, (x, 300.0))
+    tab.texts(css("[aria-label='Personnel file'] h2"))
+  })
+
+  lift(tab, :mouse)
+  expect ferns(tab) == [(1, 21)] and files[0] != files[1]
+}
+
+test "a finger that has only rested draws nothing once the view has moved" {
+  set_time_limit(120s)
+  tab = open_for_ferns()
+  put_down(tab, :finger, pod(tab, 20, 20))
+  upset(tab, :zoom_key)
+  if each(true, false) { slide(tab, :finger, pod(tab, 40, 20)) }
+  lift(tab, :finger)
+  expect saved_wall(tab).is_blank()
+}
