@@ -4,7 +4,7 @@ import ./dialogs
 import ./drawing
 import ./hunting
 import ./rules/brush { Cell }
-import ./rules/camera { Point }
+import ./rules/camera { Camera, Point }
 import ./viewer
 
 type Touch = PointerEvent where it.touch
@@ -12,15 +12,21 @@ type Touch = PointerEvent where it.touch
 // Two fingers that land within this time of each other are a pinch.
 const pinch_time = 300ms
 
+// What began a stroke: the keyboard, or this press of a mouse, a pen or a finger.
+type Writer = keys | pointer(PointerEvent)
+
 // A finger is `undecided` until it moves or lifts, since it may be the first half of a pinch. A
 // `spent` press is still down, but does nothing.
-type Gesture = idle | undecided(Touch) | writing | moving | spent
+type Gesture = idle | undecided(Touch) | writing(Writer) | moving | spent
 
 var gesture = Gesture.idle
 var pointers = gestures.Pointers.new()
 
 // A finger that's down, and has only just landed. What it draws meanwhile is only a draft.
 var first_finger: Touch? = none
+
+// The view that the latest press landed in.
+var eye_at_press = Camera {}
 
 // Whether the latest press was the rest of a double click that closed a dialog.
 var is_echo = false
@@ -31,22 +37,38 @@ fn cell_under(event: PointerEvent) -> Cell {
   brush.cell_at(viewer.eye.to_wall(Point { x: event.x, y: event.y }))
 }
 
+// Where the canvas was in the window, which changes as the page scrolls.
+fn canvas_corner(event: PointerEvent) -> Point {
+  Point { x: event.client_x - event.x, y: event.client_y - event.y }
+}
+
+// The press that's drawing, or that's about to.
+fn drawing_press(current: Gesture) -> PointerEvent? {
+  match current {
+    :undecided(start) => start
+    :writing(:pointer(start)) => start
+    else => none
+  }
+}
+
 pub fn press(event: PointerEvent) {
-  claim before begin_writing(_) { event.button == 0 and not event.shift and not event.touch }
+  claim before begin_writing(_, _) { event.button == 0 and not event.shift and not event.touch }
 
   stop_waiting_if_late(event)
   @pointers.press(event)
   viewer.point_at(Point { x: event.x, y: event.y })
+  @eye_at_press = viewer.eye
   @is_echo = dialogs.is_echo(event)
   if not @can_write or @pointers.count() > 1 or event.button != 0 or event.shift {
     drawing.finish_memo()
     @gesture = :moving
   } else if @is_echo {
-    @gesture = :spent
+    end_stroke()
   } else if event.touch {
+    viewer.hold_still()
     @gesture = :undecided(event)
   } else {
-    begin_writing(cell_under(event))
+    begin_writing(:pointer(event), cell_under(event))
   }
 }
 
@@ -92,29 +114,52 @@ fn stop_waiting() {
 
 // These two ask afresh whether they can write, since Back may open a hunt in the middle of a
 // gesture.
-fn begin_writing(cell: Cell) {
+fn begin_writing(writer: Writer, cell: Cell) {
   claim before drawing.begin_memo(_) { old hunting.current is none and old drawing.tool != :look }
 
   if not @can_write { return }
   is_draft = @gesture is :undecided(_) and @first_finger is not none
-  @gesture = :writing
+  viewer.hold_still()
+  @gesture = :writing(writer)
   drawing.begin_memo(cell, is_draft)
 }
 
 fn continue_writing(cell: Cell) {
-  claim before drawing.continue_memo(_) { old hunting.current is none and old @gesture == :writing }
+  claim before drawing.continue_memo(_) { old hunting.current is none and old @gesture is :writing(_) }
 
-  if @can_write and @gesture == :writing { drawing.continue_memo(cell) }
+  if @can_write and @gesture is :writing(_) { drawing.continue_memo(cell) }
 }
 
 fn write_if_undecided() {
-  claim before begin_writing(_) { old @gesture is :undecided(_) }
+  claim before begin_writing(_, _) { old @gesture is :undecided(_) }
 
-  if @gesture is :undecided(start) { begin_writing(cell_under(start)) }
+  if @gesture is :undecided(start) { begin_writing(:pointer(start), cell_under(start)) }
+}
+
+fn end_stroke() {
+  drawing.finish_memo()
+  @gesture = :spent
+}
+
+// A stroke that went on would be joined to wherever its pointer now lies.
+fn end_stroke_if_view_moved() {
+  if drawing_press(@gesture) is not none and not viewer.eye.is_like(@eye_at_press) { end_stroke() }
+}
+
+// The view may have come back by the time that the pointer next moves.
+task watch_view {
+  restart on viewer.eye
+
+  end_stroke_if_view_moved()
 }
 
 pub fn move(event: PointerEvent) {
   stop_waiting_if_late(event)
+  end_stroke_if_view_moved()
+  if drawing_press(@gesture) is some(start) and not canvas_corner(event).is_at(canvas_corner(start)) {
+    end_stroke()
+  }
+
   if @pointers.move(event) is some(motion) {
     write_if_undecided()
     if @gesture == :moving { viewer.follow(motion) }
@@ -144,7 +189,7 @@ fn end_gesture() {
 
 // The arrows move the pointer, and Space or Enter is its button.
 pub fn press_key(event: KeyEvent) {
-  claim before begin_writing(_) { event.key is " " | "Enter" }
+  claim before begin_writing(_, _) { event.key is " " | "Enter" }
 
   if event.ctrl or event.meta or event.alt { return }
   stride = if event.shift { 10 } else { 1 }
@@ -158,13 +203,13 @@ pub fn press_key(event: KeyEvent) {
   }
 
   event.prevent_default()
-  continue_writing(brush.cell_at(viewer.pointer))
+  if @gesture is :writing(:keys) { continue_writing(brush.cell_at(viewer.pointer)) }
 }
 
 fn press_at_pointer() {
   viewer.reveal_pointer()
   cell = brush.cell_at(viewer.pointer)
-  if @can_write and @gesture == :idle { begin_writing(cell) } else { hunting.report(cell) }
+  if @can_write and @gesture == :idle { begin_writing(:keys, cell) } else { hunting.report(cell) }
 }
 
 // The wall may also lose the focus while a key is down, and then it never hears of its release.

@@ -12,6 +12,8 @@ fn pod(tab: BrowserTab, column: Int, row: Int) -> (F64, F64) {
 type Input = mouse | finger
 
 fn put_down(tab: BrowserTab, input: Input, place: (F64, F64)) {
+  // A finger doesn't move the focus, and the To field would keep the keys for itself.
+  tab.focus(wall)
   if input == :finger { return tab.finger_down(wall, place.0, place.1) }
   tab.point_at(wall, place.0, place.1)
   tab.pointer_down()

@@ -43,6 +43,8 @@ pub fn follow(motion: Motion) {
   @eye.follow(motion)
 }
 
+pub fn hold_still() { glide.stop() }
+
 pub fn point_at(pixel: Point) {
   @pointer = @eye.to_wall(pixel)
   @pointing = :hand

@@ -39,6 +39,12 @@ pub fn Camera.shows(self, point: Point) -> Bool {
   0.0 <= pixel.x <= @width and 0.0 <= pixel.y <= @height
 }
 
+// Whether both draw the wall in the same place. A zoom that goes nowhere still leaves rounding errors.
+pub fn Camera.is_like(self, other: Camera) -> Bool {
+  (first, last) = (Point { x: 0.0, y: 0.0 }, Point { x: wall_width, y: wall_height })
+  @to_screen(first).is_at(other.to_screen(first)) and @to_screen(last).is_at(other.to_screen(last))
+}
+
 pub fn Camera.follow(edit self, motion: Motion) {
   @lens.follow(motion, @across(), @down(), largest_seat / @smallest_seat())
 }
@@ -66,6 +72,11 @@ pub fn Camera.bring_into_view(edit self, point: Point) {
   }
 
   @place(point, pixel, @seat_size())
+}
+
+// Whether two points of the screen are the same, to a hundredth of a pixel.
+pub fn Point.is_at(self, other: Point) -> Bool {
+  (@x - other.x).abs() < 0.01 and (@y - other.y).abs() < 0.01
 }
 
 pub fn Point.toward(self, other: Point, share: F64) -> Point {
