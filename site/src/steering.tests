@@ -1,6 +1,6 @@
 // A stroke inks only where it was taken.
 import test_tabs { BrowserTab, css, wait }
-import ./helpers { dab, ferns, open_for_ferns, point, saved_wall, spot, wall }
+import ./helpers { dab, draw_through, ferns, open_for_ferns, point, saved_wall, spot, wall }
 
 with test_tabs
 
@@ -157,4 +157,40 @@ test "a finger that has only rested draws nothing once the view has moved" {
   if each(true, false) { slide(tab, :finger, pod(tab, 40, 20)) }
   lift(tab, :finger)
   expect saved_wall(tab).is_blank()
+}
+
+test "a mouse that hovers doesn't pull a finger's stroke, with an ink or with Eraser" {
+  set_time_limit(120s)
+  is_erasing = each(false, true)
+  tab = open_for_ferns()
+  if is_erasing {
+    tab.click("Fill")
+    dab(tab, 5, 5)
+    for choice in ["Brush", "Eraser"] { tab.click(choice) }
+  }
+
+  put_down(tab, :finger, pod(tab, 20, 20))
+  wait(500ms)
+  slide(tab, :finger, pod(tab, 30, 20))
+  slide(tab, :mouse, pod(tab, 100, 70))
+  slide(tab, :finger, pod(tab, 40, 20))
+  lift(tab, :finger)
+  expect ferns(tab) == [(1, if is_erasing { 10_918 } else { 121 })]
+}
+
+test "a mouse that hovers doesn't pull a stroke that Space began" {
+  set_time_limit(120s)
+  tab = open_for_ferns()
+  tab.click("Show only potted ferns")
+  slide(tab, :mouse, pod(tab, 20, 20))
+  tab.focus(wall)
+  tab.key_down("space")
+  slide(tab, :mouse, pod(tab, 100, 70))
+  for _ in 0..5 { tab.press("right") }
+  tab.key_up("space")
+  by_keys = saved_wall(tab)
+  expect ferns(tab) == [(1, 46)]
+  tab.click("Undo")
+  draw_through(tab, [(20, 20), (25, 20)])
+  expect saved_wall(tab) == by_keys
 }
