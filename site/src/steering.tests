@@ -194,3 +194,71 @@ test "a mouse that hovers doesn't pull a stroke that Space began" {
   draw_through(tab, [(20, 20), (25, 20)])
   expect saved_wall(tab) == by_keys
 }
+
+type Writer = mouse | finger | keys
+
+// What can be done in the middle of a stroke by something that didn't begin it.
+type Meddling = hover | leave_and_zoom | drag_in_and_lift | arrows | enter | tap_beside_wall
+
+table meddlers(writer: Writer) -> List<Meddling> {
+  :mouse  => [:arrows, :enter, :tap_beside_wall]
+  :finger => [:hover, :drag_in_and_lift, :arrows, :enter]
+  :keys   => [:hover, :leave_and_zoom]
+}
+
+fn meddle(tab: BrowserTab, kind: Meddling) {
+  match kind {
+    :hover => slide(tab, :mouse, pod(tab, 100, 70))
+    :leave_and_zoom => {
+      tab.hover(css("h1"))
+      for key in ["m", "m"] {
+        tab.press(key)
+        wait(600ms)
+      }
+    }
+    :drag_in_and_lift => {
+      tab.hover(css("h1"))
+      tab.pointer_down()
+      slide(tab, :mouse, pod(tab, 100, 70))
+      tab.pointer_up()
+      tab.focus(wall)
+    }
+    :arrows => tab.press("shift+down")
+    :enter => tab.press("enter")
+    :tap_beside_wall => tab.tap(css("h1"))
+  }
+}
+
+test "whatever began a stroke, nothing else steers it or cuts it short" {
+  set_time_limit(300s)
+  writer = Writer.all[each(0..3)]
+  input = if writer == :finger { Input.finger } else { Input.mouse }
+  tab = open_for_ferns()
+  tab.set_reduced_motion(true)
+  tab.click("Show only potted ferns")
+  draw_through(tab, [(20, 20), (40, 20)])
+  undisturbed = saved_wall(tab)
+  for kind in meddlers(writer) {
+    tab.click("Undo")
+    expect saved_wall(tab).is_blank()
+    if writer == :keys {
+      slide(tab, :mouse, pod(tab, 20, 20))
+      tab.focus(wall)
+      tab.key_down("space")
+    } else {
+      put_down(tab, input, pod(tab, 20, 20))
+    }
+
+    for column in [30, 40] {
+      meddle(tab, kind)
+      if writer == :keys {
+        tab.press("shift+right")
+      } else {
+        slide(tab, input, pod(tab, column, 20))
+      }
+    }
+
+    if writer == :keys { tab.key_up("space") } else { lift(tab, input) }
+    expect (kind, ferns(tab)) == (kind, [(1, 121)]) and saved_wall(tab) == undisturbed
+  }
+}
