@@ -49,6 +49,8 @@ Where someone faces depends only on their load, their memos and the clock. Withd
 
 If a second finger lands within 300 ms of the first, while that's still down, it's a pinch, however far the first has slid. That holds even if one of them misses the wall, though then it doesn't zoom. It leaves no trace on the staff, the saved wall, Undo, Redo or a pause. So what a finger draws is held back, and isn't seen or saved until it lifts or that time is up. It keeps the group and the ink that it was drawn with, and is sent even if a hunt has opened in that moment. If the second finger comes later, a stroke that has begun stays.
 
+Only what began a stroke steers it: that finger, that mouse, that pen or the keyboard. Until it ends, another pointer that hovers doesn't even open a file. One that presses on the wall ends it.
+
 If the wall moves under a mouse, pen or finger that's drawing, its stroke ends there. That goes for a zoom, a pan, a resize or a scroll of the page. What it drew stays, as one Undo, and it does no more until it's pressed again. A finger draws only once it slides or lifts, so one that had only rested leaves nothing. A press that draws, even by Space or Enter, stops a glide where it is. A stroke by keyboard goes on as the camera follows the arrows.
 
 If a click or tap closes a dialog, a press on the wall within half a second and 30 pixels of it draws nothing, even if it's then dragged, and is no guess in a hunt.

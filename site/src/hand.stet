@@ -51,6 +51,11 @@ fn drawing_press(current: Gesture) -> PointerEvent? {
   }
 }
 
+// Whether there's a stroke that this pointer didn't begin. It has no say in that unless it's pressed.
+fn is_bystander(event: PointerEvent) -> Bool {
+  if drawing_press(@gesture) is some(start) { start.id != event.id } else { @gesture is :writing(:keys) }
+}
+
 pub fn press(event: PointerEvent) {
   claim before begin_writing(_, _) { event.button == 0 and not event.shift and not event.touch }
 
@@ -155,6 +160,7 @@ task watch_view {
 
 pub fn move(event: PointerEvent) {
   stop_waiting_if_late(event)
+  if is_bystander(event) { return }
   end_stroke_if_view_moved()
   if drawing_press(@gesture) is some(start) and not canvas_corner(event).is_at(canvas_corner(start)) {
     end_stroke()
@@ -169,7 +175,12 @@ pub fn move(event: PointerEvent) {
   viewer.point_at(Point { x: event.x, y: event.y })
 }
 
+pub fn leave(event: PointerEvent) {
+  if not is_bystander(event) { viewer.stop_pointing() }
+}
+
 pub fn lift(event: PointerEvent) {
+  if is_bystander(event) { return }
   stop_waiting()
   if @pointers.lift(event) and not @is_echo { hunting.report(cell_under(event)) }
   write_if_undecided()
@@ -177,6 +188,7 @@ pub fn lift(event: PointerEvent) {
 }
 
 pub fn cancel(event: PointerEvent) {
+  if is_bystander(event) { return }
   stop_waiting()
   @pointers.cancel(event)
   end_gesture()

@@ -62,7 +62,7 @@ pub view Stage() {
       on.pointermove={hand.move(event)}
       on.pointerup={hand.lift(event)}
       on.pointercancel={hand.cancel(event)}
-      on.pointerleave={viewer.stop_pointing()}
+      on.pointerleave={hand.leave(event)}
       on.keydown={hand.press_key(event)}
       on.keyup={if event.key is " " | "Enter" { hand.release_key() }}
       on.blur={hand.release_key()}
