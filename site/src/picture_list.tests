@@ -1,7 +1,7 @@
 import test_tabs { BrowserTab, css, role, wait }
 import ./helpers {
-  color_of, dab, ferns_and_coffee, file_at, open_office, open_phone, saved_wall, settle, tally,
-  wall, write_to,
+  color_of, dab, draw_through, ferns, open_for_ferns, ferns_and_coffee, file_at, open_office,
+  open_phone, saved_wall, settle, tally, wall, write_to,
 }
 import ./rules/greeting { greeting }
 import ./rules/hunt
@@ -201,4 +201,75 @@ test "giving all staff's picture to the ferns ends a pause, and doesn't move the
   tab.click("Pause")
   wait(400ms)
   expect color_of(tab, 31, 31) == before and tally(saved_wall(tab), :all_staff).is_empty()
+}
+
+// The ferns get a line of 3 memos on a ground of 1, which is their Routine. The staplers' is 3.
+fn open_with_line_on_ground() -> BrowserTab {
+  tab = open_for_ferns()
+  tab.click("Fill")
+  dab(tab, 5, 5)
+  for choice in ["Brush", "Pile on"] { tab.click(choice) }
+  for _ in 0..2 { draw_through(tab, [(30, 40), (100, 40)]) }
+  expect ferns(tab) == [(1, 10_668), (3, 371)]
+  tab
+}
+
+fn give(tab: BrowserTab, load: Load, to: Str) {
+  tab.click("Reassign the picture for staff with {load.label}")
+  tab.click(role(:menuitem, to))
+}
+
+const question = css("dialog.confirm")
+const yes = css("dialog.confirm button", text: "Reassign")
+
+test "Reassign asks before two counts become one, and only a yes changes anything" {
+  set_time_limit(120s)
+  tab = open_with_line_on_ground()
+  before = saved_wall(tab)
+  dab(tab, 5, 5)
+  for step in ["Undo", "Pause", "Pictures"] { tab.click(step) }
+  for answer in ["escape", "enter", "Keep"] {
+    give(tab, :ferns, "Staff with staplers")
+    expect tab.texts(css("dialog.confirm button")) == ["Keep", "Reassign"]
+      and tab.is_focused("Keep")
+    expect tab.has_text(question, "Some detail will be lost")
+    expect tab.has_text(question, "Undo can't bring it back after a reload.")
+    if answer == "Keep" { tab.click(answer) } else { tab.press(answer) }
+    expect saved_wall(tab) == before and not tab.is_visible(question)
+    expect tab.is_focused("Reassign the picture for staff with potted ferns")
+  }
+
+  tab.click("Close")
+  expect tab.is_visible("Resume") and tab.is_enabled("Redo")
+  tab.click("Pictures")
+  give(tab, :ferns, "Staff with staplers")
+  tab.click(yes)
+  expect tally(saved_wall(tab), :holders(:staplers)) == [(3, 11_039)] and ferns(tab).is_empty()
+  expect tab.is_focused("Reassign the picture for staff with staplers")
+  tab.click("Close")
+  tab.click("Undo")
+  expect saved_wall(tab) == before
+}
+
+test "Reassign doesn't ask if the counts stay apart" {
+  set_time_limit(120s)
+  tab = open_with_line_on_ground()
+  tab.click("Pictures")
+  give(tab, :ferns, "Staff with coffee pots")
+  expect not tab.is_visible(question)
+  expect tally(saved_wall(tab), :holders(:coffee)) == [(2, 10_668), (3, 371)]
+}
+
+test "a swap asks if it's the other picture that would lose detail" {
+  set_time_limit(120s)
+  tab = open_with_line_on_ground()
+  write_to(tab, :staplers)
+  tab.click("Routine")
+  dab(tab, 5, 5)
+  before = saved_wall(tab)
+  tab.click("Pictures")
+  give(tab, :staplers, "Staff with potted ferns (swap)")
+  expect tab.is_visible(question) and saved_wall(tab) == before
+  tab.click(yes)
+  expect ferns(tab) == [(1, 21)] and tally(saved_wall(tab), :holders(:staplers)) == [(3, 11_039)]
 }
