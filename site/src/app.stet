@@ -22,6 +22,7 @@ import ./personnel_file { PersonnelFile }
 import ./picture_list
 import ./rules/hunt { Hunt }
 import ./rules/memo { Memo }
+import ./rules/pictures
 import ./rules/stopwatch { Stopwatch }
 import ./rules/wall { Wall }
 import ./scores
@@ -101,6 +102,11 @@ claim never uses commands.run except [hear_shortcut]
 // The wall is shredded, or a picture discarded, only after a yes.
 claim before drawing.shred_all() { dialog.confirm returned true }
 claim before drawing.discard(_) { dialog.confirm returned true }
+
+// Nor does a picture lose detail without one.
+claim before pictures.reassign(sent, from, to) {
+  pictures.keeps_detail(sent, from, to) or dialog.confirm returned true
+}
 
 // A hunt takes on a score only as it opens, and only one that this tab kept.
 claim never uses Hunt.with_score except [scores.resume]

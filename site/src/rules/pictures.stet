@@ -45,10 +45,35 @@ pub fn reassign(edit sent: Ledger, from: Group, to: Group) {
       and sent.addressed_to(from, pod) == converted(old sent.addressed_to(to, pod), to, from)
   }
 
+  // Pods that differed still differ, in both pictures, just when `keeps_detail` says so.
+  claim keeps_detail(old sent, from, to) == every a: Pod {
+    every b: Pod {
+      (old sent.addressed_to(from, a) == old sent.addressed_to(from, b)
+          or sent.addressed_to(to, a) != sent.addressed_to(to, b))
+        and (old sent.addressed_to(to, a) == old sent.addressed_to(to, b)
+          or sent.addressed_to(from, a) != sent.addressed_to(from, b))
+    }
+  }
+
   given = sent.layer(from).map(memos => converted(memos, from, to))
   returned = sent.layer(to).map(memos => converted(memos, to, from))
   sent.set_layer(to, given)
   sent.set_layer(from, returned)
+}
+
+// Whether a swap would leave no two counts as one, in either picture.
+pub spec fn keeps_detail(sent: Ledger, from: Group, to: Group) -> Bool {
+  counts_stay_apart(sent, from, to) and counts_stay_apart(sent, to, from)
+}
+
+spec fn counts_stay_apart(sent: Ledger, from: Group, to: Group) -> Bool {
+  every a: Pod {
+    every b: Pod {
+      sent.addressed_to(from, a) == sent.addressed_to(from, b)
+        or converted(sent.addressed_to(from, a), from, to)
+          != converted(sent.addressed_to(from, b), from, to)
+    }
+  }
 }
 
 fn converted(memos: u16, from: Group, to: Group) -> u16 {
