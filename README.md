@@ -39,7 +39,7 @@ A stamp's second tone takes the next of those three inks, and *Eraser* clears bo
 
 *Fill* inks a pod, and all that are joined to it, side by side, by pods with as many memos for the *To* group. Off the wall it does nothing. The pointer outlines only the pod that it starts from.
 
-In *Pictures*, *Edit* sets *To* and the filter. *Discard* asks first, and clears one picture. *Reassign* gives a picture to another group, and they swap if that has one. A count that's one of the old group's inks becomes the same ink of the new one, and any other stays, even if it's an ink there.
+In *Pictures*, *Edit* sets *To* and the filter. *Discard* asks first, and clears one picture. *Reassign* gives a picture to another group, and they swap if that has one. A count that's one of the old group's inks becomes the same ink of the new one, and any other stays, even if it's an ink there. If two different counts in either picture would become one, it asks first.
 
 Each stroke, stamp, message, fill, discard or reassignment is one Undo. One that changes nothing leaves Undo, Redo and a pause alone.
 
@@ -55,7 +55,7 @@ If the wall moves under a mouse, pen or finger that's drawing, its stroke ends t
 
 If a click or tap closes a dialog, a press on the wall within half a second and 30 pixels of it draws nothing, even if it's then dragged, and is no guess in a hunt.
 
-*Shred all* asks first. It and *Discard* can be undone, but not after a reload or another tab's save.
+*Shred all* asks first. It, *Discard* and *Reassign* can be undone, but not after a reload or another tab's save.
 
 A drawing's shape may show on your own wall, and all nine loads may have pictures. A link carries each picture as it was drawn, even one whose memos add up to nearly whole turns. A hunt still lists such a picture and a click still finds it, but it's hard to see. The sender is warned if most of a picture is within 14° of its background, or if fewer than three loads are left for busywork.
 

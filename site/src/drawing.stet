@@ -222,8 +222,16 @@ pub fn discard(owner: Group) {
   revise_in_one_step(wall => pictures.discard(edit wall, owner))
 }
 
-pub fn reassign(from: Group, to: Group) {
+// Returns false, and changes nothing, if it would lose detail and may not. That's judged inside the
+// step, which first takes in any other tab's save.
+pub fn reassign(from: Group, to: Group, may_lose_detail: Bool) -> Bool {
   claim before pictures.reassign(_, giver, taker) { giver == from and taker == to }
 
-  revise_in_one_step(wall => pictures.reassign(edit wall, from, to))
+  var is_refused = false
+  revise_in_one_step(wall => {
+    is_refused = not may_lose_detail and pictures.would_lose_detail(wall, from, to)
+    if not is_refused { pictures.reassign(edit wall, from, to) }
+  })
+
+  not is_refused
 }

@@ -15,10 +15,10 @@ fn discard(owner: Group) {
   if not hunting.is_on { drawing.discard(owner) }
 }
 
-fn reassign(from: Group, to: Group) {
-  claim before drawing.reassign(_, _) { old hunting.current is none }
+fn reassign(from: Group, to: Group, may_lose_detail: Bool) -> Bool {
+  claim before drawing.reassign(_, _, _) { old hunting.current is none }
 
-  if not hunting.is_on { drawing.reassign(from, to) }
+  not hunting.is_on and drawing.reassign(from, to, may_lose_detail)
 }
 
 pub view PictureList(on.close) {
@@ -31,9 +31,22 @@ pub view PictureList(on.close) {
     Window.focus("wall")
   }
 
-  // The focus follows the picture to its new row.
-  fn give(from: Group, to: Group) {
-    reassign(from, to)
+  action give(from: Group, to: Group) {
+    skip if running
+
+    if not reassign(from, to, may_lose_detail: false) {
+      is_sure = await dialog.confirm(
+        "Reassign the picture for {from.label().lower_ascii()}?",
+        detail: "Some detail will be lost, since two colors in a picture will become one. Undo can't bring it back after a reload.",
+        accept: "Reassign",
+        decline: "Keep",
+        is_destructive: true,
+      )
+      if not is_sure { return }
+      _ = reassign(from, to, may_lose_detail: true)
+    }
+
+    // The focus follows the picture to its new row.
     Window.focus("reassign-{to.number()}")
   }
 

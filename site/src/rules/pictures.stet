@@ -66,6 +66,25 @@ pub spec fn keeps_detail(sent: Ledger, from: Group, to: Group) -> Bool {
   counts_stay_apart(sent, from, to) and counts_stay_apart(sent, to, from)
 }
 
+pub fn would_lose_detail(sent: Ledger, from: Group, to: Group) -> Bool {
+  claim result == not keeps_detail(sent, from, to)
+
+  merges_counts(sent, from, to) or merges_counts(sent, to, from)
+}
+
+// Only inks change, and they stay apart. So it takes an ink that becomes a count which is left
+// alone.
+fn merges_counts(sent: Ledger, from: Group, to: Group) -> Bool {
+  claim result == not counts_stay_apart(sent, from, to)
+
+  counts = sent.layer(from)
+  inks.colors.any(ink => {
+    was = ink.count_for(from) else panic("each color has a count")
+    becomes = converted(was, from, to)
+    inks.color_with(becomes, from) is none and counts.has(was) and counts.has(becomes)
+  })
+}
+
 spec fn counts_stay_apart(sent: Ledger, from: Group, to: Group) -> Bool {
   every a: Pod {
     every b: Pod {
