@@ -66,6 +66,10 @@ claim never uses office.follow except [
 // Each of these claims that it begins a memo only for a press that's meant to draw.
 claim never uses hand.begin_writing except [hand.press, hand.write_if_undecided, hand.press_key]
 
+// Only these two go on with a stroke, and each claims that it's the stroke's own pointer or keys.
+claim never uses hand.continue_writing except [hand.steer, hand.steer_by_keys]
+claim never uses drawing.continue_memo except [drawing.begin_memo, hand.continue_writing]
+
 // A finger's draft is sent only as a press ends, or once it's too late for a pinch.
 claim never uses drawing.send_draft except [hand.stop_waiting]
 

@@ -51,9 +51,14 @@ fn drawing_press(current: Gesture) -> PointerEvent? {
   }
 }
 
-// Whether there's a stroke that this pointer didn't begin. It has no say in that unless it's pressed.
+// Whether there's a stroke that this pointer didn't begin. It has no say in that unless it's
+// pressed.
 fn is_bystander(event: PointerEvent) -> Bool {
-  if drawing_press(@gesture) is some(start) { start.id != event.id } else { @gesture is :writing(:keys) }
+  if drawing_press(@gesture) is some(start) {
+    start.id != event.id
+  } else {
+    @gesture is :writing(:keys)
+  }
 }
 
 pub fn press(event: PointerEvent) {
@@ -130,7 +135,9 @@ fn begin_writing(writer: Writer, cell: Cell) {
 }
 
 fn continue_writing(cell: Cell) {
-  claim before drawing.continue_memo(_) { old hunting.current is none and old @gesture is :writing(_) }
+  claim before drawing.continue_memo(_) {
+    old hunting.current is none and old @gesture is :writing(_)
+  }
 
   if @can_write and @gesture is :writing(_) { drawing.continue_memo(cell) }
 }
@@ -146,33 +153,38 @@ fn end_stroke() {
   @gesture = :spent
 }
 
-// A stroke that went on would be joined to wherever its pointer now lies.
-fn end_stroke_if_view_moved() {
-  if drawing_press(@gesture) is not none and not viewer.eye.is_like(@eye_at_press) { end_stroke() }
-}
+// A stroke that went on after the view had moved would be joined to wherever its pointer now lies.
+live has_view_moved = not viewer.eye.is_like(@eye_at_press)
 
-// The view may have come back by the time that the pointer next moves.
+// This doesn't wait for the pointer's next move, since the view may have come back by then.
 task watch_view {
-  restart on viewer.eye
+  restart on @has_view_moved
 
-  end_stroke_if_view_moved()
+  if @has_view_moved and drawing_press(@gesture) is not none { end_stroke() }
 }
 
 pub fn move(event: PointerEvent) {
   stop_waiting_if_late(event)
-  if is_bystander(event) { return }
-  end_stroke_if_view_moved()
-  if drawing_press(@gesture) is some(start) and not canvas_corner(event).is_at(canvas_corner(start)) {
-    end_stroke()
-  }
+  motion = @pointers.move(event)
+  if @gesture == :moving and motion is some(step) { viewer.follow(step) }
+  steer(event, has_slid: motion is not none)
+  if not is_bystander(event) { viewer.point_at(Point { x: event.x, y: event.y }) }
+}
 
-  if @pointers.move(event) is some(motion) {
-    write_if_undecided()
-    if @gesture == :moving { viewer.follow(motion) }
-  }
+fn steer(event: PointerEvent, has_slid: Bool) {
+  // A move adds to a stroke only if this pointer began it, and the wall lies as it did then.
+  spec is_steering = drawing_press(old @gesture) is some(start)
+    and start.id == event.id
+    and (old viewer.eye).is_like(old @eye_at_press)
+    and canvas_corner(event).is_at(canvas_corner(start))
+  claim before write_if_undecided() { is_steering }
+  claim before continue_writing(_) { is_steering }
 
+  start = drawing_press(@gesture) else return
+  if start.id != event.id { return }
+  if @has_view_moved or not canvas_corner(event).is_at(canvas_corner(start)) { return end_stroke() }
+  if has_slid { write_if_undecided() }
   continue_writing(cell_under(event))
-  viewer.point_at(Point { x: event.x, y: event.y })
 }
 
 pub fn leave(event: PointerEvent) {
@@ -215,6 +227,13 @@ pub fn press_key(event: KeyEvent) {
   }
 
   event.prevent_default()
+  steer_by_keys()
+}
+
+fn steer_by_keys() {
+  // A key adds to no stroke that a pointer began.
+  claim before continue_writing(_) { old @gesture is :writing(:keys) }
+
   if @gesture is :writing(:keys) { continue_writing(brush.cell_at(viewer.pointer)) }
 }
 

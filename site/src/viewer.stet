@@ -15,6 +15,10 @@ pub live can_zoom_out = @eye.seat_size() > @eye.smallest_seat() * 1.001
 pub live is_gliding = glide.running
 pub live is_close = @eye.seat_size() * F64(@shown.span) > close_up_tile / 4.0
 
+// This ends a glide. `glide.stop` may run other code, which the claims in hand.stet can't be proved
+// across.
+var is_held_still = false
+
 pub var filter = Group.all_staff
 pub live shown = Grid(@filter)
 
@@ -39,11 +43,11 @@ pub fn fit(width: F64, height: F64) {
 }
 
 pub fn follow(motion: Motion) {
-  glide.stop()
+  hold_still()
   @eye.follow(motion)
 }
 
-pub fn hold_still() { glide.stop() }
+pub fn hold_still() { @is_held_still = true }
 
 pub fn point_at(pixel: Point) {
   @pointer = @eye.to_wall(pixel)
@@ -90,6 +94,7 @@ pub fn toggle_close_up() {
 action glide(point: Point, seat_size: F64) {
   restart if running
 
+  @is_held_still = false
   (first_pixel, first_size) = (@eye.to_screen(point), @eye.seat_size())
   growth = min(max(seat_size, @eye.smallest_seat()), camera.largest_seat) / first_size
   length_ms = if Window.matches_media("(prefers-reduced-motion: reduce)") {
@@ -102,6 +107,7 @@ action glide(point: Point, seat_size: F64) {
   var progress = 0.0
   while progress < 1.0 {
     progress = min((await Window.next_frame() - start) / length_ms, 1.0)
+    if @is_held_still { return }
     eased = progress * progress * (3.0 - 2.0 * progress)
     @eye.place(point, first_pixel.toward(@eye.middle(), eased), first_size * growth.pow(eased))
     keep_up_with_keys()

@@ -39,7 +39,8 @@ pub fn Camera.shows(self, point: Point) -> Bool {
   0.0 <= pixel.x <= @width and 0.0 <= pixel.y <= @height
 }
 
-// Whether both draw the wall in the same place. A zoom that goes nowhere still leaves rounding errors.
+// Whether both draw the wall in the same place. A zoom that goes nowhere still leaves rounding
+// errors.
 pub fn Camera.is_like(self, other: Camera) -> Bool {
   (first, last) = (Point { x: 0.0, y: 0.0 }, Point { x: wall_width, y: wall_height })
   @to_screen(first).is_at(other.to_screen(first)) and @to_screen(last).is_at(other.to_screen(last))
