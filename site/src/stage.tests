@@ -1,5 +1,5 @@
 import test_tabs { BrowserTab, css, wait }
-import ./helpers { ferns_and_coffee, open_office, wall }
+import ./helpers { click_at, ferns_and_coffee, open_office, out_of_step, point, score, spot, wall }
 import ./paint/figure
 import ./rules/employee { Employee }
 import ./rules/loads { Load }
@@ -128,4 +128,23 @@ test "a close-up needs no huge canvas, and has everyone's head and load" {
   }
 
   expect heads >= 1 and loads >= 1
+}
+
+test "a picture in the bottom right corner can be seen and found" {
+  set_time_limit(120s)
+  tab = open_office(address: "/#hunt=AdDsGg2IBA2IBA3UBA")
+  tab.click("Show only potted ferns")
+  wait(1s)
+  for column in 114..=116 {
+    for row in 79..=81 {
+      expect out_of_step(tab, column * 3, row * 3) == 9
+
+      // This step fails if anything lies over the wall there.
+      point(tab, column * 3 + 1, row * 3 + 1)
+    }
+  }
+
+  (x, y) = spot(tab, 115 * 3 + 1, 80 * 3 + 1)
+  click_at(tab, x, y)
+  expect score(tab) == "1 of 1 found, in 1 audit"
 }
