@@ -1,4 +1,4 @@
-import test_tabs { BrowserTab, css, wait }
+import test_tabs { BrowserTab, css, open_blank_tab, wait }
 import ./helpers { click_at, ferns_and_coffee, open_office, out_of_step, point, score, spot, wall }
 import ./paint/figure
 import ./rules/employee { Employee }
@@ -147,4 +147,44 @@ test "a picture in the bottom right corner can be seen and found" {
   (x, y) = spot(tab, 115 * 3 + 1, 80 * 3 + 1)
   click_at(tab, x, y)
   expect score(tab) == "1 of 1 found, in 1 audit"
+}
+
+test "in any window and at any zoom, no control lies over the wall" {
+  set_time_limit(300s)
+  tab = open_blank_tab()
+
+  // A touch screen has larger buttons.
+  if each(false, true) { tab.add_touch_screen() }
+  tab.set_frame_rate(2)
+  tab.set_reduced_motion(true)
+  tab.visit("/")
+
+  // These include each side of the sizes at which the layout changes.
+  windows = [
+    (1280, 800), (1920, 1080), (1024, 768), (390, 844), (900, 480), (899, 480), (900, 479),
+    (844, 390), (320, 568),
+  ]
+  for zoom in ["Meet the staff", "Step back"] {
+    tab.click(zoom)
+    wait(1500ms)
+    for (width, height) in windows {
+      tab.resize(width, height)
+      canvas = tab.bounding_box(wall)
+      for box in tab.bounding_boxes(css(".camera, button, header, aside, .guidance")) {
+        expect not box.overlaps(canvas)
+      }
+    }
+
+    tab.resize(1280, 800)
+    wait(1s)
+  }
+}
+
+test "at 1280 by 800, the page fits and the whole wall is at least 850 pixels wide" {
+  set_time_limit(120s)
+  tab = open_office(address: each("/", ferns_and_coffee()))
+  canvas = tab.bounding_box(wall)
+  expect min(canvas.width, canvas.height * 400.0 / 250.0) >= 850.0
+  expect tab.bounding_boxes(css("html, button")).all(box => box.y + box.height <= 800.0)
+  expect not tab.overflows_horizontally(css("html"))
 }
