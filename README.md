@@ -63,6 +63,8 @@ A tab remembers what was found and which loads were audited, separately for each
 
 Your wall is saved as you draw, where a crash of the browser can't undo it. Tabs share it, and a save in one clears Undo in the others. If two save within a few milliseconds, one change may be lost. If the storage is full, the page says so, and new memos last only until a reload or another tab's save, unless a later save succeeds. That's an accepted limit. A saved wall that can't be read gives way to the greeting, and its text is kept under "wall.unread".
 
+The bar of buttons is below the wall, and never covers it. At 1280 by 800 the page fits without scrolling, and the whole wall is at least 850 pixels wide.
+
 In windows up to 1440 by 1024, no canvas has more than 16,777,216 pixels. In windows up to 3008 by 1692, none has a side over 16,384. That goes for every zoom, filter and pixel ratio.
 
 ### Proved

@@ -1,11 +1,11 @@
+/* The buttons have a row of their own, so they can't cover the wall however large they are. */
 .stage {
-  position: relative;
+  display: grid;
+  grid-template: minmax(0, 1fr) minmax(2.75rem, auto) / minmax(0, 1fr);
   min-height: 0;
 }
 
 canvas {
-  position: absolute;
-  inset: 0;
   width: 100%;
   height: 100%;
   cursor: grab;
@@ -15,13 +15,9 @@ canvas {
 canvas.can-write { cursor: crosshair }
 
 .camera {
-  position: absolute;
-  right: 0.6rem;
-  bottom: 0.6rem;
   display: flex;
+  place-self: end;
   padding: 0.15rem;
-  border-radius: 8px;
-  background: rgb(38 48 47 / 0.92);
 }
 
 .camera button { color: var(--paper) }
@@ -29,14 +25,4 @@ canvas.can-write { cursor: crosshair }
 .camera button[aria-pressed=true] {
   background: var(--paper);
   color: var(--ink);
-}
-
-/* On a small wall the buttons would cover too much, so they go below it. */
-@media (width < 900px), (height < 480px) {
-  canvas { height: calc(100% - 2.75rem) }
-
-  .camera {
-    right: 0;
-    bottom: 0;
-  }
 }
