@@ -273,3 +273,18 @@ test "a swap asks if it's the other picture that would lose detail" {
   tab.click(yes)
   expect ferns(tab) == [(1, 21)] and tally(saved_wall(tab), :holders(:staplers)) == [(3, 11_039)]
 }
+
+test "a double click on a group is no yes, though the question's Reassign opens over it" {
+  set_time_limit(120s)
+  tab = open_office()
+  write_to(tab, :staplers)
+  dab(tab, 5, 5)
+  tab.click("Pile on")
+  dab(tab, 50, 50)
+  before = saved_wall(tab)
+  tab.click("Pictures")
+  tab.click("Reassign the picture for staff with staplers")
+  item = tab.bounding_box(role(:menuitem, "All staff"))
+  tab.double_click(role(:menuitem, "All staff"))
+  expect tab.bounding_box(yes).overlaps(item) and saved_wall(tab) == before
+}
