@@ -51,7 +51,7 @@ If a second finger lands within 300 ms of the first, while that's still down, it
 
 Only what began a stroke steers it: that finger, that mouse, that pen or the keyboard. Until it ends, another pointer that hovers doesn't even open a file. One that presses on the wall ends it.
 
-If the wall moves under a mouse, pen or finger that's drawing, its stroke ends there. That goes for a zoom, a pan, a resize or a scroll of the page. What it drew stays, as one Undo, and it does no more until it's pressed again. A finger draws only once it slides or lifts, so one that had only rested leaves nothing. A press that draws, even by Space or Enter, stops a glide where it is. A stroke by keyboard goes on as the camera follows the arrows.
+If the view zooms or pans under a mouse, pen or finger that's drawing, its stroke ends there. What it drew stays, as one Undo, and it does no more until it's pressed again. A finger draws only once it slides or lifts, so one that had only rested leaves nothing. A resize counts as a zoom, and a stroke doesn't go on across a scroll of the page either. A press that draws, even by Space or Enter, stops a glide where it is. A stroke by keyboard goes on as the camera follows the arrows.
 
 If a click or tap closes a dialog, a press on the wall within half a second and 30 pixels of it draws nothing, even if it's then dragged, and is no guess in a hunt.
 
@@ -66,6 +66,17 @@ Your wall is saved as you draw, where a crash of the browser can't undo it. Tabs
 The bar of buttons is below the wall, and never covers it. At 1280 by 800 the page fits without scrolling, and the whole wall is at least 850 pixels wide.
 
 In windows up to 1440 by 1024, no canvas has more than 16,777,216 pixels. In windows up to 3008 by 1692, none has a side over 16,384. That goes for every zoom, filter and pixel ratio.
+
+### Limits
+
+- Undo goes back only 100 steps. That includes *Shred all*, *Discard* and *Reassign*.
+- On your own wall, all staff's memos are added to a load's. So the greeting shows through any load's picture in another color, and two inks can look alike. A link leaves those memos out, unless there are no others.
+- The warning about a faint picture compares it only with staff who have no memos. One that's faint against a filled ground gets none, and in a hunt a click anywhere on that ground finds it.
+- A link with a wrong letter in it may open as another hunt, with no warning.
+- After a zoom by key, the open file isn't that of the person under the mouse until the mouse moves.
+- The key ] doesn't work where it's typed with AltGr, as Windows reports that, and nor does 0 where it needs Shift. The filter's buttons still do.
+- On a phone that's narrower than 364 pixels, the page scrolls sideways, and at 320 *Hide it for a friend* is cut off.
+- In a very large window, such as 5120 by 2880, a filter turns *Meet the staff* into *Step back* while the whole wall is in view. Neither it nor M then does anything.
 
 ### Proved
 
@@ -91,6 +102,7 @@ A *tuck* is one pull of the arms, in and out again, which answers one memo.
 |-|-|-|
 | Memos are sent or withdrawn only by pressing or dragging on the wall, by the memo pad and its *Pictures*, by the keys for Undo and Redo, or by loading what was saved. Staff are seated afresh only when the page loads or its address changes. Only a new frame advances the clock. | The claims at the top of app.stet, and `commands.run` | The claims list which code may ask for each of these. They don't cover which events reach that code, or office.stet, which holds the staff and the clock and could change them itself. |
 | A memo starts only with the main button of a mouse or pen (without Shift), with Space or Enter, or with a touch. None starts or continues in a hunt. | hand.stet | Telling a finger's stroke from a pinch, ending a stroke, and that Undo and Redo do nothing in a hunt are only tested. What a finger drew just before a hunt opened is still sent. |
+| A mouse, pen or finger adds to a stroke only if it began it, and only while the view and the canvas are where they were at its press. A key adds only to a stroke that the keyboard began. | `hand.steer`, `hand.steer_by_keys`, app.stet | Only tested: that a stroke goes on when it should, how two views are compared, that it stays ended if the view comes back, and that a mouse leaves the keyboard's pointer alone during its stroke. |
 | While a finger's drawing is held back in case it's a pinch, it isn't saved and reaches nobody. | `drawing.begin_memo`, `drawing.continue_memo` | When it's held back, sent or dropped is only tested. |
 | The clock never runs backward. | `Stopwatch` | |
 
@@ -108,7 +120,8 @@ A *tuck* is one pull of the arms, in and out again, which answers one memo.
 | Each pod that a memo reaches ends in its ink, whatever was there, or in the next ink for a stamp's second tone. *Pile on* instead adds one memo, or two for a second tone, up to 65,535. No other pod changes, and no other group's picture. | `Memo.enter_in`, `Ledger.send` | The inks' counts, which ink is next, and that a stroke piles on only once in each pod are only tested. |
 | A fill reaches just the pods that are joined to its start, side by side, by pods with the same count for its group. It reaches each of them once. | `flood.region`, `Memo.enter_in` | |
 | *Pictures* has every group with a memo, and no other. *Discard* clears one picture and leaves the rest. | rules/pictures.stet, `drawing.discard` | The list's order is only tested. |
-| *Reassign* swaps two groups' pictures and changes no other. Each ink becomes the same ink of the new group, other counts stay, and each picture covers the same pods as before. | rules/pictures.stet, `drawing.reassign` | Detail inside a picture can be lost, since two counts can become one. The ferns' 1 and 3 both become 3 for the staplers. |
+| *Reassign* swaps two groups' pictures and changes no other. Each ink becomes the same ink of the new group, other counts stay, and each picture covers the same pods as before. | rules/pictures.stet, `drawing.reassign` | Two counts can become one, as the ferns' 1 and 3 both become 3 for the staplers. |
+| Without a yes, *Reassign* never makes two different counts one, in either picture. The check for that is exact. | app.stet, `pictures.reassign`, `pictures.would_lose_detail` | That it asks just when the check says so, and the question's words, buttons and focus, are only tested. |
 | *Shred all* and *Discard* act only after a yes. Nothing is discarded or reassigned in a hunt. | app.stet, picture_list.stet | The question's words, buttons and focus are only tested. |
 | When the drawing changes, everyone gets just the memos that are addressed to them. Nobody's seat or load changes, and nobody's direction or speed jumps. | `Wall.follow`, `office.follow` | Someone who's left with fewer memos may jump. |
 | Each new memo adds exactly two seconds to someone's tucking, and each withdrawn one takes two off what's left. Then their arms are out, at the common speed. | `Wall.follow`, `arms_go_out_on_time` | |
@@ -142,6 +155,8 @@ A *tuck* is one pull of the arms, in and out again, which answers one memo.
 - That a hurry never outlasts its tucks. A `tested claim` in office.stet checks that all through every page test.
 - That a hurry leaves Undo, Redo and the link alone, and doesn't reach another tab or outlast a reload.
 - That a second finger within 300 ms leaves no trace, and that any other touch draws what a mouse would. A page that stalls during a pinch was only tried by hand.
+- That the press after a dialog's closing click draws nothing and is no guess, and that a press which draws stops a glide. A pen was only tried by hand, in emulation.
+- That no control lies over the wall, in nine windows from 320 by 568 to 1920 by 1080.
 - That no canvas is over the limits, which a `tested claim` in paint/sheet.stet checks all through every page test. Close-ups are tried in four windows up to 3008 by 1692, with a look at each head and stapler that's in full view.
 - That a dozen hunts keep their scores apart, through reloads and Back, and that one can be played with a damaged score or full storage.
 - That arms are seen out when cruising and in when fast, for every load at three zooms.
