@@ -222,6 +222,9 @@ test "two fingers beside the wall don't end the mouse's stroke" {
   set_time_limit(120s)
   tab = open_phone()
   drawn = drawn_by_mouse(tab, [(100.0, 120.0), (260.0, 120.0)])
+
+  // Reaching for the heading later would scroll the wall under the mouse, and that ends a stroke.
+  tab.hover(css("h1"))
   tab.point_at(wall, 100.0, 120.0)
   tab.pointer_down()
   for finger in 1..=2 {
