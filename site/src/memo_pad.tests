@@ -3,6 +3,9 @@ import ./helpers {
   click_at, color_of, dab, draw_through, file_at, is_same_glaze, open_office, point, saved_wall,
   tally, wall, write_to,
 }
+import ./paint/glaze
+import ./rules/scatter { scatter }
+import ./rules/seating
 
 with test_tabs
 
@@ -41,13 +44,25 @@ fn paused_glaze(tab: BrowserTab) -> TestColor {
   color_of(tab, 181, 121)
 }
 
+// The column of a pod to the left of that one, whose staplers' tile was fired in the same shade.
+fn column_in_same_shade() -> Int {
+  loads = seating.hand_out_loads()
+  shades = List.filled_by(61, column => {
+    seats = List.filled_by(9, place => seating.seat_in(40 * 133 + column, place))
+    holder = seats.first_where(seat => loads[seat] == :staplers) else panic("each pod has one")
+    scatter(holder, 1, glaze.shade_count)
+  })
+
+  shades[..50].find(shades[60]) else panic("there are only a few shades")
+}
+
 // Whether the background comes round to that pod's glaze, once it has turned this far.
 fn is_cruising_ahead(tab: BrowserTab, degrees: Int) -> Bool {
   expect tab.texts(css("dd"))[1] == "4.00 rpm"
   ahead = paused_glaze(tab)
   tab.click("Resume")
   wait(15s * degrees / 360 + 200ms)
-  is_same_glaze(ahead, color_of(tab, 1, 1))
+  is_same_glaze(ahead, color_of(tab, column_in_same_shade() * 3 + 1, 121))
 }
 
 test "an ink's added memos take a tuck each with no jump, and its removed ones go at once" {
