@@ -1,18 +1,18 @@
 import test_tabs { BrowserTab, css, wait }
-import ./helpers { color_of, is_same_glaze, open_office, wall }
+import ./helpers { color_at_seat, is_same_glaze, open_office, wall }
 
 with test_tabs
 
 test "the wall changes color in unison, and comes round in fifteen seconds" {
   set_time_limit(120s)
   tab = open_office()
-  at_first = color_of(tab, 1, 1)
-  expect at_first.a == 255 and is_same_glaze(at_first, color_of(tab, 397, 247))
+  at_first = color_at_seat(tab, 1, 1)
+  expect at_first.a == 255 and is_same_glaze(at_first, color_at_seat(tab, 397, 247))
   wait(5s)
-  expect not is_same_glaze(at_first, color_of(tab, 1, 1))
-  expect is_same_glaze(color_of(tab, 1, 1), color_of(tab, 397, 247))
+  expect not is_same_glaze(at_first, color_at_seat(tab, 1, 1))
+  expect is_same_glaze(color_at_seat(tab, 1, 1), color_at_seat(tab, 397, 247))
   wait(10s)
-  expect is_same_glaze(at_first, color_of(tab, 1, 1))
+  expect is_same_glaze(at_first, color_at_seat(tab, 1, 1))
 }
 
 // No glaze is anywhere near as dark as a chair or a pair of trousers.

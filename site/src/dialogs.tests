@@ -1,7 +1,9 @@
 // What the wall makes of a press that follows the click which closed a dialog.
 import random
 import test_tabs { BrowserTab, css, wait }
-import ./helpers { click_at, dab, ferns, open_for_ferns, point, saved_wall, score, wall }
+import ./helpers {
+  click_pixel, click_pod, ferns, open_for_ferns, point_at_pod, saved_wall, score, wall,
+}
 
 with test_tabs
 
@@ -19,14 +21,14 @@ fn press_twice(tab: BrowserTab, button: Str, by_finger: Bool = false) {
     tab.finger_down(wall, x, y)
     tab.finger_up()
   } else {
-    click_at(tab, x, y)
+    click_pixel(tab, x, y)
   }
 }
 
 test "a double click or tap on Edit, Keep or Close draws nothing" {
   set_time_limit(120s)
   tab = open_for_ferns()
-  dab(tab, 30, 20)
+  click_pod(tab, 30, 20)
   for (tool, opener, button, by_finger) in [
     ("Fill", "Pictures", "Edit the picture for staff with potted ferns", false),
     ("Fill", "Pictures", "Edit the picture for staff with potted ferns", true),
@@ -47,7 +49,7 @@ test "a double click or tap on Edit, Keep or Close draws nothing" {
 test "a double click on Try it yourself is no guess, but a later click is" {
   set_time_limit(120s)
   tab = open_for_ferns()
-  dab(tab, 30, 20)
+  click_pod(tab, 30, 20)
   tab.click("Hide it for a friend")
   press_twice(tab, "Try it yourself", by_finger: each(false, true))
   expect score(tab) == "0 of 1 found, in 0 audits"
@@ -60,16 +62,16 @@ test "a double click on Try it yourself is no guess, but a later click is" {
 test "a click that's later or further from a dialog's last one draws" {
   set_time_limit(120s)
   tab = open_for_ferns()
-  dab(tab, 30, 20)
+  click_pod(tab, 30, 20)
   tab.click("Hide it for a friend")
   (x, y) = behind(tab, "Close")
   tab.click("Close")
   if each(true, false) {
     wait(600ms)
-    click_at(tab, x, y)
+    click_pixel(tab, x, y)
   } else {
     wait(100ms)
-    dab(tab, 20, 60)
+    click_pod(tab, 20, 60)
   }
 
   expect ferns(tab) == [(1, 42)]
@@ -79,7 +81,7 @@ test "a double click on the wall itself is two dabs" {
   set_time_limit(120s)
   tab = open_for_ferns()
   tab.click("Pile on")
-  point(tab, 181, 121)
+  point_at_pod(tab, 60, 40)
   tab.double_click(wall)
   expect ferns(tab) == [(2, 21)]
 }
@@ -117,7 +119,7 @@ test "however a click closes a dialog, a press draws just if it's over 500 ms or
   var dice = random.new(Int(closer))
   tab = open_for_ferns()
   tab.click("Pile on")
-  dab(tab, 30, 20)
+  click_pod(tab, 30, 20)
   for (opener, button) in ways_out {
     tab.click(["Brush", "Stamp", "Words", "Fill"][dice.below(4)])
     tab.click(opener)
@@ -158,6 +160,6 @@ test "a click that left its dialog open doesn't stop a press, and nor does a key
   (x, y) = behind(tab, css("dialog h2"))
   tab.click(css("dialog h2"))
   if each(true, false) { tab.press("escape") } else { tab.press_in("Close", "enter") }
-  click_at(tab, x, y)
+  click_pixel(tab, x, y)
   expect ferns(tab) == [(1, 21)]
 }

@@ -2,8 +2,9 @@ import json
 import random
 import test_tabs { BrowserTab, css, wait }
 import ./helpers {
-  click_at, drag_along, ferns_and_coffee, memos_at, open_office, open_phone, out_of_step, point,
-  saved_wall, settle, spot, wall,
+  click_pixel, click_seat, drag_through_seats, ferns_and_coffee, memos_at_seat, middle_seat,
+  open_office, open_phone, out_of_step_around_seat, pixel_of_seat, pod_number, point_at_pod,
+  point_at_seat, saved_wall, settle, wall,
 }
 import ./rules/packing
 import ./rules/seating { Pod }
@@ -13,12 +14,12 @@ with test_tabs
 test "a memo to all staff comes out as confetti, along the stroke and nowhere else" {
   set_time_limit(120s)
   tab = open_office()
-  drag_along(tab, [(30, 30), (120, 30)])
+  drag_through_seats(tab, [(30, 30), (120, 30)])
   settle(tab)
 
   // The brush reaches two pods to each side.
-  expect [21, 24, 30, 36, 39].map(row => out_of_step(tab, 75, row)) == [0, 9, 9, 9, 0]
-  expect out_of_step(tab, 129, 30) == 0
+  expect [21, 24, 30, 36, 39].map(row => out_of_step_around_seat(tab, 75, row)) == [0, 9, 9, 9, 0]
+  expect out_of_step_around_seat(tab, 129, 30) == 0
 }
 
 test "a memo to one group moves one person in each pod, and the smallest brush is one pod" {
@@ -26,17 +27,17 @@ test "a memo to one group moves one person in each pod, and the smallest brush i
   tab = open_office()
   tab.type("To", "Staff with staplers")
   tab.type("Size", "1")
-  drag_along(tab, [(30, 30)])
+  click_seat(tab, 30, 30)
   settle(tab)
-  expect [27, 30, 33].map(column => out_of_step(tab, column, 30)) == [0, 1, 0]
+  expect [27, 30, 33].map(column => out_of_step_around_seat(tab, column, 30)) == [0, 1, 0]
 }
 
 test "the smallest brush reaches the very last employee" {
   set_time_limit(120s)
   tab = open_office()
   tab.type("Size", "1")
-  drag_along(tab, [(399, 249)])
-  expect memos_at(tab, 399, 249) == 1
+  click_seat(tab, 399, 249)
+  expect memos_at_seat(tab, 399, 249) == 1
 }
 
 fn shred(tab: BrowserTab) {
@@ -47,9 +48,9 @@ fn shred(tab: BrowserTab) {
 test "Shred all asks first, and only Shred changes anything" {
   set_time_limit(120s)
   tab = open_phone()
-  click_at(tab, 150.0, 120.0)
+  click_pixel(tab, 150.0, 120.0)
   first_dab = saved_wall(tab)
-  click_at(tab, 250.0, 60.0)
+  click_pixel(tab, 250.0, 60.0)
   tab.click("Undo")
   tab.click("Pause")
   for answer in ["escape", "enter", "Keep"] {
@@ -75,7 +76,7 @@ test "Back takes the question away, and shreds nothing" {
   set_time_limit(120s)
   tab = open_phone(address: ferns_and_coffee())
   tab.click("Back to my wall")
-  click_at(tab, 150.0, 120.0)
+  click_pixel(tab, 150.0, 120.0)
   tab.click("Shred all")
   tab.back()
   expect not tab.is_visible(css("dialog")) and not saved_wall(tab).is_blank()
@@ -85,25 +86,25 @@ test "memos can be undone, redone and shredded, and the shredding undone" {
   set_time_limit(120s)
   tab = open_office()
   expect tab.is_disabled("Undo") and tab.is_disabled("Redo")
-  drag_along(tab, [(30, 30), (45, 30), (60, 30)])
-  drag_along(tab, [(150, 30)])
+  drag_through_seats(tab, [(30, 30), (45, 30), (60, 30)])
+  click_seat(tab, 150, 30)
   tab.click("Undo")
   settle(tab)
-  expect [30, 60, 150].map(column => out_of_step(tab, column, 30)) == [9, 9, 0]
+  expect [30, 60, 150].map(column => out_of_step_around_seat(tab, column, 30)) == [9, 9, 0]
   tab.click("Redo")
   shred(tab)
   settle(tab)
-  expect out_of_step(tab, 30, 30) == 0 and tab.is_disabled("Shred all")
+  expect out_of_step_around_seat(tab, 30, 30) == 0 and tab.is_disabled("Shred all")
   tab.click("Undo")
   settle(tab)
-  expect [30, 150].map(column => out_of_step(tab, column, 30)) == [9, 9]
+  expect [30, 150].map(column => out_of_step_around_seat(tab, column, 30)) == [9, 9]
 }
 
 test "moving the wall sends no memo" {
   set_time_limit(120s)
   tab = open_office()
   tab.key_down("shift")
-  drag_along(tab, [(30, 30), (60, 30)])
+  drag_through_seats(tab, [(30, 30), (60, 30)])
   tab.key_up("shift")
   tab.finger_down(wall, 300.0, 300.0)
   tab.finger_down(wall, 340.0, 300.0, finger: 2)
@@ -112,23 +113,23 @@ test "moving the wall sends no memo" {
   tab.finger_move(wall, 200.0, 200.0)
   tab.finger_up()
   tab.click("Look")
-  drag_along(tab, [(30, 30), (60, 30)])
+  drag_through_seats(tab, [(30, 30), (60, 30)])
   expect tab.is_disabled("Undo")
 }
 
 test "a finger draws, and an interrupted stroke is kept as one step" {
   set_time_limit(120s)
   tab = open_office()
-  (x, y) = spot(tab, 30, 30)
+  (x, y) = pixel_of_seat(tab, 30, 30)
   tab.finger_down(wall, x, y)
-  tab.finger_move(wall, spot(tab, 90, 30).0, y)
+  tab.finger_move(wall, pixel_of_seat(tab, 90, 30).0, y)
   tab.cancel_touch()
-  point(tab, 150, 30)
+  point_at_seat(tab, 150, 30)
   settle(tab)
-  expect [30, 90, 150].map(column => out_of_step(tab, column, 30)) == [9, 9, 0]
+  expect [30, 90, 150].map(column => out_of_step_around_seat(tab, column, 30)) == [9, 9, 0]
   tab.click("Undo")
   wait(400ms)
-  expect out_of_step(tab, 30, 30) == 0 and tab.is_disabled("Undo")
+  expect out_of_step_around_seat(tab, 30, 30) == 0 and tab.is_disabled("Undo")
   tab.tap(wall)
   expect tab.is_enabled("Undo")
 }
@@ -139,12 +140,12 @@ test "a stamp prints its picture once, where it's pressed" {
   tab.click("Stamp")
   tab.click("Heart")
   tab.type("Size", "1")
-  drag_along(tab, [(60, 60), (150, 60)])
+  drag_through_seats(tab, [(60, 60), (150, 60)])
   settle(tab)
 
   // A heart's middle column is empty at the top, and runs down to its point.
-  expect [45, 48, 78, 81].map(row => out_of_step(tab, 60, row)) == [0, 9, 9, 0]
-  expect out_of_step(tab, 150, 60) == 0
+  expect [45, 48, 78, 81].map(row => out_of_step_around_seat(tab, 60, row)) == [0, 9, 9, 0]
+  expect out_of_step_around_seat(tab, 150, 60) == 0
 }
 
 test "words are printed in capitals, and a message with nothing to print sends no memo" {
@@ -153,40 +154,41 @@ test "words are printed in capitals, and a message with nothing to print sends n
   tab.click("Words")
   tab.type("Re", "€")
   expect tab.is_visible("Staff can only form A to Z, digits and plain punctuation.")
-  drag_along(tab, [(60, 60)])
+  click_seat(tab, 60, 60)
   expect tab.is_disabled("Undo")
   tab.type("Re", "t")
   tab.type("Size", "1")
-  drag_along(tab, [(60, 60)])
+  click_seat(tab, 60, 60)
   settle(tab)
-  expect [(54, 51), (54, 54), (60, 69)].map(((column, row)) => out_of_step(tab, column, row))
-    == [9, 0, 9]
+  expect [(54, 51), (54, 54), (60, 69)].map(
+    ((column, row)) => out_of_step_around_seat(tab, column, row)
+  ) == [9, 0, 9]
 }
 
 test "a first visit is greeted, and once that's shredded it stays shredded" {
   set_time_limit(120s)
   tab = open_office(saved: none)
   settle(tab)
-  expect out_of_step(tab, 42, 182) == 9
+  expect out_of_step_around_seat(tab, 42, 182) == 9
   shred(tab)
   tab.reload()
   settle(tab)
-  expect out_of_step(tab, 42, 182) == 0
+  expect out_of_step_around_seat(tab, 42, 182) == 0
 }
 
 test "a drawing outlasts a reload, and another tab's memos are added to it" {
   set_time_limit(120s)
   tab = open_office()
-  drag_along(tab, [(30, 30)])
+  click_seat(tab, 30, 30)
   other = open_office()
-  drag_along(other, [(90, 30)])
+  click_seat(other, 90, 30)
   other.close()
   wait(400ms)
   expect tab.is_disabled("Undo")
-  drag_along(tab, [(150, 30)])
+  click_seat(tab, 150, 30)
   tab.reload()
   settle(tab)
-  expect [30, 90, 150].map(column => out_of_step(tab, column, 30)) == [9, 9, 9]
+  expect [30, 90, 150].map(column => out_of_step_around_seat(tab, column, 30)) == [9, 9, 9]
 }
 
 test "a saved wall that can't be read gives way to the greeting" {
@@ -195,7 +197,7 @@ test "a saved wall that can't be read gives way to the greeting" {
   tab.store(:unsent, "wall", "coffee stain")
   tab.reload()
   settle(tab)
-  expect out_of_step(tab, 42, 182) == 9
+  expect out_of_step_around_seat(tab, 42, 182) == 9
 }
 
 test "a saved wall that can't be read is put aside, and not drawn over" {
@@ -206,7 +208,7 @@ test "a saved wall that can't be read is put aside, and not drawn over" {
   tab.store(:unsent, "wall", `"Atj5Gg"`)
   tab.reload()
   wait(400ms)
-  drag_along(tab, [(30, 30)])
+  click_seat(tab, 30, 30)
   expect tab.stored(:local, "wall") == `"Atj5Gg"`
   expect tab.stored(:unsent, "wall.unread") == `"Atj5Gg"`
 }
@@ -214,24 +216,24 @@ test "a saved wall that can't be read is put aside, and not drawn over" {
 test "a save that can't be read doesn't wipe the wall in a tab that's open" {
   set_time_limit(120s)
   tab = open_office()
-  drag_along(tab, [(30, 30)])
+  click_seat(tab, 30, 30)
   tab.store(:unsent, "wall", `"Atj5Gg"`)
-  expect memos_at(tab, 30, 30) == 1 and tab.is_enabled("Undo")
+  expect memos_at_seat(tab, 30, 30) == 1 and tab.is_enabled("Undo")
 }
 
 // No test can kill its browser, so this looks at where the wall is kept.
 test "a wall that an earlier version saved is opened, and then kept where a crash can't undo it" {
   set_time_limit(120s)
   var drawn = Ledger()
-  drawn.send(:all_staff, 10 * 133 + 10)
+  drawn.send(:all_staff, pod_number(10, 10))
   tab = open_office(saved: none)
   tab.store(:local, "wall", json.encode(packing.pack(drawn)))
   tab.reload()
   wait(400ms)
-  expect memos_at(tab, 30, 30) == 1 and tab.texts(css("dd"))[1] == "4.00 rpm"
+  expect memos_at_seat(tab, 30, 30) == 1 and tab.texts(css("dd"))[1] == "4.00 rpm"
   tab.type("Size", "1")
-  drag_along(tab, [(90, 30)])
-  drawn.send(:all_staff, 10 * 133 + 30)
+  click_seat(tab, 90, 30)
+  drawn.send(:all_staff, pod_number(30, 10))
   expect tab.stored(:unsent, "wall") == json.encode(packing.pack(drawn))
 }
 
@@ -245,11 +247,11 @@ fn send_from_another_tab(tab: BrowserTab, pod: Pod, is_heard: Bool) {
 test "a tab that slept through another's save doesn't erase it" {
   set_time_limit(120s)
   tab = open_office()
-  send_from_another_tab(tab, 10 * 133 + 30, false)
-  drag_along(tab, [(30, 30)])
+  send_from_another_tab(tab, pod_number(30, 10), false)
+  click_seat(tab, 30, 30)
   tab.reload()
   wait(400ms)
-  expect [30, 90].all(column => memos_at(tab, column, 30) == 1)
+  expect [30, 90].all(column => memos_at_seat(tab, column, 30) == 1)
 }
 
 test "a fill stops at what another tab drew, though this one slept through that" {
@@ -257,33 +259,33 @@ test "a fill stops at what another tab drew, though this one slept through that"
   tab = open_office()
   tab.click("Fill")
   tab.click("Urgent")
-  send_from_another_tab(tab, 10 * 133 + 30, false)
-  drag_along(tab, [(30, 30)])
+  send_from_another_tab(tab, pod_number(30, 10), false)
+  click_seat(tab, 30, 30)
   expect helpers.tally(saved_wall(tab), :all_staff) == [(1, 1), (2, 11_038)]
 }
 
 test "a tab that heard of a shredding, and slept through its Undo, doesn't shred again" {
   set_time_limit(120s)
   tab = open_office()
-  drag_along(tab, [(30, 30)])
+  click_seat(tab, 30, 30)
   drawn = tab.stored(:unsent, "wall")
   tab.store(:unsent, "wall", json.encode(Ledger()))
   tab.store(:unsent, "wall", drawn, is_heard: false)
-  drag_along(tab, [(90, 30)])
-  expect [30, 90].all(column => memos_at(tab, column, 30) == 1)
+  click_seat(tab, 90, 30)
+  expect [30, 90].all(column => memos_at_seat(tab, column, 30) == 1)
 }
 
 test "a stroke outlasts another tab's save and a reload, before it's finished" {
   set_time_limit(120s)
   tab = open_office()
-  point(tab, 30, 30)
+  point_at_seat(tab, 30, 30)
   tab.pointer_down()
-  send_from_another_tab(tab, 10 * 133 + 30, true)
-  point(tab, 60, 30)
+  send_from_another_tab(tab, pod_number(30, 10), true)
+  point_at_seat(tab, 60, 30)
   tab.reload()
   wait(400ms)
   tab.pointer_up()
-  expect [30, 60, 90].all(column => memos_at(tab, column, 30) == 1)
+  expect [30, 60, 90].all(column => memos_at_seat(tab, column, 30) == 1)
 }
 
 test "a stroke that comes back inks a pod that another tab has changed, but piles on only once" {
@@ -291,26 +293,26 @@ test "a stroke that comes back inks a pod that another tab has changed, but pile
   tab = open_office()
   tab.click(each("Routine", "Pile on"))
   is_piling = tab.attribute("Pile on", "aria-pressed") == "true"
-  point(tab, 30, 30)
+  point_at_seat(tab, 30, 30)
   tab.pointer_down()
-  point(tab, 90, 30)
-  send_from_another_tab(tab, 10 * 133 + 10, true)
-  expect memos_at(tab, 30, 30) == if is_piling { 2 } else { 1 }
+  point_at_seat(tab, 90, 30)
+  send_from_another_tab(tab, pod_number(10, 10), true)
+  expect memos_at_seat(tab, 30, 30) == if is_piling { 2 } else { 1 }
 }
 
 test "memos that couldn't be saved stay on the wall, and are saved once there's room" {
   set_time_limit(120s)
   tab = open_office()
-  drag_along(tab, [(30, 30)])
+  click_seat(tab, 30, 30)
   tab.set_storage_full(true)
-  drag_along(tab, [(60, 30)])
+  click_seat(tab, 60, 30)
   tab.click("Dismiss")
-  drag_along(tab, [(90, 30)])
+  click_seat(tab, 90, 30)
   tab.set_storage_full(false)
-  drag_along(tab, [(120, 30)])
+  click_seat(tab, 120, 30)
   tab.reload()
   wait(400ms)
-  expect [30, 60, 90, 120].all(column => memos_at(tab, column, 30) == 1)
+  expect [30, 60, 90, 120].all(column => memos_at_seat(tab, column, 30) == 1)
 }
 
 type Step = draw | lift | undo | redo | shred | reload | heard_save | unheard_save
@@ -370,7 +372,7 @@ test "whatever two tabs do, in any order, what's saved is every memo that nobody
     match step {
       :draw => {
         column += 1
-        point(tab, column * 3 + 1, 31)
+        point_at_pod(tab, column, 10)
         if not is_down { tab.pointer_down() }
         is_down = true
       }
@@ -383,13 +385,14 @@ test "whatever two tabs do, in any order, what's saved is every memo that nobody
         tab.click("Pile on")
       }
       :heard_save | :unheard_save =>
-        send_from_another_tab(tab, 10 * 133 + column, step == :heard_save)
+        send_from_another_tab(tab, pod_number(column, 10), step == :heard_save)
     }
 
-    model.follow(step, 10 * 133 + column)
+    model.follow(step, pod_number(column, 10))
     expect packing.pack(saved_wall(tab)) == packing.pack(model.wall)
     if step == :draw {
-      expect memos_at(tab, column * 3 + 1, 31) == Int(model.wall.memos(:ferns, 10 * 133 + column))
+      (x, y) = middle_seat(column, 10)
+      expect memos_at_seat(tab, x, y) == Int(model.wall.memos(:ferns, pod_number(column, 10)))
     }
   }
 }

@@ -1,5 +1,8 @@
 import test_tabs { BrowserTab, css, wait }
-import ./helpers { color_of, drag_along, is_same_glaze, open_office, out_of_step, settle, wall }
+import ./helpers {
+  click_seat, color_at_seat, drag_through_seats, is_same_glaze, open_office,
+  out_of_step_around_seat, seats_in_pod, settle, wall,
+}
 
 with test_tabs
 
@@ -7,16 +10,16 @@ test "each filter shows its own group's picture, solid, and nobody else's" {
   set_time_limit(120s)
   tab = open_office()
   tab.type("To", "Staff with potted ferns")
-  drag_along(tab, [(30, 30), (90, 30)])
+  drag_through_seats(tab, [(30, 30), (90, 30)])
   tab.type("To", "Staff with farewell cakes")
-  drag_along(tab, [(60, 15), (60, 60)])
+  drag_through_seats(tab, [(60, 15), (60, 60)])
   tab.click("Show only potted ferns")
   settle(tab)
-  expect [21, 24, 36, 39, 60].map(row => out_of_step(tab, 60, row)) == [0, 9, 9, 0, 0]
-  expect is_same_glaze(color_of(tab, 31, 31), color_of(tab, 61, 31))
+  expect [21, 24, 36, 39, 60].map(row => out_of_step_around_seat(tab, 60, row)) == [0, 9, 9, 0, 0]
+  expect is_same_glaze(color_at_seat(tab, 31, 31), color_at_seat(tab, 61, 31))
   tab.click("Show only farewell cakes")
   wait(600ms)
-  expect out_of_step(tab, 60, 60) == 9 and out_of_step(tab, 30, 30) == 0
+  expect out_of_step_around_seat(tab, 60, 60) == 9 and out_of_step_around_seat(tab, 30, 30) == 0
 }
 
 test "ferns that have had a memo show the color that the rest will have 250 degrees later" {
@@ -25,27 +28,27 @@ test "ferns that have had a memo show the color that the rest will have 250 degr
   gains = tab.texts(css(".filters small"))
   expect gains[1] == "gain 29°" and gains[9] == "gain 250°"
   tab.click("Show only potted ferns")
-  drag_along(tab, [(30, 30)])
+  click_seat(tab, 30, 30)
   settle(tab)
-  ahead = color_of(tab, 31, 31)
+  ahead = color_at_seat(tab, 31, 31)
   wait(15s * 250 / 360)
-  expect is_same_glaze(ahead, color_of(tab, 1, 1))
+  expect is_same_glaze(ahead, color_at_seat(tab, 1, 1))
 }
 
 fn pod_colors(tab: BrowserTab) -> List<test_tabs.TestColor> {
-  List.filled_by(9, place => color_of(tab, 30 + place % 3, 30 + place / 3))
+  seats_in_pod(10, 10).map(((column, row)) => color_at_seat(tab, column, row))
 }
 
 test "staff keep their place in the turn while they're filtered out and off the screen" {
   set_time_limit(120s)
   watched = open_office(browser: "one")
-  drag_along(watched, [(30, 30)])
+  click_seat(watched, 30, 30)
   settle(watched)
   expected = pod_colors(watched)
   watched.close()
 
   tab = open_office(browser: "another")
-  drag_along(tab, [(30, 30)])
+  click_seat(tab, 30, 30)
   tab.click("Show only staplers")
   for _ in 0..5 { tab.scroll_by(wall, 0.0, -300.0) }
   wait(1s)
@@ -60,11 +63,11 @@ test "one filter's picture fades away as the next is chosen" {
   tab = open_office()
   tab.type("To", "Staff with sales trophies")
   tab.click("Show only sales trophies")
-  drag_along(tab, [(30, 30)])
+  click_seat(tab, 30, 30)
   settle(tab)
   tab.click("Show only staplers")
   wait(200ms)
-  expect out_of_step(tab, 30, 30) == 9
+  expect out_of_step_around_seat(tab, 30, 30) == 9
   wait(400ms)
-  expect out_of_step(tab, 30, 30) == 0
+  expect out_of_step_around_seat(tab, 30, 30) == 0
 }

@@ -1,5 +1,5 @@
 import test_tabs { css }
-import ./helpers { drag_along, open_office }
+import ./helpers { click_seat, open_office }
 
 with test_tabs
 
@@ -7,7 +7,7 @@ test "the guidance leads from drawing to filtering, and warns of a memo that can
   set_time_limit(120s)
   tab = open_office()
   expect tab.has_text(css(".guidance"), "All staff are in step.")
-  drag_along(tab, [(30, 30)])
+  click_seat(tab, 30, 30)
   tab.click("Filter to potted ferns")
   tab.click("Write to the potted ferns")
   expect tab.value("To") == "9"

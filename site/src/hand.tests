@@ -1,6 +1,6 @@
 import random
 import test_tabs { BrowserTab, TestColor, css, wait }
-import ./helpers { click_at, open_phone, saved_wall, tally, wall, write_to }
+import ./helpers { click_pixel, open_phone, saved_wall, tally, wall, write_to }
 import ./hunting
 import ./rules/hunt
 import ./rules/ledger { Ledger }
@@ -84,8 +84,8 @@ fn staff_along_pinch(tab: BrowserTab) -> (List<TestColor>, List<List<Text>>) {
 test "a pinch leaves a pause, the staff and Redo as they were" {
   set_time_limit(120s)
   tab = open_phone()
-  click_at(tab, 150.0, 120.0)
-  click_at(tab, 250.0, 60.0)
+  click_pixel(tab, 150.0, 120.0)
+  click_pixel(tab, 250.0, 60.0)
   both_dabs = saved_wall(tab)
   tab.click("Undo")
   wait(800ms)

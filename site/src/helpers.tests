@@ -1,9 +1,12 @@
+// What the page tests share. A place on the wall is a seat, a pod or a pixel, and each helper's
+// name says which it takes. Seats and pods are a column and a row, and need the whole wall in view.
 import json
 import test_tabs { BrowserTab, TestColor, css, open_blank_tab, wait }
 import ./hunting
 import ./rules/ledger { Group, Ledger }
 import ./rules/loads { Load }
 import ./rules/packing
+import ./rules/seating { Pod }
 
 pub const wall = css("#wall")
 
@@ -33,36 +36,95 @@ pub fn open_phone(address: Str = "/", browser: Str = "tab") -> BrowserTab {
   tab
 }
 
+// This is for tests that read the saved wall and not the canvas, so it has fewer pixels to paint.
+pub fn open_for_ferns() -> BrowserTab {
+  tab = open_office()
+  tab.resize(1280, 800)
+  write_to(tab, :ferns)
+  tab
+}
+
 // A hunt in which the ferns keep the pod at seat (30, 30), and the coffee pots that at (150, 90).
 pub fn ferns_and_coffee() -> Text {
   var sent = Ledger()
-  sent.send(:holders(:ferns), 10 * 133 + 10)
-  sent.send(:holders(:coffee), 30 * 133 + 50)
+  sent.send(:holders(:ferns), pod_number(10, 10))
+  sent.send(:holders(:coffee), pod_number(50, 30))
   "/{hunting.fragment_for(sent)}"
 }
 
-pub fn score(tab: BrowserTab) -> Text { tab.texts(css(".score")).join("") }
+// How far a point is from the canvas's left and top edges.
+pub type Pixel = (F64, F64)
 
-pub fn click_at(tab: BrowserTab, x: F64, y: F64) {
-  tab.point_at(wall, x, y)
-  tab.pointer_down()
-  tab.pointer_up()
+pub fn pod_number(column: Int, row: Int) -> Pod { row * 133 + column }
+
+pub fn middle_seat(column: Int, row: Int) -> (Int, Int) { (column * 3 + 1, row * 3 + 1) }
+
+pub fn seats_in_pod(column: Int, row: Int) -> List<(Int, Int)> {
+  List.filled_by(9, place => (column * 3 + place % 3, row * 3 + place / 3))
 }
 
-pub fn saved_wall(tab: BrowserTab) -> Ledger {
-  text = tab.stored(:unsent, "wall") else return Ledger()
-  json.try_decode<Ledger>(text) else panic("the saved wall can be read")
-}
-
-// Where the middle of a seat is on the canvas, while the whole wall is in view.
-pub fn spot(tab: BrowserTab, column: Int, row: Int) -> (F64, F64) {
+// These two give the pixel in the middle.
+pub fn pixel_of_seat(tab: BrowserTab, column: Int, row: Int) -> Pixel {
   box = tab.bounding_box(wall)
   size = min(box.width / 400.0, box.height / 250.0)
   (box.width / 2.0 + (F64(column) - 199.5) * size, box.height / 2.0 + (F64(row) - 124.5) * size)
 }
 
-pub fn color_of(tab: BrowserTab, column: Int, row: Int) -> TestColor {
-  (x, y) = spot(tab, column, row)
+pub fn pixel_of_pod(tab: BrowserTab, column: Int, row: Int) -> Pixel {
+  (x, y) = middle_seat(column, row)
+  pixel_of_seat(tab, x, y)
+}
+
+pub fn point_at_seat(tab: BrowserTab, column: Int, row: Int) {
+  (x, y) = pixel_of_seat(tab, column, row)
+  tab.point_at(wall, x, y)
+}
+
+pub fn point_at_pod(tab: BrowserTab, column: Int, row: Int) {
+  (x, y) = pixel_of_pod(tab, column, row)
+  tab.point_at(wall, x, y)
+}
+
+pub fn click_pixel(tab: BrowserTab, x: F64, y: F64) {
+  tab.point_at(wall, x, y)
+  tab.pointer_down()
+  tab.pointer_up()
+}
+
+pub fn click_seat(tab: BrowserTab, column: Int, row: Int) {
+  drag_through_seats(tab, [(column, row)])
+}
+
+pub fn click_pod(tab: BrowserTab, column: Int, row: Int) { drag_through_pods(tab, [(column, row)]) }
+
+pub fn drag_through_seats(tab: BrowserTab, seats: [(Int, Int)]) {
+  for index, (column, row) in seats {
+    point_at_seat(tab, column, row)
+    if index == 0 { tab.pointer_down() }
+  }
+
+  tab.pointer_up()
+}
+
+pub fn drag_through_pods(tab: BrowserTab, pods: [(Int, Int)]) {
+  drag_through_seats(tab, pods.map(((column, row)) => middle_seat(column, row)))
+}
+
+pub fn write_to(tab: BrowserTab, load: Load) { tab.type("To", "Staff with {load.label}") }
+
+// Takes the pointer's outline off the wall, and waits for one tuck.
+pub fn settle(tab: BrowserTab) {
+  tab.hover(css("h1"))
+  wait(2400ms)
+}
+
+pub fn color_at_seat(tab: BrowserTab, column: Int, row: Int) -> TestColor {
+  (x, y) = pixel_of_seat(tab, column, row)
+  tab.color_at(wall, x, y)
+}
+
+pub fn color_at_pod(tab: BrowserTab, column: Int, row: Int) -> TestColor {
+  (x, y) = pixel_of_pod(tab, column, row)
   tab.color_at(wall, x, y)
 }
 
@@ -71,53 +133,36 @@ pub fn is_same_glaze(a: TestColor, b: TestColor) -> Bool {
   (a.r - b.r).abs() <= 10 and (a.g - b.g).abs() <= 10 and (a.b - b.b).abs() <= 10
 }
 
-pub fn point(tab: BrowserTab, column: Int, row: Int) {
-  (x, y) = spot(tab, column, row)
-  tab.point_at(wall, x, y)
-}
-
-// How many memos this person's file shows.
-pub fn memos_at(tab: BrowserTab, column: Int, row: Int) -> Int? {
-  point(tab, column, row)
-  tab.texts(css("dd"))[4].to_int()
-}
-
-pub fn drag_along(tab: BrowserTab, seats: [(Int, Int)]) {
-  for index, (column, row) in seats {
-    point(tab, column, row)
-    if index == 0 { tab.pointer_down() }
-  }
-
-  tab.pointer_up()
-}
-
-// Takes the pointer's outline off the wall, and waits for one tuck.
-pub fn settle(tab: BrowserTab) {
-  tab.hover(css("h1"))
-  wait(2400ms)
-}
-
 // At how many of its nine seats a pod differs from the top left one. A filtered pod is one glossy
 // tile, so each seat is compared with the one that catches the same light.
-pub fn out_of_step(tab: BrowserTab, column: Int, row: Int) -> Int {
-  List.filled_by(9, place => (place % 3, place / 3)).count(((x, y)) => {
-    not is_same_glaze(color_of(tab, column / 3 * 3 + x, row / 3 * 3 + y), color_of(tab, x, y))
+pub fn out_of_step_in_pod(tab: BrowserTab, column: Int, row: Int) -> Int {
+  seats_in_pod(column, row).count(((x, y)) => {
+    not is_same_glaze(color_at_seat(tab, x, y), color_at_seat(tab, x % 3, y % 3))
   })
 }
 
-// Draws through these pods, each of which is a column and a row.
-pub fn draw_through(tab: BrowserTab, pods: [(Int, Int)]) {
-  drag_along(tab, pods.map(((column, row)) => (column * 3 + 1, row * 3 + 1)))
+pub fn out_of_step_around_seat(tab: BrowserTab, column: Int, row: Int) -> Int {
+  out_of_step_in_pod(tab, column / 3, row / 3)
 }
 
-pub fn dab(tab: BrowserTab, column: Int, row: Int) { draw_through(tab, [(column, row)]) }
-
-pub fn write_to(tab: BrowserTab, load: Load) { tab.type("To", "Staff with {load.label}") }
+// How many memos this person's file shows.
+pub fn memos_at_seat(tab: BrowserTab, column: Int, row: Int) -> Int? {
+  point_at_seat(tab, column, row)
+  tab.texts(css("dd"))[4].to_int()
+}
 
 // How many memos the file shows for this load's holder in a pod. It leaves the filter on.
-pub fn file_at(tab: BrowserTab, load: Load, column: Int, row: Int) -> Int? {
+pub fn memos_in_pod(tab: BrowserTab, load: Load, column: Int, row: Int) -> Int? {
   tab.click("Show only {load.label}")
-  memos_at(tab, column * 3 + 1, row * 3 + 1)
+  (x, y) = middle_seat(column, row)
+  memos_at_seat(tab, x, y)
+}
+
+pub fn score(tab: BrowserTab) -> Text { tab.texts(css(".score")).join("") }
+
+pub fn saved_wall(tab: BrowserTab) -> Ledger {
+  text = tab.stored(:unsent, "wall") else return Ledger()
+  json.try_decode<Ledger>(text) else panic("the saved wall can be read")
 }
 
 // Each count that's in a group's picture, from the lowest, with how many pods have it.
@@ -128,14 +173,6 @@ pub fn tally(sent: Ledger, group: Group) -> List<(Int, Int)> {
   }
 
   pods.map((count, size) => (count, size)).sorted()
-}
-
-// This is for tests that read the saved wall and not the canvas, so it has fewer pixels to paint.
-pub fn open_for_ferns() -> BrowserTab {
-  tab = open_office()
-  tab.resize(1280, 800)
-  write_to(tab, :ferns)
-  tab
 }
 
 pub fn ferns(tab: BrowserTab) -> List<(Int, Int)> { tally(saved_wall(tab), :holders(:ferns)) }

@@ -1,6 +1,9 @@
 import json
 import test_tabs { BrowserTab, css, role, wait }
-import ./helpers { drag_along, open_office, out_of_step, point, score, settle, spot, wall }
+import ./helpers {
+  click_seat, open_office, out_of_step_around_seat, pixel_of_seat, pod_number, point_at_seat, score,
+  seats_in_pod, settle, wall,
+}
 import ./rules/employee { Employee }
 import ./rules/loads { Load }
 import ./rules/spin
@@ -10,7 +13,7 @@ with test_tabs
 // The goldfish keep one pod, at seat (30, 30).
 fn one_dot() -> Text {
   var sent = Ledger()
-  sent.send(:holders(:goldfish), 10 * 133 + 10)
+  sent.send(:holders(:goldfish), pod_number(10, 10))
   "/{fragment_for(sent)}"
 }
 
@@ -18,11 +21,11 @@ test "two pictures are hidden in a link, and a friend finds them" {
   set_time_limit(120s)
   mine = open_office()
   mine.type("Size", "1")
-  drag_along(mine, [(300, 90)])
+  click_seat(mine, 300, 90)
   mine.type("To", "Staff with potted ferns")
-  drag_along(mine, [(30, 30)])
+  click_seat(mine, 30, 30)
   mine.type("To", "Staff with farewell cakes")
-  drag_along(mine, [(150, 90)])
+  click_seat(mine, 150, 90)
   mine.click("Hide it for a friend")
   expect mine.texts(css("figcaption")) == ["Cakes", "Ferns"]
   mine.click("Copy link")
@@ -32,17 +35,17 @@ test "two pictures are hidden in a link, and a friend finds them" {
   tab = open_office(address: "/#{link.cut('#').1 else ""}", browser: "friend")
   expect score(tab) == "0 of 2 found, in 0 audits"
   tab.press("]")
-  drag_along(tab, [(30, 30)])
+  click_seat(tab, 30, 30)
   expect tab.has_text(css(".guidance"), "only doing busywork")
   tab.click("Show only potted ferns")
-  drag_along(tab, [(300, 90)])
+  click_seat(tab, 300, 90)
   expect tab.has_text(css(".guidance"), "but not there")
-  drag_along(tab, [(30, 30)])
-  drag_along(tab, [(30, 30)])
+  click_seat(tab, 30, 30)
+  click_seat(tab, 30, 30)
   expect score(tab) == "1 of 2 found, in 2 audits"
   expect tab.attribute(css("figure path:first-child"), "d") == "M10 10h1v1h-1z"
   tab.click("Show only farewell cakes")
-  drag_along(tab, [(150, 90)])
+  click_seat(tab, 150, 90)
   expect score(tab) == "2 of 2 found, in 3 audits"
   expect tab.texts(css("figcaption")) == ["Ferns", "Cakes"]
   expect tab.texts(css("button:has(.outcome:not(.found)) b")) == ["Staplers"]
@@ -52,17 +55,17 @@ test "two pictures are hidden in a link, and a friend finds them" {
 test "a hunt is confetti all over, and crisp through the right filter" {
   set_time_limit(120s)
   tab = open_office(address: one_dot())
-  expect out_of_step(tab, 300, 200) > 4
+  expect out_of_step_around_seat(tab, 300, 200) > 4
   tab.click("Show only goldfish bowls")
   wait(600ms)
-  expect [27, 30, 33].map(column => out_of_step(tab, column, 30)) == [0, 9, 0]
+  expect [27, 30, 33].map(column => out_of_step_around_seat(tab, column, 30)) == [0, 9, 0]
 }
 
 // The loads of those in a pod whose files show no memos.
-fn idle_loads(tab: BrowserTab, column: Int, row: Int) -> List<Text> {
+fn idle_loads_in_pod(tab: BrowserTab, column: Int, row: Int) -> List<Text> {
   var idle = List<Text>()
-  for place in 0..9 {
-    point(tab, column + place % 3, row + place / 3)
+  for (x, y) in seats_in_pod(column, row) {
+    point_at_seat(tab, x, y)
     file = tab.texts(css("dd"))
     if file[4] == "0" { idle.push(file[0]) }
   }
@@ -74,8 +77,8 @@ test "anyone whose file shows no memos is in on it" {
   set_time_limit(120s)
   tab = open_office(address: one_dot())
   expect tab.has_text(css(".finding"), "Anyone whose file shows no memos is in on it.")
-  expect idle_loads(tab, 300, 90) == ["2 goldfish bowls, 15.0 kg"]
-  expect idle_loads(tab, 30, 30).is_empty()
+  expect idle_loads_in_pod(tab, 100, 30) == ["2 goldfish bowls, 15.0 kg"]
+  expect idle_loads_in_pod(tab, 10, 10).is_empty()
 }
 
 test "a hunt doesn't show the outline of the words that were last typed, which may be the secret" {
@@ -86,9 +89,9 @@ test "a hunt doesn't show the outline of the words that were last typed, which m
   tab.click("Pause")
   tab.click("Practice hunt")
   wait(400ms)
-  (x, y) = spot(tab, 52, 61)
+  (x, y) = pixel_of_seat(tab, 52, 61)
   before = List.filled_by(24, step => tab.color_at(wall, x + F64(step), y))
-  point(tab, 61, 61)
+  point_at_seat(tab, 61, 61)
   wait(400ms)
   expect List.filled_by(24, step => tab.color_at(wall, x + F64(step), y)) == before
 }
@@ -96,18 +99,18 @@ test "a hunt doesn't show the outline of the words that were last typed, which m
 test "nothing that's done in a hunt touches one's own wall" {
   set_time_limit(120s)
   tab = open_office()
-  drag_along(tab, [(90, 30)])
+  click_seat(tab, 90, 30)
   saved = tab.stored(:unsent, "wall")
   tab.click("Show only staplers")
   tab.click("Practice hunt")
   expect score(tab) == "0 of 3 found, in 0 audits"
-  drag_along(tab, [(150, 30)])
+  click_seat(tab, 150, 30)
   expect tab.has_text(css(".guidance"), "Filter by a load first.")
   tab.press("ctrl+z")
   tab.click("Back to my wall")
   settle(tab)
   expect tab.stored(:unsent, "wall") == saved
-  expect [90, 150].map(column => out_of_step(tab, column, 30)) == [9, 0]
+  expect [90, 150].map(column => out_of_step_around_seat(tab, column, 30)) == [9, 0]
   tab.back()
   expect score(tab) == "0 of 3 found, in 0 audits"
 }
@@ -126,7 +129,7 @@ test "a blank wall has nothing to share, and the ferns keep a drawing that went 
   tab.click("Hide it for a friend")
   expect tab.has_text(role(:dialog), "nothing to hide yet")
   tab.click("Close")
-  drag_along(tab, [(90, 30)])
+  click_seat(tab, 90, 30)
   tab.click("Hide it for a friend")
   expect tab.texts(css("figcaption")) == ["Ferns"]
   tab.click("Try it yourself")
@@ -137,15 +140,15 @@ test "a stroke that's under way when Back opens a hunt draws no more on one's ow
   set_time_limit(120s)
   tab = open_office(address: one_dot())
   tab.click("Back to my wall")
-  point(tab, 90, 30)
+  point_at_seat(tab, 90, 30)
   tab.pointer_down()
   tab.back()
   expect score(tab) == "0 of 1 found, in 0 audits"
-  point(tab, 150, 30)
+  point_at_seat(tab, 150, 30)
   tab.pointer_up()
   tab.forward()
   settle(tab)
-  expect [90, 150].map(column => out_of_step(tab, column, 30)) == [9, 0]
+  expect [90, 150].map(column => out_of_step_around_seat(tab, column, 30)) == [9, 0]
 }
 
 test "a finger that's down when Back opens a hunt sends no memo as it lifts" {
@@ -164,7 +167,7 @@ test "a new hunt doesn't open with the last one's verdict" {
   set_time_limit(120s)
   tab = open_office(address: one_dot())
   tab.click("Show only staplers")
-  drag_along(tab, [(30, 30)])
+  click_seat(tab, 30, 30)
   expect tab.has_text(css(".guidance"), "only doing busywork")
   tab.click("Practice hunt")
   expect tab.has_text(css(".guidance"), "There's more to this wall than confetti.")

@@ -1,6 +1,8 @@
 // The Hurry button, from the page's side.
 import test_tabs { BrowserTab, css, role, wait }
-import ./helpers { color_of, dab, file_at, open_office, open_phone, saved_wall, write_to }
+import ./helpers {
+  click_pod, color_at_seat, memos_in_pod, open_office, open_phone, pod_number, saved_wall, write_to,
+}
 import ./paint/glaze
 import ./rules/ledger { Ledger }
 import ./rules/loads { Load }
@@ -28,14 +30,14 @@ fn dab_in_final(load: Load, browser: Str = "tab") -> BrowserTab {
   tab = open_office(browser: browser)
   write_to(tab, load)
   tab.click("Final")
-  dab(tab, 60, 40)
+  click_pod(tab, 60, 40)
   tab
 }
 
 // Which way someone faces, in whole degrees, going by their tile. It needs the filter to be off,
 // since a larger tile has a gloss over its glaze.
 fn facing(tab: BrowserTab, seat: Seat) -> Int {
-  seen = color_of(tab, seat % seating.columns, seat / seating.columns)
+  seen = color_at_seat(tab, seat % seating.columns, seat / seating.columns)
   for degrees in 0..360 {
     color = glaze.tile(degrees * (spin.full_turn / 360), scatter(seat, 1, glaze.shade_count))
     if seen.r == color.red and seen.g == color.green and seen.b == color.blue { return degrees }
@@ -46,11 +48,11 @@ fn facing(tab: BrowserTab, seat: Seat) -> Int {
 
 // A pod's holder is cruising with this many memos, and this far ahead of the background.
 fn expect_holder(tab: BrowserTab, load: Load, pod: (Int, Int), memos: Int, degrees: Int) {
-  expect file_at(tab, load, pod.0, pod.1) == memos and tab.texts(css("dd"))[1] == "4.00 rpm"
+  expect memos_in_pod(tab, load, pod.0, pod.1) == memos and tab.texts(css("dd"))[1] == "4.00 rpm"
   tab.press("0")
   tab.hover(css("h1"))
   wait(1s)
-  holder = Wall(Ledger()).holder(load, pod.1 * 133 + pod.0)
+  holder = Wall(Ledger()).holder(load, pod_number(pod.0, pod.1))
 
   // There's a glaze for each whole degree, so the difference of two may be one out.
   lead = (facing(tab, holder) - facing(tab, 0)).floor_mod(360)
@@ -66,7 +68,7 @@ test "Hurry is enabled just while someone has a tuck to finish" {
   expect hurry(tab) == :disabled and tab.is_visible("Resume")
   tab.click(role(:button, "Resume"))
   write_to(tab, :ferns)
-  dab(tab, 60, 40)
+  click_pod(tab, 60, 40)
   expect hurry(tab) == :ready
   wait(1800ms)
   expect hurry(tab) == :ready
@@ -112,7 +114,7 @@ test "a memo that's sent during a hurry is hurried too" {
   tab = dab_in_final(:staplers)
   tab.click("Hurry")
   wait(2s)
-  dab(tab, 20, 20)
+  click_pod(tab, 20, 20)
   wait(2500ms)
   expect hurry(tab) == :pressed
   wait(1s)
@@ -143,14 +145,14 @@ test "on a phone, Hurry is beside Pause, ends a pause and hurries a whole wall" 
   write_to(tab, :ferns)
   tab.click("Final")
   tab.click("Fill")
-  dab(tab, 60, 40)
+  click_pod(tab, 60, 40)
   tab.click("Pause")
   tab.tap("Hurry")
   expect hurry(tab) == :pressed and tab.is_visible("Pause")
   wait(2500ms)
   expect hurry(tab) == :disabled
   for (column, row) in [(0, 0), (60, 40), (132, 82)] {
-    expect file_at(tab, :ferns, column, row) == 6 and tab.texts(css("dd"))[1] == "4.00 rpm"
+    expect memos_in_pod(tab, :ferns, column, row) == 6 and tab.texts(css("dd"))[1] == "4.00 rpm"
   }
 
   [first, pause, last] = ["Meet the staff", "Pause", "Hurry"].map(it => tab.bounding_box(it))
@@ -224,7 +226,7 @@ test "the handbook explains Hurry, and lists its key" {
 test "a hurry leaves Redo alone, and ends as soon as Undo leaves nobody a tuck" {
   set_time_limit(120s)
   tab = dab_in_final(:ferns)
-  dab(tab, 20, 20)
+  click_pod(tab, 20, 20)
   tab.click("Undo")
   tab.click("Hurry")
   wait(400ms)
@@ -247,9 +249,9 @@ test "another tab doesn't hurry, and a reload forgets a hurry" {
   expect hurry(tab) == :disabled and hurry(other) == :ready
 
   // The other tab's memo is hurried only here.
-  dab(tab, 20, 20)
+  click_pod(tab, 20, 20)
   tab.click("Hurry")
-  dab(other, 40, 20)
+  click_pod(other, 40, 20)
   wait(400ms)
   expect hurry(tab) == :pressed and hurry(other) == :ready
   other.close()
@@ -257,7 +259,7 @@ test "another tab doesn't hurry, and a reload forgets a hurry" {
   tab.reload()
   wait(400ms)
   expect hurry(tab) == :disabled
-  dab(tab, 90, 20)
+  click_pod(tab, 90, 20)
   wait(1800ms)
   expect hurry(tab) == :ready
 }

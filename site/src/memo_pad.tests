@@ -1,7 +1,8 @@
 import test_tabs { BrowserTab, TestColor, css, wait }
 import ./helpers {
-  click_at, color_of, dab, draw_through, file_at, is_same_glaze, open_office, point, saved_wall,
-  tally, wall, write_to,
+  click_pixel, click_pod, color_at_pod, color_at_seat, drag_through_pods, is_same_glaze,
+  memos_in_pod, open_office, pod_number, point_at_seat, saved_wall, seats_in_pod, tally, wall,
+  write_to,
 }
 import ./paint/glaze
 import ./rules/scatter { scatter }
@@ -10,8 +11,8 @@ import ./rules/seating
 with test_tabs
 
 fn draw_cross(tab: BrowserTab) {
-  draw_through(tab, [(20, 20), (40, 20)])
-  draw_through(tab, [(30, 10), (30, 30)])
+  drag_through_pods(tab, [(20, 20), (40, 20)])
+  drag_through_pods(tab, [(30, 10), (30, 30)])
 }
 
 test "strokes that cross add up only with Pile on, and a dab that changes nothing is no step" {
@@ -20,20 +21,20 @@ test "strokes that cross add up only with Pile on, and a dab that changes nothin
   write_to(tab, :ferns)
   expect tab.texts(css("[aria-label=Ink] [aria-pressed=true]")) == ["Routine"]
   draw_cross(tab)
-  expect [20, 30].map(column => file_at(tab, :ferns, column, 20)) == [1, 1]
+  expect [20, 30].map(column => memos_in_pod(tab, :ferns, column, 20)) == [1, 1]
   tab.click("Pause")
-  dab(tab, 30, 20)
+  click_pod(tab, 30, 20)
   expect tab.is_visible("Resume")
   for _ in 0..2 { tab.click("Undo") }
   expect saved_wall(tab).is_blank() and tab.is_disabled("Undo")
 
   tab.click("Eraser")
-  dab(tab, 30, 20)
+  click_pod(tab, 30, 20)
   expect tab.is_disabled("Undo") and tab.is_enabled("Redo")
 
   tab.click("Pile on")
   draw_cross(tab)
-  expect [20, 30].map(column => file_at(tab, :ferns, column, 20)) == [1, 2]
+  expect [20, 30].map(column => memos_in_pod(tab, :ferns, column, 20)) == [1, 2]
 }
 
 // The glaze of the pod at (60, 40), with the clock stopped.
@@ -41,14 +42,14 @@ fn paused_glaze(tab: BrowserTab) -> TestColor {
   tab.click("Pause")
   tab.hover(css("h1"))
   wait(400ms)
-  color_of(tab, 181, 121)
+  color_at_pod(tab, 60, 40)
 }
 
 // The column of a pod to the left of that one, whose staplers' tile was fired in the same shade.
 fn column_in_same_shade() -> Int {
   loads = seating.hand_out_loads()
   shades = List.filled_by(61, column => {
-    seats = List.filled_by(9, place => seating.seat_in(40 * 133 + column, place))
+    seats = List.filled_by(9, place => seating.seat_in(pod_number(column, 40), place))
     holder = seats.first_where(seat => loads[seat] == :staplers) else panic("each pod has one")
     scatter(holder, 1, glaze.shade_count)
   })
@@ -62,7 +63,7 @@ fn is_cruising_ahead(tab: BrowserTab, degrees: Int) -> Bool {
   ahead = paused_glaze(tab)
   tab.click("Resume")
   wait(15s * degrees / 360 + 200ms)
-  is_same_glaze(ahead, color_of(tab, column_in_same_shade() * 3 + 1, 121))
+  is_same_glaze(ahead, color_at_pod(tab, column_in_same_shade(), 40))
 }
 
 test "an ink's added memos take a tuck each with no jump, and its removed ones go at once" {
@@ -73,8 +74,8 @@ test "an ink's added memos take a tuck each with no jump, and its removed ones g
   for (ink, memos, time, degrees) in [("Urgent", 6, 12s, 172), ("Final", 9, 6s, 259)] {
     before = paused_glaze(tab)
     tab.click(ink)
-    dab(tab, 60, 40)
-    expect paused_glaze(tab) == before and file_at(tab, :staplers, 60, 40) == memos
+    click_pod(tab, 60, 40)
+    expect paused_glaze(tab) == before and memos_in_pod(tab, :staplers, 60, 40) == memos
     tab.click("Resume")
     wait(time - 400ms)
     expect tab.texts(css("dd"))[1] != "4.00 rpm"
@@ -83,10 +84,10 @@ test "an ink's added memos take a tuck each with no jump, and its removed ones g
   }
 
   tab.click("Routine")
-  dab(tab, 60, 40)
-  expect file_at(tab, :staplers, 60, 40) == 3 and is_cruising_ahead(tab, 86)
+  click_pod(tab, 60, 40)
+  expect memos_in_pod(tab, :staplers, 60, 40) == 3 and is_cruising_ahead(tab, 86)
   tab.click("Undo")
-  expect file_at(tab, :staplers, 60, 40) == 9
+  expect memos_in_pod(tab, :staplers, 60, 40) == 9
 }
 
 test "a stamp's second tone takes the next ink" {
@@ -98,7 +99,7 @@ test "a stamp's second tone takes the next ink" {
   tab.type("Size", "1")
   tallies = ["Final", "Routine", "Eraser", "Pile on"].map(ink => {
     tab.click(ink)
-    dab(tab, 66, 41)
+    click_pod(tab, 66, 41)
     expect saved_wall(tab).is_blank() == (ink == "Eraser")
     tally(saved_wall(tab), :holders(:trophies))
   })
@@ -114,7 +115,7 @@ test "words take the ink too" {
   tab.type("Re", "t")
   tab.type("Size", "1")
   tab.click("Final")
-  dab(tab, 66, 41)
+  click_pod(tab, 66, 41)
   expect tally(saved_wall(tab), :holders(:monitors)) == [(7, 11)]
 }
 
@@ -122,21 +123,21 @@ test "everyone answers their load's memos and all staff's, and Eraser clears onl
   set_time_limit(120s)
   tab = open_office()
   readers: List<Load> = [:ferns, :coffee, :staplers]
-  dab(tab, 60, 40)
+  click_pod(tab, 60, 40)
   write_to(tab, :ferns)
   tab.click("Urgent")
-  dab(tab, 60, 40)
+  click_pod(tab, 60, 40)
   write_to(tab, :coffee)
   tab.click("Routine")
-  dab(tab, 60, 40)
-  expect readers.map(load => file_at(tab, load, 60, 40)) == [3, 3, 1]
+  click_pod(tab, 60, 40)
+  expect readers.map(load => memos_in_pod(tab, load, 60, 40)) == [3, 3, 1]
   write_to(tab, :ferns)
   tab.click("Eraser")
-  dab(tab, 60, 40)
-  expect readers.map(load => file_at(tab, load, 60, 40)) == [1, 3, 1]
+  click_pod(tab, 60, 40)
+  expect readers.map(load => memos_in_pod(tab, load, 60, 40)) == [1, 3, 1]
   tab.type("To", "All staff")
-  dab(tab, 60, 40)
-  expect readers.map(load => file_at(tab, load, 60, 40)) == [0, 2, 0]
+  click_pod(tab, 60, 40)
+  expect readers.map(load => memos_in_pod(tab, load, 60, 40)) == [0, 2, 0]
   tab.click("Pictures")
   expect tab.texts(css("dialog h3")) == ["Staff with coffee pots"]
   tab.click("Close")
@@ -160,7 +161,7 @@ test "the swatches show each ink and the background as the wall does, with the f
   names = ["Routine", "Urgent", "Final"]
   for index, ink in names {
     tab.click(ink)
-    dab(tab, 20 + 20 * index, 40)
+    click_pod(tab, 20 + 20 * index, 40)
   }
 
   // A reload finishes the tucks.
@@ -169,16 +170,16 @@ test "the swatches show each ink and the background as the wall does, with the f
   tab.hover(css("h1"))
   wait(2s)
   for index, ink in names {
-    seats = List.filled_by(9, place => (60 + 60 * index + place % 3, 120 + place / 3))
+    seats = seats_in_pod(20 + 20 * index, 40)
     (column, row) = seats.first_where(((x, y)) => {
-      point(tab, x, y)
+      point_at_seat(tab, x, y)
       tab.texts(css("dd"))[0].contains(load.label)
     }) else panic("every pod has every load")
 
     tab.hover(css("h1"))
     wait(400ms)
-    expect is_same_glaze(swatch_color(tab, ink, "circle"), color_of(tab, column, row))
-    expect is_same_glaze(swatch_color(tab, ink, "rect"), color_of(tab, 1, 1))
+    expect is_same_glaze(swatch_color(tab, ink, "circle"), color_at_seat(tab, column, row))
+    expect is_same_glaze(swatch_color(tab, ink, "rect"), color_at_seat(tab, 1, 1))
   }
 }
 
@@ -186,22 +187,22 @@ test "a fill stops at its own group's outline, even where that joins only by cor
   set_time_limit(120s)
   tab = open_office()
   tab.type("Size", "1")
-  draw_through(tab, [(0, 40), (132, 40)])
+  drag_through_pods(tab, [(0, 40), (132, 40)])
   write_to(tab, :cakes)
-  draw_through(tab, [(50, 30), (60, 40), (50, 50), (40, 40), (50, 30)])
+  drag_through_pods(tab, [(50, 30), (60, 40), (50, 50), (40, 40), (50, 30)])
   outline = saved_wall(tab)
   expect tab.is_visible("Size") and tally(outline, :all_staff) == [(1, 133)]
   tab.click("Fill")
   expect not tab.is_visible("Size")
   tab.click("Urgent")
-  dab(tab, 50, 40)
+  click_pod(tab, 50, 40)
   tab.click("Final")
-  dab(tab, 0, 0)
+  click_pod(tab, 0, 0)
   var filled = saved_wall(tab)
   expect tally(filled, :holders(:cakes)) == [(1, 40), (2, 181), (3, 10_818)]
   tab.click("Eraser")
-  dab(tab, 60, 40)
-  filled.set(:holders(:cakes), 40 * 133 + 60, 0)
+  click_pod(tab, 60, 40)
+  filled.set(:holders(:cakes), pod_number(60, 40), 0)
   expect saved_wall(tab) == filled and filled.layer(:all_staff) == outline.layer(:all_staff)
   for _ in 0..3 { tab.click("Undo") }
   expect saved_wall(tab) == outline
@@ -214,12 +215,12 @@ test "Space and Enter fill once each, a drag fills once, and off the wall nothin
   wait(400ms)
   tab.click("Fill")
   tab.click("Pile on")
-  click_at(tab, 5.0, 100.0)
+  click_pixel(tab, 5.0, 100.0)
   expect tab.is_disabled("Undo")
 
   // The arrow brings the pointer back onto the wall.
   for key in ["right", "space", "enter"] { tab.press_in(wall, key) }
-  draw_through(tab, [(20, 20), (40, 20)])
+  drag_through_pods(tab, [(20, 20), (40, 20)])
   expect tally(saved_wall(tab), :all_staff) == [(3, 11_039)]
 }
 
@@ -227,7 +228,7 @@ test "at 1280 by 800, the memo pad and the file fit without scrolling" {
   set_time_limit(120s)
   tab = open_office()
   for step in 0..40 {
-    point(tab, step * 10, step * 6)
+    point_at_seat(tab, step * 10, step * 6)
     (file, room) =
       (tab.bounding_box(css("[aria-label='Personnel file']")), tab.bounding_box(css("aside")))
     expect file.y + file.height <= room.y + room.height <= 800.0

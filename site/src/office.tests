@@ -1,6 +1,8 @@
 // Each test compares a wall that's looked at in every way with a twin that's left alone.
 import test_tabs { BrowserTab, TestColor, css, wait }
-import ./helpers { color_of, drag_along, open_office, point, wall }
+import ./helpers {
+  click_seat, color_at_seat, drag_through_seats, open_office, point_at_seat, seats_in_pod, wall,
+}
 import ./hunting
 import ./rules/hunt
 
@@ -17,7 +19,7 @@ fn look(tab: BrowserTab, how: Look) {
     :close_up => tab.press("m")
     :drag => {
       tab.key_down("shift")
-      drag_along(tab, [(200, 100), (100, 60)])
+      drag_through_seats(tab, [(200, 100), (100, 60)])
       tab.key_up("shift")
     }
     :pinch => {
@@ -34,9 +36,9 @@ fn look(tab: BrowserTab, how: Look) {
 
 // The colors along both diagonals, from corner to corner, and then of the pod at seat (30, 30).
 fn colors(tab: BrowserTab) -> List<TestColor> {
-  List.filled_by(11, step => color_of(tab, step * 399 / 10, step * 249 / 10))
-    + List.filled_by(11, step => color_of(tab, step * 399 / 10, 249 - step * 249 / 10))
-    + List.filled_by(9, place => color_of(tab, 30 + place % 3, 30 + place / 3))
+  List.filled_by(11, step => color_at_seat(tab, step * 399 / 10, step * 249 / 10))
+    + List.filled_by(11, step => color_at_seat(tab, step * 399 / 10, 249 - step * 249 / 10))
+    + seats_in_pod(10, 10).map(((column, row)) => color_at_seat(tab, column, row))
 }
 
 // What the wall and one file show after three seconds.
@@ -57,7 +59,7 @@ fn outcome(tab: BrowserTab, is_restless: Bool) -> (List<TestColor>, List<Text>) 
     tab.press("0")
   }
 
-  point(tab, 30, 30)
+  point_at_seat(tab, 30, 30)
   tab.hover(css("h1"))
   wait(800ms)
   seen = (colors(tab), tab.texts(css("dd")))
@@ -69,7 +71,7 @@ fn outcome(tab: BrowserTab, is_restless: Bool) -> (List<TestColor>, List<Text>) 
 fn busy_office(browser: Str) -> BrowserTab {
   tab = open_office(browser: browser)
   tab.click("Pile on")
-  for _ in 0..2 { drag_along(tab, [(30, 30)]) }
+  for _ in 0..2 { click_seat(tab, 30, 30) }
   tab
 }
 

@@ -1,15 +1,15 @@
 import test_tabs { css, wait }
-import ./helpers { drag_along, open_office, point }
+import ./helpers { click_seat, open_office, point_at_seat }
 
 with test_tabs
 
 test "pointing at someone opens their file" {
   set_time_limit(120s)
   tab = open_office()
-  point(tab, 7, 3)
+  point_at_seat(tab, 7, 3)
   expect tab.is_visible("Employee 1,208")
   expect tab.texts(css("h3")) == [personnel.name(1207)]
-  point(tab, 399, 249)
+  point_at_seat(tab, 399, 249)
   expect tab.is_visible("Employee 100,000")
   tab.click("Show only staplers")
   expect tab.texts(css("dd"))
@@ -20,7 +20,7 @@ test "a tuck changes someone's speed and inertia, and leaves their momentum alon
   set_time_limit(120s)
   tab = open_office()
   tab.click("Show only potted ferns")
-  drag_along(tab, [(30, 30)])
+  click_seat(tab, 30, 30)
   wait(1s)
 
   // 4 rpm is 0.41888 radians a second, and that times 12.87 is 5.391.

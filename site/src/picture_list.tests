@@ -1,7 +1,7 @@
 import test_tabs { BrowserTab, css, role, wait }
 import ./helpers {
-  color_of, dab, draw_through, ferns, open_for_ferns, ferns_and_coffee, file_at, open_office,
-  open_phone, saved_wall, settle, tally, wall, write_to,
+  click_pod, color_at_pod, drag_through_pods, ferns, ferns_and_coffee, memos_in_pod, open_for_ferns,
+  open_office, open_phone, saved_wall, settle, tally, wall, write_to,
 }
 import ./rules/greeting { greeting }
 import ./rules/hunt
@@ -21,7 +21,7 @@ test "the pictures are listed in the To field's order, and a blank wall gets a s
   tab.type("Size", "1")
   for column, to in ["Staff with potted ferns", "All staff", "Staff with coffee pots"] {
     tab.type("To", to)
-    dab(tab, column, 5)
+    click_pod(tab, column, 5)
   }
 
   tab.click("Pictures")
@@ -56,7 +56,7 @@ test "Discard asks first, and then clears that picture alone, as one step" {
   set_time_limit(120s)
   tab = open_office(saved: none)
   write_to(tab, :ferns)
-  dab(tab, 5, 5)
+  click_pod(tab, 5, 5)
   both = saved_wall(tab)
   tab.click("Pause")
   tab.click("Pictures")
@@ -108,13 +108,13 @@ test "Reassign swaps two pictures ink for ink, in one step that's saved and shar
   write_to(tab, :ferns)
   for index, ink in ["Routine", "Urgent", "Final", "Pile on"] {
     tab.click(ink)
-    dab(tab, 10 + 2 * index, 10)
+    click_pod(tab, 10 + 2 * index, 10)
   }
 
-  for _ in 0..3 { dab(tab, 16, 10) }
+  for _ in 0..3 { click_pod(tab, 16, 10) }
   write_to(tab, :staplers)
   tab.click("Urgent")
-  dab(tab, 20, 20)
+  click_pod(tab, 20, 20)
   tab.click("Show only potted ferns")
   before = saved_wall(tab)
   tab.click("Pictures")
@@ -130,7 +130,7 @@ test "Reassign swaps two pictures ink for ink, in one step that's saved and shar
   expect saved_wall(tab) == before
   tab.click("Redo")
   tab.reload()
-  expect file_at(tab, :staplers, 14, 10) == 9 and file_at(tab, :ferns, 20, 20) == 2
+  expect memos_in_pod(tab, :staplers, 14, 10) == 9 and memos_in_pod(tab, :ferns, 20, 20) == 2
   tab.click("Hide it for a friend")
   expect hunt.from_link(tab.value("Link").cut('=').1 else "")?.pictures == swapped
 }
@@ -148,7 +148,7 @@ test "the greeting can be given to the coffee pots by keyboard, and then edited 
   expect tally(given, :all_staff).is_empty()
   tab.press("escape")
   write_to(tab, :ferns)
-  dab(tab, 5, 5)
+  click_pod(tab, 5, 5)
   both = saved_wall(tab)
   tab.click("Pictures")
   expect listed(tab) == ["Staff with coffee pots", "Staff with potted ferns"]
@@ -171,7 +171,7 @@ test "swapping two pictures that are alike leaves Undo, Redo and a pause alone" 
   tab = open_office()
   for load in [Load.staplers, :ferns, :cakes] {
     write_to(tab, load)
-    dab(tab, 5, 5)
+    click_pod(tab, 5, 5)
   }
 
   tab.click("Undo")
@@ -189,27 +189,27 @@ test "giving all staff's picture to the ferns ends a pause, and doesn't move the
   set_time_limit(120s)
   tab = open_office()
   tab.click("Show only potted ferns")
-  dab(tab, 10, 10)
+  click_pod(tab, 10, 10)
   settle(tab)
   tab.click("Pause")
   wait(400ms)
-  before = color_of(tab, 31, 31)
+  before = color_at_pod(tab, 10, 10)
   tab.click("Pictures")
   tab.click("Reassign the picture for all staff")
   tab.click(role(:menuitem, "Staff with potted ferns"))
   tab.click("Close")
   tab.click("Pause")
   wait(400ms)
-  expect color_of(tab, 31, 31) == before and tally(saved_wall(tab), :all_staff).is_empty()
+  expect color_at_pod(tab, 10, 10) == before and tally(saved_wall(tab), :all_staff).is_empty()
 }
 
 // The ferns get a line of 3 memos on a ground of 1, which is their Routine. The staplers' is 3.
 fn open_with_line_on_ground() -> BrowserTab {
   tab = open_for_ferns()
   tab.click("Fill")
-  dab(tab, 5, 5)
+  click_pod(tab, 5, 5)
   for choice in ["Brush", "Pile on"] { tab.click(choice) }
-  for _ in 0..2 { draw_through(tab, [(30, 40), (100, 40)]) }
+  for _ in 0..2 { drag_through_pods(tab, [(30, 40), (100, 40)]) }
   expect ferns(tab) == [(1, 10_668), (3, 371)]
   tab
 }
@@ -226,7 +226,7 @@ test "Reassign asks before two counts become one, and only a yes changes anythin
   set_time_limit(120s)
   tab = open_with_line_on_ground()
   before = saved_wall(tab)
-  dab(tab, 5, 5)
+  click_pod(tab, 5, 5)
   for step in ["Undo", "Pause", "Pictures"] { tab.click(step) }
   for answer in ["escape", "enter", "Keep"] {
     give(tab, :ferns, "Staff with staplers")
@@ -265,7 +265,7 @@ test "a swap asks if it's the other picture that would lose detail" {
   tab = open_with_line_on_ground()
   write_to(tab, :staplers)
   tab.click("Routine")
-  dab(tab, 5, 5)
+  click_pod(tab, 5, 5)
   before = saved_wall(tab)
   tab.click("Pictures")
   give(tab, :staplers, "Staff with potted ferns (swap)")
@@ -278,9 +278,9 @@ test "a double click on a group is no yes, though the question's Reassign opens 
   set_time_limit(120s)
   tab = open_office()
   write_to(tab, :staplers)
-  dab(tab, 5, 5)
+  click_pod(tab, 5, 5)
   tab.click("Pile on")
-  dab(tab, 50, 50)
+  click_pod(tab, 50, 50)
   before = saved_wall(tab)
   tab.click("Pictures")
   tab.click("Reassign the picture for staff with staplers")

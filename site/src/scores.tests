@@ -1,5 +1,5 @@
 import test_tabs { BrowserTab, css, wait }
-import ./helpers { drag_along, ferns_and_coffee, open_office, open_phone, score }
+import ./helpers { click_seat, ferns_and_coffee, open_office, open_phone, pod_number, score }
 import ./hunting
 import ./rules/ledger { Ledger }
 
@@ -12,7 +12,7 @@ fn reload(tab: BrowserTab) {
 
 fn find_ferns(tab: BrowserTab) {
   tab.click("Show only potted ferns")
-  drag_along(tab, [(30, 30)])
+  click_seat(tab, 30, 30)
 }
 
 test "a score outlasts a reload and a visit to another hunt, but only in its own tab" {
@@ -35,7 +35,7 @@ test "a score outlasts a reload and a visit to another hunt, but only in its own
   for _ in 0..2 { tab.back() }
   expect score(tab) == "1 of 2 found, in 2 audits"
   tab.click("Show only coffee pots")
-  drag_along(tab, [(150, 90)])
+  click_seat(tab, 150, 90)
   reload(tab)
   expect tab.is_visible("Case closed") and tab.has_text(css(".finding"), "Meets expectations")
   expect score(tab) == "2 of 2 found, in 3 audits"
@@ -46,8 +46,8 @@ test "a score outlasts a reload and a visit to another hunt, but only in its own
 // These hunts hide the same loads, and differ in one pod.
 fn lookalike(number: Int) -> Text {
   var sent = Ledger()
-  sent.send(:holders(:ferns), 10 * 133 + 10)
-  sent.send(:holders(:coffee), 30 * 133 + number)
+  sent.send(:holders(:ferns), pod_number(10, 10))
+  sent.send(:holders(:coffee), pod_number(number, 30))
   "/{hunting.fragment_for(sent)}"
 }
 

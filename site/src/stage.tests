@@ -1,5 +1,7 @@
 import test_tabs { BrowserTab, css, open_blank_tab, wait }
-import ./helpers { click_at, ferns_and_coffee, open_office, out_of_step, point, score, spot, wall }
+import ./helpers {
+  click_pod, ferns_and_coffee, open_office, out_of_step_in_pod, point_at_pod, score, wall,
+}
 import ./paint/figure
 import ./rules/employee { Employee }
 import ./rules/loads { Load }
@@ -137,15 +139,14 @@ test "a picture in the bottom right corner can be seen and found" {
   wait(1s)
   for column in 114..=116 {
     for row in 79..=81 {
-      expect out_of_step(tab, column * 3, row * 3) == 9
+      expect out_of_step_in_pod(tab, column, row) == 9
 
       // This step fails if anything lies over the wall there.
-      point(tab, column * 3 + 1, row * 3 + 1)
+      point_at_pod(tab, column, row)
     }
   }
 
-  (x, y) = spot(tab, 115 * 3 + 1, 80 * 3 + 1)
-  click_at(tab, x, y)
+  click_pod(tab, 115, 80)
   expect score(tab) == "1 of 1 found, in 1 audit"
 }
 

@@ -1,13 +1,10 @@
 // A stroke inks only where it was taken.
 import test_tabs { BrowserTab, css, wait }
-import ./helpers { dab, draw_through, ferns, open_for_ferns, point, saved_wall, spot, wall }
+import ./helpers {
+  click_pod, drag_through_pods, ferns, open_for_ferns, pixel_of_pod, point_at_pod, saved_wall, wall,
+}
 
 with test_tabs
-
-// Where the middle of a pod is on the canvas, while the whole wall is in view.
-fn pod(tab: BrowserTab, column: Int, row: Int) -> (F64, F64) {
-  spot(tab, column * 3 + 1, row * 3 + 1)
-}
 
 type Input = mouse | finger
 
@@ -31,8 +28,8 @@ fn lift(tab: BrowserTab, input: Input) {
 test "a zoom with the button down ends the stroke, as one Undo, and the next press draws" {
   set_time_limit(120s)
   tab = open_for_ferns()
-  (x, y) = pod(tab, 40, 20)
-  put_down(tab, :mouse, pod(tab, 20, 20))
+  (x, y) = pixel_of_pod(tab, 40, 20)
+  put_down(tab, :mouse, pixel_of_pod(tab, 20, 20))
   slide(tab, :mouse, (x, y))
   if each(true, false) { tab.press("+") } else { tab.scroll_by(wall, 0.0, -300.0) }
   wait(1s)
@@ -65,7 +62,7 @@ test "a stroke by keyboard goes on as the camera follows the arrows" {
   set_time_limit(120s)
   tab = open_for_ferns()
   tab.click("Show only potted ferns")
-  point(tab, 61, 61)
+  point_at_pod(tab, 20, 20)
   tab.press("m")
   wait(2s)
   tab.focus(wall)
@@ -116,7 +113,8 @@ test "whatever moves the wall ends a stroke there, and whatever doesn't lets it 
     tab.hover(css("h1"))
     while tab.is_enabled("Zoom out") { tab.scroll_by(wall, 0.0, 300.0) }
     wait(200ms)
-    (start, middle, end) = (pod(tab, 20, 70), pod(tab, 40, 70), pod(tab, 50, 70))
+    (start, middle, end) =
+      (pixel_of_pod(tab, 20, 70), pixel_of_pod(tab, 40, 70), pixel_of_pod(tab, 50, 70))
 
     // The wheel turns wherever the mouse is.
     tab.point_at(wall, middle.0, middle.1)
@@ -152,9 +150,9 @@ test "arrows that pan the view end the mouse's stroke, which then doesn't drag t
 test "a finger that has only rested draws nothing once the view has moved" {
   set_time_limit(120s)
   tab = open_for_ferns()
-  put_down(tab, :finger, pod(tab, 20, 20))
+  put_down(tab, :finger, pixel_of_pod(tab, 20, 20))
   upset(tab, :zoom_key)
-  if each(true, false) { slide(tab, :finger, pod(tab, 40, 20)) }
+  if each(true, false) { slide(tab, :finger, pixel_of_pod(tab, 40, 20)) }
   lift(tab, :finger)
   expect saved_wall(tab).is_blank()
 }
@@ -165,15 +163,15 @@ test "a mouse that hovers doesn't pull a finger's stroke, with an ink or with Er
   tab = open_for_ferns()
   if is_erasing {
     tab.click("Fill")
-    dab(tab, 5, 5)
+    click_pod(tab, 5, 5)
     for choice in ["Brush", "Eraser"] { tab.click(choice) }
   }
 
-  put_down(tab, :finger, pod(tab, 20, 20))
+  put_down(tab, :finger, pixel_of_pod(tab, 20, 20))
   wait(500ms)
-  slide(tab, :finger, pod(tab, 30, 20))
-  slide(tab, :mouse, pod(tab, 100, 70))
-  slide(tab, :finger, pod(tab, 40, 20))
+  slide(tab, :finger, pixel_of_pod(tab, 30, 20))
+  slide(tab, :mouse, pixel_of_pod(tab, 100, 70))
+  slide(tab, :finger, pixel_of_pod(tab, 40, 20))
   lift(tab, :finger)
   expect ferns(tab) == [(1, if is_erasing { 10_918 } else { 121 })]
 }
@@ -182,16 +180,16 @@ test "a mouse that hovers doesn't pull a stroke that Space began" {
   set_time_limit(120s)
   tab = open_for_ferns()
   tab.click("Show only potted ferns")
-  slide(tab, :mouse, pod(tab, 20, 20))
+  slide(tab, :mouse, pixel_of_pod(tab, 20, 20))
   tab.focus(wall)
   tab.key_down("space")
-  slide(tab, :mouse, pod(tab, 100, 70))
+  slide(tab, :mouse, pixel_of_pod(tab, 100, 70))
   for _ in 0..5 { tab.press("right") }
   tab.key_up("space")
   by_keys = saved_wall(tab)
   expect ferns(tab) == [(1, 46)]
   tab.click("Undo")
-  draw_through(tab, [(20, 20), (25, 20)])
+  drag_through_pods(tab, [(20, 20), (25, 20)])
   expect saved_wall(tab) == by_keys
 }
 
@@ -208,7 +206,7 @@ table meddlers(writer: Writer) -> List<Meddling> {
 
 fn meddle(tab: BrowserTab, kind: Meddling) {
   match kind {
-    :hover => slide(tab, :mouse, pod(tab, 100, 70))
+    :hover => slide(tab, :mouse, pixel_of_pod(tab, 100, 70))
     :leave_and_zoom => {
       tab.hover(css("h1"))
       for key in ["m", "m"] {
@@ -219,7 +217,7 @@ fn meddle(tab: BrowserTab, kind: Meddling) {
     :drag_in_and_lift => {
       tab.hover(css("h1"))
       tab.pointer_down()
-      slide(tab, :mouse, pod(tab, 100, 70))
+      slide(tab, :mouse, pixel_of_pod(tab, 100, 70))
       tab.pointer_up()
       tab.focus(wall)
     }
@@ -236,17 +234,17 @@ test "whatever began a stroke, nothing else steers it or cuts it short" {
   tab = open_for_ferns()
   tab.set_reduced_motion(true)
   tab.click("Show only potted ferns")
-  draw_through(tab, [(20, 20), (40, 20)])
+  drag_through_pods(tab, [(20, 20), (40, 20)])
   undisturbed = saved_wall(tab)
   for kind in meddlers(writer) {
     tab.click("Undo")
     expect saved_wall(tab).is_blank()
     if writer == :keys {
-      slide(tab, :mouse, pod(tab, 20, 20))
+      slide(tab, :mouse, pixel_of_pod(tab, 20, 20))
       tab.focus(wall)
       tab.key_down("space")
     } else {
-      put_down(tab, input, pod(tab, 20, 20))
+      put_down(tab, input, pixel_of_pod(tab, 20, 20))
     }
 
     for column in [30, 40] {
@@ -254,7 +252,7 @@ test "whatever began a stroke, nothing else steers it or cuts it short" {
       if writer == :keys {
         tab.press("shift+right")
       } else {
-        slide(tab, input, pod(tab, column, 20))
+        slide(tab, input, pixel_of_pod(tab, column, 20))
       }
     }
 

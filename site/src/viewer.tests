@@ -1,6 +1,9 @@
 import random
 import test_tabs { BrowserTab, css, role, wait }
-import ./helpers { color_of, drag_along, open_office, out_of_step, point, settle, spot, wall }
+import ./helpers {
+  click_seat, color_at_seat, open_office, out_of_step_around_seat, pixel_of_seat, point_at_seat,
+  settle, wall,
+}
 
 with test_tabs
 
@@ -8,7 +11,7 @@ test "meeting the staff flies to whoever is pointed at, and stepping back shows 
   set_time_limit(120s)
   tab = open_office()
   expect tab.is_disabled("Zoom out")
-  point(tab, 100, 50)
+  point_at_seat(tab, 100, 50)
   tab.press("m")
   wait(2s)
   box = tab.bounding_box(wall)
@@ -22,7 +25,7 @@ test "meeting the staff flies to whoever is pointed at, and stepping back shows 
 test "the keyboard can point and draw, and a stroke ends when the focus leaves" {
   set_time_limit(120s)
   tab = open_office()
-  point(tab, 30, 30)
+  point_at_seat(tab, 30, 30)
   tab.focus(wall)
   tab.key_down("space")
   tab.press("shift+right")
@@ -32,7 +35,7 @@ test "the keyboard can point and draw, and a stroke ends when the focus leaves" 
   tab.key_up("space")
   for _ in 0..5 { tab.press_in(wall, "shift+right") }
   settle(tab)
-  expect [30, 50, 80].map(column => out_of_step(tab, column, 30)) == [9, 9, 0]
+  expect [30, 50, 80].map(column => out_of_step_around_seat(tab, column, 30)) == [9, 9, 0]
   tab.press("ctrl+z")
   expect tab.is_disabled("Undo")
   tab.press("[")
@@ -44,12 +47,12 @@ test "a pause holds the wall still until a memo is sent" {
   tab = open_office()
   tab.click("Pause")
   wait(400ms)
-  held = color_of(tab, 1, 1)
+  held = color_at_seat(tab, 1, 1)
   wait(2s)
-  expect color_of(tab, 1, 1) == held and tab.is_visible("Resume")
-  drag_along(tab, [(30, 30)])
+  expect color_at_seat(tab, 1, 1) == held and tab.is_visible("Resume")
+  click_seat(tab, 30, 30)
   wait(1s)
-  expect color_of(tab, 1, 1) != held and tab.is_visible("Pause")
+  expect color_at_seat(tab, 1, 1) != held and tab.is_visible("Pause")
 }
 
 test "the handbook opens and closes" {
@@ -76,7 +79,7 @@ test "the keys zoom in and out" {
 
 // Whether there's a line just to the right of this seat that's darker than any glaze.
 fn is_marked(tab: BrowserTab, column: Int, row: Int) -> Bool {
-  (x, y) = spot(tab, column, row)
+  (x, y) = pixel_of_seat(tab, column, row)
   List.filled_by(10, step => tab.color_at(wall, x + F64(step), y)).any(color => color.g < 130)
 }
 
@@ -156,7 +159,7 @@ test "whatever keys are pressed, the keyboard's pointer ends up on the screen" {
 test "the keyboard presses on the screen, wherever the mouse left the pointer" {
   set_time_limit(120s)
   tab = open_office()
-  point(tab, 30, 30)
+  point_at_seat(tab, 30, 30)
   tab.press("+")
   wait(1s)
   if each(true, false) { tab.hover(css("h1")) }
