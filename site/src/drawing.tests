@@ -48,9 +48,9 @@ fn shred(tab: BrowserTab) {
 test "Shred all asks first, and only Shred changes anything" {
   set_time_limit(120s)
   tab = open_phone()
-  click_pixel(tab, 150.0, 120.0)
+  click_pixel(tab, (150.0, 120.0))
   first_dab = saved_wall(tab)
-  click_pixel(tab, 250.0, 60.0)
+  click_pixel(tab, (250.0, 60.0))
   tab.click("Undo")
   tab.click("Pause")
   for answer in ["escape", "enter", "Keep"] {
@@ -76,7 +76,7 @@ test "Back takes the question away, and shreds nothing" {
   set_time_limit(120s)
   tab = open_phone(address: ferns_and_coffee())
   tab.click("Back to my wall")
-  click_pixel(tab, 150.0, 120.0)
+  click_pixel(tab, (150.0, 120.0))
   tab.click("Shred all")
   tab.back()
   expect not tab.is_visible(css("dialog")) and not saved_wall(tab).is_blank()

@@ -1,6 +1,6 @@
 import random
 import test_tabs { BrowserTab, TestColor, css, wait }
-import ./helpers { click_pixel, open_phone, saved_wall, tally, wall, write_to }
+import ./helpers { Pixel, click_pixel, open_phone, put_down, saved_wall, tally, wall, write_to }
 import ./hunting
 import ./rules/hunt
 import ./rules/ledger { Ledger }
@@ -84,8 +84,8 @@ fn staff_along_pinch(tab: BrowserTab) -> (List<TestColor>, List<List<Text>>) {
 test "a pinch leaves a pause, the staff and Redo as they were" {
   set_time_limit(120s)
   tab = open_phone()
-  click_pixel(tab, 150.0, 120.0)
-  click_pixel(tab, 250.0, 60.0)
+  click_pixel(tab, (150.0, 120.0))
+  click_pixel(tab, (250.0, 60.0))
   both_dabs = saved_wall(tab)
   tab.click("Undo")
   wait(800ms)
@@ -102,8 +102,7 @@ test "a pinch leaves a pause, the staff and Redo as they were" {
 test "a quick stroke is drawn whole, and so is one that a late second finger ends" {
   set_time_limit(120s)
   tab = open_phone()
-  tab.point_at(wall, 100.0, 120.0)
-  tab.pointer_down()
+  put_down(tab, :mouse, (100.0, 120.0))
   tab.point_at(wall, 160.0, 120.0)
   tab.point_at(wall, 160.0, 180.0)
   tab.pointer_up()
@@ -130,15 +129,14 @@ test "a quick stroke is drawn whole, and so is one that a late second finger end
 }
 
 // A point that's far from this one, and eight whole steps away, as a test's finger moves.
-fn far_from(edit dice: random.Rng, point: (F64, F64)) -> (F64, F64) {
+fn far_from(edit dice: random.Rng, point: Pixel) -> Pixel {
   across = F64(8 * (12 + dice.below(4)))
   (if point.0 < 180.0 { point.0 + across } else { point.0 - across }, F64(8 * (3 + dice.below(22))))
 }
 
 // What the mouse adds to the wall along this path. It's then undone, which leaves a Redo.
-fn drawn_by_mouse(tab: BrowserTab, path: [(F64, F64)]) -> Ledger {
-  tab.point_at(wall, path[0].0, path[0].1)
-  tab.pointer_down()
+fn drawn_by_mouse(tab: BrowserTab, path: [Pixel]) -> Ledger {
+  put_down(tab, :mouse, path[0])
   for index in 1..path.size {
     (from, to) = (path[index - 1], path[index])
     for step in 1..=8 {
@@ -163,7 +161,7 @@ test "however a finger slides, a second within 300 ms leaves no trace, and else 
   tab.click("Pile on")
   for round, time in [0ms, 200ms, 300ms, 320ms, 600ms] {
     tab.click(["Brush", "Stamp", "Brush", "Words"][dice.below(4)])
-    var path: List<(F64, F64)> = [(F64(40 + dice.below(280)), 120.0)]
+    var path: List<Pixel> = [(F64(40 + dice.below(280)), 120.0)]
     for _ in 0..1 + dice.below(2) { path.push(far_from(edit dice, path[path.size - 1])) }
 
     // This tap has lifted, so it's no part of a pinch, and its 300 ms mustn't count for the next.
@@ -225,8 +223,7 @@ test "two fingers beside the wall don't end the mouse's stroke" {
 
   // Reaching for the heading later would scroll the wall under the mouse, and that ends a stroke.
   tab.hover(css("h1"))
-  tab.point_at(wall, 100.0, 120.0)
-  tab.pointer_down()
+  put_down(tab, :mouse, (100.0, 120.0))
   for finger in 1..=2 {
     tab.finger_down(css("h1"), 40.0 * F64(finger), 5.0, finger: finger)
   }

@@ -52,7 +52,7 @@ pub fn ferns_and_coffee() -> Text {
   "/{hunting.fragment_for(sent)}"
 }
 
-// How far a point is from the canvas's left and top edges.
+// How far a point is from an element's left and top edges.
 pub type Pixel = (F64, F64)
 
 pub fn pod_number(column: Int, row: Int) -> Pod { row * 133 + column }
@@ -85,10 +85,26 @@ pub fn point_at_pod(tab: BrowserTab, column: Int, row: Int) {
   tab.point_at(wall, x, y)
 }
 
-pub fn click_pixel(tab: BrowserTab, x: F64, y: F64) {
-  tab.point_at(wall, x, y)
+pub type Input = mouse | finger
+
+pub fn put_down(tab: BrowserTab, input: Input, pixel: Pixel, target: Str = wall) {
+  if input == :finger { return tab.finger_down(target, pixel.0, pixel.1) }
+  tab.point_at(target, pixel.0, pixel.1)
   tab.pointer_down()
-  tab.pointer_up()
+}
+
+pub fn slide_to(tab: BrowserTab, input: Input, pixel: Pixel) {
+  if input == :finger { return tab.finger_move(wall, pixel.0, pixel.1) }
+  tab.point_at(wall, pixel.0, pixel.1)
+}
+
+pub fn lift(tab: BrowserTab, input: Input) {
+  if input == :finger { tab.finger_up() } else { tab.pointer_up() }
+}
+
+pub fn click_pixel(tab: BrowserTab, pixel: Pixel, input: Input = :mouse, target: Str = wall) {
+  put_down(tab, input, pixel, target: target)
+  lift(tab, input)
 }
 
 pub fn click_seat(tab: BrowserTab, column: Int, row: Int) {

@@ -215,7 +215,7 @@ test "Space and Enter fill once each, a drag fills once, and off the wall nothin
   wait(400ms)
   tab.click("Fill")
   tab.click("Pile on")
-  click_pixel(tab, 5.0, 100.0)
+  click_pixel(tab, (5.0, 100.0))
   expect tab.is_disabled("Undo")
 
   // The arrow brings the pointer back onto the wall.

@@ -1,39 +1,27 @@
 // A stroke inks only where it was taken.
 import test_tabs { BrowserTab, css, wait }
 import ./helpers {
-  click_pod, drag_through_pods, ferns, open_for_ferns, pixel_of_pod, point_at_pod, saved_wall, wall,
+  Input, Pixel, click_pod, drag_through_pods, ferns, lift, open_for_ferns, pixel_of_pod,
+  point_at_pod, put_down, saved_wall, slide_to, wall,
 }
 
 with test_tabs
 
-type Input = mouse | finger
-
-fn put_down(tab: BrowserTab, input: Input, place: (F64, F64)) {
-  // A finger doesn't move the focus, and the To field would keep the keys for itself.
+// A finger doesn't move the focus, and the To field would keep the keys for itself.
+fn start_stroke(tab: BrowserTab, input: Input, pixel: Pixel) {
   tab.focus(wall)
-  if input == :finger { return tab.finger_down(wall, place.0, place.1) }
-  tab.point_at(wall, place.0, place.1)
-  tab.pointer_down()
-}
-
-fn slide(tab: BrowserTab, input: Input, place: (F64, F64)) {
-  if input == :finger { return tab.finger_move(wall, place.0, place.1) }
-  tab.point_at(wall, place.0, place.1)
-}
-
-fn lift(tab: BrowserTab, input: Input) {
-  if input == :finger { tab.finger_up() } else { tab.pointer_up() }
+  put_down(tab, input, pixel)
 }
 
 test "a zoom with the button down ends the stroke, as one Undo, and the next press draws" {
   set_time_limit(120s)
   tab = open_for_ferns()
   (x, y) = pixel_of_pod(tab, 40, 20)
-  put_down(tab, :mouse, pixel_of_pod(tab, 20, 20))
-  slide(tab, :mouse, (x, y))
+  start_stroke(tab, :mouse, pixel_of_pod(tab, 20, 20))
+  slide_to(tab, :mouse, (x, y))
   if each(true, false) { tab.press("+") } else { tab.scroll_by(wall, 0.0, -300.0) }
   wait(1s)
-  slide(tab, :mouse, (x, y + 100.0))
+  slide_to(tab, :mouse, (x, y + 100.0))
   lift(tab, :mouse)
   expect ferns(tab) == [(1, 121)] and tab.is_enabled("Zoom out")
   tab.click("Undo")
@@ -51,9 +39,9 @@ test "a press that draws stops Step back where it is" {
   tab.click("Step back")
   wait(500ms)
   box = tab.bounding_box(wall)
-  put_down(tab, input, (box.width / 2.0, box.height / 2.0))
+  start_stroke(tab, input, (box.width / 2.0, box.height / 2.0))
   wait(2s)
-  slide(tab, input, (box.width / 2.0 + 1.0, box.height / 2.0))
+  slide_to(tab, input, (box.width / 2.0 + 1.0, box.height / 2.0))
   lift(tab, input)
   expect ferns(tab) == [(1, 21)] and tab.is_enabled("Zoom out")
 }
@@ -118,11 +106,11 @@ test "whatever moves the wall ends a stroke there, and whatever doesn't lets it 
 
     // The wheel turns wherever the mouse is.
     tab.point_at(wall, middle.0, middle.1)
-    put_down(tab, input, start)
-    slide(tab, input, middle)
+    start_stroke(tab, input, start)
+    slide_to(tab, input, middle)
     wait(held)
     upset(tab, kind)
-    slide(tab, input, end)
+    slide_to(tab, input, end)
     lift(tab, input)
     expect (kind, ferns(tab)) == (kind, [(1, if kind.moves_wall { 121 } else { 171 })])
     tab.click("Undo")
@@ -135,11 +123,11 @@ test "arrows that pan the view end the mouse's stroke, which then doesn't drag t
   tab = open_for_ferns()
   tab.click("Meet the staff")
   wait(2s)
-  put_down(tab, :mouse, (300.0, 300.0))
+  start_stroke(tab, :mouse, (300.0, 300.0))
   tab.press("shift+right")
   expect tab.is_enabled("Undo")
   files = [300.0, 600.0].map(x => {
-    slide(tab, :mouse, (x, 300.0))
+    slide_to(tab, :mouse, (x, 300.0))
     tab.texts(css("[aria-label='Personnel file'] h2"))
   })
 
@@ -150,9 +138,9 @@ test "arrows that pan the view end the mouse's stroke, which then doesn't drag t
 test "a finger that has only rested draws nothing once the view has moved" {
   set_time_limit(120s)
   tab = open_for_ferns()
-  put_down(tab, :finger, pixel_of_pod(tab, 20, 20))
+  start_stroke(tab, :finger, pixel_of_pod(tab, 20, 20))
   upset(tab, :zoom_key)
-  if each(true, false) { slide(tab, :finger, pixel_of_pod(tab, 40, 20)) }
+  if each(true, false) { slide_to(tab, :finger, pixel_of_pod(tab, 40, 20)) }
   lift(tab, :finger)
   expect saved_wall(tab).is_blank()
 }
@@ -167,11 +155,11 @@ test "a mouse that hovers doesn't pull a finger's stroke, with an ink or with Er
     for choice in ["Brush", "Eraser"] { tab.click(choice) }
   }
 
-  put_down(tab, :finger, pixel_of_pod(tab, 20, 20))
+  start_stroke(tab, :finger, pixel_of_pod(tab, 20, 20))
   wait(500ms)
-  slide(tab, :finger, pixel_of_pod(tab, 30, 20))
-  slide(tab, :mouse, pixel_of_pod(tab, 100, 70))
-  slide(tab, :finger, pixel_of_pod(tab, 40, 20))
+  slide_to(tab, :finger, pixel_of_pod(tab, 30, 20))
+  slide_to(tab, :mouse, pixel_of_pod(tab, 100, 70))
+  slide_to(tab, :finger, pixel_of_pod(tab, 40, 20))
   lift(tab, :finger)
   expect ferns(tab) == [(1, if is_erasing { 10_918 } else { 121 })]
 }
@@ -180,10 +168,10 @@ test "a mouse that hovers doesn't pull a stroke that Space began" {
   set_time_limit(120s)
   tab = open_for_ferns()
   tab.click("Show only potted ferns")
-  slide(tab, :mouse, pixel_of_pod(tab, 20, 20))
+  slide_to(tab, :mouse, pixel_of_pod(tab, 20, 20))
   tab.focus(wall)
   tab.key_down("space")
-  slide(tab, :mouse, pixel_of_pod(tab, 100, 70))
+  slide_to(tab, :mouse, pixel_of_pod(tab, 100, 70))
   for _ in 0..5 { tab.press("right") }
   tab.key_up("space")
   by_keys = saved_wall(tab)
@@ -206,7 +194,7 @@ table meddlers(writer: Writer) -> List<Meddling> {
 
 fn meddle(tab: BrowserTab, kind: Meddling) {
   match kind {
-    :hover => slide(tab, :mouse, pixel_of_pod(tab, 100, 70))
+    :hover => slide_to(tab, :mouse, pixel_of_pod(tab, 100, 70))
     :leave_and_zoom => {
       tab.hover(css("h1"))
       for key in ["m", "m"] {
@@ -217,7 +205,7 @@ fn meddle(tab: BrowserTab, kind: Meddling) {
     :drag_in_and_lift => {
       tab.hover(css("h1"))
       tab.pointer_down()
-      slide(tab, :mouse, pixel_of_pod(tab, 100, 70))
+      slide_to(tab, :mouse, pixel_of_pod(tab, 100, 70))
       tab.pointer_up()
       tab.focus(wall)
     }
@@ -240,11 +228,11 @@ test "whatever began a stroke, nothing else steers it or cuts it short" {
     tab.click("Undo")
     expect saved_wall(tab).is_blank()
     if writer == :keys {
-      slide(tab, :mouse, pixel_of_pod(tab, 20, 20))
+      slide_to(tab, :mouse, pixel_of_pod(tab, 20, 20))
       tab.focus(wall)
       tab.key_down("space")
     } else {
-      put_down(tab, input, pixel_of_pod(tab, 20, 20))
+      start_stroke(tab, input, pixel_of_pod(tab, 20, 20))
     }
 
     for column in [30, 40] {
@@ -252,7 +240,7 @@ test "whatever began a stroke, nothing else steers it or cuts it short" {
       if writer == :keys {
         tab.press("shift+right")
       } else {
-        slide(tab, input, pixel_of_pod(tab, column, 20))
+        slide_to(tab, input, pixel_of_pod(tab, column, 20))
       }
     }
 
