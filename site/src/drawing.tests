@@ -2,9 +2,9 @@ import json
 import random
 import test_tabs { BrowserTab, css, wait }
 import ./helpers {
-  click_pixel, click_seat, drag_through_seats, ferns_and_coffee, memos_at_seat, middle_seat,
-  open_office, open_phone, out_of_step_around_seat, pixel_of_seat, pod_number, point_at_pod,
-  point_at_seat, saved_wall, settle, wall,
+  click_pixel, click_seat, decline_in_every_way, drag_through_seats, ferns_and_coffee,
+  memos_at_seat, middle_seat, open_office, open_phone, out_of_step_around_seat, pixel_of_seat,
+  pod_number, point_at_pod, point_at_seat, question, saved_wall, settle, wall,
 }
 import ./rules/packing
 import ./rules/seating { Pod }
@@ -53,18 +53,22 @@ test "Shred all asks first, and only Shred changes anything" {
   click_pixel(tab, (250.0, 60.0))
   tab.click("Undo")
   tab.click("Pause")
-  for answer in ["escape", "enter", "Keep"] {
-    tab.click("Shred all")
-    expect tab.has_text(css("dialog"), "Every picture on the wall will go.")
-    expect tab.has_text(css("dialog"), "Undo can't bring them back after a reload.")
-    expect tab.texts(css("dialog button")) == ["Keep", "Shred"] and tab.is_focused("Keep")
+  decline_in_every_way(
+    tab,
+    "Shred",
+    () => {
+      tab.click("Shred all")
+      expect tab.has_text(question, "Every picture on the wall will go.")
+      expect tab.has_text(question, "Undo can't bring them back after a reload.")
 
-    // Nor do the shortcuts reach the wall behind the question.
-    for key in ["ctrl+z", "p"] { tab.press(key) }
-    if answer == "Keep" { tab.click(answer) } else { tab.press(answer) }
-    expect not tab.is_visible(css("dialog")) and saved_wall(tab) == first_dab
-    expect tab.is_visible("Resume") and tab.is_enabled("Redo")
-  }
+      // Nor do the shortcuts reach the wall behind the question.
+      for key in ["ctrl+z", "p"] { tab.press(key) }
+    },
+    () => {
+      expect not tab.is_visible(css("dialog")) and saved_wall(tab) == first_dab
+      expect tab.is_visible("Resume") and tab.is_enabled("Redo")
+    },
+  )
 
   shred(tab)
   expect saved_wall(tab).is_blank()

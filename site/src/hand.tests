@@ -1,7 +1,8 @@
 import random
 import test_tabs { BrowserTab, TestColor, css, wait }
-import ./helpers { Pixel, click_pixel, open_phone, put_down, saved_wall, tally, wall, write_to }
-import ./hunting
+import ./helpers {
+  Pixel, click_pixel, hunt_address, open_phone, put_down, saved_wall, tally, wall, write_to,
+}
 import ./rules/hunt
 import ./rules/ledger { Ledger }
 
@@ -234,7 +235,7 @@ test "two fingers beside the wall don't end the mouse's stroke" {
 
 test "a stroke's first moments keep their address and their ink, whatever happens before they're sent" {
   set_time_limit(120s)
-  tab = open_phone(address: "/{hunting.fragment_for(hunt.practice(1))}")
+  tab = open_phone(address: hunt_address(hunt.practice(1)))
   tab.click("Back to my wall")
   tab.type("To", "Staff with staplers")
   tab.click("Urgent")

@@ -44,12 +44,18 @@ pub fn open_for_ferns() -> BrowserTab {
   tab
 }
 
-// A hunt in which the ferns keep the pod at seat (30, 30), and the coffee pots that at (150, 90).
-pub fn ferns_and_coffee() -> Text {
+pub fn hunt_address(sent: Ledger) -> Text { "/{hunting.fragment_for(sent)}" }
+
+// The address of a hunt in which each of these loads keeps one pod.
+pub fn hunt_for_pods(dots: [(Load, Pod)]) -> Text {
   var sent = Ledger()
-  sent.send(:holders(:ferns), pod_number(10, 10))
-  sent.send(:holders(:coffee), pod_number(50, 30))
-  "/{hunting.fragment_for(sent)}"
+  for (load, pod) in dots { sent.send(:holders(load), pod) }
+  hunt_address(sent)
+}
+
+// The pods are those around seats (30, 30) and (150, 90).
+pub fn ferns_and_coffee() -> Text {
+  hunt_for_pods([(:ferns, pod_number(10, 10)), (:coffee, pod_number(50, 30))])
 }
 
 // How far a point is from an element's left and top edges.
@@ -192,3 +198,16 @@ pub fn tally(sent: Ledger, group: Group) -> List<(Int, Int)> {
 }
 
 pub fn ferns(tab: BrowserTab) -> List<(Int, Int)> { tally(saved_wall(tab), :holders(:ferns)) }
+
+pub const question = css("dialog.confirm")
+
+// Has a question asked three times, and declines it with Escape, with Enter and with Keep.
+pub fn decline_in_every_way(tab: BrowserTab, yes: Str, ask: fn(), expect_no_change: fn()) {
+  for answer in ["escape", "enter", "Keep"] {
+    ask()
+    expect tab.texts(css("dialog.confirm button")) == ["Keep", yes] and tab.is_focused("Keep")
+    if answer == "Keep" { tab.click(answer) } else { tab.press(answer) }
+    expect not tab.is_visible(question)
+    expect_no_change()
+  }
+}

@@ -1,8 +1,8 @@
 import json
 import test_tabs { BrowserTab, css, role, wait }
 import ./helpers {
-  click_seat, open_office, out_of_step_around_seat, pixel_of_seat, pod_number, point_at_seat, score,
-  seats_in_pod, settle, wall,
+  click_seat, hunt_for_pods, open_office, out_of_step_around_seat, pixel_of_seat, pod_number,
+  point_at_seat, score, seats_in_pod, settle, wall,
 }
 import ./rules/employee { Employee }
 import ./rules/loads { Load }
@@ -11,11 +11,7 @@ import ./rules/spin
 with test_tabs
 
 // The goldfish keep one pod, at seat (30, 30).
-fn one_dot() -> Text {
-  var sent = Ledger()
-  sent.send(:holders(:goldfish), pod_number(10, 10))
-  "/{fragment_for(sent)}"
-}
+fn one_dot() -> Text { hunt_for_pods([(:goldfish, pod_number(10, 10))]) }
 
 test "two pictures are hidden in a link, and a friend finds them" {
   set_time_limit(120s)

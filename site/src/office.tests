@@ -1,9 +1,9 @@
 // Each test compares a wall that's looked at in every way with a twin that's left alone.
 import test_tabs { BrowserTab, TestColor, css, wait }
 import ./helpers {
-  click_seat, color_at_seat, drag_through_seats, open_office, point_at_seat, seats_in_pod, wall,
+  click_seat, color_at_seat, drag_through_seats, hunt_address, open_office, point_at_seat,
+  seats_in_pod, wall,
 }
-import ./hunting
 import ./rules/hunt
 
 with test_tabs
@@ -91,7 +91,7 @@ test "no way of looking moves anyone at home, even in the middle of a tuck" {
 
 test "no way of looking moves anyone in a hunt" {
   set_time_limit(120s)
-  address = "/{hunting.fragment_for(hunt.practice(1))}"
+  address = hunt_address(hunt.practice(1))
   expected = outcome(open_office(address: address, browser: "still"), false)
   expect Set.of(expected.0).size > 15
   expect outcome(open_office(address: address, browser: "restless"), true) == expected

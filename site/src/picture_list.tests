@@ -1,7 +1,8 @@
 import test_tabs { BrowserTab, css, role, wait }
 import ./helpers {
-  click_pod, color_at_pod, drag_through_pods, ferns, ferns_and_coffee, memos_in_pod, open_for_ferns,
-  open_office, open_phone, saved_wall, settle, tally, wall, write_to,
+  click_pod, color_at_pod, decline_in_every_way, drag_through_pods, ferns, ferns_and_coffee,
+  memos_in_pod, open_for_ferns, open_office, open_phone, question, saved_wall, settle, tally, wall,
+  write_to,
 }
 import ./rules/greeting { greeting }
 import ./rules/hunt
@@ -60,13 +61,15 @@ test "Discard asks first, and then clears that picture alone, as one step" {
   both = saved_wall(tab)
   tab.click("Pause")
   tab.click("Pictures")
-  for answer in ["escape", "enter", "Keep"] {
-    tab.click("Discard the picture for all staff")
-    expect tab.texts(css("dialog.confirm button")) == ["Keep", "Discard"] and tab.is_focused("Keep")
-    if answer == "Keep" { tab.click(answer) } else { tab.press(answer) }
-    expect saved_wall(tab) == both and listed(tab) == ["All staff", "Staff with potted ferns"]
-    expect tab.count(css("[aria-label=Resume]")) == 1
-  }
+  decline_in_every_way(
+    tab,
+    "Discard",
+    () => tab.click("Discard the picture for all staff"),
+    () => {
+      expect saved_wall(tab) == both and listed(tab) == ["All staff", "Staff with potted ferns"]
+      expect tab.count(css("[aria-label=Resume]")) == 1
+    },
+  )
 
   tab.click("Discard the picture for all staff")
   tab.click("Discard")
@@ -219,7 +222,6 @@ fn give(tab: BrowserTab, load: Load, to: Str) {
   tab.click(role(:menuitem, to))
 }
 
-const question = css("dialog.confirm")
 const yes = css("dialog.confirm button", text: "Reassign")
 
 test "Reassign asks before two counts become one, and only a yes changes anything" {
@@ -228,16 +230,19 @@ test "Reassign asks before two counts become one, and only a yes changes anythin
   before = saved_wall(tab)
   click_pod(tab, 5, 5)
   for step in ["Undo", "Pause", "Pictures"] { tab.click(step) }
-  for answer in ["escape", "enter", "Keep"] {
-    give(tab, :ferns, "Staff with staplers")
-    expect tab.texts(css("dialog.confirm button")) == ["Keep", "Reassign"]
-      and tab.is_focused("Keep")
-    expect tab.has_text(question, "Some detail will be lost")
-    expect tab.has_text(question, "Undo can't bring it back after a reload.")
-    if answer == "Keep" { tab.click(answer) } else { tab.press(answer) }
-    expect saved_wall(tab) == before and not tab.is_visible(question)
-    expect tab.is_focused("Reassign the picture for staff with potted ferns")
-  }
+  decline_in_every_way(
+    tab,
+    "Reassign",
+    () => {
+      give(tab, :ferns, "Staff with staplers")
+      expect tab.has_text(question, "Some detail will be lost")
+      expect tab.has_text(question, "Undo can't bring it back after a reload.")
+    },
+    () => {
+      expect saved_wall(tab) == before
+      expect tab.is_focused("Reassign the picture for staff with potted ferns")
+    },
+  )
 
   tab.click("Close")
   expect tab.is_visible("Resume") and tab.is_enabled("Redo")

@@ -1,7 +1,7 @@
 import test_tabs { BrowserTab, css, wait }
-import ./helpers { click_seat, ferns_and_coffee, open_office, open_phone, pod_number, score }
-import ./hunting
-import ./rules/ledger { Ledger }
+import ./helpers {
+  click_seat, ferns_and_coffee, hunt_for_pods, open_office, open_phone, pod_number, score,
+}
 
 with test_tabs
 
@@ -45,10 +45,7 @@ test "a score outlasts a reload and a visit to another hunt, but only in its own
 
 // These hunts hide the same loads, and differ in one pod.
 fn lookalike(number: Int) -> Text {
-  var sent = Ledger()
-  sent.send(:holders(:ferns), pod_number(10, 10))
-  sent.send(:holders(:coffee), pod_number(number, 30))
-  "/{hunting.fragment_for(sent)}"
+  hunt_for_pods([(:ferns, pod_number(10, 10)), (:coffee, pod_number(number, 30))])
 }
 
 test "each of a dozen hunts that look alike has its own score" {
