@@ -3,8 +3,8 @@ import random
 import test_tabs { BrowserTab, css, wait }
 import ./helpers {
   click_pixel, click_seat, decline_in_every_way, drag_through_seats, ferns_and_coffee,
-  memos_at_seat, middle_seat, open_office, open_phone, out_of_step_around_seat, pixel_of_seat,
-  pod_number, point_at_pod, point_at_seat, question, saved_wall, settle, wall,
+  memos_at_seat, middle_seat, open_file, open_office, open_phone, out_of_step_around_seat,
+  pixel_of_seat, pod_number, point_at_pod, point_at_seat, question, saved_wall, settle, wall,
 }
 import ./rules/packing
 import ./rules/seating { Pod }
@@ -234,7 +234,7 @@ test "a wall that an earlier version saved is opened, and then kept where a cras
   tab.store(:local, "wall", json.encode(packing.pack(drawn)))
   tab.reload()
   wait(400ms)
-  expect memos_at_seat(tab, 30, 30) == 1 and tab.texts(css("dd"))[1] == "4.00 rpm"
+  expect memos_at_seat(tab, 30, 30) == 1 and open_file(tab).speed == "4.00 rpm"
   tab.type("Size", "1")
   click_seat(tab, 90, 30)
   drawn.send(:all_staff, pod_number(30, 10))

@@ -1,7 +1,8 @@
 import random
 import test_tabs { BrowserTab, TestColor, css, wait }
 import ./helpers {
-  Pixel, click_pixel, hunt_address, open_phone, put_down, saved_wall, tally, wall, write_to,
+  PersonnelFile, Pixel, click_pixel, hunt_address, open_file, open_phone, put_down, saved_wall,
+  tally, wall, write_to,
 }
 import ./rules/hunt
 import ./rules/ledger { Ledger }
@@ -69,12 +70,12 @@ test "a fill that's held back keeps its address and its ink" {
 
 // The glaze and the file of everyone at some points that a pinch crosses, with the whole wall in
 // view.
-fn staff_along_pinch(tab: BrowserTab) -> (List<TestColor>, List<List<Text>>) {
+fn staff_along_pinch(tab: BrowserTab) -> (List<TestColor>, List<PersonnelFile>) {
   for _ in 0..6 { tab.scroll_by(wall, 0.0, 300.0) }
   places = List.filled_by(8, step => 110.0 + 6.0 * F64(step))
   files = places.map(x => {
     tab.point_at(wall, x, 120.0)
-    tab.texts(css("dd"))
+    open_file(tab)
   })
 
   tab.hover(css("h1"))
@@ -92,7 +93,7 @@ test "a pinch leaves a pause, the staff and Redo as they were" {
   wait(800ms)
   tab.click("Pause")
   before = staff_along_pinch(tab)
-  expect before.1.any(file => file[1] != "4.00 rpm")
+  expect before.1.any(file => file.speed != "4.00 rpm")
   slide_and_pinch(tab)
   expect tab.is_visible("Resume") and tab.is_enabled("Zoom out")
   expect staff_along_pinch(tab) == before

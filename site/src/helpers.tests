@@ -167,14 +167,42 @@ pub fn out_of_step_around_seat(tab: BrowserTab, column: Int, row: Int) -> Int {
   out_of_step_in_pod(tab, column / 3, row / 3)
 }
 
+pub data PersonnelFile {
+  employee: Int,
+  load: Text,
+  speed: Text,
+  inertia: Text,
+  momentum: Text,
+  memos: Int,
+}
+
+// The file that's open, with each line found by its label.
+pub fn open_file(tab: BrowserTab) -> PersonnelFile {
+  lines = tab.texts(css("[aria-label='Personnel file'] :is(h2, dt, dd)"))
+  PersonnelFile {
+    employee: number_in(lines[0].replace("Employee ", "")),
+    load: line_after(lines, "Load"),
+    speed: line_after(lines, "Speed"),
+    inertia: line_after(lines, "Inertia"),
+    momentum: line_after(lines, "Momentum"),
+    memos: number_in(line_after(lines, "Memos")),
+  }
+}
+
+fn line_after(lines: [Text], label: Str) -> Text {
+  lines[(lines.find_where(line => line == label) else panic("the file has that line")) + 1]
+}
+
+fn number_in(text: Str) -> Int { text.replace(",", "").to_int() else panic("it's a number") }
+
 // How many memos this person's file shows.
-pub fn memos_at_seat(tab: BrowserTab, column: Int, row: Int) -> Int? {
+pub fn memos_at_seat(tab: BrowserTab, column: Int, row: Int) -> Int {
   point_at_seat(tab, column, row)
-  tab.texts(css("dd"))[4].to_int()
+  open_file(tab).memos
 }
 
 // How many memos the file shows for this load's holder in a pod. It leaves the filter on.
-pub fn memos_in_pod(tab: BrowserTab, load: Load, column: Int, row: Int) -> Int? {
+pub fn memos_in_pod(tab: BrowserTab, load: Load, column: Int, row: Int) -> Int {
   tab.click("Show only {load.label}")
   (x, y) = middle_seat(column, row)
   memos_at_seat(tab, x, y)

@@ -1,8 +1,8 @@
 import json
 import test_tabs { BrowserTab, css, role, wait }
 import ./helpers {
-  click_seat, hunt_for_pods, open_office, out_of_step_around_seat, pixel_of_seat, pod_number,
-  point_at_seat, score, seats_in_pod, settle, wall,
+  click_seat, hunt_for_pods, open_file, open_office, out_of_step_around_seat, pixel_of_seat,
+  pod_number, point_at_seat, score, seats_in_pod, settle, wall,
 }
 import ./rules/employee { Employee }
 import ./rules/loads { Load }
@@ -62,8 +62,8 @@ fn idle_loads_in_pod(tab: BrowserTab, column: Int, row: Int) -> List<Text> {
   var idle = List<Text>()
   for (x, y) in seats_in_pod(column, row) {
     point_at_seat(tab, x, y)
-    file = tab.texts(css("dd"))
-    if file[4] == "0" { idle.push(file[0]) }
+    file = open_file(tab)
+    if file.memos == 0 { idle.push(file.load) }
   }
 
   idle

@@ -1,7 +1,8 @@
 // The Hurry button, from the page's side.
 import test_tabs { BrowserTab, css, role, wait }
 import ./helpers {
-  click_pod, color_at_seat, memos_in_pod, open_office, open_phone, pod_number, saved_wall, write_to,
+  click_pod, color_at_seat, memos_in_pod, open_file, open_office, open_phone, pod_number,
+  saved_wall, write_to,
 }
 import ./paint/glaze
 import ./rules/ledger { Ledger }
@@ -48,7 +49,7 @@ fn facing(tab: BrowserTab, seat: Seat) -> Int {
 
 // A pod's holder is cruising with this many memos, and this far ahead of the background.
 fn expect_holder(tab: BrowserTab, load: Load, pod: (Int, Int), memos: Int, degrees: Int) {
-  expect memos_in_pod(tab, load, pod.0, pod.1) == memos and tab.texts(css("dd"))[1] == "4.00 rpm"
+  expect memos_in_pod(tab, load, pod.0, pod.1) == memos and open_file(tab).speed == "4.00 rpm"
   tab.press("0")
   tab.hover(css("h1"))
   wait(1s)
@@ -152,7 +153,7 @@ test "on a phone, Hurry is beside Pause, ends a pause and hurries a whole wall" 
   wait(2500ms)
   expect hurry(tab) == :disabled
   for (column, row) in [(0, 0), (60, 40), (132, 82)] {
-    expect memos_in_pod(tab, :ferns, column, row) == 6 and tab.texts(css("dd"))[1] == "4.00 rpm"
+    expect memos_in_pod(tab, :ferns, column, row) == 6 and open_file(tab).speed == "4.00 rpm"
   }
 
   [first, pause, last] = ["Meet the staff", "Pause", "Hurry"].map(it => tab.bounding_box(it))

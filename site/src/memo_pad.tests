@@ -1,8 +1,8 @@
 import test_tabs { BrowserTab, TestColor, css, wait }
 import ./helpers {
   click_pixel, click_pod, color_at_pod, color_at_seat, drag_through_pods, is_same_glaze,
-  memos_in_pod, open_office, pod_number, point_at_seat, saved_wall, seats_in_pod, tally, wall,
-  write_to,
+  memos_in_pod, open_file, open_office, pod_number, point_at_seat, saved_wall, seats_in_pod, tally,
+  wall, write_to,
 }
 import ./paint/glaze
 import ./rules/scatter { scatter }
@@ -59,7 +59,7 @@ fn column_in_same_shade() -> Int {
 
 // Whether the background comes round to that pod's glaze, once it has turned this far.
 fn is_cruising_ahead(tab: BrowserTab, degrees: Int) -> Bool {
-  expect tab.texts(css("dd"))[1] == "4.00 rpm"
+  expect open_file(tab).speed == "4.00 rpm"
   ahead = paused_glaze(tab)
   tab.click("Resume")
   wait(15s * degrees / 360 + 200ms)
@@ -78,7 +78,7 @@ test "an ink's added memos take a tuck each with no jump, and its removed ones g
     expect paused_glaze(tab) == before and memos_in_pod(tab, :staplers, 60, 40) == memos
     tab.click("Resume")
     wait(time - 400ms)
-    expect tab.texts(css("dd"))[1] != "4.00 rpm"
+    expect open_file(tab).speed != "4.00 rpm"
     wait(800ms)
     expect is_cruising_ahead(tab, degrees)
   }
@@ -173,7 +173,7 @@ test "the swatches show each ink and the background as the wall does, with the f
     seats = seats_in_pod(20 + 20 * index, 40)
     (column, row) = seats.first_where(((x, y)) => {
       point_at_seat(tab, x, y)
-      tab.texts(css("dd"))[0].contains(load.label)
+      open_file(tab).load.contains(load.label)
     }) else panic("every pod has every load")
 
     tab.hover(css("h1"))

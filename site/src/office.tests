@@ -1,8 +1,8 @@
 // Each test compares a wall that's looked at in every way with a twin that's left alone.
 import test_tabs { BrowserTab, TestColor, css, wait }
 import ./helpers {
-  click_seat, color_at_seat, drag_through_seats, hunt_address, open_office, point_at_seat,
-  seats_in_pod, wall,
+  PersonnelFile, click_seat, color_at_seat, drag_through_seats, hunt_address, open_file,
+  open_office, point_at_seat, seats_in_pod, wall,
 }
 import ./rules/hunt
 
@@ -42,7 +42,7 @@ fn colors(tab: BrowserTab) -> List<TestColor> {
 }
 
 // What the wall and one file show after three seconds.
-fn outcome(tab: BrowserTab, is_restless: Bool) -> (List<TestColor>, List<Text>) {
+fn outcome(tab: BrowserTab, is_restless: Bool) -> (List<TestColor>, PersonnelFile) {
   for how in Look.all {
     if is_restless { look(tab, how) }
     wait(200ms)
@@ -62,7 +62,7 @@ fn outcome(tab: BrowserTab, is_restless: Bool) -> (List<TestColor>, List<Text>) 
   point_at_seat(tab, 30, 30)
   tab.hover(css("h1"))
   wait(800ms)
-  seen = (colors(tab), tab.texts(css("dd")))
+  seen = (colors(tab), open_file(tab))
   tab.close()
   seen
 }
@@ -85,7 +85,7 @@ fn paused_office(browser: Str) -> BrowserTab {
 test "no way of looking moves anyone at home, even in the middle of a tuck" {
   set_time_limit(120s)
   expected = outcome(busy_office("still"), false)
-  expect expected.1[1] != "4.00 rpm" and expected.1[4] == "2"
+  expect expected.1.speed != "4.00 rpm" and expected.1.memos == 2
   expect outcome(busy_office("restless"), true) == expected
 }
 

@@ -1,6 +1,7 @@
 import test_tabs { BrowserTab, css, open_blank_tab, wait }
 import ./helpers {
-  click_pod, ferns_and_coffee, open_office, out_of_step_in_pod, point_at_pod, score, wall,
+  click_pod, ferns_and_coffee, open_file, open_office, out_of_step_in_pod, point_at_pod, score,
+  wall,
 }
 import ./paint/figure
 import ./rules/employee { Employee }
@@ -67,7 +68,7 @@ test "whatever they hold, staff are seen with arms out when cruising and in when
   tab.click("Show only {load.label}")
   tab.click("Meet the staff")
   wait(600ms)
-  expect tab.texts(css("dd"))[1] == "4.00 rpm"
+  expect open_file(tab).speed == "4.00 rpm"
   expect arms_seen_at_three_zooms(tab) == List.filled(6, true)
 
   // A memo ends the pause.
@@ -76,7 +77,7 @@ test "whatever they hold, staff are seen with arms out when cruising and in when
   wait(200ms * frames_until_square(load, 4))
   tab.click("Pause")
   fastest = spin.turns_per_minute(spin.speed(load, spin.tuck_ticks / 2))
-  expect tab.texts(css("dd"))[1] == "{fastest.to_fixed(2)} rpm"
+  expect open_file(tab).speed == "{fastest.to_fixed(2)} rpm"
   expect arms_seen_at_three_zooms(tab) == List.filled(6, false)
 }
 

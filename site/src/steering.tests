@@ -1,7 +1,7 @@
 // A stroke inks only where it was taken.
 import test_tabs { BrowserTab, css, wait }
 import ./helpers {
-  Input, Pixel, click_pod, drag_through_pods, ferns, lift, open_for_ferns, pixel_of_pod,
+  Input, Pixel, click_pod, drag_through_pods, ferns, lift, open_file, open_for_ferns, pixel_of_pod,
   point_at_pod, put_down, saved_wall, slide_to, wall,
 }
 
@@ -126,13 +126,13 @@ test "arrows that pan the view end the mouse's stroke, which then doesn't drag t
   start_stroke(tab, :mouse, (300.0, 300.0))
   tab.press("shift+right")
   expect tab.is_enabled("Undo")
-  files = [300.0, 600.0].map(x => {
+  employees = [300.0, 600.0].map(x => {
     slide_to(tab, :mouse, (x, 300.0))
-    tab.texts(css("[aria-label='Personnel file'] h2"))
+    open_file(tab).employee
   })
 
   lift(tab, :mouse)
-  expect ferns(tab) == [(1, 21)] and files[0] != files[1]
+  expect ferns(tab) == [(1, 21)] and employees[0] != employees[1]
 }
 
 test "a finger that has only rested draws nothing once the view has moved" {

@@ -1,8 +1,8 @@
 import random
 import test_tabs { BrowserTab, css, role, wait }
 import ./helpers {
-  click_seat, color_at_seat, open_office, out_of_step_around_seat, pixel_of_seat, point_at_seat,
-  settle, wall,
+  click_seat, color_at_seat, open_file, open_office, out_of_step_around_seat, pixel_of_seat,
+  point_at_seat, settle, wall,
 }
 
 with test_tabs
@@ -85,8 +85,7 @@ fn is_marked(tab: BrowserTab, column: Int, row: Int) -> Bool {
 
 // The column and row of the tile whose file is open.
 fn open_tile(tab: BrowserTab) -> (Int, Int) {
-  title = tab.texts(css("[aria-label='Personnel file'] h2"))[0]
-  number = title.replace("Employee ", "").replace(",", "").to_int() else panic("it has a number")
+  number = open_file(tab).employee
   span = if tab.attribute("Show everyone", "aria-pressed") == "true" { 1 } else { 3 }
   ((number - 1) % 400 / span, (number - 1) / 400 / span)
 }
@@ -164,7 +163,7 @@ test "the keyboard presses on the screen, wherever the mouse left the pointer" {
   wait(1s)
   if each(true, false) { tab.hover(css("h1")) }
   tab.press_in(wall, "space")
-  expect tab.texts(css("dd"))[4] == "1" and is_open_tile_in_view(tab)
+  expect open_file(tab).memos == 1 and is_open_tile_in_view(tab)
 }
 
 // This leaves the key down.
