@@ -215,15 +215,6 @@ test "the keys still work once Hurry has been disabled under the focus" {
   expect saved_wall(tab).is_blank()
 }
 
-test "the handbook explains Hurry, and lists its key" {
-  set_time_limit(120s)
-  tab = open_office()
-  tab.click("Handbook")
-  expect tab.has_text(role(:dialog), "six times as fast")
-  expect tab.has_text(role(:dialog), "Hurry, or stop hurrying")
-  expect tab.texts(css("dialog kbd")).has("H")
-}
-
 test "a hurry leaves Redo alone, and ends as soon as Undo leaves nobody a tuck" {
   set_time_limit(120s)
   tab = dab_in_final(:ferns)

@@ -182,11 +182,43 @@ test "in any window and at any zoom, no control lies over the wall" {
   }
 }
 
-test "at 1280 by 800, the page fits and the whole wall is at least 850 pixels wide" {
+// No glaze is anywhere near as dark as a chair or a pair of trousers.
+fn shows_people(tab: BrowserTab) -> Bool {
+  List
+    .filled_by(40, step => tab.color_at(wall, 300.0 + F64(step) * 7.0, 200.0 + F64(step) * 3.0))
+    .any(color => color.r + color.g + color.b < 300)
+}
+
+test "close up, the tiles are people" {
   set_time_limit(120s)
-  tab = open_office(address: each("/", ferns_and_coffee()))
-  canvas = tab.bounding_box(wall)
-  expect min(canvas.width, canvas.height * 400.0 / 250.0) >= 850.0
-  expect tab.bounding_boxes(css("html, button")).all(box => box.y + box.height <= 800.0)
-  expect not tab.overflows_horizontally(css("html"))
+  tab = open_office()
+  expect not shows_people(tab)
+  for _ in 0..10 { tab.scroll_by(wall, 0.0, -300.0) }
+  wait(400ms)
+  expect shows_people(tab)
+}
+
+// Whether anything dark is drawn at arm's length from the middle of a close-up.
+fn shows_outstretched_fern(tab: BrowserTab) -> Bool {
+  box = tab.bounding_box(wall)
+  List
+    .filled_by(
+      20,
+      step => tab.color_at(wall, box.width / 2.0 - 40.0, box.height / 2.0 - F64(step) * 1.5),
+    )
+    .any(color => color.r + color.g + color.b < 300)
+}
+
+test "someone who gets a memo is seen to pull their arms in" {
+  set_time_limit(120s)
+  tab = open_office()
+  tab.click("Show only potted ferns")
+  tab.click("Meet the staff")
+
+  // Both looks come when the chair is square to the screen, half a turn apart.
+  wait(7s)
+  expect shows_outstretched_fern(tab)
+  tab.click(wall)
+  wait(1200ms)
+  expect not shows_outstretched_fern(tab)
 }

@@ -1,3 +1,4 @@
+// A second finger that comes in time leaves no trace, and any other touch draws.
 import random
 import test_tabs { BrowserTab, TestColor, css, wait }
 import ./helpers {
