@@ -1,173 +1,15 @@
+// The saved wall, through reloads and what other tabs do.
 import json
 import random
-import test_tabs { BrowserTab, css, wait }
+import test_tabs { BrowserTab, wait }
 import ./helpers {
-  click_pixel, click_seat, decline_in_every_way, drag_through_seats, ferns_and_coffee,
-  memos_at_seat, middle_seat, open_file, open_office, open_phone, out_of_step_around_seat,
-  pixel_of_seat, pod_number, point_at_pod, point_at_seat, question, saved_wall, settle, wall,
+  click_seat, memos_at_seat, middle_seat, open_file, open_office, out_of_step_around_seat,
+  pod_number, point_at_pod, point_at_seat, saved_wall, settle, shred, wall,
 }
 import ./rules/packing
 import ./rules/seating { Pod }
 
 with test_tabs
-
-test "a memo to all staff comes out as confetti, along the stroke and nowhere else" {
-  set_time_limit(120s)
-  tab = open_office()
-  drag_through_seats(tab, [(30, 30), (120, 30)])
-  settle(tab)
-
-  // The brush reaches two pods to each side.
-  expect [21, 24, 30, 36, 39].map(row => out_of_step_around_seat(tab, 75, row)) == [0, 9, 9, 9, 0]
-  expect out_of_step_around_seat(tab, 129, 30) == 0
-}
-
-test "a memo to one group moves one person in each pod, and the smallest brush is one pod" {
-  set_time_limit(120s)
-  tab = open_office()
-  tab.type("To", "Staff with staplers")
-  tab.type("Size", "1")
-  click_seat(tab, 30, 30)
-  settle(tab)
-  expect [27, 30, 33].map(column => out_of_step_around_seat(tab, column, 30)) == [0, 1, 0]
-}
-
-test "the smallest brush reaches the very last employee" {
-  set_time_limit(120s)
-  tab = open_office()
-  tab.type("Size", "1")
-  click_seat(tab, 399, 249)
-  expect memos_at_seat(tab, 399, 249) == 1
-}
-
-fn shred(tab: BrowserTab) {
-  tab.click("Shred all")
-  tab.click("Shred")
-}
-
-test "Shred all asks first, and only Shred changes anything" {
-  set_time_limit(120s)
-  tab = open_phone()
-  click_pixel(tab, (150.0, 120.0))
-  first_dab = saved_wall(tab)
-  click_pixel(tab, (250.0, 60.0))
-  tab.click("Undo")
-  tab.click("Pause")
-  decline_in_every_way(
-    tab,
-    "Shred",
-    () => {
-      tab.click("Shred all")
-      expect tab.has_text(question, "Every picture on the wall will go.")
-      expect tab.has_text(question, "Undo can't bring them back after a reload.")
-
-      // Nor do the shortcuts reach the wall behind the question.
-      for key in ["ctrl+z", "p"] { tab.press(key) }
-    },
-    () => {
-      expect not tab.is_visible(css("dialog")) and saved_wall(tab) == first_dab
-      expect tab.is_visible("Resume") and tab.is_enabled("Redo")
-    },
-  )
-
-  shred(tab)
-  expect saved_wall(tab).is_blank()
-  tab.press("ctrl+z")
-  expect saved_wall(tab) == first_dab and not first_dab.is_blank()
-}
-
-test "Back takes the question away, and shreds nothing" {
-  set_time_limit(120s)
-  tab = open_phone(address: ferns_and_coffee())
-  tab.click("Back to my wall")
-  click_pixel(tab, (150.0, 120.0))
-  tab.click("Shred all")
-  tab.back()
-  expect not tab.is_visible(css("dialog")) and not saved_wall(tab).is_blank()
-}
-
-test "memos can be undone, redone and shredded, and the shredding undone" {
-  set_time_limit(120s)
-  tab = open_office()
-  expect tab.is_disabled("Undo") and tab.is_disabled("Redo")
-  drag_through_seats(tab, [(30, 30), (45, 30), (60, 30)])
-  click_seat(tab, 150, 30)
-  tab.click("Undo")
-  settle(tab)
-  expect [30, 60, 150].map(column => out_of_step_around_seat(tab, column, 30)) == [9, 9, 0]
-  tab.click("Redo")
-  shred(tab)
-  settle(tab)
-  expect out_of_step_around_seat(tab, 30, 30) == 0 and tab.is_disabled("Shred all")
-  tab.click("Undo")
-  settle(tab)
-  expect [30, 150].map(column => out_of_step_around_seat(tab, column, 30)) == [9, 9]
-}
-
-test "moving the wall sends no memo" {
-  set_time_limit(120s)
-  tab = open_office()
-  tab.key_down("shift")
-  drag_through_seats(tab, [(30, 30), (60, 30)])
-  tab.key_up("shift")
-  tab.finger_down(wall, 300.0, 300.0)
-  tab.finger_down(wall, 340.0, 300.0, finger: 2)
-  tab.finger_move(wall, 600.0, 300.0, finger: 2)
-  tab.finger_up(finger: 2)
-  tab.finger_move(wall, 200.0, 200.0)
-  tab.finger_up()
-  tab.click("Look")
-  drag_through_seats(tab, [(30, 30), (60, 30)])
-  expect tab.is_disabled("Undo")
-}
-
-test "a finger draws, and an interrupted stroke is kept as one step" {
-  set_time_limit(120s)
-  tab = open_office()
-  (x, y) = pixel_of_seat(tab, 30, 30)
-  tab.finger_down(wall, x, y)
-  tab.finger_move(wall, pixel_of_seat(tab, 90, 30).0, y)
-  tab.cancel_touch()
-  point_at_seat(tab, 150, 30)
-  settle(tab)
-  expect [30, 90, 150].map(column => out_of_step_around_seat(tab, column, 30)) == [9, 9, 0]
-  tab.click("Undo")
-  wait(400ms)
-  expect out_of_step_around_seat(tab, 30, 30) == 0 and tab.is_disabled("Undo")
-  tab.tap(wall)
-  expect tab.is_enabled("Undo")
-}
-
-test "a stamp prints its picture once, where it's pressed" {
-  set_time_limit(120s)
-  tab = open_office()
-  tab.click("Stamp")
-  tab.click("Heart")
-  tab.type("Size", "1")
-  drag_through_seats(tab, [(60, 60), (150, 60)])
-  settle(tab)
-
-  // A heart's middle column is empty at the top, and runs down to its point.
-  expect [45, 48, 78, 81].map(row => out_of_step_around_seat(tab, 60, row)) == [0, 9, 9, 0]
-  expect out_of_step_around_seat(tab, 150, 60) == 0
-}
-
-test "words are printed in capitals, and a message with nothing to print sends no memo" {
-  set_time_limit(120s)
-  tab = open_office()
-  tab.click("Words")
-  tab.type("Re", "€")
-  expect tab.is_visible("Staff can only form A to Z, digits and plain punctuation.")
-  click_seat(tab, 60, 60)
-  expect tab.is_disabled("Undo")
-  tab.type("Re", "t")
-  tab.type("Size", "1")
-  click_seat(tab, 60, 60)
-  settle(tab)
-  expect [(54, 51), (54, 54), (60, 69)].map(
-    ((column, row)) => out_of_step_around_seat(tab, column, row)
-  ) == [9, 0, 9]
-}
 
 test "a first visit is greeted, and once that's shredded it stays shredded" {
   set_time_limit(120s)

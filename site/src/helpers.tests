@@ -134,6 +134,11 @@ pub fn drag_through_pods(tab: BrowserTab, pods: [(Int, Int)]) {
 
 pub fn write_to(tab: BrowserTab, load: Load) { tab.type("To", "Staff with {load.label}") }
 
+pub fn shred(tab: BrowserTab) {
+  tab.click("Shred all")
+  tab.click("Shred")
+}
+
 // Takes the pointer's outline off the wall, and waits for one tuck.
 pub fn settle(tab: BrowserTab) {
   tab.hover(css("h1"))

@@ -1,8 +1,8 @@
 import test_tabs { BrowserTab, TestColor, css, wait }
 import ./helpers {
-  click_pixel, click_pod, color_at_pod, color_at_seat, drag_through_pods, is_same_glaze,
-  memos_in_pod, open_file, open_office, pod_number, point_at_seat, saved_wall, seats_in_pod, tally,
-  wall, write_to,
+  click_pixel, click_pod, color_at_pod, color_at_seat, decline_in_every_way, drag_through_pods,
+  ferns_and_coffee, is_same_glaze, memos_in_pod, open_file, open_office, open_phone, pod_number,
+  point_at_seat, question, saved_wall, seats_in_pod, shred, tally, wall, write_to,
 }
 import ./paint/glaze
 import ./rules/scatter { scatter }
@@ -233,4 +233,45 @@ test "at 1280 by 800, the memo pad and the file fit without scrolling" {
       (tab.bounding_box(css("[aria-label='Personnel file']")), tab.bounding_box(css("aside")))
     expect file.y + file.height <= room.y + room.height <= 800.0
   }
+}
+
+test "Shred all asks first, and only Shred changes anything" {
+  set_time_limit(120s)
+  tab = open_phone()
+  click_pixel(tab, (150.0, 120.0))
+  first_dab = saved_wall(tab)
+  click_pixel(tab, (250.0, 60.0))
+  tab.click("Undo")
+  tab.click("Pause")
+  decline_in_every_way(
+    tab,
+    "Shred",
+    () => {
+      tab.click("Shred all")
+      expect tab.has_text(question, "Every picture on the wall will go.")
+      expect tab.has_text(question, "Undo can't bring them back after a reload.")
+
+      // Nor do the shortcuts reach the wall behind the question.
+      for key in ["ctrl+z", "p"] { tab.press(key) }
+    },
+    () => {
+      expect not tab.is_visible(css("dialog")) and saved_wall(tab) == first_dab
+      expect tab.is_visible("Resume") and tab.is_enabled("Redo")
+    },
+  )
+
+  shred(tab)
+  expect saved_wall(tab).is_blank()
+  tab.press("ctrl+z")
+  expect saved_wall(tab) == first_dab and not first_dab.is_blank()
+}
+
+test "Back takes the question away, and shreds nothing" {
+  set_time_limit(120s)
+  tab = open_phone(address: ferns_and_coffee())
+  tab.click("Back to my wall")
+  click_pixel(tab, (150.0, 120.0))
+  tab.click("Shred all")
+  tab.back()
+  expect not tab.is_visible(css("dialog")) and not saved_wall(tab).is_blank()
 }

@@ -1,8 +1,9 @@
 // A stroke inks only where it was taken.
 import test_tabs { BrowserTab, css, wait }
 import ./helpers {
-  Input, Pixel, click_pod, drag_through_pods, ferns, lift, open_file, open_for_ferns, pixel_of_pod,
-  point_at_pod, put_down, saved_wall, slide_to, wall,
+  Input, Pixel, click_pod, drag_through_pods, drag_through_seats, ferns, lift, open_file,
+  open_for_ferns, open_office, out_of_step_around_seat, pixel_of_pod, pixel_of_seat, point_at_pod,
+  point_at_seat, put_down, saved_wall, settle, slide_to, wall,
 }
 
 with test_tabs
@@ -247,4 +248,38 @@ test "whatever began a stroke, nothing else steers it or cuts it short" {
     if writer == :keys { tab.key_up("space") } else { lift(tab, input) }
     expect (kind, ferns(tab)) == (kind, [(1, 121)]) and saved_wall(tab) == undisturbed
   }
+}
+
+test "moving the wall sends no memo" {
+  set_time_limit(120s)
+  tab = open_office()
+  tab.key_down("shift")
+  drag_through_seats(tab, [(30, 30), (60, 30)])
+  tab.key_up("shift")
+  tab.finger_down(wall, 300.0, 300.0)
+  tab.finger_down(wall, 340.0, 300.0, finger: 2)
+  tab.finger_move(wall, 600.0, 300.0, finger: 2)
+  tab.finger_up(finger: 2)
+  tab.finger_move(wall, 200.0, 200.0)
+  tab.finger_up()
+  tab.click("Look")
+  drag_through_seats(tab, [(30, 30), (60, 30)])
+  expect tab.is_disabled("Undo")
+}
+
+test "a finger draws, and an interrupted stroke is kept as one step" {
+  set_time_limit(120s)
+  tab = open_office()
+  (x, y) = pixel_of_seat(tab, 30, 30)
+  tab.finger_down(wall, x, y)
+  tab.finger_move(wall, pixel_of_seat(tab, 90, 30).0, y)
+  tab.cancel_touch()
+  point_at_seat(tab, 150, 30)
+  settle(tab)
+  expect [30, 90, 150].map(column => out_of_step_around_seat(tab, column, 30)) == [9, 9, 0]
+  tab.click("Undo")
+  wait(400ms)
+  expect out_of_step_around_seat(tab, 30, 30) == 0 and tab.is_disabled("Undo")
+  tab.tap(wall)
+  expect tab.is_enabled("Undo")
 }
