@@ -2,8 +2,8 @@
 import random
 import test_tabs { BrowserTab, css, wait }
 import ./helpers {
-  Input, Pixel, click_pixel, click_pod, ferns, lift, open_for_ferns, point_at_pod, put_down,
-  saved_wall, score, slide_to, wall,
+  Input, Pixel, click_pixel, click_pod, ferns, lift, open_file, open_for_ferns, point_at_pod,
+  put_down, saved_wall, score, slide_to, wall,
 }
 
 with test_tabs
@@ -133,4 +133,24 @@ test "a click that left its dialog open doesn't stop a press, and nor does a key
   if each(true, false) { tab.press("escape") } else { tab.press_in("Close", "enter") }
   click_pixel(tab, pixel)
   expect ferns(tab) == [(1, 21)]
+}
+
+test "the press that follows a dialog's closing click can still drag the wall, with Look" {
+  set_time_limit(120s)
+  tab = open_for_ferns()
+  tab.click("Meet the staff")
+  wait(3s)
+  for button in ["Look", "Pictures"] { tab.click(button) }
+  (x, y) = behind(tab, "Close")
+  tab.click("Close")
+  wait(100ms)
+  put_down(tab, :mouse, (x, y))
+  held = open_file(tab).employee
+  slide_to(tab, :mouse, (x - 300.0, y))
+  lift(tab, :mouse)
+  expect open_file(tab).employee == held
+
+  // Someone else is now where the drag began.
+  slide_to(tab, :mouse, (x, y))
+  expect open_file(tab).employee != held
 }

@@ -1,7 +1,8 @@
 // Undo and Redo.
 import test_tabs
 import ./helpers {
-  click_seat, drag_through_seats, open_office, out_of_step_around_seat, settle, shred,
+  click_pod, click_seat, drag_through_seats, ferns, open_for_ferns, open_office,
+  out_of_step_around_seat, saved_wall, settle, shred,
 }
 
 with test_tabs
@@ -22,4 +23,28 @@ test "memos can be undone, redone and shredded, and the shredding undone" {
   tab.click("Undo")
   settle(tab)
   expect [30, 150].map(column => out_of_step_around_seat(tab, column, 30)) == [9, 9]
+}
+
+test "Undo goes back a hundred steps, and no further" {
+  set_time_limit(300s)
+  tab = open_for_ferns()
+  tab.click("Pile on")
+  for _ in 0..103 { click_pod(tab, 30, 20) }
+  for _ in 0..100 {
+    expect tab.is_enabled("Undo")
+    tab.click("Undo")
+  }
+
+  expect tab.is_disabled("Undo") and ferns(tab) == [(3, 21)]
+}
+
+test "the key for Redo does nothing in a hunt" {
+  set_time_limit(120s)
+  tab = open_for_ferns()
+  click_pod(tab, 30, 20)
+  tab.click("Undo")
+  tab.click("Practice hunt")
+  tab.press("ctrl+shift+z")
+  tab.click("Back to my wall")
+  expect saved_wall(tab).is_blank() and tab.is_enabled("Redo")
 }

@@ -1,8 +1,9 @@
-import test_tabs { BrowserTab, css, wait }
+import test_tabs { BrowserTab, css, role, wait }
 import ./helpers {
-  click_seat, hunt_for_pods, open_file, open_office, out_of_step_around_seat, pixel_of_seat,
-  pod_number, point_at_seat, score, seats_in_pod, settle, wall,
+  click_seat, hunt_for_pods, open_file, open_for_ferns, open_office, out_of_step_around_seat,
+  pixel_of_seat, pod_number, point_at_pod, point_at_seat, score, seats_in_pod, settle, wall,
 }
+import ./rules/loads { Load }
 
 with test_tabs
 
@@ -150,4 +151,31 @@ test "a new hunt doesn't open with the last one's verdict" {
   expect tab.has_text(css(".guidance"), "only doing busywork")
   tab.click("Practice hunt")
   expect tab.has_text(css(".guidance"), "There's more to this wall than confetti.")
+}
+
+fn guidance(tab: BrowserTab) -> Text { tab.texts(css(".guidance")).join("") }
+
+test "Space and Enter make guesses, and the appraisal goes by the audits that were wasted" {
+  set_time_limit(120s)
+  (wasted, appraisal) =
+    each((0, "Exceeds expectations."), (3, "Thorough."), (5, "Leaves no chair unturned."))
+  tab = open_for_ferns()
+  tab.visit("/#hunt=AYymBw6EBBaABBaABBaEBA7QtRENhAQVgAQVgAQVhAQNxPwB")
+  wait(400ms)
+  decoys: List<Load> = [:staplers, :phones, :binders, :cakes, :trophies]
+  for load in decoys[..wasted] { tab.click("Show only {load.label}") }
+  tab.click("Show only potted ferns")
+  point_at_pod(tab, 30, 20)
+  tab.press_in(wall, "space")
+  expect guidance(tab).starts_with("Found one.")
+  tab.press("enter")
+  expect guidance(tab) == "That one is already on file."
+  tab.click("Show only coffee pots")
+  point_at_pod(tab, 100, 60)
+  tab.press_in(wall, "space")
+  expect guidance(tab).starts_with("You've found everything.")
+  expect tab.texts(css(".finding"))[0].starts_with(appraisal)
+  expect not tab.is_visible(role(:region, "Memo"))
+  tab.click("Hide some of your own")
+  expect tab.is_visible(role(:region, "Memo"))
 }

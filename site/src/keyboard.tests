@@ -2,7 +2,8 @@
 import random
 import test_tabs { BrowserTab, css, wait }
 import ./helpers {
-  open_file, open_office, out_of_step_around_seat, pixel_of_seat, point_at_seat, settle, wall,
+  click_pod, ferns, open_file, open_for_ferns, open_office, out_of_step_around_seat, pixel_of_seat,
+  point_at_seat, saved_wall, settle, wall,
 }
 
 with test_tabs
@@ -114,4 +115,20 @@ test "the keyboard presses on the screen, wherever the mouse left the pointer" {
   if each(true, false) { tab.hover(css("h1")) }
   tab.press_in(wall, "space")
   expect open_file(tab).memos == 1 and is_open_tile_in_view(tab)
+}
+
+test "Space draws in the middle of Step back, and stops it where it is" {
+  set_time_limit(120s)
+  tab = open_for_ferns()
+  click_pod(tab, 66, 41)
+  dab = saved_wall(tab)
+  tab.click("Undo")
+  tab.click("Meet the staff")
+  wait(3s)
+  tab.click("Step back")
+  wait(500ms)
+  tab.press_in(wall, "space")
+  expect ferns(tab) == [(1, 21)] and saved_wall(tab) == dab
+  wait(3s)
+  expect tab.is_enabled("Zoom out")
 }

@@ -1,9 +1,9 @@
 // A stroke inks only where it was taken.
 import test_tabs { BrowserTab, css, wait }
 import ./helpers {
-  Input, Pixel, click_pod, drag_through_pods, drag_through_seats, ferns, lift, open_file,
-  open_for_ferns, open_office, out_of_step_around_seat, pixel_of_pod, pixel_of_seat, point_at_pod,
-  point_at_seat, put_down, saved_wall, settle, slide_to, wall,
+  Input, Pixel, click_pixel, click_pod, drag_through_pods, drag_through_seats, ferns, lift,
+  open_file, open_for_ferns, open_office, out_of_step_around_seat, pixel_of_pod, pixel_of_seat,
+  point_at_pod, point_at_seat, put_down, saved_wall, settle, slide_to, wall,
 }
 
 with test_tabs
@@ -282,4 +282,27 @@ test "a finger draws, and an interrupted stroke is kept as one step" {
   expect out_of_step_around_seat(tab, 30, 30) == 0 and tab.is_disabled("Undo")
   tab.tap(wall)
   expect tab.is_enabled("Undo")
+}
+
+test "a click with the right button fills nothing" {
+  set_time_limit(120s)
+  tab = open_for_ferns()
+  tab.click("Fill")
+  point_at_pod(tab, 30, 20)
+  tab.right_click(wall)
+  expect saved_wall(tab).is_blank() and tab.is_disabled("Undo")
+}
+
+test "a finger's tap on the wall ends the mouse's stroke, and draws nothing" {
+  set_time_limit(120s)
+  tab = open_for_ferns()
+  drag_through_pods(tab, [(20, 20), (40, 20)])
+  line = saved_wall(tab)
+  tab.click("Undo")
+  put_down(tab, :mouse, pixel_of_pod(tab, 20, 20))
+  slide_to(tab, :mouse, pixel_of_pod(tab, 40, 20))
+  click_pixel(tab, pixel_of_pod(tab, 100, 70), input: :finger)
+  slide_to(tab, :mouse, pixel_of_pod(tab, 40, 60))
+  lift(tab, :mouse)
+  expect ferns(tab) == [(1, 121)] and saved_wall(tab) == line
 }

@@ -1,7 +1,8 @@
-// Which pods each tool reaches.
-import test_tabs
+// Which pods a stroke reaches, with each tool.
+import test_tabs { wait }
 import ./helpers {
-  click_seat, drag_through_seats, memos_at_seat, open_office, out_of_step_around_seat, settle,
+  click_seat, drag_through_seats, ferns, lift, memos_at_seat, open_for_ferns, open_office,
+  out_of_step_around_seat, pixel_of_pod, put_down, settle, slide_to,
 }
 
 with test_tabs
@@ -64,4 +65,17 @@ test "words are printed in capitals, and a message with nothing to print sends n
   expect [(54, 51), (54, 54), (60, 69)].map(
     ((column, row)) => out_of_step_around_seat(tab, column, row)
   ) == [9, 0, 9]
+}
+
+test "a new ink ends a stroke, but a new size lets it go on at the size that it began with" {
+  set_time_limit(120s)
+  is_new_ink = each(true, false)
+  tab = open_for_ferns()
+  put_down(tab, :finger, pixel_of_pod(tab, 20, 20))
+  wait(500ms)
+  slide_to(tab, :finger, pixel_of_pod(tab, 40, 20))
+  if is_new_ink { tab.click("Urgent") } else { tab.type("Size", "8") }
+  slide_to(tab, :finger, pixel_of_pod(tab, 60, 20))
+  lift(tab, :finger)
+  expect ferns(tab) == [(1, if is_new_ink { 121 } else { 221 })]
 }
