@@ -42,7 +42,7 @@ dd {
   text-align: end;
 }
 
-.hurried {
+.tucking {
   color: var(--red-ink);
   font-weight: bold;
 }

@@ -11,6 +11,7 @@ import ./viewer
 const portrait_size = 192
 
 live person = office.staff.at(viewer.subject)
+live is_tucking = not @person.is_done(office.now)
 live speed = spin.turns_per_minute(@person.speed(office.now))
 live inertia = spin.inertia_in_si(@person.inertia(office.now))
 
@@ -48,9 +49,9 @@ pub view PersonnelFile() {
       <dt>"Load"</dt>
       <dd>"2 {@person.load.label}, {(F64(2 * @person.load.grams) / 1000.0).to_fixed(1)} kg"</dd>
       <dt>"Speed"</dt>
-      <dd class.hurried={not @person.is_done(office.now)}>"{@speed.to_fixed(2)} rpm"</dd>
+      <dd class.tucking={@is_tucking}>"{@speed.to_fixed(2)} rpm"</dd>
       <dt>"Inertia"</dt>
-      <dd class.hurried={not @person.is_done(office.now)}>"{@inertia.to_fixed(2)} kg·m²"</dd>
+      <dd class.tucking={@is_tucking}>"{@inertia.to_fixed(2)} kg·m²"</dd>
       <dt>"Momentum"</dt>
       <dd>"{@momentum.to_fixed(3)} kg·m²/s"</dd>
       <dt>"Memos"</dt>

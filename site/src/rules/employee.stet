@@ -49,8 +49,8 @@ pub fn Employee.facing(self, now: Int) -> Angle {
   (now * cruising_speed + spin.gain(@load, @ticks_tucked(now))).floor_mod(full_turn)
 }
 
-// A new memo waits for any tuck that's under way. A lower count is for Undo, and takes back the
-// tucks that answered the withdrawn memos.
+// A new memo waits for any tuck that's under way. A lower count withdraws memos, and takes back the
+// tucks that answered them.
 pub fn Employee.set_memos(edit self, memos: u16, now: Int) {
   claim @memos == memos and @load == old @load
 

@@ -6,13 +6,6 @@ import ./seating { Pod, pod_count }
 // Who a memo is for, or who a filter shows.
 pub type Group = all_staff | holders(Load)
 
-pub fn Group.includes(self, load: Load) -> Bool {
-  match self {
-    :all_staff => true
-    :holders(held) => held == load
-  }
-}
-
 // The load that shows a group's picture. The ferns stand in for all staff.
 pub fn Group.shown_by(self) -> Load {
   if self is :holders(load) { load } else { :ferns }

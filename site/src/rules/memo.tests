@@ -3,8 +3,9 @@ type Corner = Int where 0 <= it < 3
 type Few = Int where 0 <= it < 10
 data Written { to: Few, ink: Ink, first_tone: Set<Corner>, second_tone: Set<Corner> }
 
-// For each group in the To field's order: Routine, Urgent, Final and Routine again.
-const ticket_counts: List<List<Int>> = [
+// For each group in the To field's order: Routine, Urgent, Final and Routine again. This is
+// README.md's table, written out again so that a slip in inks.stet can't change both.
+const expected_counts: List<List<Int>> = [
   [1, 2, 6, 1], [3, 6, 9, 3], [2, 3, 5, 2], [1, 2, 3, 1], [1, 2, 6, 1],
   [1, 2, 3, 1], [1, 5, 6, 1], [1, 6, 7, 1], [1, 2, 6, 1], [1, 2, 6, 1],
 ]
@@ -18,9 +19,9 @@ test "memos in any ink match a plain table of counts" (memos: List<Written>) {
       tone = if memo.second_tone.has(pod) { 1 } else { 0 }
       if tone == 0 { imprint.first_tone.push(pod) } else { imprint.second_tone.push(pod) }
       model[memo.to][pod] = match memo.ink {
-        :routine => ticket_counts[memo.to][tone]
-        :urgent => ticket_counts[memo.to][1 + tone]
-        :final => ticket_counts[memo.to][2 + tone]
+        :routine => expected_counts[memo.to][tone]
+        :urgent => expected_counts[memo.to][1 + tone]
+        :final => expected_counts[memo.to][2 + tone]
         :eraser => 0
         :pile_on => model[memo.to][pod] + 1 + tone
       }
