@@ -21,7 +21,7 @@ pub view FilterBar() {
         <LoadPicture load={load}/>
         <Outcome load={load}/>
         <b>{load.short_label}</b>
-        <small>"gain {spin.degrees(spin.gain(load, spin.tuck_ticks)).to_fixed(0)}°"</small>
+        <small>"gain {spin.degrees_gained(load, 1).to_fixed(0)}°"</small>
       </Filter>
     }
   </div>

@@ -18,7 +18,7 @@ const choices = 3
 data Lean { x: F64 = 0.0, y: F64 = 0.0 }
 
 fn Lean.plus(self, load: Load, memos: Int) -> Lean {
-  angle = spin.degrees(spin.gain(load, memos * spin.tuck_ticks)).to_radians()
+  angle = spin.degrees_gained(load, memos).to_radians()
   Lean { x: @x + angle.cos(), y: @y + angle.sin() }
 }
 

@@ -197,7 +197,7 @@ const faint_degrees = 14.0
 pub fn Hunt.is_faint(self, load: Load) -> Bool {
   drawn = @pictures.layer(:holders(load)).filter(memos => memos > 0)
   faint = drawn.count(memos => {
-    lead = spin.degrees(spin.gain(load, Int(memos) * spin.tuck_ticks) % spin.full_turn)
+    lead = spin.degrees_gained(load, memos) % 360.0
     min(lead, 360.0 - lead) < faint_degrees
   })
 

@@ -159,6 +159,9 @@ pub proof fn gain_follows_speed(load: Load, ticks: u32) {
 
 pub fn degrees(angle: Int) -> F64 { F64(angle) * 360.0 / F64(full_turn) }
 
+// How far ahead of the background some memos leave a chair, counting any whole turns.
+pub fn degrees_gained(load: Load, memos: Int) -> F64 { degrees(gain(load, memos * tuck_ticks)) }
+
 pub fn turns_per_minute(chair_speed: Int) -> F64 {
   F64(chair_speed * ticks_per_second * 60) / F64(full_turn)
 }

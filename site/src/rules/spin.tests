@@ -34,3 +34,5 @@ test "a picture that's drawn up to four times over stands out from its backgroun
     }
   }
 }
+
+expect [0, 1, 2].map(memos => degrees_gained(:ferns, memos).round()) == [0.0, 250.0, 501.0]
