@@ -23,7 +23,7 @@ pub table Tool | label: Str {
 }
 
 pub var tool = Tool.brush
-pub var ink = Ink.routine
+pub var ink = Ink.color(:routine)
 pub var size: BrushSize = 3
 pub var stamp = Stamp.cat
 pub var message = "See me"

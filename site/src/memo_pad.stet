@@ -6,7 +6,7 @@ import ./office
 import ./paint/glaze
 import ./picture_list { PictureList }
 import ./rules/employee { Employee }
-import ./rules/inks { Ink }
+import ./rules/inks { Color }
 import ./rules/ledger { Group }
 import ./rules/lettering
 import ./rules/loads { Load }
@@ -103,33 +103,32 @@ pub view MemoPad() {
 
 view InkChoices() {
   <div class="tools inks" role="group" aria-label="Ink">
-    for ink in Ink.all {
+    for ink in inks.all key ink.label() {
       <button aria-pressed={drawing.ink == ink} on.click={drawing.choose_ink(ink)}>
         match ink {
+          :color(color) => <Swatch color={color}/>
           :eraser => <Icon name={icons.eraser}/>
           :pile_on => <Icon name={icons.layers}/>
-          else => <Swatch ink={ink}/>
         }
-        {ink.label}
+        {ink.label()}
       </button>
     }
   </div>
 }
 
-// How far ahead of the background each load ends up in each ink. The build works these out, since
+// How far ahead of the background each load ends up in each color. The build works these out, since
 // once `facing` has met such large gains, the browser runs it more slowly for the whole wall.
-const leads = Load.all.map(load => inks.colors.map(ink => {
-  Employee(load, memos: ink.count_for(:holders(load)) else panic("each color has a count"))
-    .facing(0)
+const leads = Load.all.map(load => Color.all.map(color => {
+  Employee(load, memos: inks.memos_for(:holders(load), color)).facing(0)
 }))
 
 // The swatches are repainted only fifteen times a second, which is every 1.6 degrees.
 live swatch_tick = office.now / 4 * 4
 
 // A dot of the ink on the background. Both change color as the staff turn.
-view Swatch(ink: Ink) {
+view Swatch(color: Color) {
   load = drawing.recipients.shown_by()
-  lead = leads[Int(load)][inks.colors.find(ink) else return]
+  lead = leads[Int(load)][Int(color)]
   facing = Employee(load).facing(@swatch_tick)
   (background, dot) = (glaze.tile(facing, 0), glaze.tile((facing + lead) % spin.full_turn, 0))
 

@@ -146,7 +146,7 @@ test "everyone answers their load's memos and all staff's, and Eraser clears onl
 }
 
 fn swatch_color(tab: BrowserTab, ink: Str, part: Str) -> TestColor {
-  position = Ink.all.find_where(it => it.label == ink) else panic("there's such an ink")
+  position = inks.all.find_where(it => it.label() == ink) else panic("there's such an ink")
   fill = tab.attribute(css(".inks button:nth-child({position + 1}) {part}"), "fill") else ""
   [r, g, b] = fill[4..fill.size - 1].words().list().filter_map(word => word.to_int())
     else panic("it has three channels")

@@ -1,17 +1,14 @@
 // A small print of one group's picture.
-import ./rules/inks
+import ./rules/inks { Color }
 import ./rules/ledger { Group, Ledger }
 import ./rules/loads { Load }
 import ./rules/seating { pod_columns, pod_rows }
 
 // The grays are for counts that aren't an ink. With two, a piled-on stamp keeps both of its tones.
-table Shade | color: Literal {
-  routine   | "#8db9e8"
-  urgent    | "#2f4b85"
-  final     | "#d9482f"
-  single    | "#d5d0c4"
-  pile      | "#8a8478"
-}
+const single_gray: Literal = "#d5d0c4"
+const pile_gray: Literal = "#8a8478"
+
+const palette = Color.all.map(color => color.print) + [single_gray, pile_gray]
 
 pub view Thumbnail(pictures: Ledger, load: Load) {
   <figure>
@@ -28,7 +25,7 @@ pub view Print(pictures: Ledger, group: Group, label: Str) {
   shades = pictures.layer(group).map(memos => shade_of(memos, group))
 
   <svg viewBox="0 0 {pod_columns} {pod_rows}" role="img" aria-label={label}>
-    for shade in Shade.all { <path fill={shade.color} d={path_of(shades, shade)}/> }
+    for shade in palette { <path fill={shade} d={path_of(shades, shade)}/> }
   </svg>
 }
 
@@ -39,18 +36,14 @@ pub view MissingThumbnail() {
   </figure>
 }
 
-fn shade_of(memos: u16, group: Group) -> Shade? {
+fn shade_of(memos: u16, group: Group) -> Literal? {
   if memos == 0 { return none }
-  match inks.color_with(memos, group) {
-    some(:routine) => :routine
-    some(:urgent) => :urgent
-    some(:final) => :final
-    else => if memos == 1 { :single } else { :pile }
-  }
+  if inks.color_with(memos, group) is some(color) { return color.print }
+  if memos == 1 { single_gray } else { pile_gray }
 }
 
 // Each run of pods in a row is one rectangle, so that a filled wall makes a short path.
-fn path_of(shades: [Shade?], shade: Shade) -> Text {
+fn path_of(shades: [Literal?], shade: Literal) -> Text {
   var path = "", length = 0
   for pod, it in shades {
     if it != shade { continue }

@@ -25,6 +25,6 @@ test "a thumbnail has a color for each of a load's inks, and keeps other counts 
 
 test "every group's three inks have a shade each" {
   group = Group.numbered(each(0..10))
-  expect inks.colors.map(ink => shade_of(ink.count_for(group) else 0, group))
-    == [:routine, :urgent, :final]
+  expect Color.all.map(color => shade_of(inks.memos_for(group, color), group))
+    == ["#8db9e8", "#2f4b85", "#d9482f"]
 }

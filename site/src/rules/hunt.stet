@@ -75,7 +75,7 @@ pub fn practice(seed: Int) -> Ledger {
   for index, load in dice.sample(Load.all, 3) {
     middle = Cell { column: 36 + dice.below(62), row: 31 + dice.below(22) }
     imprint = Stencil { rows: pictures[index].rows(), scale: 4 }.imprint(middle)
-    Memo(:holders(load), :routine, :marks(imprint)).enter_in(edit sent)
+    Memo(:holders(load), :color(:routine), :marks(imprint)).enter_in(edit sent)
   }
 
   sent

@@ -56,7 +56,7 @@ test "a practice hunt is stamped in Routine, with Urgent for the second tone" {
   sent = practice(each(0..20))
   for load in keepers(sent) {
     layer = sent.layer(:holders(load))
-    tones = [Ink.routine, :urgent].map(
+    tones = [Ink.color(:routine), :color(:urgent)].map(
       ink => layer.count(memos => ink.count_for(:holders(load)) == memos)
     )
     expect tones[0] > tones[1] > 0 and tones.sum() == layer.count(memos => memos > 0)

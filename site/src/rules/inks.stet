@@ -6,53 +6,67 @@ import ./spin { full_turn }
 
 part inks_proof
 
-pub table Ink | label: Str {
-  routine     | "Routine"
-  urgent      | "Urgent"
-  final       | "Final"
-  eraser      | "Eraser"
-  pile_on     | "Pile on"
+// The three inks that each leave a color of their own. `print` is how a thumbnail shows it.
+pub table Color | label: Str | print: Literal {
+  routine       | "Routine"  | "#8db9e8"
+  urgent        | "Urgent"   | "#2f4b85"
+  final         | "Final"    | "#d9482f"
 }
 
-// The inks that each leave a color of their own.
-pub const colors: List<Ink> = [:routine, :urgent, :final]
+// How many memos a color leaves addressed to a group.
+pub table memos_for(group: Group, color: Color) -> u16 {
+  :holders(:staplers)                   | :routine => 3
+  :holders(:staplers)                   | :urgent  => 6
+  :holders(:staplers)                   | :final   => 9
+  :holders(:coffee)                     | :routine => 2
+  :holders(:coffee)                     | :urgent  => 3
+  :holders(:coffee)                     | :final   => 5
+  :holders(:phones) or :holders(:cakes) | :routine => 1
+  :holders(:phones) or :holders(:cakes) | :urgent  => 2
+  :holders(:phones) or :holders(:cakes) | :final   => 3
+  :holders(:trophies)                   | :routine => 1
+  :holders(:trophies)                   | :urgent  => 5
+  :holders(:trophies)                   | :final   => 6
+  :holders(:monitors)                   | :routine => 1
+  :holders(:monitors)                   | :urgent  => 6
+  :holders(:monitors)                   | :final   => 7
+  _                                     | :routine => 1
+  _                                     | :urgent  => 2
+  _                                     | :final   => 6
+}
 
-// Routine, Urgent and Final, in that order.
-table counts_for(group: Group) -> (u16, u16, u16) {
-  :holders(:staplers)                   => (3, 6, 9)
-  :holders(:coffee)                     => (2, 3, 5)
-  :holders(:phones) or :holders(:cakes) => (1, 2, 3)
-  :holders(:trophies)                   => (1, 5, 6)
-  :holders(:monitors)                   => (1, 6, 7)
-  else                                  => (1, 2, 6)
+// Which of a group's three colors has this many memos, if any.
+pub fn color_with(memos: u16, group: Group) -> Color? {
+  Color.all.first_where(color => memos_for(group, color) == memos)
+}
+
+pub type Ink = color(Color) | eraser | pile_on
+
+// These are in the memo pad's order.
+pub const all: List<Ink> = Color.all.map(color => Ink.color(color)) + [:eraser, :pile_on]
+
+pub fn Ink.label(self) -> Str {
+  match self {
+    :color(color) => color.label
+    :eraser => "Eraser"
+    :pile_on => "Pile on"
+  }
 }
 
 // How many memos this ink leaves addressed to a group. Pile on adds to what's there, so it has
 // none.
 pub fn Ink.count_for(self, group: Group) -> u16? {
-  (routine, urgent, final) = counts_for(group)
   match self {
-    :routine => routine
-    :urgent => urgent
-    :final => final
+    :color(color) => memos_for(group, color)
     :eraser => 0
     :pile_on => none
   }
 }
 
-// Which of a group's three colors has this many memos, if any.
-pub fn color_with(memos: u16, group: Group) -> Ink? {
-  colors.first_where(ink => ink.count_for(group) == memos)
-}
-
-// The ink of a stamp's second tone.
+// The ink of a stamp's second tone. The last color is followed by the first.
 pub fn Ink.next(self) -> Ink {
-  match self {
-    :routine => :urgent
-    :urgent => :final
-    :final => :routine
-    :eraser | :pile_on => self
-  }
+  :color(color) = self else return self
+  :color(Color.all[(Int(color) + 1) % Color.all.size])
 }
 
 // Once their tucks are done, staff who show two different inks are at least 55 degrees apart. The

@@ -1,11 +1,14 @@
-fn counts_of(group: Group) -> List<u16> { colors.filter_map(ink => ink.count_for(group)) }
+fn counts_of(group: Group) -> List<u16> {
+  Color.all.filter_map(color => Ink.color(color).count_for(group))
+}
 
 expect counts_of(:all_staff) == [1, 2, 6]
 
 expect Load.all.map(load => counts_of(:holders(load)).map(count => "{count}").join(""))
   == ["369", "235", "123", "126", "123", "156", "167", "126", "126"]
 
-expect Ink.all.map(ink => ink.next()) == [:urgent, :final, :routine, :eraser, :pile_on]
+expect all.map(ink => ink.next())
+  == [:color(:urgent), :color(:final), :color(:routine), :eraser, :pile_on]
 
 test "each load's three inks and its background are all at least 55 degrees apart" {
   for load in Load.all {

@@ -5,7 +5,7 @@ part of inks
 const legible_loads = Load.all.filter(load => is_legible(load))
 
 fn is_legible(load: Load) -> Bool {
-  Ink.all.all(a => Ink.all.all(b => {
+  all.all(a => all.all(b => {
     a == b
       or a.count_for(:holders(load)) is not some(one)
       or b.count_for(:holders(load)) is not some(other)

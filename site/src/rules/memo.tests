@@ -19,9 +19,9 @@ test "memos in any ink match a plain table of counts" (memos: List<Written>) {
       tone = if memo.second_tone.has(pod) { 1 } else { 0 }
       if tone == 0 { imprint.first_tone.push(pod) } else { imprint.second_tone.push(pod) }
       model[memo.to][pod] = match memo.ink {
-        :routine => expected_counts[memo.to][tone]
-        :urgent => expected_counts[memo.to][1 + tone]
-        :final => expected_counts[memo.to][2 + tone]
+        :color(:routine) => expected_counts[memo.to][tone]
+        :color(:urgent) => expected_counts[memo.to][1 + tone]
+        :color(:final) => expected_counts[memo.to][2 + tone]
         :eraser => 0
         :pile_on => model[memo.to][pod] + 1 + tone
       }

@@ -1,5 +1,5 @@
 // Whole pictures. A group's picture is all of the memos that are addressed to it.
-import ./inks { Ink }
+import ./inks { Color, Ink }
 import ./ledger { Group, Ledger }
 import ./seating { Pod, pod_count }
 
@@ -78,9 +78,8 @@ fn merges_counts(sent: Ledger, from: Group, to: Group) -> Bool {
   claim result == not counts_stay_apart(sent, from, to)
 
   counts = sent.layer(from)
-  inks.colors.any(ink => {
-    was = ink.count_for(from) else panic("each color has a count")
-    becomes = converted(was, from, to)
+  Color.all.any(color => {
+    (was, becomes) = (inks.memos_for(from, color), inks.memos_for(to, color))
     inks.color_with(becomes, from) is none and counts.has(was) and counts.has(becomes)
   })
 }
@@ -101,8 +100,8 @@ fn converted(memos: u16, from: Group, to: Group) -> u16 {
     if ink.count_for(from) == memos { ink.count_for(to) == result }
   }
 
-  claim result == memos or any ink: Ink { ink.count_for(from) == memos }
+  claim result == memos or any color: Color { inks.memos_for(from, color) == memos }
 
   color = inks.color_with(memos, from) else return memos
-  color.count_for(to) else panic("each color has a count")
+  inks.memos_for(to, color)
 }
