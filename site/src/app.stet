@@ -21,7 +21,7 @@ import ./paint/sheet
 import ./personnel_file { PersonnelFile }
 import ./picture_list
 import ./rules/hunt { Hunt }
-import ./rules/memo { Memo }
+import ./rules/mailing { Mailing }
 import ./rules/pictures
 import ./rules/stopwatch { Stopwatch }
 import ./rules/wall { Wall }
@@ -81,9 +81,9 @@ claim never uses hand.stop_waiting except [
   hand.wait_for_second_finger,
 ]
 
-// A memo goes to the group in To, in the chosen ink, even if it's held back. `write` gives it both,
-// nothing can change them, and only such a memo is ever delivered.
-claim never uses Memo.new except [drawing.write, hunt.practice]
+// A mailing goes to the group in To, in the chosen ink, even if it's held back. `write` gives it both,
+// nothing can change them, and only such a mailing is ever delivered.
+claim never uses Mailing.new except [drawing.write, hunt.practice]
 claim never uses drawing.deliver except [drawing.write, drawing.send_draft]
 
 // Nothing else revises the drawing but these.

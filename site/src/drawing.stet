@@ -8,7 +8,7 @@ import ./rules/greeting { greeting }
 import ./rules/inks { Ink }
 import ./rules/ledger { Group, Ledger }
 import ./rules/lettering
-import ./rules/memo { Imprint, Memo, Reach }
+import ./rules/mailing { Imprint, Mailing, Reach }
 import ./rules/pictures
 import ./rules/seating
 import ./rules/stamps { Stamp }
@@ -34,7 +34,7 @@ var stroke: Stroke? = none
 
 // The start of a stroke, or a whole stamp or fill, that's being held back. Nobody has seen it, and
 // nothing has saved it.
-var draft: List<Memo>? = none
+var draft: List<Mailing>? = none
 
 // What Undo will bring back, from when a memo first changes something until it's finished.
 var before_memo: Ledger? = none
@@ -155,11 +155,11 @@ pub fn continue_memo(cell: Cell) {
 }
 
 fn write(reach: Reach) {
-  claim before Memo.new(to, with_ink, _) { to == old @recipients and with_ink == old @ink }
+  claim before Mailing.new(to, with_ink, _) { to == old @recipients and with_ink == old @ink }
 
   // It's delivered at once, or else it joins the draft, whose earlier memos stay as they were.
-  claim before deliver(memos) {
-    every memo in memos { memo.to == old @recipients and memo.ink == old @ink }
+  claim before deliver(mailings) {
+    every mailing in mailings { mailing.to == old @recipients and mailing.ink == old @ink }
   }
 
   claim if old @draft is some(earlier) {
@@ -169,12 +169,12 @@ fn write(reach: Reach) {
   }
 
   if reach is :marks(imprint) and imprint.pods().is_empty() { return }
-  memo = Memo(@recipients, @ink, reach)
-  if edit @draft is some(held) { held.push(memo) } else { deliver([memo]) }
+  mailing = Mailing(@recipients, @ink, reach)
+  if edit @draft is some(held) { held.push(mailing) } else { deliver([mailing]) }
 }
 
 pub fn send_draft() {
-  claim before deliver(memos) { old @draft is some(held) and memos == held }
+  claim before deliver(mailings) { old @draft is some(held) and mailings == held }
 
   if @draft.take() is some(held) { deliver(held) }
 }
@@ -182,14 +182,14 @@ pub fn send_draft() {
 // Returns whether there was one.
 pub fn drop_draft() -> Bool { @draft.take() is not none }
 
-fn deliver(memos: [Memo]) {
-  claim before Memo.enter_in(memo, _) { memos.has(memo) }
-  claim never uses Ledger.send except [Memo.enter_in, greeting]
-  claim never uses Ledger.set except [Memo.enter_in]
+fn deliver(mailings: [Mailing]) {
+  claim before Mailing.enter_in(mailing, _) { mailings.has(mailing) }
+  claim never uses Ledger.send except [Mailing.enter_in, greeting]
+  claim never uses Ledger.set except [Mailing.enter_in]
   claim never uses Ledger.set_layer
 
   revise(wall => {
-    for memo in memos { memo.enter_in(edit wall) }
+    for mailing in mailings { mailing.enter_in(edit wall) }
     if @before_memo is none and wall != @sent { @before_memo = @sent }
   })
 }

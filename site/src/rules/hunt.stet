@@ -5,7 +5,7 @@ import ./brush { Cell }
 import ./busywork
 import ./ledger { Group, Ledger }
 import ./loads { Load }
-import ./memo { Memo }
+import ./mailing { Mailing }
 import ./packing
 import ./seating { Pod, Seat, pod_of }
 import ./spin
@@ -75,7 +75,7 @@ pub fn practice(seed: Int) -> Ledger {
   for index, load in dice.sample(Load.all, 3) {
     middle = Cell { column: 36 + dice.below(62), row: 31 + dice.below(22) }
     imprint = Stencil { rows: pictures[index].rows(), scale: 4 }.imprint(middle)
-    Memo(:holders(load), :color(:routine), :marks(imprint)).enter_in(edit sent)
+    Mailing(:holders(load), :color(:routine), :marks(imprint)).enter_in(edit sent)
   }
 
   sent

@@ -1,4 +1,4 @@
-// What a memo does to the count in each pod that it reaches.
+// What a mailing does to the count in each pod that it reaches.
 import ./employee { Employee }
 import ./ledger { Group }
 import ./loads { Load }

@@ -1,6 +1,6 @@
 // A picture that's sent all at once, as a stamp or some words are.
 import ./brush { Cell }
-import ./memo { Imprint }
+import ./mailing { Imprint }
 import ./seating { Pod }
 
 // Each row is a line of text, in which "#" is the first tone, "o" is the second, and anything else

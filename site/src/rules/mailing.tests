@@ -1,4 +1,4 @@
-// With only a few pods and groups, random memos often overlap.
+// With only a few pods and groups, random mailings often overlap.
 type Corner = Int where 0 <= it < 3
 type Few = Int where 0 <= it < 10
 data Written { to: Few, ink: Ink, first_tone: Set<Corner>, second_tone: Set<Corner> }
@@ -10,24 +10,24 @@ const expected_counts: List<List<Int>> = [
   [1, 2, 3, 1], [1, 5, 6, 1], [1, 6, 7, 1], [1, 2, 6, 1], [1, 2, 6, 1],
 ]
 
-test "memos in any ink match a plain table of counts" (memos: List<Written>) {
+test "mailings in any ink match a plain table of counts" (mailings: List<Written>) {
   var sent = Ledger(), model = List.filled(10, List.filled(3, 0))
-  for memo in memos {
+  for mailing in mailings {
     var imprint = Imprint { first_tone: [] }
     for pod in 0..3 {
-      if not memo.first_tone.has(pod) and not memo.second_tone.has(pod) { continue }
-      tone = if memo.second_tone.has(pod) { 1 } else { 0 }
+      if not mailing.first_tone.has(pod) and not mailing.second_tone.has(pod) { continue }
+      tone = if mailing.second_tone.has(pod) { 1 } else { 0 }
       if tone == 0 { imprint.first_tone.push(pod) } else { imprint.second_tone.push(pod) }
-      model[memo.to][pod] = match memo.ink {
-        :color(:routine) => expected_counts[memo.to][tone]
-        :color(:urgent) => expected_counts[memo.to][1 + tone]
-        :color(:final) => expected_counts[memo.to][2 + tone]
+      model[mailing.to][pod] = match mailing.ink {
+        :color(:routine) => expected_counts[mailing.to][tone]
+        :color(:urgent) => expected_counts[mailing.to][1 + tone]
+        :color(:final) => expected_counts[mailing.to][2 + tone]
         :eraser => 0
-        :pile_on => model[memo.to][pod] + 1 + tone
+        :pile_on => model[mailing.to][pod] + 1 + tone
       }
     }
 
-    Memo(Group.numbered(memo.to), memo.ink, :marks(imprint)).enter_in(edit sent)
+    Mailing(Group.numbered(mailing.to), mailing.ink, :marks(imprint)).enter_in(edit sent)
   }
 
   for group, counts in model {

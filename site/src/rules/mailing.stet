@@ -1,4 +1,5 @@
-// A memo, and what it does to the drawing.
+// A mailing is what one click or one move of the pointer sends to some pods. It changes how many
+// memos they have, and each memo asks for one tuck.
 import ./flood
 import ./inks { Ink }
 import ./ledger { Group, Ledger }
@@ -9,7 +10,7 @@ pub data Imprint { first_tone: List<Pod>, second_tone: List<Pod> = [] }
 
 pub fn Imprint.pods(self) -> List<Pod> { @first_tone + @second_tone }
 
-// A fill spreads over the drawing as it is when the memo is entered.
+// A fill spreads over the drawing as it is when the mailing is entered.
 pub type Reach = marks(Imprint) | fill(Pod)
 
 fn Reach.imprint_on(self, counts: [u16]) -> Imprint {
@@ -19,16 +20,16 @@ fn Reach.imprint_on(self, counts: [u16]) -> Imprint {
   }
 }
 
-// Once a memo is written, nothing can change its group or its ink.
-pub type Memo { pub readonly to: Group, pub readonly ink: Ink, reach: Reach }
+// Once a mailing is written, nothing can change its group or its ink.
+pub type Mailing { pub readonly to: Group, pub readonly ink: Ink, reach: Reach }
 
-pub fn Memo.new(to: Group, ink: Ink, take reach: Reach) -> Memo {
+pub fn Mailing.new(to: Group, ink: Ink, take reach: Reach) -> Mailing {
   claim result.to == to and result.ink == ink
 
-  Memo { to, ink, reach }
+  Mailing { to, ink, reach }
 }
 
-pub fn Memo.enter_in(self, edit sent: Ledger) {
+pub fn Mailing.enter_in(self, edit sent: Ledger) {
   // No other group's picture changes.
   claim every group: Group {
     every pod: Pod {
