@@ -3,34 +3,16 @@ import json
 import storage
 import extra/undo
 import ./office
-import ./rules/brush { BrushSize, Cell, Stroke }
+import ./pad
+import ./rules/brush { Cell, Coats, Trail }
 import ./rules/greeting { greeting }
-import ./rules/inks { Ink }
 import ./rules/ledger { Group, Ledger }
-import ./rules/lettering
 import ./rules/mailing { Imprint, Mailing, Reach }
 import ./rules/pictures
 import ./rules/seating
-import ./rules/stamps { Stamp }
-import ./rules/stencil { Stencil }
-
-pub table Tool | label: Str {
-  brush        | "Brush"
-  stamp        | "Stamp"
-  words        | "Words"
-  fill         | "Fill"
-  look         | "Look"
-}
-
-pub var tool = Tool.brush
-pub var ink = Ink.color(:routine)
-pub var size: BrushSize = 3
-pub var stamp = Stamp.cat
-pub var message = "See me"
-pub var recipients = Group.all_staff
 
 pub var history = undo.History<Ledger>.new(max_steps: 100)
-var stroke: Stroke? = none
+var trail: Trail? = none
 
 // The start of a stroke, or a whole stamp or fill, that's being held back. Nobody has seen it, and
 // nothing has saved it.
@@ -94,82 +76,49 @@ fn revise(make_change: fn(edit Ledger)) {
   office.follow(@sent)
 }
 
-pub fn choose_tool(choice: Tool) {
-  finish_memo()
-  @tool = choice
-}
-
-pub fn choose_ink(choice: Ink) {
-  finish_memo()
-  @ink = choice
-}
-
-pub fn choose_size(choice: Int) { @size = BrushSize.of(choice) else @size }
-
-pub fn choose_stamp(choice: Stamp) { @stamp = choice }
-
-pub fn write_message(text: Str) { @message = text }
-
-pub fn address_to(group: Group) {
-  finish_memo()
-  @recipients = group
-}
-
-// The pods that a click here would send the memo to, or that a fill would start from.
-pub fn footprint(cell: Cell) -> Imprint {
-  scale = (@size + 1) / 2
-  match @tool {
-    :brush => Imprint { first_tone: brush.sweep(cell, cell, @size) }
-    :stamp => Stencil { rows: @stamp.rows(), scale }.imprint(cell)
-    :words => lettering.typeset(@message, scale).imprint(cell)
-    :fill => Imprint { first_tone: brush.sweep(cell, cell, 1) }
-    :look => Imprint { first_tone: [] }
-  }
-}
-
 // A draft goes no further until `send_draft`.
 pub fn begin_memo(cell: Cell, is_draft: Bool) {
   claim if is_draft { revise never called }
 
   finish_memo()
   if is_draft { @draft = [] }
-  if @tool == :brush {
-    @stroke = Stroke(cell, @size)
+  if pad.tool == :brush {
+    // Pile on adds just one memo. Any other ink goes on again, since another tab may change a pod
+    // before the brush comes back to it.
+    coats: Coats = if pad.ink == :pile_on { :one_in_all } else { :one_each_pass }
+    @trail = Trail(cell, pad.size, coats)
     continue_memo(cell)
-  } else if @tool == :fill {
+  } else if pad.tool == :fill {
     if seating.pod_at(cell.column, cell.row) is some(pod) { write(:fill(pod)) }
   } else {
-    write(:marks(footprint(cell)))
+    write(:marks(pad.footprint(cell)))
   }
 }
 
 pub fn continue_memo(cell: Cell) {
   claim if old @draft is not none { revise never called }
 
-  var current = @stroke.take() else return
+  var current = @trail.take() else return
   write(:marks(Imprint { first_tone: current.extend(cell) }))
-
-  // Another tab may change a pod before the brush comes back to it.
-  if @ink != :pile_on { current.forget_trail() }
-  @stroke = current
+  @trail = current
 }
 
 fn write(reach: Reach) {
-  claim before Mailing.new(to, with_ink, _) { to == old @recipients and with_ink == old @ink }
+  claim before Mailing.new(to, with_ink, _) { to == old pad.recipients and with_ink == old pad.ink }
 
   // It's delivered at once, or else it joins the draft, whose earlier memos stay as they were.
   claim before deliver(mailings) {
-    every mailing in mailings { mailing.to == old @recipients and mailing.ink == old @ink }
+    every mailing in mailings { mailing.to == old pad.recipients and mailing.ink == old pad.ink }
   }
 
   claim if old @draft is some(earlier) {
     @draft is some(held) and earlier.is_prefix_of(held) and every index in earlier.size..held.size {
-      held[index].to == old @recipients and held[index].ink == old @ink
+      held[index].to == old pad.recipients and held[index].ink == old pad.ink
     }
   }
 
   if reach is :marks(imprint) and imprint.pods().is_empty() { return }
-  mailing = Mailing(@recipients, @ink, reach)
+  mailing = Mailing(pad.recipients, pad.ink, reach)
   if edit @draft is some(held) { held.push(mailing) } else { deliver([mailing]) }
 }
 
@@ -195,7 +144,7 @@ fn deliver(mailings: [Mailing]) {
 }
 
 pub fn finish_memo() {
-  @stroke = none
+  @trail = none
   if @before_memo.take() is some(before) { @history.record(before) }
 }
 

@@ -1,6 +1,7 @@
 // The line above the wall, which says what's showing and what to try next.
 import ./drawing
 import ./hunting
+import ./pad
 import ./rules/hunt { Hunt, Verdict }
 import ./rules/loads { Load }
 import ./viewer
@@ -18,7 +19,7 @@ pub view Guidance() {
 }
 
 view WithEveryone() {
-  load = drawing.recipients.shown_by()
+  load = pad.recipients.shown_by()
 
   if drawing.sent.is_blank() {
     "All staff are in step. Draw on the wall to send them a memo."
@@ -32,14 +33,14 @@ view WithEveryone() {
 }
 
 view WithOnly(load: Load) {
-  if drawing.recipients == :holders(load) {
+  if pad.recipients == :holders(load) {
     "Whatever you draw now, only the staff with {load.label} will know."
   } else {
-    match drawing.recipients {
+    match pad.recipients {
       :all_staff => "You're seeing one employee in nine. "
       :holders(other) => <b>"Your memo is going to the {other.label}, who are filtered out. "</b>
     }
-    <button class="link" on.click={drawing.address_to(:holders(load))}>
+    <button class="link" on.click={pad.address_to(:holders(load))}>
       "Write to the {load.label}"
     </button>
     " to give them a picture of their own."

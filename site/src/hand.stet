@@ -3,6 +3,7 @@ import extra/gestures
 import ./dialogs
 import ./drawing
 import ./hunting
+import ./pad
 import ./rules/brush { Cell }
 import ./rules/camera { Camera, Point }
 import ./viewer
@@ -31,7 +32,7 @@ var eye_at_press = Camera {}
 // Whether the latest press was the rest of a double click that closed a dialog.
 var is_echo = false
 
-pub live can_write = drawing.tool != :look and not hunting.is_on
+pub live can_write = pad.tool != :look and not hunting.is_on
 
 fn cell_under(event: PointerEvent) -> Cell {
   brush.cell_at(viewer.eye.to_wall(Point { x: event.x, y: event.y }))
@@ -125,7 +126,7 @@ fn stop_waiting() {
 // These two ask afresh whether they can write, since Back may open a hunt in the middle of a
 // gesture.
 fn begin_writing(writer: Writer, cell: Cell) {
-  claim before drawing.begin_memo(_) { old hunting.current is none and old drawing.tool != :look }
+  claim before drawing.begin_memo(_) { old hunting.current is none and old pad.tool != :look }
 
   if not @can_write { return }
   is_draft = @gesture is :undecided(_) and @first_finger is not none

@@ -1,8 +1,9 @@
-// The memo, which is also the brush's settings.
+// The memo pad, where the tool, the ink and the group are chosen.
 import icons { Icon }
 import widgets/dialog
-import ./drawing { Tool }
+import ./drawing
 import ./office
+import ./pad { Tool }
 import ./paint/glaze
 import ./picture_list { PictureList }
 import ./rules/employee { Employee }
@@ -44,8 +45,8 @@ pub view MemoPad() {
     <label class="line">
       <span>"To"</span>
       <select
-        value={drawing.recipients.number()}
-        on.change={drawing.address_to(Group.numbered(value))}
+        value={pad.recipients.number()}
+        on.change={pad.address_to(Group.numbered(value))}
       >
         for group in ledger.groups key group.number() {
           <option value="{group.number()}">{group.label()}</option>
@@ -55,23 +56,23 @@ pub view MemoPad() {
     <p class="typed">"Kindly pull your arms in for a moment, then carry on."</p>
     <div class="tools" role="group" aria-label="Tool">
       for tool in Tool.all {
-        <button aria-pressed={drawing.tool == tool} on.click={drawing.choose_tool(tool)}>
+        <button aria-pressed={pad.tool == tool} on.click={pad.choose_tool(tool)}>
           <Icon name={icon_of(tool)}/>{tool.label}
         </button>
       }
     </div>
-    if drawing.tool != :look { <InkChoices/> }
-    if drawing.tool == :stamp { <StampChoices/> }
-    if drawing.tool == :words { <MessageField/> }
-    if drawing.tool is not :fill | :look {
+    if pad.tool != :look { <InkChoices/> }
+    if pad.tool == :stamp { <StampChoices/> }
+    if pad.tool == :words { <MessageField/> }
+    if pad.tool is not :fill | :look {
       <label class="line">
         <span>"Size"</span>
         <input
           type="range"
           min="1"
           max="8"
-          value={Int(drawing.size)}
-          on.input={drawing.choose_size(value)}
+          value={Int(pad.size)}
+          on.input={pad.choose_size(value)}
         />
       </label>
     }
@@ -104,7 +105,7 @@ pub view MemoPad() {
 view InkChoices() {
   <div class="tools inks" role="group" aria-label="Ink">
     for ink in inks.all key ink.label() {
-      <button aria-pressed={drawing.ink == ink} on.click={drawing.choose_ink(ink)}>
+      <button aria-pressed={pad.ink == ink} on.click={pad.choose_ink(ink)}>
         match ink {
           :color(color) => <Swatch color={color}/>
           :eraser => <Icon name={icons.eraser}/>
@@ -127,7 +128,7 @@ live swatch_tick = office.now / 4 * 4
 
 // A dot of the ink on the background. Both change color as the staff turn.
 view Swatch(color: Color) {
-  load = drawing.recipients.shown_by()
+  load = pad.recipients.shown_by()
   lead = leads[Int(load)][Int(color)]
   facing = Employee(load).facing(@swatch_tick)
   (background, dot) = (glaze.tile(facing, 0), glaze.tile((facing + lead) % spin.full_turn, 0))
@@ -143,8 +144,8 @@ view StampChoices() {
     for stamp in Stamp.all {
       <button
         aria-label={stamp.label}
-        aria-pressed={drawing.stamp == stamp}
-        on.click={drawing.choose_stamp(stamp)}
+        aria-pressed={pad.stamp == stamp}
+        on.click={pad.choose_stamp(stamp)}
       >
         <svg viewBox="0 0 {stamp.rows()[0].size} {stamp.rows().size}" aria-hidden="true">
           <path d={outline_of(stamp)}/>
@@ -171,11 +172,11 @@ view MessageField() {
     <input
       maxlength={lettering.longest_message}
       placeholder="Type, then click the wall"
-      value={drawing.message}
-      on.input={drawing.write_message(value)}
+      value={pad.message}
+      on.input={pad.write_message(value)}
     />
   </label>
-  if not lettering.can_print(drawing.message) {
+  if not lettering.can_print(pad.message) {
     <small class="danger">"Staff can only form A to Z, digits and plain punctuation."</small>
   }
 }

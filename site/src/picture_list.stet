@@ -4,6 +4,7 @@ import widgets/dialog
 import widgets/menus
 import ./drawing
 import ./hunting
+import ./pad
 import ./rules/ledger { Group }
 import ./rules/pictures
 import ./thumbnail { Print }
@@ -25,7 +26,7 @@ pub view PictureList(on.close) {
   live owners = pictures.owners(drawing.sent)
 
   fn take_up(owner: Group) {
-    drawing.address_to(owner)
+    pad.address_to(owner)
     viewer.show_only(owner)
     on.close()
     Window.focus("wall")

@@ -2,9 +2,9 @@
 import browser
 import icons { Icon }
 import extra/gestures
-import ./drawing
 import ./hand
 import ./office
+import ./pad
 import ./paint/crowd { Crowd }
 import ./paint/dissolve { Dissolve }
 import ./paint/layout { Layout }
@@ -15,7 +15,7 @@ import ./rules/brush
 import ./viewer
 
 live pointed_cell = brush.cell_at(viewer.pointer)
-live footprint = drawing.footprint(@pointed_cell).pods()
+live footprint = pad.footprint(@pointed_cell).pods()
 
 fn animate(canvas: HTMLCanvasElement) {
   measure(canvas)

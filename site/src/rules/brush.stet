@@ -61,20 +61,24 @@ fn distance(cell: Cell, from: Cell, to: Cell) -> F64 {
   ((x - along * dx).powi(2) + (y - along * dy).powi(2)).sqrt()
 }
 
-// One stroke is one memo, so it reaches a pod only once, however often it passes.
-pub type Stroke { tip: Cell, size: BrushSize, pub readonly reached: Set<Pod> }
+// Whether a brush that leaves a pod and comes back gives it another coat.
+pub type Coats = one_in_all | one_each_pass
 
-pub fn Stroke.new(start: Cell, size: BrushSize) -> Stroke {
-  Stroke { tip: start, size, reached: Set() }
+// A brush on its way. Its next move leaves out the pods that are `coated`.
+pub type Trail { tip: Cell, size: BrushSize, coats: Coats, coated: Set<Pod> }
+
+pub fn Trail.new(start: Cell, size: BrushSize, coats: Coats) -> Trail {
+  Trail { tip: start, size, coats, coated: Set() }
 }
 
-// Moves the brush, and returns the pods that are reached for the first time.
-pub fn Stroke.extend(edit self, to: Cell) -> List<Pod> {
-  fresh = sweep(@tip, to, @size).filter(pod => not @reached.has(pod))
-  for pod in fresh { @reached.add(pod) }
+// Moves the brush, and returns the pods that get a coat.
+pub fn Trail.extend(edit self, to: Cell) -> List<Pod> {
+  fresh = sweep(@tip, to, @size).filter(pod => not @coated.has(pod))
+  match @coats {
+    :one_in_all => for pod in fresh { @coated.add(pod) }
+    :one_each_pass => @coated = Set.of(sweep(to, to, @size))
+  }
+
   @tip = to
   fresh
 }
-
-// Lets the stroke reach a pod afresh, once the brush has left it and come back.
-pub fn Stroke.forget_trail(edit self) { @reached = Set.of(sweep(@tip, @tip, @size)) }

@@ -14,10 +14,17 @@ test "a quick stroke has no gaps" (column: u8, row: u8) {
   expect Set.of(pods.map(pod => pod / 133)).size == end.row + 1
 }
 
-test "a stroke that goes back over itself reaches nobody twice" {
-  var stroke = Stroke(middle, 1)
-  expect stroke.extend(Cell { column: 12, row: 2 }) == [276, 277, 278]
-  expect stroke.extend(Cell { column: 9, row: 2 }) == [275]
+test "a trail of one coat that goes back over itself reaches nobody twice" {
+  var trail = Trail(middle, 1, :one_in_all)
+  expect trail.extend(Cell { column: 12, row: 2 }) == [276, 277, 278]
+  expect trail.extend(Cell { column: 9, row: 2 }) == [275]
+}
+
+test "a trail of a coat each pass reaches a pod again, but only once the brush has left it" {
+  var trail = Trail(middle, 1, :one_each_pass)
+  expect trail.extend(Cell { column: 12, row: 2 }) == [276, 277, 278]
+  expect trail.extend(Cell { column: 12, row: 2 }).is_empty()
+  expect trail.extend(Cell { column: 9, row: 2 }) == [275, 276, 277]
 }
 
 test "a dab anywhere on anyone's tile reaches their pod, and no other" {

@@ -1,5 +1,5 @@
-// The memo that's waiting on a first visit: "hello", in joined-up writing.
-import ./brush { Stroke }
+// The drawing that's waiting on a first visit: "hello", in joined-up writing.
+import ./brush { Trail }
 import ./camera { Point }
 import ./ledger { Ledger }
 
@@ -14,11 +14,11 @@ const guides: List<(Int, Int)> = [
 
 pub fn greeting() -> Ledger {
   points = guides.map(((x, y)) => Point { x: F64(x), y: F64(y) })
-  var sent = Ledger(), stroke = Stroke(brush.cell_at(points[0]), 2)
+  var sent = Ledger(), trail = Trail(brush.cell_at(points[0]), 2, :one_in_all)
   for index in 1..points.size - 1 {
     for step in 1..=6 {
       tip = along_curve(points[index - 1], points[index], points[index + 1], F64(step) / 6.0)
-      for pod in stroke.extend(brush.cell_at(tip)) { sent.send(:all_staff, pod) }
+      for pod in trail.extend(brush.cell_at(tip)) { sent.send(:all_staff, pod) }
     }
   }
 
