@@ -8,10 +8,12 @@ import widgets/tooltips
 import ./commands
 import ./dialogs
 import ./drawing
+import ./edits
 import ./filter_bar { FilterBar }
 import ./guidance { Guidance }
 import ./hand
 import ./handbook { Handbook }
+import ./history
 import ./hunt_sheet { HuntSheet }
 import ./hunting
 import ./memo_pad { MemoPad }
@@ -28,6 +30,7 @@ import ./rules/wall { Wall }
 import ./scores
 import ./share_dialog { ShareDialog }
 import ./stage { Stage }
+import ./stroke
 import ./viewer
 
 const config = site.Config { base: "./" }
@@ -68,10 +71,10 @@ claim never uses hand.begin_writing except [hand.press, hand.write_if_undecided,
 
 // Only these two go on with a stroke, and each claims that it's the stroke's own pointer or keys.
 claim never uses hand.continue_writing except [hand.steer, hand.steer_by_keys]
-claim never uses drawing.continue_memo except [drawing.begin_memo, hand.continue_writing]
+claim never uses stroke.extend except [stroke.begin, hand.continue_writing]
 
 // A finger's draft is sent only as a press ends, or once it's too late for a pinch.
-claim never uses drawing.send_draft except [hand.stop_waiting]
+claim never uses stroke.send_draft except [hand.stop_waiting]
 
 claim never uses hand.stop_waiting except [
   hand.lift,
@@ -81,31 +84,31 @@ claim never uses hand.stop_waiting except [
   hand.wait_for_second_finger,
 ]
 
-// A mailing goes to the group in To, in the chosen ink, even if it's held back. `write` gives it both,
-// nothing can change them, and only such a mailing is ever delivered.
-claim never uses Mailing.new except [drawing.write, hunt.practice]
-claim never uses drawing.deliver except [drawing.write, drawing.send_draft]
+// A mailing goes to the group in To, in the chosen ink, even if it's held back. `write` gives it
+// both, nothing can change them, and only such a mailing is ever delivered.
+claim never uses Mailing.new except [stroke.write, hunt.practice]
+claim never uses stroke.deliver except [stroke.write, stroke.send_draft]
 
 // Nothing else revises the drawing but these.
 claim never uses drawing.revise except [
-  drawing.deliver,
-  drawing.take_back,
-  drawing.send_again,
-  drawing.shred_all,
-  drawing.discard,
-  drawing.reassign,
+  stroke.deliver,
+  history.undo_step,
+  history.redo_step,
+  edits.shred_all,
+  edits.discard,
+  edits.reassign,
 ]
 
 // Pictures change only through these two, which claim that there's no hunt.
-claim never uses drawing.discard except [picture_list.discard]
-claim never uses drawing.reassign except [picture_list.reassign]
+claim never uses edits.discard except [picture_list.discard]
+claim never uses edits.reassign except [picture_list.reassign]
 
 // Only a shortcut gives an order, so no other control can undo, redo, pause or hurry by way of one.
 claim never uses commands.run except [hear_shortcut]
 
 // The wall is shredded, or a picture discarded, only after a yes.
-claim before drawing.shred_all() { dialog.confirm returned true }
-claim before drawing.discard(_) { dialog.confirm returned true }
+claim before edits.shred_all() { dialog.confirm returned true }
+claim before edits.discard(_) { dialog.confirm returned true }
 
 // Nor does a picture lose detail without one.
 claim before pictures.reassign(sent, from, to) {

@@ -1,6 +1,6 @@
 // The keyboard shortcuts.
 import widgets/shortcuts { Command }
-import ./drawing
+import ./history
 import ./hunting
 import ./office
 import ./rules/ledger { Group }
@@ -59,11 +59,11 @@ pub fn run(order: Order) {
 fn toggle_pause() { office.set_paused(not office.is_paused) }
 
 fn take_back() {
-  if not hunting.is_on { drawing.take_back() }
+  if not hunting.is_on { history.undo_step() }
 }
 
 fn send_again() {
-  if not hunting.is_on { drawing.send_again() }
+  if not hunting.is_on { history.redo_step() }
 }
 
 fn step_filter(step: Int) {

@@ -1,11 +1,11 @@
 // Turns presses and drags on the wall into memos and moves of the camera.
 import extra/gestures
 import ./dialogs
-import ./drawing
 import ./hunting
 import ./pad
 import ./rules/brush { Cell }
 import ./rules/camera { Camera, Point }
+import ./stroke
 import ./viewer
 
 type Touch = PointerEvent where it.touch
@@ -71,7 +71,7 @@ pub fn press(event: PointerEvent) {
   @eye_at_press = viewer.eye
   @is_echo = dialogs.is_echo(event)
   if not @can_write or @pointers.count() > 1 or event.button != 0 or event.shift {
-    drawing.finish_memo()
+    stroke.finish()
     @gesture = :moving
   } else if @is_echo {
     end_stroke()
@@ -91,7 +91,7 @@ pub fn press_anywhere(event: PointerEvent) {
   if @first_finger is none {
     @first_finger = event
     wait_for_second_finger()
-  } else if drawing.drop_draft() or @gesture is :undecided(_) {
+  } else if stroke.drop_draft() or @gesture is :undecided(_) {
     @gesture = :moving
   }
 }
@@ -120,27 +120,25 @@ fn stop_waiting_if_late(event: PointerEvent) {
 
 fn stop_waiting() {
   @first_finger = none
-  drawing.send_draft()
+  stroke.send_draft()
 }
 
 // These two ask afresh whether they can write, since Back may open a hunt in the middle of a
 // gesture.
 fn begin_writing(writer: Writer, cell: Cell) {
-  claim before drawing.begin_memo(_) { old hunting.current is none and old pad.tool != :look }
+  claim before stroke.begin(_) { old hunting.current is none and old pad.tool != :look }
 
   if not @can_write { return }
   is_draft = @gesture is :undecided(_) and @first_finger is not none
   viewer.hold_still()
   @gesture = :writing(writer)
-  drawing.begin_memo(cell, is_draft)
+  stroke.begin(cell, is_draft)
 }
 
 fn continue_writing(cell: Cell) {
-  claim before drawing.continue_memo(_) {
-    old hunting.current is none and old @gesture is :writing(_)
-  }
+  claim before stroke.extend(_) { old hunting.current is none and old @gesture is :writing(_) }
 
-  if @can_write and @gesture is :writing(_) { drawing.continue_memo(cell) }
+  if @can_write and @gesture is :writing(_) { stroke.extend(cell) }
 }
 
 fn write_if_undecided() {
@@ -150,7 +148,7 @@ fn write_if_undecided() {
 }
 
 fn end_stroke() {
-  drawing.finish_memo()
+  stroke.finish()
   @gesture = :spent
 }
 
@@ -208,7 +206,7 @@ pub fn cancel(event: PointerEvent) {
 }
 
 fn end_gesture() {
-  drawing.finish_memo()
+  stroke.finish()
   if @pointers.count() == 0 { @gesture = :idle }
 }
 

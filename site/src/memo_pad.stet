@@ -2,6 +2,8 @@
 import icons { Icon }
 import widgets/dialog
 import ./drawing
+import ./edits
+import ./history
 import ./office
 import ./pad { Tool }
 import ./paint/glaze
@@ -37,17 +39,14 @@ pub view MemoPad() {
       decline: "Keep",
       is_destructive: true,
     )
-    if is_sure { drawing.shred_all() }
+    if is_sure { edits.shred_all() }
   }
 
   <section class="paper light" aria-label="Memo">
     <h2>"Memorandum"</h2>
     <label class="line">
       <span>"To"</span>
-      <select
-        value={pad.recipients.number()}
-        on.change={pad.address_to(Group.numbered(value))}
-      >
+      <select value={pad.recipients.number()} on.change={pad.address_to(Group.numbered(value))}>
         for group in ledger.groups key group.number() {
           <option value="{group.number()}">{group.label()}</option>
         }
@@ -77,18 +76,10 @@ pub view MemoPad() {
       </label>
     }
     <div class="history">
-      <button
-        class="ghost small"
-        disabled={not drawing.history.can_undo()}
-        on.click={drawing.take_back()}
-      >
+      <button class="ghost small" disabled={not history.can_undo} on.click={history.undo_step()}>
         <Icon name={icons.undo_2}/>"Undo"
       </button>
-      <button
-        class="ghost small"
-        disabled={not drawing.history.can_redo()}
-        on.click={drawing.send_again()}
-      >
+      <button class="ghost small" disabled={not history.can_redo} on.click={history.redo_step()}>
         <Icon name={icons.redo_2}/>"Redo"
       </button>
       <button class="ghost small" disabled={drawing.sent.is_blank()} on.click={ask_to_shred()}>

@@ -1,5 +1,4 @@
 // The memo pad's settings, which say what a press on the wall will draw.
-import ./drawing
 import ./rules/brush { BrushSize, Cell }
 import ./rules/inks { Ink }
 import ./rules/ledger { Group }
@@ -7,6 +6,7 @@ import ./rules/lettering
 import ./rules/mailing { Imprint }
 import ./rules/stamps { Stamp }
 import ./rules/stencil { Stencil }
+import ./stroke
 
 pub table Tool | label: Str {
   brush        | "Brush"
@@ -25,12 +25,12 @@ pub var recipients = Group.all_staff
 
 // A new tool, ink or group ends a stroke that's under way.
 pub fn choose_tool(choice: Tool) {
-  drawing.finish_memo()
+  stroke.finish()
   @tool = choice
 }
 
 pub fn choose_ink(choice: Ink) {
-  drawing.finish_memo()
+  stroke.finish()
   @ink = choice
 }
 
@@ -41,7 +41,7 @@ pub fn choose_stamp(choice: Stamp) { @stamp = choice }
 pub fn write_message(text: Str) { @message = text }
 
 pub fn address_to(group: Group) {
-  drawing.finish_memo()
+  stroke.finish()
   @recipients = group
 }
 

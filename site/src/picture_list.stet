@@ -3,6 +3,7 @@ import icons { Icon }
 import widgets/dialog
 import widgets/menus
 import ./drawing
+import ./edits
 import ./hunting
 import ./pad
 import ./rules/ledger { Group }
@@ -11,15 +12,15 @@ import ./thumbnail { Print }
 import ./viewer
 
 fn discard(owner: Group) {
-  claim before drawing.discard(_) { old hunting.current is none }
+  claim before edits.discard(_) { old hunting.current is none }
 
-  if not hunting.is_on { drawing.discard(owner) }
+  if not hunting.is_on { edits.discard(owner) }
 }
 
 fn reassign(from: Group, to: Group, may_lose_detail: Bool) -> Bool {
-  claim before drawing.reassign(_, _, _) { old hunting.current is none }
+  claim before edits.reassign(_, _, _) { old hunting.current is none }
 
-  not hunting.is_on and drawing.reassign(from, to, may_lose_detail)
+  not hunting.is_on and edits.reassign(from, to, may_lose_detail)
 }
 
 pub view PictureList(on.close) {
