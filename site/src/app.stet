@@ -21,7 +21,6 @@ import ./office
 import ./paint/dissolve { Dissolve }
 import ./paint/sheet
 import ./personnel_file { PersonnelFile }
-import ./picture_list
 import ./rules/hunt { Hunt }
 import ./rules/mailing { Mailing }
 import ./rules/pictures
@@ -96,12 +95,13 @@ claim never uses drawing.revise except [
   history.redo_step,
   edits.shred_all,
   edits.discard,
-  edits.reassign,
+  edits.reassign_if_lossless,
+  edits.reassign_despite_loss,
 ]
 
-// Pictures change only through these two, which claim that there's no hunt.
-claim never uses edits.discard except [picture_list.discard]
-claim never uses edits.reassign except [picture_list.reassign]
+// A picture is discarded or reassigned only through these, which claim that there's no hunt.
+claim never uses pictures.discard except [edits.discard]
+claim never uses pictures.reassign except [edits.reassign_if_lossless, edits.reassign_despite_loss]
 
 // Only a shortcut gives an order, so no other control can undo, redo, pause or hurry by way of one.
 claim never uses commands.run except [hear_shortcut]

@@ -1,6 +1,5 @@
 // The memo pad, where the tool, the ink and the group are chosen.
 import icons { Icon }
-import widgets/dialog
 import ./drawing
 import ./edits
 import ./history
@@ -8,6 +7,7 @@ import ./office
 import ./pad { Tool }
 import ./paint/glaze
 import ./picture_list { PictureList }
+import ./questions
 import ./rules/employee { Employee }
 import ./rules/inks { Color }
 import ./rules/ledger { Group }
@@ -32,12 +32,10 @@ pub view MemoPad() {
   action ask_to_shred() {
     skip if running
 
-    is_sure = await dialog.confirm(
+    is_sure = await questions.ask(
       "Shred everything?",
-      detail: "Every picture on the wall will go. Undo can't bring them back after a reload.",
-      accept: "Shred",
-      decline: "Keep",
-      is_destructive: true,
+      "Every picture on the wall will go. Undo can't bring them back after a reload.",
+      "Shred",
     )
     if is_sure { edits.shred_all() }
   }

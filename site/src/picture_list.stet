@@ -4,24 +4,12 @@ import widgets/dialog
 import widgets/menus
 import ./drawing
 import ./edits
-import ./hunting
 import ./pad
+import ./questions
 import ./rules/ledger { Group }
 import ./rules/pictures
 import ./thumbnail { Print }
 import ./viewer
-
-fn discard(owner: Group) {
-  claim before edits.discard(_) { old hunting.current is none }
-
-  if not hunting.is_on { edits.discard(owner) }
-}
-
-fn reassign(from: Group, to: Group, may_lose_detail: Bool) -> Bool {
-  claim before edits.reassign(_, _, _) { old hunting.current is none }
-
-  not hunting.is_on and edits.reassign(from, to, may_lose_detail)
-}
 
 pub view PictureList(on.close) {
   live owners = pictures.owners(drawing.sent)
@@ -36,16 +24,14 @@ pub view PictureList(on.close) {
   action give(from: Group, to: Group) {
     skip if running
 
-    if not reassign(from, to, may_lose_detail: false) {
-      is_sure = await dialog.confirm(
+    if edits.reassign_if_lossless(from, to) == :would_lose_detail {
+      is_sure = await questions.ask(
         "Reassign the picture for {from.label().lower_ascii()}?",
-        detail: "Some detail will be lost, since two colors in a picture will become one. Undo can't bring it back after a reload.",
-        accept: "Reassign",
-        decline: "Keep",
-        is_destructive: true,
+        "Some detail will be lost, since two colors in a picture will become one. Undo can't bring it back after a reload.",
+        "Reassign",
       )
       if not is_sure { return }
-      _ = reassign(from, to, may_lose_detail: true)
+      edits.reassign_despite_loss(from, to)
     }
 
     // The focus follows the picture to its new row.
@@ -55,14 +41,12 @@ pub view PictureList(on.close) {
   action ask_to_discard(owner: Group) {
     skip if running
 
-    is_sure = await dialog.confirm(
+    is_sure = await questions.ask(
       "Discard the picture for {owner.label().lower_ascii()}?",
-      detail: "Only this picture will go. Undo can't bring it back after a reload.",
-      accept: "Discard",
-      decline: "Keep",
-      is_destructive: true,
+      "Only this picture will go. Undo can't bring it back after a reload.",
+      "Discard",
     )
-    if is_sure { discard(owner) }
+    if is_sure { edits.discard(owner) }
   }
 
   <dialog.Dialog class="paper light" aria-label="Pictures" on.close={on.close()}>
