@@ -10,12 +10,14 @@ import ./dialogs
 import ./drawing
 import ./edits
 import ./filter_bar { FilterBar }
+import ./grip
 import ./guidance { Guidance }
 import ./hand
 import ./handbook { Handbook }
 import ./history
 import ./hunt_sheet { HuntSheet }
 import ./hunting
+import ./keyboard
 import ./memo_pad { MemoPad }
 import ./office
 import ./paint/dissolve { Dissolve }
@@ -61,16 +63,19 @@ claim never uses router.return_to
 claim never uses Wall.follow except [office.follow]
 
 claim never uses office.follow except [
-  drawing.open_saved, drawing.adopt_saved, hand.begin_writing, hand.continue_writing,
+  drawing.open_saved, drawing.adopt_saved, grip.begin_stroke, grip.extend_stroke,
   hand.stop_waiting, commands.take_back, commands.send_again, MemoPad,
 ]
 
-// Each of these claims that it begins a memo only for a press that's meant to draw.
-claim never uses hand.begin_writing except [hand.press, hand.write_if_undecided, hand.press_key]
+// A press takes hold of the wall only as it lands.
+claim never uses grip.give_to except [hand.land]
+
+// Each of these claims that it begins a stroke only for a press that's meant to draw.
+claim never uses grip.begin_stroke except [hand.land, hand.draw_if_undecided, keyboard.press]
 
 // Only these two go on with a stroke, and each claims that it's the stroke's own pointer or keys.
-claim never uses hand.continue_writing except [hand.steer, hand.steer_by_keys]
-claim never uses stroke.extend except [stroke.begin, hand.continue_writing]
+claim never uses grip.extend_stroke except [hand.steer, keyboard.steer]
+claim never uses stroke.extend except [stroke.begin, grip.extend_stroke]
 
 // A finger's draft is sent only as a press ends, or once it's too late for a pinch.
 claim never uses stroke.send_draft except [hand.stop_waiting]

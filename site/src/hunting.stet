@@ -75,7 +75,8 @@ pub fn show_only(group: Group) {
   }
 }
 
-pub fn report(cell: Cell) {
+// Says where the hunter thinks that a picture is. It does nothing if there's no hunt on.
+pub fn guess(cell: Cell) {
   if edit @current is some(search) {
     @verdict = search.report(viewer.filter, cell)
     if @verdict == :found { scores.keep(search.score()) }

@@ -12,7 +12,7 @@ canvas {
   touch-action: none;
 }
 
-canvas.can-write { cursor: crosshair }
+canvas.can-draw { cursor: crosshair }
 
 .camera {
   display: flex;

@@ -2,7 +2,9 @@
 import browser
 import icons { Icon }
 import extra/gestures
+import ./grip
 import ./hand
+import ./keyboard
 import ./office
 import ./pad
 import ./paint/crowd { Crowd }
@@ -32,7 +34,7 @@ fn animate(canvas: HTMLCanvasElement) {
     tiler.paint(pen, office.staff, office.now, place)
     figures.paint(pen, office.staff, office.now, place)
     fade.paint(pen, frame_ms)
-    if viewer.is_pointing and hand.can_write { marks.outline_pods(pen, @footprint, place) }
+    if viewer.is_pointing and grip.can_draw { marks.outline_pods(pen, @footprint, place) }
     marks.frame_tile(pen, viewer.pointed_tile, place, is_cursor: viewer.pointing == :keys)
   }
 }
@@ -56,16 +58,16 @@ pub view Stage() {
       role="application"
       aria-label="The wall of staff. The arrow keys point, and Space presses."
       tabindex="0"
-      class.can-write={hand.can_write}
+      class.can-draw={grip.can_draw}
       on.mount={await animate(element)}
-      on.pointerdown={hand.press(event)}
+      on.pointerdown={hand.land(event)}
       on.pointermove={hand.move(event)}
       on.pointerup={hand.lift(event)}
       on.pointercancel={hand.cancel(event)}
       on.pointerleave={hand.leave(event)}
-      on.keydown={hand.press_key(event)}
-      on.keyup={if event.key is " " | "Enter" { hand.release_key() }}
-      on.blur={hand.release_key()}
+      on.keydown={keyboard.press(event)}
+      on.keyup={if event.key is " " | "Enter" { keyboard.release() }}
+      on.blur={keyboard.release()}
       on.contextmenu={event.prevent_default()}
       on.wheel.prevent={viewer.follow(gestures.wheel(event, always_zooms: true))}
     ></canvas>
