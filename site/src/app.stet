@@ -23,6 +23,7 @@ import ./office
 import ./paint/dissolve { Dissolve }
 import ./paint/sheet
 import ./personnel_file { PersonnelFile }
+import ./pinch
 import ./rules/hunt { Hunt }
 import ./rules/mailing { Mailing }
 import ./rules/pictures
@@ -64,7 +65,7 @@ claim never uses Wall.follow except [office.follow]
 
 claim never uses office.follow except [
   drawing.open_saved, drawing.adopt_saved, grip.begin_stroke, grip.extend_stroke,
-  hand.stop_waiting, commands.take_back, commands.send_again, MemoPad,
+  pinch.stop_waiting_and_send_draft, commands.take_back, commands.send_again, MemoPad,
 ]
 
 // A press takes hold of the wall only as it lands.
@@ -78,14 +79,14 @@ claim never uses grip.extend_stroke except [hand.steer, keyboard.steer]
 claim never uses stroke.extend except [stroke.begin, grip.extend_stroke]
 
 // A finger's draft is sent only as a press ends, or once it's too late for a pinch.
-claim never uses stroke.send_draft except [hand.stop_waiting]
+claim never uses stroke.send_draft except [pinch.stop_waiting_and_send_draft]
 
-claim never uses hand.stop_waiting except [
+claim never uses pinch.stop_waiting_and_send_draft except [
   hand.lift,
   hand.cancel,
-  hand.lift_anywhere,
-  hand.stop_waiting_if_late,
-  hand.wait_for_second_finger,
+  pinch.hear_lift,
+  pinch.send_draft_if_too_late,
+  pinch.wait_for_second_finger,
 ]
 
 // A mailing goes to the group in To, in the chosen ink, even if it's held back. `write` gives it
@@ -145,12 +146,12 @@ view Page() {
     class="office dark"
     on.keydown={hear_shortcut(event)}
     on.mount={dialogs.listen()}
-    on.pointerdown={hand.press_anywhere(event)}
+    on.pointerdown={pinch.hear_landing(event)}
     on.pointerup={
-      hand.lift_anywhere(event)
+      pinch.hear_lift(event)
       dialogs.hear_lift(event)
     }
-    on.pointercancel={hand.lift_anywhere(event)}
+    on.pointercancel={pinch.hear_lift(event)}
   >
     <header>
       <h1>"All Staff Tuck In"</h1>

@@ -2,7 +2,7 @@
 import random
 import test_tabs { BrowserTab, css, wait }
 import ./helpers {
-  Input, Pixel, click_pixel, click_pod, ferns, lift, open_file, open_for_ferns, point_at_pod,
+  Input, Pixel, click_pixel, click_pod, ferns, lift_off, open_file, open_for_ferns, point_at_pod,
   put_down, saved_wall, score, slide_to, wall,
 }
 
@@ -118,7 +118,7 @@ test "however a click closes a dialog, a press draws just if it's over 500 ms or
       landing = (x + distance * angle.cos(), y + distance * angle.sin())
       put_down(tab, input, landing)
       if drag > 0.0 or input == :mouse { slide_to(tab, input, (landing.0 - drag, landing.1)) }
-      lift(tab, input)
+      lift_off(tab, input)
       expect (tab.stored(:unsent, "wall") != before) == (time > 500ms or distance > 30.0)
     }
   }
@@ -147,7 +147,7 @@ test "the press that follows a dialog's closing click can still drag the wall, w
   put_down(tab, :mouse, (x, y))
   held = open_file(tab).employee
   slide_to(tab, :mouse, (x - 300.0, y))
-  lift(tab, :mouse)
+  lift_off(tab, :mouse)
   expect open_file(tab).employee == held
 
   // Someone else is now where the drag began.

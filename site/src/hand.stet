@@ -3,6 +3,7 @@ import extra/gestures
 import ./dialogs
 import ./grip { Press, Role }
 import ./hunting
+import ./pinch
 import ./rules/brush { Cell }
 import ./rules/camera { Point }
 import ./stroke
@@ -15,7 +16,7 @@ pub fn is_down() -> Bool { @pointers.count() > 0 }
 pub fn land(event: PointerEvent) {
   claim before grip.begin_stroke(_, _) { event.button == 0 and not event.shift and not event.touch }
 
-  stop_waiting_if_late(event)
+  pinch.send_draft_if_too_late(event)
   @pointers.press(event)
   viewer.point_at(pixel_under(event))
   is_echo = dialogs.is_echo(event)
@@ -38,7 +39,7 @@ fn first_role(event: PointerEvent, is_echo: Bool) -> Role {
 }
 
 pub fn move(event: PointerEvent) {
-  stop_waiting_if_late(event)
+  pinch.send_draft_if_too_late(event)
   motion = @pointers.move(event)
   if grip.holder.has_role(:moving) and motion is some(step) { viewer.follow(step) }
   steer(event, has_slid: motion is not none)
@@ -67,11 +68,7 @@ fn draw_if_undecided() {
 
   if grip.holder is :pointer(press) and press.role == :undecided {
     drawer = Press { ..press, role: :drawing }
-    grip.begin_stroke(
-      :pointer(drawer),
-      cell_under(press.landing),
-      is_draft: @first_finger is not none,
-    )
+    grip.begin_stroke(:pointer(drawer), cell_under(press.landing), is_draft: pinch.is_possible)
   }
 }
 
@@ -103,7 +100,7 @@ pub fn leave(event: PointerEvent) {
 
 pub fn lift(event: PointerEvent) {
   if is_bystander(event) { return }
-  stop_waiting()
+  pinch.stop_waiting_and_send_draft()
   is_tap = @pointers.lift(event)
   if is_tap and grip.holder is :pointer(press) and not press.is_echo {
     hunting.guess(cell_under(event))
@@ -115,7 +112,7 @@ pub fn lift(event: PointerEvent) {
 
 pub fn cancel(event: PointerEvent) {
   if is_bystander(event) { return }
-  stop_waiting()
+  pinch.stop_waiting_and_send_draft()
   @pointers.cancel(event)
   let_go()
 }
@@ -140,52 +137,4 @@ fn cell_under(event: PointerEvent) -> Cell { brush.cell_at(viewer.eye.to_wall(pi
 // Where the canvas was in the window, which changes as the page scrolls.
 fn canvas_corner(event: PointerEvent) -> Point {
   Point { x: event.client_x - event.x, y: event.client_y - event.y }
-}
-
-type Touch = PointerEvent where it.touch
-
-// Two fingers that land within this time of each other are a pinch.
-const pinch_time = 300ms
-
-// A finger that's down, and has only just landed. What it draws meanwhile is only a draft.
-var first_finger: Touch? = none
-
-// These two hear the whole page, after the wall has had its turn, since half of a pinch may miss
-// the wall.
-pub fn press_anywhere(event: PointerEvent) {
-  if not event.touch { return }
-  stop_waiting_if_late(event)
-  if @first_finger is none {
-    @first_finger = event
-    wait_for_second_finger()
-  } else if stroke.drop_draft() or grip.holder.has_role(:undecided) {
-    grip.change_role(:moving)
-  }
-}
-
-pub fn lift_anywhere(event: PointerEvent) {
-  if @first_finger?.id == event.id { stop_waiting() }
-}
-
-// This is for a finger that has come to rest, and so sends no more events.
-action wait_for_second_finger() {
-  restart if running
-
-  await sleep(pinch_time)
-
-  // After a stall, a timer can overtake touches that came in time. One longer wait would be used up
-  // by the stall too, but each of these lets them through.
-  for _ in 0..8 { await sleep(10ms) }
-  stop_waiting()
-}
-
-// It goes by when the events happened, since a busy page hears of them late.
-fn stop_waiting_if_late(event: PointerEvent) {
-  first = @first_finger else return
-  if (event.time_stamp - first.time_stamp).round() > F64(pinch_time.ms()) { stop_waiting() }
-}
-
-fn stop_waiting() {
-  @first_finger = none
-  stroke.send_draft()
 }

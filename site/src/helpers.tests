@@ -104,13 +104,13 @@ pub fn slide_to(tab: BrowserTab, input: Input, pixel: Pixel) {
   tab.point_at(wall, pixel.0, pixel.1)
 }
 
-pub fn lift(tab: BrowserTab, input: Input) {
+pub fn lift_off(tab: BrowserTab, input: Input) {
   if input == :finger { tab.finger_up() } else { tab.pointer_up() }
 }
 
 pub fn click_pixel(tab: BrowserTab, pixel: Pixel, input: Input = :mouse, target: Str = wall) {
   put_down(tab, input, pixel, target: target)
-  lift(tab, input)
+  lift_off(tab, input)
 }
 
 pub fn click_seat(tab: BrowserTab, column: Int, row: Int) {

@@ -1,7 +1,7 @@
 // Which pods a stroke reaches, with each tool.
 import test_tabs { wait }
 import ./helpers {
-  click_seat, drag_through_seats, ferns, lift, memos_at_seat, open_for_ferns, open_office,
+  click_seat, drag_through_seats, ferns, lift_off, memos_at_seat, open_for_ferns, open_office,
   out_of_step_around_seat, pixel_of_pod, put_down, settle, slide_to,
 }
 
@@ -76,6 +76,6 @@ test "a new ink ends a stroke, but a new size lets it go on at the size that it 
   slide_to(tab, :finger, pixel_of_pod(tab, 40, 20))
   if is_new_ink { tab.click("Urgent") } else { tab.type("Size", "8") }
   slide_to(tab, :finger, pixel_of_pod(tab, 60, 20))
-  lift(tab, :finger)
+  lift_off(tab, :finger)
   expect ferns(tab) == [(1, if is_new_ink { 121 } else { 221 })]
 }

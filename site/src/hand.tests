@@ -1,7 +1,7 @@
-// A stroke inks only where it was taken.
+// Which presses draw, and that a stroke inks only where it was taken.
 import test_tabs { BrowserTab, css, wait }
 import ./helpers {
-  Input, Pixel, click_pixel, click_pod, drag_through_pods, drag_through_seats, ferns, lift,
+  Input, Pixel, click_pixel, click_pod, drag_through_pods, drag_through_seats, ferns, lift_off,
   open_file, open_for_ferns, open_office, out_of_step_around_seat, pixel_of_pod, pixel_of_seat,
   point_at_pod, point_at_seat, put_down, saved_wall, settle, slide_to, wall,
 }
@@ -23,7 +23,7 @@ test "a zoom with the button down ends the stroke, as one Undo, and the next pre
   if each(true, false) { tab.press("+") } else { tab.scroll_by(wall, 0.0, -300.0) }
   wait(1s)
   slide_to(tab, :mouse, (x, y + 100.0))
-  lift(tab, :mouse)
+  lift_off(tab, :mouse)
   expect ferns(tab) == [(1, 121)] and tab.is_enabled("Zoom out")
   tab.click("Undo")
   expect saved_wall(tab).is_blank()
@@ -43,7 +43,7 @@ test "a press that draws stops Step back where it is" {
   start_stroke(tab, input, (box.width / 2.0, box.height / 2.0))
   wait(2s)
   slide_to(tab, input, (box.width / 2.0 + 1.0, box.height / 2.0))
-  lift(tab, input)
+  lift_off(tab, input)
   expect ferns(tab) == [(1, 21)] and tab.is_enabled("Zoom out")
 }
 
@@ -112,7 +112,7 @@ test "whatever moves the wall ends a stroke there, and whatever doesn't lets it 
     wait(held)
     upset(tab, kind)
     slide_to(tab, input, end)
-    lift(tab, input)
+    lift_off(tab, input)
     expect (kind, ferns(tab)) == (kind, [(1, if kind.moves_wall { 121 } else { 171 })])
     tab.click("Undo")
     expect tab.is_disabled("Undo") and tab.is_disabled("Shred all")
@@ -132,7 +132,7 @@ test "arrows that pan the view end the mouse's stroke, which then doesn't drag t
     open_file(tab).employee
   })
 
-  lift(tab, :mouse)
+  lift_off(tab, :mouse)
   expect ferns(tab) == [(1, 21)] and employees[0] != employees[1]
 }
 
@@ -142,7 +142,7 @@ test "a finger that has only rested draws nothing once the view has moved" {
   start_stroke(tab, :finger, pixel_of_pod(tab, 20, 20))
   upset(tab, :zoom_key)
   if each(true, false) { slide_to(tab, :finger, pixel_of_pod(tab, 40, 20)) }
-  lift(tab, :finger)
+  lift_off(tab, :finger)
   expect saved_wall(tab).is_blank()
 }
 
@@ -161,7 +161,7 @@ test "a mouse that hovers doesn't pull a finger's stroke, with an ink or with Er
   slide_to(tab, :finger, pixel_of_pod(tab, 30, 20))
   slide_to(tab, :mouse, pixel_of_pod(tab, 100, 70))
   slide_to(tab, :finger, pixel_of_pod(tab, 40, 20))
-  lift(tab, :finger)
+  lift_off(tab, :finger)
   expect ferns(tab) == [(1, if is_erasing { 10_918 } else { 121 })]
 }
 
@@ -245,7 +245,7 @@ test "whatever began a stroke, nothing else steers it or cuts it short" {
       }
     }
 
-    if writer == :keys { tab.key_up("space") } else { lift(tab, input) }
+    if writer == :keys { tab.key_up("space") } else { lift_off(tab, input) }
     expect (kind, ferns(tab)) == (kind, [(1, 121)]) and saved_wall(tab) == undisturbed
   }
 }
@@ -303,6 +303,6 @@ test "a finger's tap on the wall ends the mouse's stroke, and draws nothing" {
   slide_to(tab, :mouse, pixel_of_pod(tab, 40, 20))
   click_pixel(tab, pixel_of_pod(tab, 100, 70), input: :finger)
   slide_to(tab, :mouse, pixel_of_pod(tab, 40, 60))
-  lift(tab, :mouse)
+  lift_off(tab, :mouse)
   expect ferns(tab) == [(1, 121)] and saved_wall(tab) == line
 }
