@@ -1,30 +1,48 @@
 # All Staff Tuck In
 
-A wall of 100,000 enamel tiles, each of which is an employee revolving on an office chair. Your brush is a memo that asks them to pull their arms in. How much of a turn they gain depends on what they're holding, so a drawing comes out as confetti until you filter by load.
+This is a web page for drawing pictures and hiding them for a friend to find. It shows a wall of 100,000 tiles. Each is an employee revolving on an office chair, and its color is the way that they face.
 
-It's written in Stet, whose pages are experimental, and it has only been tried in Chromium.
+- A **load** is what someone holds, such as two staplers or two potted ferns. There are nine loads.
+- A **pod** is a square of nine seats, with one holder of each load. It's one pixel of a picture.
+- A **tuck** is one pull of the arms, in and out again. It takes two seconds, and gains part of a turn. The heavier the load, the more it gains.
+- A **memo** asks for one tuck. You draw by sending memos to a **group**, which is all staff or the holders of one load.
+
+So a drawing looks like confetti until you **filter** by a load, which gives each pod's whole square to that load's holder.
+
+## Running it
+
+It's written in Stet, whose pages are experimental, and it has only been tried in Chromium. It needs Node 22.15, and its tests need Chromium.
 
     stet run --watch                  # serves it at http://127.0.0.1:8080
     stet prove --thorough
-    stet test --thorough --scripts    # needs Node 22.15 and Chromium
+    stet test --thorough --scripts
 
-## Using it
+## An example
 
-- **Draw** with the brush, a stamp, some words or the fill, in one of five inks. Address the memo to all staff or to one of nine loads. Your wall is kept in the browser.
-- ***Pictures*** lists each group's picture, to edit, discard or reassign.
-- ***Hurry***, the double arrow beside *Pause*, brings the inks in six times as fast.
-- **Filter** with the buttons below the wall.
-- **Zoom** by scrolling or pinching, or press *Meet the staff*. To move about, drag with Shift, the right button, two fingers or the *Look* tool.
-- **Point** at anyone to read their file. On the wall, the arrow keys move a red frame, which the camera follows.
-- ***Hide it for a friend*** makes a link that holds each load's picture, with the other loads buried in busywork. The fewer loads you use, the better they're hidden. *Practice hunt* makes one up for you.
+1. Open the page. A first visit is greeted with "hello", in confetti. Press *Shred all* and then *Shred*, and the wall is one color.
+2. Set *To* to *Staff with potted ferns*. Choose *Stamp* and the heart, and click the middle of the wall. In a few seconds there's a faint, speckled heart, since only one person in each pod has tucked.
+3. Press *Ferns*, below the wall. The heart is solid and crisp.
+4. Press *Hide it for a friend*. It says "This link hides 1 picture.", and *Copy link* copies the link.
 
-The *Handbook* lists the keys.
+A link opens a **hunt**, in which the loads with no picture have had pointless memos, called busywork. Here is the one from step 4. Yours differs if you clicked another pod.
+
+    http://127.0.0.1:8080/#hunt=AeiWGSEYIbwDIRghtAMxCDGsAzEIMaQDERJZnAMRElmcAwkSYZwDCRJhnAMJCmmcAwkKaZwDeZwDeaQDaawDabQDWbwDWcQDScwDSdQDOdwDOeQDKewDKfQDGfwDGYQECYwECcx6
+
+5. Open that link. The whole wall is confetti, and the score is "0 of 1 found, in 0 audits". An **audit** is a look through one load's filter.
+6. Press *Staplers*, and click the wall. The line above it says "These staff are only doing busywork. Try another load."
+7. Press *Ferns*, and click the heart. The line begins "You've found everything.", and the score is "1 of 1 found, in 2 audits".
+
+*Practice hunt* makes up another. The fewer loads you use, the better your own pictures are hidden.
+
+To zoom, scroll, pinch or press *Meet the staff*. To move about, drag with Shift, the right button, two fingers or the *Look* tool. Point at anyone to read their file. On the wall, the arrow keys move a red frame, which the camera follows. The *Handbook* lists the other keys.
 
 ## The rules
 
-Staff sit in pods of nine, with one holder of each load. A memo goes to whole pods, and a filter gives each pod to one person, so a picture is 133 by 83. The 649 people in the last row and column share the memos of the pods beside them, and show only when there's no filter.
+### Pods and inks
 
-*Pile on* adds memos: one for each stroke, and two for a stamp's second tone. Every other ink sets how many are addressed to the *To* group, in each pod that it reaches. *Eraser* sets none, and the rest set these, which in a hunt are at least 55° from each other and from the background. Everyone answers both their load's memos and all staff's.
+A memo goes to whole pods, so a picture is 133 by 83. The 649 people in the last row and column share the memos of the pods beside them, and show only when there's no filter. All nine loads may have pictures, and a drawing's shape may show on your own wall.
+
+You draw with the brush, a stamp, some words or the fill, in one of five inks. *Pile on* adds one memo for each stroke. Every other ink sets how many are addressed to the *To* group, in each pod that it reaches. *Eraser* sets none, and the three colors set these counts, which in a hunt are at least 55° from each other and from the background.
 
 | Group | Routine | Urgent | Final |
 |-|-|-|-|
@@ -35,148 +53,173 @@ Staff sit in pods of nine, with one holder of each load. A memo goes to whole po
 | Monitors | 1 | 6 | 7 |
 | Binders, goldfish, ferns, all staff | 1 | 2 | 6 |
 
-A stamp's second tone takes the next of those three inks, and *Eraser* clears both tones. The page opens with Routine, and practice hunts are stamped in it. The swatches turn with the staff, and show the ferns' colors for all staff. A thumbnail has a color for each of the three, and grays for other counts.
+- Everyone answers both their load's memos and all staff's. So on your own wall, the greeting shows through a load's picture in another color, and two inks can look alike.
+- A stamp's second tone takes the next color, or two memos with *Pile on*. *Eraser* clears both tones.
+- *Fill* inks a pod, and all that are joined to it, side by side, by pods with as many memos for the *To* group. The pointer outlines only the first pod. Off the wall it does nothing.
+- The page opens with Routine, and practice hunts are stamped in it.
+- The swatches turn with the staff, and show the ferns' colors for all staff. A thumbnail shows each of the three colors, and grays for other counts.
 
-*Fill* inks a pod, and all that are joined to it, side by side, by pods with as many memos for the *To* group. Off the wall it does nothing. The pointer outlines only the pod that it starts from.
+### Pictures and Undo
 
-In *Pictures*, *Edit* sets *To* and the filter. *Discard* asks first, and clears one picture. *Reassign* gives a picture to another group, and they swap if that has one. A count that's one of the old group's inks becomes the same ink of the new one, and any other stays, even if it's an ink there. If two different counts in either picture would become one, it asks first.
+- *Pictures* lists each group's picture. *Edit* sets *To* and the filter, and *Discard* clears one picture.
+- *Reassign* gives a picture to another group, and they swap if that has one. A count that's one of the old group's inks becomes the same ink of the new one. Any other stays, even if it's an ink there.
+- *Shred all* and *Discard* ask first. So does *Reassign*, if two different counts in either picture would become one.
+- Each stroke, stamp, message, fill, shredding, discard or reassignment is one Undo. One that changes nothing leaves Undo, Redo and a pause alone.
+- Undo goes back only 100 steps, and never past a reload or another tab's save.
 
-Each stroke, stamp, message, fill, discard or reassignment is one Undo. One that changes nothing leaves Undo, Redo and a pause alone.
+### The clock
 
-Where someone faces depends only on their load, their memos and the clock. Withdrawing a memo stands outside the physics, whether it's by *Undo*, *Shred all*, an ink or *Pictures*: it puts people where they'd have been without it. Only someone who's left with fewer memos jumps, so a pinch never makes anyone. *Pause* and a hidden tab stop the clock for everyone at once, any change to your drawing ends a pause, even from another tab, and a reload starts the clock again.
+- Where someone faces depends only on their load, their memos and the clock.
+- Withdrawing a memo, by *Undo*, *Shred all*, an ink or *Pictures*, stands outside the physics. It puts people where they'd have been without it. Only someone who's left with fewer memos jumps.
+- *Pause* and a hidden tab stop the clock for everyone at once, and a reload starts it again. Any change to your drawing ends a pause, even from another tab.
 
-*Hurry*, or H, runs that clock six times as fast, so a tuck takes a third of a second, even one that's under way or is asked for meanwhile. Since no chair may lose or gain momentum, the background turns faster too, and a file's speeds are by the office's clock and not your watch. It's enabled while anyone on your own wall has a tuck to finish, seen or not, and never in a hunt. Pressing it ends a pause. A hurry ends when nobody has a tuck left, or with a second press, *Pause* or a hunt, and holding H counts as one press. It changes nobody's memos, nor how far ahead of the background they end. It's no change to your drawing, and neither a reload nor another tab knows of it.
+### Hurry
 
-If a second finger lands within 300 ms of the first, while that's still down, it's a pinch, however far the first has slid. That holds even if one of them misses the wall, though then it doesn't zoom. It leaves no trace on the staff, the saved wall, Undo, Redo or a pause. So what a finger draws is held back, and isn't seen or saved until it lifts or that time is up. It keeps the group and the ink that it was drawn with, and is sent even if a hunt has opened in that moment. If the second finger comes later, a stroke that has begun stays.
+- *Hurry*, the double arrow beside *Pause*, runs the clock six times as fast, and so does H. A tuck then takes a third of a second, even one that's under way or is asked for meanwhile.
+- No chair may lose or gain momentum, so the background turns faster too, and a file's speeds are by the office's clock.
+- It's enabled while anyone on your own wall has a tuck to finish, seen or not, and never in a hunt. Pressing it ends a pause.
+- A hurry ends when nobody has a tuck left, or with a second press, *Pause* or a hunt. Holding H counts as one press.
+- It's no change to your drawing, or to how far ahead of the background anyone ends. Neither a reload nor another tab knows of it.
 
-Only what began a stroke steers it: that finger, that mouse, that pen or the keyboard. Until it ends, another pointer that hovers doesn't even open a file. One that presses on the wall ends it.
+### Strokes
 
-If the view zooms or pans under a mouse, pen or finger that's drawing, its stroke ends there. What it drew stays, as one Undo, and it does no more until it's pressed again. A finger draws only once it slides or lifts, so one that had only rested leaves nothing. A resize counts as a zoom, and a stroke doesn't go on across a scroll of the page either. A press that draws, even by Space or Enter, stops a glide where it is. A stroke by keyboard goes on as the camera follows the arrows.
+- Only what began a stroke steers it: that finger, that mouse, that pen or the keyboard. Until it ends, another pointer that hovers doesn't even open a file. One that presses on the wall ends it.
+- A zoom, a pan, a resize or a scroll of the page ends a stroke by mouse, pen or finger. What it drew stays, as one Undo, and it does no more until it's pressed again. A stroke by keyboard goes on as the camera follows the arrows.
+- A finger draws only once it slides or lifts, so one that had only rested when the view moved leaves nothing.
+- If the view is gliding to a new zoom, a press that draws stops it where it is, even by Space or Enter.
+- If a click or tap closes a dialog, a press on the wall within half a second and 30 pixels of it draws nothing, even if it's then dragged, and is no guess in a hunt.
 
-If a click or tap closes a dialog, a press on the wall within half a second and 30 pixels of it draws nothing, even if it's then dragged, and is no guess in a hunt.
+### Pinches
 
-*Shred all* asks first. It, *Discard* and *Reassign* can be undone, but not after a reload or another tab's save.
+- If a second finger lands within 300 ms of the first, while that's still down, it's a pinch, however far the first has slid. That holds even if one of them misses the wall, though then it doesn't zoom.
+- A pinch leaves no trace on the staff, the saved wall, Undo, Redo or a pause. If the second finger comes later, a stroke that has begun stays.
+- So what a finger draws isn't seen or saved until it lifts or the time is up. It keeps the group and the ink that it was drawn with, and is sent even if a hunt has opened meanwhile.
 
-A drawing's shape may show on your own wall, and all nine loads may have pictures. A link carries each picture as it was drawn, even one whose memos add up to nearly whole turns. A hunt still lists such a picture and a click still finds it, but it's hard to see. The sender is warned if most of a picture is within 14° of its background, or if fewer than three loads are left for busywork.
+### Hunts
 
-A tab remembers what was found and which loads were audited, separately for each hunt that it opens. After a reload, or on coming back, the score is as it was, and there's no filter, which costs no audit. The same link in a new tab starts from nothing, unless the browser made that tab as a duplicate. So does a hunt whose score can't be kept or read.
+- A link carries each load's picture as it was drawn. It leaves out all staff's memos, unless there are no others.
+- A picture whose memos add up to nearly whole turns is hard to see, but a hunt still lists it and a click still finds it.
+- The sender is warned if most of a picture is within 14° of staff who have no memos, or if fewer than three loads are left for busywork.
+- A tab remembers what was found and which loads were audited, separately for each hunt. After a reload, or on coming back, the score is as it was, and there's no filter, which costs no audit.
+- A hunt starts from nothing if its score can't be kept or read, or in a new tab that isn't the browser's duplicate of the old one.
 
-Your wall is saved as you draw, where a crash of the browser can't undo it. Tabs share it, and a save in one clears Undo in the others. If two save within a few milliseconds, one change may be lost. If the storage is full, the page says so, and new memos last only until a reload or another tab's save, unless a later save succeeds. That's an accepted limit. A saved wall that can't be read gives way to the greeting, and its text is kept under "wall.unread".
+### Saving
 
-The bar of buttons is below the wall, and never covers it. At 1280 by 800 the page fits without scrolling, and the whole wall is at least 850 pixels wide.
+- Your wall is saved in the browser as you draw, where a crash can't undo it.
+- Tabs share the wall. If two save within a few milliseconds, one change may be lost.
+- If the storage is full, the page says so. New memos then last only until a reload or another tab's save, unless a later save succeeds. That's an accepted limit.
+- A saved wall that can't be read gives way to the greeting, and its text is kept under "wall.unread".
 
-In windows up to 1440 by 1024, no canvas has more than 16,777,216 pixels. In windows up to 3008 by 1692, none has a side over 16,384. That goes for every zoom, filter and pixel ratio.
+### The window
 
-### Limits
+- The bar of buttons is below the wall, and never covers it. At 1280 by 800 the page fits without scrolling, and the whole wall is at least 850 pixels wide.
+- At any zoom, filter or pixel ratio, no canvas has more than 16,777,216 pixels in windows up to 1440 by 1024. None has a side over 16,384 in windows up to 3008 by 1692.
 
-- Undo goes back only 100 steps. That includes *Shred all*, *Discard* and *Reassign*.
-- On your own wall, all staff's memos are added to a load's. So the greeting shows through any load's picture in another color, and two inks can look alike. A link leaves those memos out, unless there are no others.
-- The warning about a faint picture compares it only with staff who have no memos. One that's faint against a filled ground gets none, and in a hunt a click anywhere on that ground finds it.
+### Other limits
+
+- A picture that's faint against a filled ground gets no warning, and in a hunt a click anywhere on that ground finds it.
 - A link with a wrong letter in it may open as another hunt, with no warning.
 - After a zoom by key, the open file isn't that of the person under the mouse until the mouse moves.
 - The key ] doesn't work where it's typed with AltGr, as Windows reports that, and nor does 0 where it needs Shift. The filter's buttons still do.
 - On a phone that's narrower than 364 pixels, the page scrolls sideways, and at 320 *Hide it for a friend* is cut off.
 - In a very large window, such as 5120 by 2880, a filter turns *Meet the staff* into *Step back* while the whole wall is in view. Neither it nor M then does anything.
 
-### Proved
+## What is proved
 
-These gaps apply to every rule below:
+Each rule here is followed by the lemmas, functions or types whose claims prove it. A name after "app:" is the subject of a claim at the top of app.stet, which limits what may call it. Four gaps apply to them all.
 
-- The proofs are about the staff, the drawing and the hunt as the page holds them. What's shown on the screen, which pod a press lands on, and the browser's storage and address bar are only tested.
-- Most rules say what a step does with the drawing that it's given. That each control takes its step, and gives it the right drawing, is only tested.
-- Speeds and times are by the office's clock, which has 60 ticks to its second. That it keeps up with your watch, and that *Pause* stops it, are only tested.
-- A proof says nothing of a step that panics or never ends. The clock would overflow after some 4,000 years.
+- What's on the screen, which pod a press lands on, and the browser's storage and address bar are only tested.
+- Most claims say what a function does with the drawing that it's given. That each control calls it, with the right drawing, is only tested.
+- Times are by the office's clock. That it keeps up with your watch, and that *Pause* stops it, are only tested.
+- A proof says nothing of code that panics or never ends. The clock would overflow after some 4,000 years, and `Wall.follow` checks on every call that a delivery isn't dated before the last.
 
-A *tuck* is one pull of the arms, in and out again, which answers one memo.
+### The chairs
 
-| The chairs | Claim | Where it stops |
-|-|-|-|
-| A chair keeps its angular momentum exactly: its speed times its inertia never changes. | `Employee.speed` | |
-| Its speed changes when the arms move, and only then. The nearer the hands, the faster it turns. | `speed_changes_only_when_arms_move`, `arms_set_the_speed` | That the arms move at all, and how far, is only tested. |
-| The faster someone turns, the nearer together their figure's hands are. | `draw_body`, `body` and the lemma below it | This is proved of the 3D model that the figure is drawn from. |
-| People who look alike share one image of their body. Someone who's tucking never shares one with someone whose arms are out. | `cast_of`, `only_like_poses_share_a_sprite` | Nearly equal poses do share. Keeping and copying the images is only tested. |
-| In each tick, a chair turns by exactly its speed. | `turns_by_its_speed` | |
-| Staff who've had no memos turn in unison. | `undisturbed_staff_turn_in_unison` | |
+- A chair keeps its angular momentum exactly (`Employee.speed`), and turns by exactly its speed in each sixtieth of a second (`turns_by_its_speed`).
+- Its speed changes just when the arms move, and the nearer the hands are, the faster it turns (`speed_changes_only_when_arms_move`, `arms_set_the_speed`). That the arms move, and how far, is only tested.
+- In the 3D model that a figure is drawn from, a faster chair has its hands nearer (`draw_body`, `body`, `a_faster_chair_is_drawn_with_its_hands_nearer`).
+- Only people in nearly the same pose share an image, and someone who's tucking never shares with someone whose arms are out (`cast_of`, `only_like_poses_share_a_sprite`). Keeping and copying the images is only tested.
+- Staff with no memos turn in unison (`undisturbed_staff_turn_in_unison`). Those with the same load and as many memos end up facing the same way, which makes a picture crisp (`colleagues_end_in_step`).
 
-| Keeping their place | Claim | Where it stops |
-|-|-|-|
-| Memos are sent or withdrawn only by pressing or dragging on the wall, by the memo pad and its *Pictures*, by the keys for Undo and Redo, or by loading what was saved. Staff are seated afresh only when the page loads or its address changes. Only a new frame advances the clock. | The claims at the top of app.stet, and `commands.run` | The claims list which code may ask for each of these. They don't cover which events reach that code, or office.stet, which holds the staff and the clock and could change them itself. |
-| A memo starts only with the main button of a mouse or pen (without Shift), with Space or Enter, or with a touch. None starts or continues in a hunt. | hand.stet | Telling a finger's stroke from a pinch, ending a stroke, and that Undo and Redo do nothing in a hunt are only tested. What a finger drew just before a hunt opened is still sent. |
-| A mouse, pen or finger adds to a stroke only if it began it, and only while the view and the canvas are where they were at its press. A key adds only to a stroke that the keyboard began. | `hand.steer`, `hand.steer_by_keys`, app.stet | Only tested: that a stroke goes on when it should, how two views are compared, that it stays ended if the view comes back, and that a mouse leaves the keyboard's pointer alone during its stroke. |
-| While a finger's drawing is held back in case it's a pinch, it isn't saved and reaches nobody. | `drawing.begin_memo`, `drawing.continue_memo` | When it's held back, sent or dropped is only tested. |
-| The clock never runs backward. | `Stopwatch` | |
+### The clock and hurrying
 
-| Hurrying | Claim | Where it stops |
-|-|-|-|
-| Only the *Hurry* button or its key can start a hurry, and never in a hunt. | `Stopwatch`, app.stet, `commands.run`, `office.toggle_hurry` | Which key that is, and that a press does start a hurry, are only tested. |
-| A hurry sends, withdraws and saves no memo. Once their tucks are done, everyone is exactly as far ahead of the background as if you had waited. | app.stet, `office.toggle_hurry`, `hurrying_keeps_the_picture` | |
-| In a hurry, the clock runs exactly six times as fast. | `Stopwatch.advance` | Hurried or not, a frame that takes over a quarter of a second counts as just a quarter. |
-| A second press, a pause or opening a hunt ends a hurry. Pressing *Hurry* ends a pause only if it starts a hurry, and then it always does. | office.stet | That a hurry ends by itself is only tested. |
-| The page knows exactly when any of the 100,000 has a tuck to finish. | `Wall.is_busy` | That the button is enabled just then is only tested. |
+- Only a new frame advances the clock, and it never runs backward (`Stopwatch`, app: `Stopwatch.advance`).
+- Only *Hurry* or its key can start a hurry, and never in a hunt (`Stopwatch`, `commands.run`, `office.toggle_hurry`, app: `Stopwatch.hurry`, `office.toggle_hurry`). Which key that is, and that a press does start one, are only tested.
+- A hurry runs exactly six times as fast (`Stopwatch.advance`). Hurried or not, a frame counts for at most a quarter of a second.
+- It sends, withdraws and saves no memo, and everyone ends as far ahead as if you had waited (`office.toggle_hurry`, `hurrying_keeps_the_picture`, app: `office.follow`).
+- A second press, a pause or a hunt ends it, and a press ends a pause just if it starts a hurry (`office.toggle_hurry`, `office.set_paused`, `office.visit`). That it ends by itself is only tested.
+- The page knows exactly when anyone has a tuck to finish (`Wall.is_busy`). That the button is enabled just then is only tested.
 
-| Memos and walls | Claim | Where it stops |
-|-|-|-|
-| A memo keeps the group and the ink that were chosen as it was drawn, even if it's held back. | app.stet, `Memo.new`, and `write`, `send_draft` and `deliver` in drawing.stet | That it's delivered at all is only tested. |
-| Each pod that a memo reaches ends in its ink, whatever was there, or in the next ink for a stamp's second tone. *Pile on* instead adds one memo, or two for a second tone, up to 65,535. No other pod changes, and no other group's picture. | `Memo.enter_in`, `Ledger.send` | The inks' counts, which ink is next, and that a stroke piles on only once in each pod are only tested. |
-| A fill reaches just the pods that are joined to its start, side by side, by pods with the same count for its group. It reaches each of them once. | `flood.region`, `Memo.enter_in` | |
-| *Pictures* has every group with a memo, and no other. *Discard* clears one picture and leaves the rest. | rules/pictures.stet, `drawing.discard` | The list's order is only tested. |
-| *Reassign* swaps two groups' pictures and changes no other. Each ink becomes the same ink of the new group, other counts stay, and each picture covers the same pods as before. | rules/pictures.stet, `drawing.reassign` | Two counts can become one, as the ferns' 1 and 3 both become 3 for the staplers. |
-| Without a yes, *Reassign* never makes two different counts one, in either picture. The check for that is exact. | app.stet, `pictures.reassign`, `pictures.would_lose_detail` | That it asks just when the check says so, and the question's words, buttons and focus, are only tested. |
-| *Shred all* and *Discard* act only after a yes. Nothing is discarded or reassigned in a hunt. | app.stet, picture_list.stet | The question's words, buttons and focus are only tested. |
-| When the drawing changes, everyone gets just the memos that are addressed to them. Nobody's seat or load changes, and nobody's direction or speed jumps. | `Wall.follow`, `office.follow` | Someone who's left with fewer memos may jump. |
-| Each new memo adds exactly two seconds to someone's tucking, and each withdrawn one takes two off what's left. Then their arms are out, at the common speed. | `Wall.follow`, `arms_go_out_on_time` | |
-| A saved wall opens with all its memos answered and everyone's arms out. Each seat has the same load every time. | `Wall.new`, `Employee.new`, `reopens_as_it_was` | |
-| Every pod has a holder of every load. Through a filter, a pod's tile is that holder, with their own memos. With no filter, everyone has a tile. | `Wall`, `Grid.occupant` and the lemmas below it | |
-| Those with the same load and as many memos end up facing exactly the same way, whenever the memos came. That's what makes a picture crisp. | `colleagues_end_in_step` | |
-| A drawing that's written as a link or a saved wall reads back exactly. | `reads_back` | Text with a wrong letter in it may read as another drawing. |
+### Presses
 
-| Hunts | Claim | Where it stops |
-|-|-|-|
-| A friend gets each load's picture as it was drawn, with no busywork on it. Memos to all staff are left out, or go to the ferns if there are no others. | `a_friend_gets_every_picture`, `Hunt.staff` | |
-| In a hunt, a load's three inks and its staff with no memos all face at least 55° apart. That includes all staff's picture, when the ferns keep it. | `inks_stand_apart` | It may not hold for *Pile on*, or on your own wall, where all staff's memos are added to a load's. |
-| A hunt has one picture to find for each load that keeps one, and no others. Only a blank wall makes no hunt. | `Hunt`, `Hunt.new` | |
-| A click on any part of a picture, through its filter, finds it. One that's over four pods away doesn't. The hunt is over when all are found. | `Hunt.report`, `Hunt.is_over` | A filled background is part of the picture. A near miss, and whether the eye can see a picture, are only tested. |
-| A hunter is credited only with pictures that are there, and with each only once. A click is judged to be on busywork just when the filter's load has no picture. | `Hunt`, `Hunt.report` | |
-| A hunt that's given its score back has just the finds and audits that it had. A score is ignored if it names a picture that isn't there, or names one twice. | `a_score_comes_back`, `Hunt.with_score` | That each hunt gets its own score is only tested. |
-| The hunter's clue is true in all 100,000 seats: anyone with no memos holds a load that has a picture. | `Hunt.staff`, `bury` | |
+- Only presses on the wall, the memo pad, the keys for Undo and Redo, and loading a save can send or withdraw memos. Staff are seated afresh only as the page loads or its address changes (`commands.run`, app: `Wall.follow`, `office.follow`, `Wall.new`, `office.restaff`, `office.visit`). This doesn't cover which events reach that code, or office.stet, which holds the staff and the clock.
+- A stroke starts only with a touch, Space, Enter, or the main button without Shift (`hand.land`, `hand.draw_if_undecided`, `keyboard.press`, app: `grip.begin_stroke`). None starts or goes on in a hunt (`grip.begin_stroke`, `grip.extend_stroke`). Ending a stroke, and that Undo and Redo do nothing in a hunt, are only tested.
+- A pointer adds to a stroke only if it began it and the wall hasn't moved, and a key only if the keyboard began it (`hand.steer`, `keyboard.steer`, app: `grip.extend_stroke`). Comparing two views, that a stroke goes on or stays ended when it should, and that a mouse leaves the keyboard's pointer alone during its stroke are only tested.
+- While a finger's drawing is held back, it isn't saved and reaches nobody (`stroke.begin`, `stroke.extend`). When it's held back, sent or dropped is only tested.
+- A drawing keeps the group and the ink that were chosen as it was drawn (`Mailing.new`, `stroke.write`, `stroke.send_draft`, `stroke.deliver`, app: `Mailing.new`, `stroke.deliver`). That it's delivered at all is only tested.
 
-| Canvases | Claim | Where it stops |
-|-|-|-|
-| In any window, the canvases that are painted off the screen are at most 4,096 pixels a side. | `sheet.spare`, `sheet.resize`, app.stet | This covers those that paint/sheet.stet sizes, as they all are today. It leaves out the wall's own canvas and the copy that fades it, which follow the window and are only tested. |
+### Inks and pictures
 
-### Checked as it runs
+- Each pod that's reached ends in its tone's ink, or with *Pile on* gains one or two memos, up to 65,535. No other pod or group changes (`Mailing.enter_in`, `Ledger.send`). The inks' counts, which ink is next, and that a stroke piles on only once are only tested.
+- A fill reaches just the pods that are joined to its start by the same count, once each (`flood.region`, `Mailing.enter_in`).
+- *Pictures* has just the groups with a memo, and *Discard* clears one picture and leaves the rest (`pictures.owners`, `pictures.discard`, `edits.discard`). The list's order is only tested.
+- *Reassign* swaps two pictures ink for ink, keeps their shapes and changes no other (`pictures.reassign`, `pictures.converted`). Without a yes it never makes two counts one, and its check for that is exact (`pictures.would_lose_detail`, app: `pictures.reassign`). That it asks just when the check says so is only tested.
+- *Shred all* and *Discard* act only after a yes (app: `edits.shred_all`, `edits.discard`). Nothing is discarded or reassigned in a hunt (`edits.discard`, `edits.reassign_if_lossless`, `edits.reassign_despite_loss`). The questions' words, buttons and focus are only tested.
 
-`Wall.follow` panics if a delivery is dated before the last one.
+### The wall
 
-### Only tested
+- When the drawing changes, everyone gets just the memos that are addressed to them, and keeps their seat and load. Nobody's direction or speed jumps, unless they're left with fewer memos (`Wall.follow`, `office.follow`).
+- Each new memo adds exactly two seconds to someone's tucking, and each withdrawn one takes two off what's left. Then their arms are out, at the common speed (`Wall.follow`, `arms_go_out_on_time`).
+- A saved wall opens with every memo answered, and each seat has the same load every time (`Wall.new`, `Employee.new`, `reopens_as_it_was`).
+- Every pod has a holder of every load, who is its tile through that filter. With no filter, everyone has a tile (`Wall`, `Grid.occupant`, `a_filter_shows_its_picture`, `nobody_is_left_out`).
+- A drawing that's written as a link or a saved wall reads back exactly (`reads_back`).
+- Canvases that are painted off the screen are at most 4,096 pixels a side (`sheet.spare`, `sheet.resize`, app: `sheet.fit_screen`). That covers those that paint/sheet.stet sizes, as they all are today. The wall's own canvas and the copy that fades it are only tested.
 
-- That a wall that's zoomed, moved, filtered, pointed at and resized ends up just like a twin that's left alone. That's compared at 31 seats: in the middle of a tuck, during a pause and in a hunt.
-- That the open file belongs to the right wall. A `tested claim` in hunting.stet checks that all through every page test.
-- That a hurry never outlasts its tucks. A `tested claim` in office.stet checks that all through every page test.
-- That a hurry leaves Undo, Redo and the link alone, and doesn't reach another tab or outlast a reload.
-- That a second finger within 300 ms leaves no trace, and that any other touch draws what a mouse would. A page that stalls during a pinch was only tried by hand.
-- That the press after a dialog's closing click draws nothing and is no guess, and that a press which draws stops a glide. A pen was only tried by hand, in emulation.
-- That no control lies over the wall, in nine windows from 320 by 568 to 1920 by 1080.
-- That no canvas is over the limits, which a `tested claim` in paint/sheet.stet checks all through every page test. Close-ups are tried in four windows up to 3008 by 1692, with a look at each head and stapler that's in full view.
-- That a dozen hunts keep their scores apart, through reloads and Back, and that one can be played with a damaged score or full storage.
-- That arms are seen out when cruising and in when fast, for every load at three zooms.
-- That each load gains at least 20° more than the one before, from 29° for staplers to 250° for ferns, and that up to four memos leave it at least 14° out of step.
-- That all 100,000 names differ.
-- Which pods a stroke, a stamp or a message reaches, and that Undo leaves no trace. A dab is tried on all 100,000 seats.
-- That each change is one Undo, and that one which changes nothing leaves Undo, Redo and a pause alone.
-- That the swatches match the wall, that thumbnails tell the inks apart, and that the memo pad and the file fit at 1280 by 800.
-- That what's saved is every memo that nobody took back. It's compared with a model through random strokes, Undo, reloads and another tab's saves. A killed browser was only tried by hand.
-- That the keyboard's pointer is drawn, and stays on the screen.
-- That a link or a saved wall that's cut short is refused.
-- How well busywork hides the pictures, what the sender is warned of, and how audits are scored.
-- All else that the page draws and says, and its pointer, touch and keys.
+### Hunts
 
-### Speed
+- A friend gets each load's picture as it was drawn, with no busywork on it. All staff's goes to the ferns if there are no others, and is otherwise left out (`a_friend_gets_every_picture`, `Hunt.staff`).
+- There, a load's three colors and its background all face at least 55° apart (`inks_stand_apart`). That may not hold for *Pile on*, or on your own wall.
+- There's one picture to find for each load that keeps one, and only a blank wall makes no hunt (`Hunt`, `Hunt.new`).
+- A click on a picture, through its filter, finds it, and one that's over four pods away doesn't. The hunt is over when all are found (`Hunt.report`, `Hunt.is_over`). A near miss, and whether the eye can see a picture, are only tested.
+- A hunter is credited only with pictures that are there, once each. A click is called busywork just when the filter's load has no picture (`Hunt`, `Hunt.report`).
+- A score comes back with just the finds and audits that it had. It's ignored if it names a picture twice, or one that isn't there (`a_score_comes_back`, `Hunt.with_score`). That each hunt gets its own score is only tested.
+- The hunter's clue is true: anyone with no memos holds a load that has a picture (`Hunt.staff`, `bury`).
 
-With no GPU, in a window of 1280 by 800, `stet profile` gave about 60 frames a second for the whole wall, and 20 to 35 for a hunt at the zooms that show the most people. Drawing without a break ran at about 35, and at 20 on a wall where every pod's memos differ from the last one's. Filling the whole wall, or reassigning one of ten pictures that cover it, takes about a fifth of a second. A hurry with the whole wall tucking ran at about 60, and at 24 close up, as it does unhurried. It hasn't been timed with a GPU or on a phone.
+## What is only tested
+
+Everything else is only tested, including all that the page draws and says. These are the main tests.
+
+- Three `tested claim`s run all through every page test. They check that the open file belongs to the right wall (hunting.stet), that a hurry never outlasts its tucks (office.stet), and that no canvas is over the limits (paint/sheet.stet).
+- A wall that's zoomed, moved, filtered, pointed at and resized is compared with a twin that's left alone, at 31 seats.
+- The saved wall is compared with a model, through random strokes, Undo, reloads and another tab's saves. A link or a save that's cut short is refused.
+- A pinch leaves no trace, any other touch draws what a mouse would, and the press after a dialog's closing click draws nothing.
+- Each tool reaches the right pods, each change is one Undo, and a hurry leaves Undo and the link alone.
+- Each load gains at least 20° more than the one before, from 29° for staplers to 250° for ferns. Up to four memos leave it at least 14° out of step.
+- Every load's arms are seen to move at three zooms, close-ups are whole in four large windows, and no control lies over the wall in nine windows.
+- Busywork hides the pictures, the sender is warned, a dozen hunts keep their scores apart, and all 100,000 names differ.
+- The example above goes as it says.
+
+A killed browser, a page that stalls during a pinch, and an emulated pen were only tried by hand.
+
+## Speed
+
+With no GPU, at 1280 by 800, `stet profile` gave about 60 frames a second for the whole wall, even in a hurry. Drawing without a break, crowded zooms and close-ups of tucking staff gave 20 to 35. Filling or reassigning the whole wall takes about a fifth of a second. It hasn't been timed with a GPU or on a phone.
 
 ## The code
 
-site/src/rules/ has no vars or views, and site/src/paint/ draws on the canvas. In site/src/ itself, office, drawing, viewer, hand, dialogs, hunting and scores hold the state, and the rest are views and shortcuts.
+In site/src/, rules/ has no vars or views, and paint/ draws on the canvas. These files hold the state, and the rest are views, questions and shortcuts.
 
-It uses Stet's look, icons, dialog, menus, toasts, tooltips, shortcuts, extra/undo, extra/gestures, and the zoom rules of extra/zoomable. It leaves out that package's `Zoomable` view and buttons, because here a drag has to draw, the canvas is painted afresh at each zoom, and the buttons share a bar with three others. *Pictures* is a short list of prints in a fixed order, with no columns, so it isn't a table.
+| File | What it does |
+|-|-|
+| hand, keyboard | They follow a press from landing to lifting, and the keys on the wall. |
+| grip | It knows which of those has hold of the wall. |
+| pinch, dialogs | They keep a pinch, or a dialog's double click, from drawing. |
+| pad, stroke | They hold the memo pad's settings and the stroke. Each move of a stroke sends one *mailing*. |
+| history, edits | They keep Undo's *steps*, and change whole pictures. |
+| drawing | It saves the wall, and hears of other tabs. |
+| office, viewer | They hold the staff and their clock, and the view of them. |
+| hunting, scores | They hold the open hunt, and each hunt's score. |
+
+Each .tests file is named for its subject, and helpers.tests has what they share.
+
+The page uses Stet's look, icons, dialog, menus, toasts, tooltips, shortcuts, extra/undo, extra/gestures, and the zoom rules of extra/zoomable. It leaves out that package's `Zoomable` view and buttons, because here a drag has to draw, the canvas is painted afresh at each zoom, and the buttons share a bar with three others. *Pictures* is a short list with no columns, so it isn't a table.

@@ -59,8 +59,8 @@ claim never uses router.replace
 claim never uses router.step
 claim never uses router.return_to
 
-// After that, it's changed only by writing, undoing or redoing a memo, or by the memo pad's
-// shredder and pictures, here or in another tab.
+// After that, it's changed only by a stroke, by Undo or Redo, or by the memo pad's shredder and
+// pictures, here or in another tab.
 claim never uses Wall.follow except [office.follow]
 
 claim never uses office.follow except [
